@@ -2,6 +2,8 @@
 
 pub module
 
+import ./numerics/moments { Moments, Sums }
+
 // How many powers a summary keeps the sums of.
 pub const max_powers = 10
 
@@ -25,7 +27,10 @@ pub type Summary {
   high: F64,
   // sums[0] adds up the values, sums[1] their squares, and so on. A sum may have overflowed.
   sums: [F64; max_powers],
+  // The most additions that any one term of a sum has been through, which bounds its rounding.
+  depth: Count,
 }
+  claim @depth <= @count
   claim if @count == 0 {
     @low == F64.infinity() and @high == -F64.infinity()
   } else {
@@ -35,7 +40,13 @@ pub type Summary {
 pub fn Summary.new() -> Summary {
   claim result.count == 0
 
-  Summary { count: 0, low: F64.infinity(), high: -F64.infinity(), sums: [0.0; max_powers] }
+  Summary {
+    count: 0,
+    low: F64.infinity(),
+    high: -F64.infinity(),
+    sums: [0.0; max_powers],
+    depth: 0,
+  }
 }
 
 pub fn Summary.of(values: [F64]) -> Summary fails Problem {
@@ -66,6 +77,7 @@ pub fn Summary.add(edit self, value: F64) fails Problem {
 
   if not value.is_finite() { fail :not_finite }
   @count = @count.checked_add(1) else fail :too_many_values
+  @depth += 1
   @low = min(@low, value)
   @high = max(@high, value)
 
@@ -81,10 +93,24 @@ pub fn Summary.merge(edit self, other: Summary) fails Problem {
   claim fails == (old @count + other.count > Int.max_value())
   claim if fails { identical(self, old self) }
 
-  @count = @count.checked_add(other.count) else fail :too_many_values
+  count = @count.checked_add(other.count) else fail :too_many_values
+
+  // Adding an empty summary's zeros rounds nothing.
+  @depth = max(@depth, other.depth) + Int(@count > 0 and other.count > 0)
+  @count = count
   @low = min(@low, other.low)
   @high = max(@high, other.high)
   for k in 0..max_powers { @sums[k] += other.sums[k] }
+}
+
+// How many powers, from the first, rounding has left fit to use. The rest are ignored. It's 0
+// unless there are two different values, since the extremes then say everything.
+pub fn Summary.trusted_powers(self) -> Int {
+  if @count == 0 { 0 } else { @moments().trusted_powers() }
+}
+
+fn Summary.moments(self) -> Moments {
+  Moments.of(Sums { count: @count, low: @low, high: @high, powers: @sums, depth: @depth })
 }
 
 // Whether the count and the extremes are exactly those of the values.

@@ -1,3 +1,6 @@
+import big { Integer }
+import ./samples { Sample, draw }
+
 test "an empty summary has no extremes" {
   empty = Summary.new()
   expect empty.count == 0 and empty.min() is none and empty.max() is none
@@ -39,4 +42,59 @@ test "a count that would overflow is refused, and changes nothing" {
   expect summary.add(2.0) fails :too_many_values
   expect summary.merge(Summary.of([2.0])) fails :too_many_values
   expect summary == before
+}
+
+// Summarizes the values in groups of seven, and merges those.
+fn merged(values: [F64]) -> Summary {
+  var total = Summary.new()
+  for group in values.chunks(7) { total.merge(Summary.of(group)) }
+  total
+}
+
+fn trusted_powers_of_uniform(scale: F64, offset: F64) -> Int {
+  Summary.of(draw(:uniform, 1000, 1).map(value => value * scale + offset)).trusted_powers()
+}
+
+test trusted_powers_of_uniform {
+  1.0, 0.0    => 10
+  1.0, -0.5   => 10
+  1.0, 10.0   => 4  // The further the values are from zero, the more of each sum cancels.
+  1.0, 1000.0 => 2
+  1.0, 1e6    => 1
+  1.0, 1e12   => 0
+  1e60, 0.0   => 5  // The sixth powers overflow.
+  1e-60, 0.0  => 5  // The sixth powers underflow.
+  0.0, 5.0    => 0
+}
+
+test "a long chain of additions is trusted less than a balanced tree of merges" {
+  pair = Summary.of([0.1, 0.9])
+  var chain = copy pair, tree = copy pair
+  for _ in 1..65_536 { chain.merge(pair) }
+  for _ in 0..16 { tree.merge(copy tree) }
+  expect chain.count == tree.count
+  expect chain.trusted_powers() < tree.trusted_powers()
+}
+
+// Returns value * 2^shift, rounded down to a whole number.
+fn fixed_point(value: F64, shift: Int) -> Integer {
+  (fraction, exponent) = value.frexp()
+  digits = Integer.from_float(fraction.ldexp(53)) else panic("the value is finite")
+  places = exponent - 53 + shift
+  if places >= 0 { digits.shl(places) } else { digits.shr(-places) }
+}
+
+test "each mean's error bound holds the mean that exact integers give" (sample: Sample) {
+  values = sample.values()
+  moments = merged(values).moments()
+  places = 200  // That's enough to lose none of the values' bits.
+  exact = values.map(value => fixed_point(value, places - moments.exponent))
+  for power in 1..moments.means.size {
+    var sum = Integer.from_int(0)
+    for value in exact { sum = sum.add(value.pow(power)) }
+
+    mean = moments.means[power]
+    expect fixed_point(mean.lowest(), places * power).mul_int(values.size).compare(sum) <= 0
+    expect fixed_point(mean.highest(), places * power).mul_int(values.size).compare(sum) >= 0
+  }
 }

@@ -1,0 +1,104 @@
+// Turns power sums into means whose rounding errors are bounded, and drops the powers that rounding
+// has spoiled.
+import ./ball { Ball }
+
+// A power is dropped if rounding could have moved the mean of its Chebyshev polynomial by more than
+// this. That polynomial stays between -1 and 1 over the range of the values.
+const max_trusted_error = 1e-4
+
+// The error bound for a sum only holds while each term's error is a small part of that term.
+const max_relative_error = 0.25
+
+// What a summary has recorded of its values.
+pub data Sums {
+  count: Int,
+  low: F64,
+  high: F64,
+  // powers[0] adds up the values, powers[1] their squares, and so on.
+  powers: [F64],
+  // The most additions that any one term has been through.
+  depth: Int,
+}
+
+// Here every value has been divided by 2^exponent, which puts it between -1 and 1.
+pub data Moments {
+  exponent: Int,
+  low: F64,
+  high: F64,
+  // means[k] is the mean of the kth powers, from 0 up to the last that's trusted.
+  means: List<Ball>,
+  // The same for the Chebyshev polynomials, with the range mapped to -1..1.
+  chebyshev: List<Ball>,
+}
+
+pub fn Moments.of(sums: Sums) -> Moments {
+  require sums.count > 0
+
+  (_, exponent) = max(sums.low.abs(), sums.high.abs()).frexp()
+  low = sums.low.ldexp(-exponent)
+  high = sums.high.ldexp(-exponent)
+
+  var means = scaled_means(sums, exponent)
+  chebyshev = trusted_chebyshev_means(means, Ball.rounded(low), Ball.rounded(high))
+  means.truncate(chebyshev.size)
+  Moments { exponent, low, high, means, chebyshev }
+}
+
+pub fn Moments.trusted_powers(self) -> Int { @means.size - 1 }
+
+// Given the means of f(x) * x^k for each k, works out those of f(x) * (x - root) * x^k. There's one
+// fewer of them.
+pub fn multiply_by_factor(edit means: List<Ball>, root: Ball) {
+  for k in 1..means.size { means[k - 1] = means[k].minus(root.times(means[k - 1])) }
+  _ = means.pop()
+}
+
+fn scaled_means(sums: Sums, exponent: Int) -> List<Ball> {
+  count = Ball.rounded(F64(sums.count))
+  has_both_signs = sums.low < 0.0 < sums.high
+
+  var means: List<Ball> = [Ball.exact(1.0)], magnitude = 1.0
+  for index, sum in sums.powers {
+    power = index + 1
+
+    // Each rounding costs half an epsilon. The other half covers the errors in the errors.
+    relative_error = (F64(sums.depth) + F64(power)) * F64.epsilon()
+    if relative_error > max_relative_error { break }
+
+    mean = Ball.rounded(sum.ldexp(-power * exponent)).over(count)
+
+    // The error grows with the mean of |x|^power. Where terms can cancel, the power below bounds
+    // that mean, since |x| < 1.
+    if power % 2 == 0 or not has_both_signs { magnitude = mean.middle.abs() + mean.radius }
+
+    // Each product that underflowed lost less than 2^-1074, before scaling.
+    underflow = F64(power).ldexp(-1074 - power * exponent)
+    means.push(Ball.rounded(mean.middle, mean.radius + relative_error * magnitude + underflow))
+  }
+
+  means
+}
+
+// Follows T(k + 1) = 2 * u * T(k) - T(k - 1), and stops at the first mean that can't be trusted.
+fn trusted_chebyshev_means(means: [Ball], low: Ball, high: Ball) -> List<Ball> {
+  center = low.plus(high).times(Ball.exact(0.5))
+  inverse_half_width = Ball.exact(2.0).over(high.minus(low))
+
+  // current[j] is the mean of T(k) * x^j, and previous is the same for T(k - 1).
+  var current = copy means, previous = List<Ball>(), trusted: List<Ball> = [means[0]]
+  while current.size > 1 {
+    var next = copy current
+    multiply_by_factor(edit next, center)
+    for j, edit mean in next {
+      mean = mean.times(inverse_half_width)
+      if not previous.is_empty() { mean = mean.plus(mean).minus(previous[j]) }
+    }
+
+    // A sum that overflowed has a radius that's infinite or NaN.
+    if not next[0].radius <= max_trusted_error { break }
+    trusted.push(next[0])
+    previous = replace(edit current, next)
+  }
+
+  trusted
+}

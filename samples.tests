@@ -1,0 +1,48 @@
+// Made-up values of many shapes, for the tests.
+import random
+
+pub type Shape =
+  | uniform
+  | normal
+  | exponential
+  | lognormal
+  | two_humps
+  | heavy_tails
+  | outliers
+  | small_integers
+  | two_values
+
+pub fn draw(shape: Shape, count: Size, seed: Int) -> List<F64> {
+  var rng = random.new(seed)
+  List.filled_by(count, _ => match shape {
+    :uniform => rng.float()
+    :normal => rng.normal()
+    :exponential => -(1.0 - rng.float()).ln()
+    :lognormal => rng.normal().exp()
+    :two_humps => rng.normal() + if rng.chance(0.3) { 8.0 } else { 0.0 }
+    :heavy_tails => rng.normal() / rng.normal()
+    :outliers => rng.normal() + if rng.chance(0.01) { 1000.0 * rng.float() } else { 0.0 }
+    :small_integers => F64(rng.below(5))
+    :two_values => if rng.chance(0.1) { 0.7 } else { 0.1 }
+  })
+}
+
+// Where the values are put. All but the first are hard on floats.
+pub table Placement | scale: F64 | offset: F64 {
+  as_drawn          | 1.0        | 0.0
+  negated           | -3.7       | 0.0
+  off_center        | 1.0        | 30.0
+  far_off_center    | 1.0        | -1e6
+  barely_distinct   | 1.0        | 1e15
+  large             | 1e60       | 0.0
+  huge              | 1e295      | 0.0
+  small             | 1e-45      | 0.0
+  subnormal         | 1e-320     | 0.0
+}
+
+pub data Sample { shape: Shape, placement: Placement, extra_values: u8, seed: u16 }
+
+pub fn Sample.values(self) -> List<F64> {
+  drawn = draw(@shape, 1 + Int(@extra_values), @seed)
+  drawn.map(value => value * @placement.scale + @placement.offset)
+}
