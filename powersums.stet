@@ -2,6 +2,7 @@
 
 pub module
 
+import ./numerics/inequalities
 import ./numerics/moments { Moments, Sums }
 
 // How many powers a summary keeps the sums of.
@@ -9,13 +10,19 @@ pub const max_powers = 10
 
 pub type Count = Int where it >= 0
 
-pub type Problem = not_finite | too_many_values
+// Firm bounds, with both ends included.
+pub type CountBounds = inequalities.CountBounds
+pub data ShareBounds { at_least: F64, at_most: F64 }
+
+pub type Problem = not_finite | too_many_values | empty | limit_is_nan
 
 pub Problem is Shown {
   fn text(self) -> Text {
     match self {
       :not_finite => "a value is infinite or NaN"
       :too_many_values => "the count of values doesn't fit in an Int"
+      :empty => "the summary has no values"
+      :limit_is_nan => "the limit is NaN"
     }
   }
 }
@@ -107,6 +114,37 @@ pub fn Summary.merge(edit self, other: Summary) fails Problem {
 // unless there are two different values, since the extremes then say everything.
 pub fn Summary.trusted_powers(self) -> Int {
   if @count == 0 { 0 } else { @moments().trusted_powers() }
+}
+
+// Bounds how many of the values are greater than the limit. It never uses a fitted curve.
+pub fn Summary.count_above(self, limit: F64) -> CountBounds fails Problem {
+  claim fails == limit.is_nan()
+
+  if limit.is_nan() { fail :limit_is_nan }
+  var bounds = @count_above_by_extremes(limit)
+  if bounds.at_least == bounds.at_most { return bounds }
+
+  moments = @moments()
+  for powers in 1..=moments.trusted_powers() {
+    inequalities.narrow(edit bounds, moments, @count, limit, powers)
+    if bounds.at_least == bounds.at_most { break }
+  }
+
+  bounds
+}
+
+// The same as count_above, as shares from 0 to 1.
+pub fn Summary.share_above(self, limit: F64) -> ShareBounds fails Problem {
+  if @count == 0 { fail :empty }
+  bounds = @count_above(limit)
+  total = F64(@count)
+  ShareBounds { at_least: F64(bounds.at_least) / total, at_most: F64(bounds.at_most) / total }
+}
+
+fn Summary.count_above_by_extremes(self, limit: F64) -> CountBounds {
+  if limit >= @high { return CountBounds { at_least: 0, at_most: 0 } }
+  if limit < @low { return CountBounds { at_least: @count, at_most: @count } }
+  CountBounds { at_least: 1, at_most: @count - 1 }
 }
 
 fn Summary.moments(self) -> Moments {

@@ -1,5 +1,5 @@
 import big { Integer }
-import ./samples { Sample, draw }
+import ./samples { Sample, Shape, draw }
 
 test "an empty summary has no extremes" {
   empty = Summary.new()
@@ -97,4 +97,67 @@ test "each mean's error bound holds the mean that exact integers give" (sample: 
     expect fixed_point(mean.lowest(), places * power).mul_int(values.size).compare(sum) <= 0
     expect fixed_point(mean.highest(), places * power).mul_int(values.size).compare(sum) >= 0
   }
+}
+
+// Limits at a value, and just beside it, are where rounding is likeliest to make a bound false.
+fn limits_around(value: F64, other: F64) -> [F64; 4] {
+  [value, value.nextafter(-F64.infinity()), value.nextafter(F64.infinity()), (value + other) / 2.0]
+}
+
+fn expect_true_bounds(summary: Summary, values: [F64], limit: F64) {
+  bounds = summary.count_above(limit)
+  above = values.count(value => value > limit)
+  expect 0 <= bounds.at_least <= above <= bounds.at_most <= values.size
+}
+
+test "the bounds hold the true count" (sample: Sample) {
+  values = sample.values()
+  summary = merged(values)
+  for value in values.first_items(5) {
+    for limit in limits_around(value, values[values.size - 1]) {
+      expect_true_bounds(summary, values, limit)
+    }
+  }
+}
+
+test "the bounds hold the true count for any floats" (floats: List<F64>, limit: F64) {
+  values = floats.filter(value => value.is_finite())
+  summary = merged(values)
+  if not limit.is_nan() { expect_true_bounds(summary, values, limit) }
+  for value in values.first_items(5) { expect_true_bounds(summary, values, value) }
+}
+
+test "the bounds are exact between the values, if there are at most six different ones" {
+  points = [-1.0, 0.5, 2.0, 3.0, 7.0, 11.0][..each(2..=6)]
+  var values = List<F64>()
+  for at, point in points { values.grow_by(10 + 7 * at, point) }
+
+  for point in points {
+    above = values.count(value => value > point)
+    bounds = merged(values).count_above(point + 0.4)
+    expect bounds == CountBounds { at_least: above, at_most: above }
+  }
+}
+
+test "the bounds are at least as tight as Markov's for every power" {
+  values = draw(each(Shape.all), 500, 1)
+  low = values.min() else panic("there are values")
+  high = values.max() else panic("there are values")
+  limit = low + (high - low) * each(0.05, 0.3, 0.6, 0.9)
+  bounds = Summary.of(values).count_above(limit)
+  for power in 1..=max_powers {
+    above = values.sum(value => ((value - low) / (limit - low)).powi(power))
+    below = values.sum(value => ((high - value) / (high - limit)).powi(power))
+    expect F64(bounds.at_most) <= above + 1e-3
+      and F64(values.size - bounds.at_least) <= below + 1e-3
+  }
+}
+
+test "shares are the counts over the total" {
+  summary = Summary.of([1.0, 2.0, 3.0, 4.0])
+  expect summary.share_above(3.5) == ShareBounds { at_least: 0.25, at_most: 0.25 }
+  expect summary.share_above(3.0) == ShareBounds { at_least: 0.25, at_most: 0.5 }
+  expect summary.share_above(-F64.infinity()) == ShareBounds { at_least: 1.0, at_most: 1.0 }
+  expect summary.share_above(F64.nan()) fails :limit_is_nan
+  expect Summary.new().share_above(0.0) fails :empty
 }
