@@ -6,7 +6,7 @@ import ./numerics/inequalities
 import ./numerics/moments { Moments, Sums }
 
 // How many powers a summary keeps the sums of.
-pub const max_powers = 10
+pub const max_powers = moments.max_powers
 
 pub type Count = Int where it >= 0
 
@@ -124,9 +124,9 @@ pub fn Summary.count_above(self, limit: F64) -> CountBounds fails Problem {
   var bounds = @count_above_by_extremes(limit)
   if bounds.at_least == bounds.at_most { return bounds }
 
-  moments = @moments()
-  for powers in 1..=moments.trusted_powers() {
-    inequalities.narrow(edit bounds, moments, @count, limit, powers)
+  trusted = @moments()
+  for powers in 1..=trusted.trusted_powers() {
+    inequalities.narrow(edit bounds, trusted, @count, limit, powers)
     if bounds.at_least == bounds.at_most { break }
   }
 

@@ -86,14 +86,14 @@ fn fixed_point(value: F64, shift: Int) -> Integer {
 
 test "each mean's error bound holds the mean that exact integers give" (sample: Sample) {
   values = sample.values()
-  moments = merged(values).moments()
+  trusted = merged(values).moments()
   places = 200  // That's enough to lose none of the values' bits.
-  exact = values.map(value => fixed_point(value, places - moments.exponent))
-  for power in 1..moments.means.size {
+  exact = values.map(value => fixed_point(value, places - trusted.exponent))
+  for power in 1..trusted.means.size {
     var sum = Integer.from_int(0)
     for value in exact { sum = sum.add(value.pow(power)) }
 
-    mean = moments.means[power]
+    mean = trusted.means[power]
     expect fixed_point(mean.lowest(), places * power).mul_int(values.size).compare(sum) <= 0
     expect fixed_point(mean.highest(), places * power).mul_int(values.size).compare(sum) >= 0
   }

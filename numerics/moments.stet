@@ -2,6 +2,8 @@
 // has spoiled.
 import ./ball { Ball }
 
+pub const max_powers = 10
+
 // A power is dropped if rounding could have moved the mean of its Chebyshev polynomial by more than
 // this. That polynomial stays between -1 and 1 over the range of the values.
 const max_trusted_error = 1e-4
