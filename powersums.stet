@@ -2,19 +2,29 @@
 
 pub module
 
+import ./curve
+import ./numerics/entropy
 import ./numerics/inequalities
 import ./numerics/moments { Moments, Sums }
+import ./rank
 
 // How many powers a summary keeps the sums of.
 pub const max_powers = moments.max_powers
 
 pub type Count = Int where it >= 0
+pub type Powers = Int where 1 <= it <= max_powers
+pub type Percent = rank.Percent
+pub type Curve = curve.Curve
 
 // Firm bounds, with both ends included.
 pub type CountBounds = inequalities.CountBounds
 pub data ShareBounds { at_least: F64, at_most: F64 }
 
-pub type Problem = not_finite | too_many_values | empty | limit_is_nan
+pub type Problem = not_finite | too_many_values | empty | limit_is_nan | fit_failed(FitFailure)
+
+pub type FitFailure =
+  | no_trusted_powers
+  | no_match(Int)  // This holds the number of powers that were tried.
 
 pub Problem is Shown {
   fn text(self) -> Text {
@@ -23,6 +33,8 @@ pub Problem is Shown {
       :too_many_values => "the count of values doesn't fit in an Int"
       :empty => "the summary has no values"
       :limit_is_nan => "the limit is NaN"
+      :fit_failed(:no_trusted_powers) => "the fit failed: rounding has spoiled every power"
+      :fit_failed(:no_match(powers)) => "the fit failed: no curve was found for {powers} powers"
     }
   }
 }
@@ -139,6 +151,24 @@ pub fn Summary.share_above(self, limit: F64) -> ShareBounds fails Problem {
   bounds = @count_above(limit)
   total = F64(@count)
   ShareBounds { at_least: F64(bounds.at_least) / total, at_most: F64(bounds.at_most) / total }
+}
+
+// Fits the smoothest distribution between the extremes that matches the sums of the trusted powers,
+// or of the first few of those. If that fails, it doesn't try fewer, but the caller may.
+pub fn Summary.fit(self, most_powers: Powers = max_powers) -> Curve fails Problem {
+  claim if succeeds {
+    result.count == @count and result.min == @min() and result.max == @max()
+  }
+
+  if @count == 0 { fail :empty }
+  if @low == @high { return Curve.point(@count, @low) }
+
+  trusted = @moments()
+  powers = min(trusted.trusted_powers(), most_powers)
+  if powers == 0 { fail :fit_failed(:no_trusted_powers) }
+
+  histogram = entropy.fit(trusted.chebyshev[1..=powers]) else fail :fit_failed(:no_match(powers))
+  Curve.stretch(histogram, powers, @count, @low, @high)
 }
 
 fn Summary.count_above_by_extremes(self, limit: F64) -> CountBounds {

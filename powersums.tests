@@ -161,3 +161,71 @@ test "shares are the counts over the total" {
   expect summary.share_above(F64.nan()) fails :limit_is_nan
   expect Summary.new().share_above(0.0) fails :empty
 }
+
+fn whole_percent(percent: Int) -> Percent { Percent.units(percent * 1_000_000) }
+
+// The mean distance between each whole percentile and the share of values below its estimate.
+fn mean_rank_error(fitted: Curve, values: [F64]) -> F64 {
+  var total = 0.0
+  for percent in 1..100 {
+    estimate = fitted.estimate_percentile(whole_percent(percent))
+    below = F64(values.count(value => value < estimate)) / F64(values.size)
+    total += (below - F64(percent) / 100.0).abs()
+  }
+
+  total / 99.0
+}
+
+test "estimates for smooth data are within a percentile, on average" {
+  values = draw(each(Shape.uniform, :normal, :exponential, :lognormal, :two_humps), 3000, 1)
+  fitted = merged(values).fit()
+  expect fitted.powers == max_powers
+  expect mean_rank_error(fitted, values) < 0.01
+}
+
+test "estimates never decrease or leave the range" (sample: Sample) {
+  values = sample.values()
+  summary = merged(values)
+  if summary.trusted_powers() == 0 and values.min() != values.max() {
+    expect summary.fit() fails :fit_failed(:no_trusted_powers)
+    return
+  }
+
+  fitted = summary.fit()
+  expect fitted.powers == summary.trusted_powers()
+  estimates = List.filled_by(101, percent => fitted.estimate_percentile(whole_percent(percent)))
+  expect estimates.is_sorted()
+  expect estimates.first() == values.min() and estimates.last() == values.max()
+}
+
+test "values that span every float can be fitted" {
+  most = F64.max_value()
+  fitted = Summary.of([-most, most, -most / 2.0, 0.0, most / 2.0]).fit()
+  expect fitted.powers == 1 and fitted.estimate_percentile(50).abs() < most / 1e6
+}
+
+test "a few different values are found again" {
+  fitted = merged(List.filled_by(500, at => F64(at % 5))).fit()
+  expect fitted.estimate_percentile(10) == 0.0 and fitted.estimate_percentile(90) == 4.0
+  for value in 1..=3 {
+    expect (fitted.estimate_percentile(whole_percent(20 * value + 10)) - F64(value)).abs() < 0.01
+  }
+}
+
+test "a caller may ask for fewer powers" {
+  fitted = Summary.of([0.0, 1.0, 5.0, 9.0, 10.0]).fit(most_powers: 1)
+  expect fitted.powers == 1 and (fitted.estimate_percentile(40) - 3.0).abs() < 1e-6
+}
+
+// No values from 0 to 10 have a mean of 5 and squares that add up to this.
+fn impossible_summary() -> Summary {
+  var summary = Summary.of([0.0, 1.0, 5.0, 9.0, 10.0])
+  summary.sums[1] = 100.0
+  summary
+}
+
+test "a failed fit is reported" {
+  expect Summary.new().fit() fails :empty
+  expect Summary.of([1e15, 1e15 + 1.0, 1e15 + 5.0]).fit() fails :fit_failed(:no_trusted_powers)
+  expect impossible_summary().fit() fails :fit_failed(:no_match(10))
+}

@@ -1,0 +1,183 @@
+// A fitted distribution, and the percentiles that it estimates.
+import ./numerics/entropy { Histogram, tolerance }
+import ./rank { Percent, rank_of }
+
+// The curve puts this share of the values below this value, and is straight between its knots.
+data Knot { value: F64, share: F64 }
+
+pub type Curve {
+  // How many powers' sums it matches.
+  pub readonly powers: Int,
+  pub readonly count: Int,
+  pub readonly min: F64,
+  pub readonly max: F64,
+  knots: List<Knot>,
+}
+  where count >= 1
+    and min.is_finite()
+    and max.is_finite()
+    and min <= max
+    and (every knot in knots { min <= knot.value <= max and 0.0 <= knot.share <= 1.0 })
+    and every at in 1..knots.size {
+      knots[at - 1].value <= knots[at].value and knots[at - 1].share <= knots[at].share
+    }
+
+// The curve for values that are all the same.
+internal fn Curve.point(count: Int, value: F64) -> Curve {
+  Curve { powers: 0, count, min: value, max: value, knots: [] }
+}
+
+// Stretches a histogram on -1..1 to cover low..high.
+internal fn Curve.stretch(
+  histogram: Histogram,
+  powers: Int,
+  count: Int,
+  low: F64,
+  high: F64,
+) -> Curve {
+  var knots: List<Knot> = [Knot { value: low, share: 0.0 }], total = 0.0
+  for at, share in histogram.shares {
+    total += share
+    value = between(low, high, snap_to_ends((histogram.edges[at + 1] + 1.0) / 2.0))
+
+    // Rounding can take the total just past 1.
+    knots.push(Knot { value, share: min(total, 1.0) })
+  }
+
+  Curve { powers, count, min: low, max: high, knots }
+}
+
+// Many values that equal an extreme, such as zeros, are fitted as a spike beside it. The fit can't
+// tell the two apart, and the extreme is known to be a real value.
+fn snap_to_ends(part: F64) -> F64 {
+  if part < tolerance / 2.0 { 0.0 } else if part > 1.0 - tolerance / 2.0 { 1.0 } else { part }
+}
+
+// Estimates a percentile. The ones that are the smallest or the largest value are exact.
+pub fn Curve.estimate_percentile(self, percent: Percent) -> F64 {
+  claim @min <= result <= @max
+
+  rank = rank_of(percent, @count)
+  if rank == 1 { return @min }
+  if rank == @count { return @max }
+
+  @value_at(share_of(rank, @count))
+}
+
+// Each value stands for an equal share of the curve, and is put in the middle of it.
+fn share_of(rank: Int, count: Int) -> F64 { (F64(rank) - 0.5) / F64(count) }
+
+fn Curve.value_at(self, share: F64) -> F64 {
+  claim @min <= result <= @max
+
+  next = @next_knot(share)
+  if next == 0 { return @min }
+  if next == @knots.size { return @max }
+  interpolate(@knots[next - 1], @knots[next], share)
+}
+
+fn Curve.next_knot(self, share: F64) -> Int { @knots.partition_point(knot => knot.share <= share) }
+
+fn interpolate(left: Knot, right: Knot, share: F64) -> F64 {
+  require left.value.is_finite(), right.value.is_finite(), left.value <= right.value
+  require 0.0 <= left.share <= share < right.share <= 1.0
+
+  claim left.value <= result <= right.value
+
+  between(left.value, right.value, (share - left.share) / (right.share - left.share))
+}
+
+// The number that's this part of the way from low to high.
+fn between(low: F64, high: F64, part: F64) -> F64 {
+  require low.is_finite(), high.is_finite(), low <= high, part >= 0.0
+
+  claim low <= result <= high
+
+  if part >= 1.0 { return high }
+  half_step = half_width(low, high) * part
+  prove half_step >= 0.0
+  prove low + half_step >= low
+  prove low + half_step + half_step >= low
+  min(low + half_step + half_step, high)
+}
+
+// The whole width could overflow.
+fn half_width(low: F64, high: F64) -> F64 {
+  require low.is_finite(), high.is_finite(), low <= high
+
+  claim result >= 0.0 and result.is_finite()
+
+  prove low / 2.0 <= high / 2.0
+  prove high / 2.0 <= F64.max_value() / 2.0
+  prove low / 2.0 >= -F64.max_value() / 2.0
+  prove high / 2.0 - low / 2.0 <= F64.max_value() / 2.0 - low / 2.0
+  prove F64.max_value() / 2.0 - low / 2.0 <= F64.max_value() / 2.0 - (-F64.max_value() / 2.0)
+  high / 2.0 - low / 2.0
+}
+
+pub proof fn estimates_never_decrease(curve: Curve, lower: Percent, higher: Percent) {
+  require lower <= higher
+
+  claim curve.estimate_percentile(lower) <= curve.estimate_percentile(higher)
+
+  spec first = rank_of(lower, curve.count)
+  spec second = rank_of(higher, curve.count)
+  prove first <= second
+  shares_never_decrease(first, second, curve.count)
+  values_never_decrease(curve, share_of(first, curve.count), share_of(second, curve.count))
+}
+
+proof fn shares_never_decrease(lower: Int, higher: Int, count: Int) {
+  require 1 <= lower <= higher <= count <= Int.max_value()
+
+  claim share_of(lower, count) <= share_of(higher, count)
+}
+
+proof fn values_never_decrease(curve: Curve, lower: F64, higher: F64) {
+  require lower <= higher
+
+  claim curve.value_at(lower) <= curve.value_at(higher)
+
+  spec first = curve.next_knot(lower)
+  spec second = curve.next_knot(higher)
+  prove first <= second
+  if 0 < first and second < curve.knots.size {
+    if first == second {
+      segments_never_decrease(curve.knots[first - 1], curve.knots[first], lower, higher)
+    } else {
+      prove curve.knots[first].value <= curve.knots[second - 1].value
+    }
+  }
+}
+
+proof fn segments_never_decrease(left: Knot, right: Knot, lower: F64, higher: F64) {
+  require left.value.is_finite(), right.value.is_finite(), left.value <= right.value
+  require 0.0 <= left.share <= lower <= higher < right.share <= 1.0
+
+  claim interpolate(left, right, lower) <= interpolate(left, right, higher)
+
+  spec rise = right.share - left.share
+  prove 0.0 < rise <= 1.0
+  prove 0.0 <= lower - left.share <= higher - left.share
+  prove 0.0 <= (lower - left.share) / rise <= (higher - left.share) / rise
+  between_never_decreases(
+    left.value,
+    right.value,
+    (lower - left.share) / rise,
+    (higher - left.share) / rise,
+  )
+}
+
+proof fn between_never_decreases(low: F64, high: F64, lower: F64, higher: F64) {
+  require low.is_finite(), high.is_finite(), low <= high, 0.0 <= lower <= higher
+
+  claim between(low, high, lower) <= between(low, high, higher)
+
+  if higher < 1.0 {
+    spec short = half_width(low, high) * lower
+    spec long = half_width(low, high) * higher
+    prove 0.0 <= short <= long
+    prove low <= low + short <= low + long
+    prove low + short + short <= low + long + short <= low + long + long
+  }
+}

@@ -1,0 +1,28 @@
+// What a percentile means.
+
+// A decimal, so that 7% of 100 values is exactly 7 of them, which it isn't in floats.
+pub type Percent = Decimal(6) where 0 <= it <= 100
+
+const units_in_whole = 100_000_000
+
+// A percentile is the smallest value that at least that percent of the values are at or below.
+// Returns its place in sorted order, counting from 1.
+pub fn rank_of(percent: Percent, count: Int) -> Int {
+  require count >= 1
+
+  claim 1 <= result <= count
+  claim result * 100_000_000 >= percent.units * count
+  claim result == 1 or (result - 1) * 100_000_000 < percent.units * count
+
+  max(1, count.mul_div(percent.units, units_in_whole, :ceiling) else never)
+}
+
+test rank_of {
+  0, 10                          => 1
+  50, 10                         => 5
+  50, 11                         => 6
+  7, 100                         => 7
+  99.9, 1000                     => 999
+  99.900001, 1000                => 1000
+  100, 9_223_372_036_854_775_807 => 9_223_372_036_854_775_807
+}
