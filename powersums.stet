@@ -20,6 +20,26 @@ pub type Curve = curve.Curve
 pub type CountBounds = inequalities.CountBounds
 pub data ShareBounds { at_least: F64, at_most: F64 }
 
+// Whether a percentile exceeds a limit, inside the method that decided it.
+pub type Answer =
+  | extremes(Bool)    // The smallest or the largest value settles it. This is certain.
+  | inequality(Bool)  // Any values with these sums would give this answer. This is certain.
+  | estimate(Bool)    // The fitted curve gives this answer, which may be wrong.
+
+pub Answer is Shown {
+  fn text(self) -> Text {
+    match self {
+      :extremes(exceeds) => "{yes_or_no(exceeds)} (certain, by the extremes)"
+      :inequality(exceeds) => "{yes_or_no(exceeds)} (certain, by an inequality)"
+      :estimate(exceeds) => "{yes_or_no(exceeds)} (an estimate, from the fitted curve)"
+    }
+  }
+}
+
+fn yes_or_no(is_yes: Bool) -> Str {
+  if is_yes { "yes" } else { "no" }
+}
+
 pub type Problem = not_finite | too_many_values | empty | limit_is_nan | fit_failed(FitFailure)
 
 pub type FitFailure =
@@ -126,6 +146,42 @@ pub fn Summary.merge(edit self, other: Summary) fails Problem {
 // unless there are two different values, since the extremes then say everything.
 pub fn Summary.trusted_powers(self) -> Int {
   if @count == 0 { 0 } else { @moments().trusted_powers() }
+}
+
+// Says whether a percentile is greater than the limit, by the cheapest method that settles it. A
+// percentile is the smallest value that at least that percent of the values are at or below.
+pub fn Summary.exceeds(self, percent: Percent, limit: F64) -> Answer fails Problem {
+  // An answer is labeled as an estimate exactly when a curve was fitted, and it's that curve's.
+  claim if succeeds { (result is :estimate(_)) == (Summary.fit called) }
+  claim if succeeds and result is :estimate(exceeds) {
+    any Summary.fit returned fitted { exceeds == (fitted.estimate_percentile(percent) > limit) }
+  }
+
+  // The fit is the last resort, and its failure is never hidden.
+  claim before Summary.fit { Summary.firm_answer returned none }
+  claim if Summary.fit failed _ { fails }
+
+  if @count == 0 { fail :empty }
+  if limit.is_nan() { fail :limit_is_nan }
+  if @firm_answer(percent, limit) is some(answer) { return answer }
+  :estimate(@fit().estimate_percentile(percent) > limit)
+}
+
+fn Summary.firm_answer(self, percent: Percent, limit: F64) -> Answer? {
+  require @count > 0
+
+  // The percentile exceeds the limit if it and all the values after it do.
+  needed = @count - rank.rank_of(percent, @count) + 1
+  var bounds = @count_above_by_extremes(limit)
+  if bounds.reaches(needed) is some(exceeds) { return :extremes(exceeds) }
+
+  trusted = @moments()
+  for powers in 1..=trusted.trusted_powers() {
+    inequalities.narrow(edit bounds, trusted, @count, limit, powers)
+    if bounds.reaches(needed) is some(exceeds) { return :inequality(exceeds) }
+  }
+
+  none
 }
 
 // Bounds how many of the values are greater than the limit. It never uses a fitted curve.

@@ -229,3 +229,78 @@ test "a failed fit is reported" {
   expect Summary.of([1e15, 1e15 + 1.0, 1e15 + 5.0]).fit() fails :fit_failed(:no_trusted_powers)
   expect impossible_summary().fit() fails :fit_failed(:no_match(10))
 }
+
+fn ask_about_1_to_1000(percent: Percent, limit: F64) -> Answer {
+  Summary.of(List.filled_by(1000, at => F64(at + 1))).exceeds(percent, limit) catch problem {
+    panic("{problem}")
+  }
+}
+
+test ask_about_1_to_1000 {
+  50, 0.5      => :extremes(true)
+  50, 1000.0   => :extremes(false)
+  0, 1.0       => :extremes(false)
+  100, 999.9   => :extremes(true)
+  99.95, 999.9 => :extremes(true)  // This percentile is the largest value.
+  50, 1.0      => :inequality(true)
+  50, 200.0    => :inequality(true)
+  50, 800.0    => :inequality(false)
+  99, 900.0    => :inequality(true)
+  50, 495.0    => :estimate(true)
+  50, 505.0    => :estimate(false)
+}
+
+// The definition, worked out from the values themselves.
+fn true_percentile(values: [F64], percent: Int) -> F64 {
+  sorted = values.sorted_by(value => value)
+  for at, value in sorted {
+    if (at + 1) * 100 >= percent * sorted.size { return value }
+  }
+
+  panic("the largest value is at or above all of them")
+}
+
+test "a firm answer is right, and any other is the curve's" (sample: Sample, percent: u8) {
+  values = sample.values()
+  summary = merged(values)
+  whole = Int(percent) % 101
+  truth = true_percentile(values, whole)
+  for limit in limits_around(truth, values[0]) {
+    answer = summary.exceeds(whole_percent(whole), limit) catch problem {
+      expect problem == :fit_failed(:no_trusted_powers) and summary.trusted_powers() == 0
+      continue
+    }
+
+    match answer {
+      :extremes(exceeds) | :inequality(exceeds) => expect exceeds == (truth > limit)
+      :estimate(exceeds) => {
+        expect exceeds == (summary.fit().estimate_percentile(whole_percent(whole)) > limit)
+        bounds = summary.count_above(limit)
+        expect bounds.at_least < bounds.at_most
+      }
+    }
+  }
+}
+
+test "values that are mostly zero don't have a median above zero" {
+  summary = merged(List.filled_by(100, at => if at % 10 == 0 { 1.0 } else { 0.0 }))
+  expect summary.exceeds(50, 0.0) == :estimate(false)
+  expect summary.exceeds(50, 0.5) == :inequality(false)
+}
+
+test "a question fails for want of a fit only if it needs one" {
+  summary = Summary.of([1e15, 1e15 + 1.0, 1e15 + 5.0])
+  expect summary.exceeds(50, 0.0) == :extremes(true)
+  expect summary.exceeds(50, 1e15 + 2.0) fails :fit_failed(:no_trusted_powers)
+}
+
+test "a question with no answer is refused" {
+  expect Summary.new().exceeds(50, 0.0) fails :empty
+  expect Summary.of([1.0]).exceeds(50, F64.nan()) fails :limit_is_nan
+}
+
+test "a printed answer says how it was reached" {
+  expect "{Answer.extremes(true)}" == "yes (certain, by the extremes)"
+  expect "{Answer.inequality(false)}" == "no (certain, by an inequality)"
+  expect "{Answer.estimate(true)}" == "yes (an estimate, from the fitted curve)"
+}

@@ -15,6 +15,11 @@ import ./roots { real_roots }
 
 pub data CountBounds { at_least: Int, at_most: Int }
 
+// Whether the count is at least this many, or none if the bounds allow both.
+pub fn CountBounds.reaches(self, needed: Int) -> Bool? {
+  if @at_least >= needed { true } else if @at_most < needed { false } else { none }
+}
+
 // The ends of the range at which the polynomial meets the step.
 table Ends | has_low: Bool | has_high: Bool {
   neither  | false         | false
