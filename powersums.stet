@@ -2,6 +2,8 @@
 
 pub module
 
+import bytes { Bytes }
+
 import ./curve
 import ./numerics/entropy
 import ./numerics/inequalities
@@ -40,7 +42,13 @@ fn yes_or_no(is_yes: Bool) -> Str {
   if is_yes { "yes" } else { "no" }
 }
 
-pub type Problem = not_finite | too_many_values | empty | limit_is_nan | fit_failed(FitFailure)
+pub type Problem =
+  | not_finite
+  | too_many_values
+  | empty
+  | limit_is_nan
+  | inconsistent  // Only a summary that was read from damaged bytes can be.
+  | fit_failed(FitFailure)
 
 pub type FitFailure =
   | no_trusted_powers
@@ -53,6 +61,7 @@ pub Problem is Shown {
       :too_many_values => "the count of values doesn't fit in an Int"
       :empty => "the summary has no values"
       :limit_is_nan => "the limit is NaN"
+      :inconsistent => "the summary is damaged: no values have these sums"
       :fit_failed(:no_trusted_powers) => "the fit failed: rounding has spoiled every power"
       :fit_failed(:no_match(powers)) => "the fit failed: no curve was found for {powers} powers"
     }
@@ -70,11 +79,15 @@ pub type Summary {
   depth: Count,
 }
   claim @depth <= @count
+  claim if @count == 1 { @low == @high }
   claim if @count == 0 {
     @low == F64.infinity() and @high == -F64.infinity()
   } else {
     @low.is_finite() and @high.is_finite() and @low <= @high
   }
+
+// This lets a summary be stored, or sent to the program that merges it.
+pub Summary is Bytes
 
 pub fn Summary.new() -> Summary {
   claim result.count == 0
@@ -177,7 +190,7 @@ fn Summary.firm_answer(self, percent: Percent, limit: F64) -> Answer? {
 
   trusted = @moments()
   for powers in 1..=trusted.trusted_powers() {
-    inequalities.narrow(edit bounds, trusted, @count, limit, powers)
+    @narrow(edit bounds, trusted, limit, powers)
     if bounds.reaches(needed) is some(exceeds) { return :inequality(exceeds) }
   }
 
@@ -186,7 +199,8 @@ fn Summary.firm_answer(self, percent: Percent, limit: F64) -> Answer? {
 
 // Bounds how many of the values are greater than the limit. It never uses a fitted curve.
 pub fn Summary.count_above(self, limit: F64) -> CountBounds fails Problem {
-  claim fails == limit.is_nan()
+  claim if limit.is_nan() { fails :limit_is_nan } else { succeeds or fails :inconsistent }
+  claim if succeeds { 0 <= result.at_least <= result.at_most <= @count }
 
   if limit.is_nan() { fail :limit_is_nan }
   var bounds = @count_above_by_extremes(limit)
@@ -194,7 +208,7 @@ pub fn Summary.count_above(self, limit: F64) -> CountBounds fails Problem {
 
   trusted = @moments()
   for powers in 1..=trusted.trusted_powers() {
-    inequalities.narrow(edit bounds, trusted, @count, limit, powers)
+    @narrow(edit bounds, trusted, limit, powers)
     if bounds.at_least == bounds.at_most { break }
   }
 
@@ -231,6 +245,11 @@ fn Summary.count_above_by_extremes(self, limit: F64) -> CountBounds {
   if limit >= @high { return CountBounds { at_least: 0, at_most: 0 } }
   if limit < @low { return CountBounds { at_least: @count, at_most: @count } }
   CountBounds { at_least: 1, at_most: @count - 1 }
+}
+
+fn Summary.narrow(self, edit bounds: CountBounds, trusted: Moments, limit: F64, powers: Int) {
+  inequalities.narrow(edit bounds, trusted, @count, limit, powers)
+  if bounds.at_least > bounds.at_most { fail Problem.inconsistent }
 }
 
 fn Summary.moments(self) -> Moments {

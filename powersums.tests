@@ -1,4 +1,5 @@
 import big { Integer }
+import bytes
 import ./samples { Sample, Shape, draw }
 
 test "an empty summary has no extremes" {
@@ -303,4 +304,37 @@ test "a printed answer says how it was reached" {
   expect "{Answer.extremes(true)}" == "yes (certain, by the extremes)"
   expect "{Answer.inequality(false)}" == "no (certain, by an inequality)"
   expect "{Answer.estimate(true)}" == "yes (an estimate, from the fitted curve)"
+}
+
+test "a summary reads back from its bytes, even if its sums have overflowed" (sample: Sample) {
+  saved = bytes.encode(merged(sample.values()))
+  restored = bytes.try_decode<Summary>(saved) else panic("it was just written")
+  expect bytes.encode(restored) == saved
+  expect restored.count == sample.values().size and saved.size <= 160
+}
+
+test "bytes with impossible extremes are refused" {
+  var saved = bytes.encode(Summary.of([1.5, 2.5]))
+  at = saved.find_bytes(1.5.bits().le_bytes()) else panic("the smallest value is saved")
+  saved[at..at + 8].copy_from(9.5.bits().le_bytes())
+  expect bytes.try_decode<Summary>(saved) is none
+}
+
+test "sums that contradict each other are reported" {
+  var summary = Summary.of([0.0, 1.0, 5.0, 9.0, 10.0])
+  summary.sums[0] = 70.0  // The mean would be above the largest value.
+  expect summary.count_above(5.0) fails :inconsistent
+  expect summary.exceeds(50, 5.0) fails :inconsistent
+}
+
+test "a damaged sum never causes a panic" (sample: Sample, power: u8, factor: F64, limit: F64) {
+  var summary = merged(sample.values())
+  summary.sums[Int(power) % max_powers] *= factor
+  _ = summary.count_above(limit) catch problem { expect problem is :inconsistent | :limit_is_nan }
+  fitted = summary.fit() catch problem {
+    expect problem is :fit_failed(_)
+    return
+  }
+
+  expect fitted.min <= fitted.estimate_percentile(50) <= fitted.max
 }
