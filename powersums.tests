@@ -338,3 +338,20 @@ test "a damaged sum never causes a panic" (sample: Sample, power: u8, factor: F6
 
   expect fitted.min <= fitted.estimate_percentile(50) <= fitted.max
 }
+
+// Adding the same numbers again and again rounds the same way each time, so the errors pile up.
+test "the bounds hold when rounding has drifted through many merges" {
+  offset = each(0.0, 3.0, 1000.0)
+  group = [0.1, 0.3, 0.3, 0.7].map(value => value + offset)
+  one = Summary.of(group)
+  var total = Summary.new()
+  for _ in 0..200_000 { total.merge(one) }
+
+  for digits in 1..=15 {
+    gap = 0.1.powi(digits)
+    for limit in [group[1] - gap, group[1] + gap] {
+      bounds = total.count_above(limit)
+      expect bounds.at_least <= 200_000 * group.count(value => value > limit) <= bounds.at_most
+    }
+  }
+}

@@ -1,0 +1,37 @@
+// Times each call, on two million groups of five values.
+import random
+
+import powersums { Summary }
+
+// The work returns something to print, so that it can't be optimized away.
+fn time<E>(name: Str, calls: Int, work: fn() -> Text fails E) fails E {
+  start = Clock.monotonic()
+  outcome = work()
+  nanoseconds = (Clock.monotonic() - start).float_seconds() * 1e9 / F64(calls)
+  Console.print("{name.pad_end(12)}{nanoseconds.to_fixed(1).pad_start(10)} ns   {outcome}")
+}
+
+fn time_question(name: Str, summary: Summary, limit: F64) {
+  calls = 2000
+  time(name, calls, () => {
+    answers = List.filled_by(calls, at => summary.exceeds(99, limit + F64(at) * 1e-6))
+    "{answers[calls - 1]}"
+  })
+}
+
+fn main() {
+  var rng = random.new(1), groups = List<Summary>(), total = Summary.new()
+  values = List.filled_by(10_000_000, _ => 50.0 * (0.5 * rng.normal()).exp())
+  for group in values.chunks(5) { groups.push(Summary.of(group)) }
+
+  time("add", values.size, () => "{Summary.of(values).trusted_powers()} powers trusted")
+  time("merge", groups.size, () => {
+    for group in groups { total.merge(group) }
+    "{total.trusted_powers()} powers trusted"
+  })
+
+  time_question("extremes", total, 5000.0)
+  time_question("inequality", total, 600.0)
+  time_question("inequality", total, 220.0)
+  time_question("estimate", total, 165.0)
+}

@@ -1,0 +1,32 @@
+// Merges two million small groups, and compares the answers with the ten million values.
+import random
+
+import powersums { Percent, Summary }
+
+fn check(holds: Bool, what: Str) {
+  if not holds { panic("wrong: {what}") }
+}
+
+fn main() {
+  var rng = random.new(1)
+  values = List.filled_by(10_000_000, _ => 50.0 * (0.5 * rng.normal()).exp())
+  var total = Summary.new()
+  for group in values.chunks(5) { total.merge(Summary.of(group)) }
+
+  check(total.count == values.size, "the count")
+  check(total.min() == values.min() and total.max() == values.max(), "the extremes")
+
+  curve = total.fit()
+  percents: [Percent; 4] = [10, 50, 90, 99.9]
+  for percent in percents {
+    estimate = curve.estimate_percentile(percent)
+    above = values.count(value => value > estimate)
+    share_below = 1.0 - F64(above) / F64(values.size)
+    check((share_below - F64(percent.units) / 1e8).abs() < 0.01, "the estimate of p{percent}")
+
+    bounds = total.count_above(estimate)
+    check(bounds.at_least <= above <= bounds.at_most, "the bounds at p{percent}")
+  }
+
+  check(total.exceeds(99, 300.0) == :inequality(false), "a limit that's far above p99")
+}
