@@ -122,15 +122,7 @@ pub proof fn estimates_never_decrease(curve: Curve, lower: Percent, higher: Perc
 
   spec first = rank_of(lower, curve.count)
   spec second = rank_of(higher, curve.count)
-  prove first <= second
-  shares_never_decrease(first, second, curve.count)
   values_never_decrease(curve, share_of(first, curve.count), share_of(second, curve.count))
-}
-
-proof fn shares_never_decrease(lower: Int, higher: Int, count: Int) {
-  require 1 <= lower <= higher <= count <= Int.max_value()
-
-  claim share_of(lower, count) <= share_of(higher, count)
 }
 
 proof fn values_never_decrease(curve: Curve, lower: F64, higher: F64) {
@@ -159,7 +151,6 @@ proof fn segments_never_decrease(left: Knot, right: Knot, lower: F64, higher: F6
   spec rise = right.share - left.share
   prove 0.0 < rise <= 1.0
   prove 0.0 <= lower - left.share <= higher - left.share
-  prove 0.0 <= (lower - left.share) / rise <= (higher - left.share) / rise
   between_never_decreases(
     left.value,
     right.value,

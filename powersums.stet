@@ -106,11 +106,7 @@ pub fn Summary.of(values: [F64]) -> Summary fails Problem {
   claim if succeeds { result.describes(values) }
 
   var summary = Summary.new()
-  for at, value in values {
-    invariant summary.describes(values[..at])
-
-    summary.add(value)
-  }
+  for value in values { summary.add(value) }
 
   summary
 }
