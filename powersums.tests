@@ -1,5 +1,6 @@
 import big { Integer }
 import bytes
+import codec
 import ./samples { Sample, Shape, draw }
 
 test "an empty summary has no extremes" {
@@ -311,6 +312,25 @@ test "a summary reads back from its bytes, even if its sums have overflowed" (sa
   restored = bytes.try_decode<Summary>(saved) else panic("it was just written")
   expect bytes.encode(restored) == saved
   expect restored.count == sample.values().size and saved.size <= 160
+}
+
+// 900 zeros and the numbers 1 to 100, as the first version of this package saved them.
+fn waits_saved_by_version_1() -> Summary {
+  hex = "85d0259f602084e79b45e4e2000000000000000019e803e20000000000005940f10a0000000000ba"
+    + "b34000000000b8a614410000004032527841000080a4668dde410000ea9c4efd43420014a78576e7"
+    + "aa42300162977e7b12431d8d111bf1cb7943aa24275e443ae2433bedd2d0cf044a4419e803"
+  saved = codec.from_hex(hex) else panic("it's hex")
+  bytes.try_decode<Summary>(saved) else panic("an old summary doesn't open")
+}
+
+test "a summary that version 1 saved opens and merges" {
+  var summary = waits_saved_by_version_1()
+  expect summary.count == 1000 and summary.min() == 0.0 and summary.max() == 100.0
+  expect summary.count_above(0.0).at_least <= 100 <= summary.count_above(0.0).at_most
+
+  summary.merge(Summary.of(List.filled(10, 0.0)))
+  expect summary.count_above(0.0).at_least <= 100 <= summary.count_above(0.0).at_most
+  expect summary.exceeds(50, 0.0) is not :extremes(true) | :inequality(true)
 }
 
 test "bytes with impossible extremes are refused" {
