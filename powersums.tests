@@ -1,6 +1,7 @@
 import big { Integer }
 import bytes
 import codec
+import random
 import ./samples { Sample, Shape, draw }
 
 test "an empty summary has no extremes" {
@@ -288,6 +289,79 @@ test "values that are mostly zero don't have a median above zero" {
   summary = merged(List.filled_by(100, at => if at % 10 == 0 { 1.0 } else { 0.0 }))
   expect summary.exceeds(50, 0.0) == :estimate(false)
   expect summary.exceeds(50, 0.5) == :inequality(false)
+}
+
+fn one_to(last: Size) -> List<F64> { List.filled_by(last, at => F64(at + 1)) }
+
+fn waits() -> List<F64> { List.filled(900, 0.0) + one_to(100) }
+
+fn exactly(count: Int) -> CountBounds { CountBounds { at_least: count, at_most: count } }
+
+fn expect_exact_waits(summary: Summary) {
+  fitted = summary.fit()
+  expect fitted.estimate_percentile(50) == 0.0 and fitted.estimate_percentile(90) == 0.0
+  expect summary.exceeds(50, 0.0) == :extremes(false)
+  expect summary.exceeds(90, 0.0) == :extremes(false)
+  expect summary.exceeds(90.1, 0.0) == :extremes(true)
+  expect summary.count_above(0.0) == exactly(100)
+}
+
+test "waits that are mostly zero have a median of exactly zero" {
+  expect_exact_waits(Summary.of(waits()))
+}
+
+test "latencies that pile up on a timeout have high percentiles of exactly that" {
+  summary = Summary.of(one_to(900) + List.filled(100, 1000.0))
+  percents: [Percent; 2] = [90.1, 95]
+  for percent in percents {
+    expect summary.fit().estimate_percentile(percent) == 1000.0
+    expect summary.exceeds(percent, 999.9) == :extremes(true)
+  }
+
+  expect summary.count_above(999.9).at_least >= 100
+}
+
+test "the waits stay exact when they're shuffled, merged in any order and saved" {
+  var rng = random.new(each(0..4)), values = waits()
+  rng.shuffle(edit values)
+  var parts = List.filled(20, Summary.new())
+  for group in values.chunks(7) { parts.push(Summary.of(group)) }
+
+  while parts.size > 1 {
+    part = parts.swap_remove(rng.below(parts.size))
+    parts[rng.below(parts.size)].merge(part)
+  }
+
+  expect_exact_waits(parts[0])
+  restored = bytes.try_decode<Summary>(bytes.encode(parts[0])) else panic("it was just written")
+  expect_exact_waits(restored)
+}
+
+test "a new smallest value doesn't inherit the copies of the old one" {
+  var summary = Summary.of(waits())
+  summary.merge(Summary.of([-1.0]))
+  expect summary.fit().estimate_percentile(0.09) == -1.0
+  expect summary.count_above(-1.0) == exactly(1000)
+  expect summary.exceeds(50, -1.0) == :extremes(true)
+}
+
+test "a value near an extreme isn't a copy of it" {
+  summary = Summary.of([0.0] + List.filled(899, 1e-9) + one_to(100))
+  expect summary.exceeds(50, 0.0) == :extremes(true)
+  expect summary.count_above(0.0) == exactly(999)
+}
+
+test "the copies of an extreme settle a question when no power is trusted" {
+  summary = Summary.of((List.filled(6, 0.0) + [1.0, 2.0, 3.0, 5.0]).map(value => 1e15 + value))
+  expect summary.trusted_powers() == 0
+  expect summary.exceeds(50, 1e15) == :extremes(false)
+  expect summary.exceeds(80, 1e15 + 2.0) fails :fit_failed(:no_trusted_powers)
+}
+
+test "zero and minus zero are the same value" {
+  summary = Summary.of([0.0, -0.0, 0.0, 5.0])
+  expect summary.count_above(0.0) == exactly(1)
+  expect summary.exceeds(75, 0.0) == :extremes(false)
 }
 
 test "a question fails for want of a fit only if it needs one" {
