@@ -2,7 +2,7 @@ import big { Integer }
 import bytes
 import codec
 import random
-import ./samples { Sample, Shape, draw }
+import ./samples { Piled, Sample, Shape, draw }
 
 test "an empty summary has no extremes" {
   empty = Summary.new()
@@ -362,6 +362,20 @@ test "zero and minus zero are the same value" {
   summary = Summary.of([0.0, -0.0, 0.0, 5.0])
   expect summary.count_above(0.0) == exactly(1)
   expect summary.exceeds(75, 0.0) == :extremes(false)
+}
+
+test "the extremes settle a percentile that's one of them, and bounds stay right" (piled: Piled) {
+  values = piled.values()
+  summary = merged(values)
+  for whole in 0..=100 by 10 {
+    truth = true_percentile(values, whole)
+    for limit in limits_around(truth, values[0]) {
+      expect_true_bounds(summary, values, limit)
+      if truth == values.min() or truth == values.max() {
+        expect summary.exceeds(whole_percent(whole), limit) == :extremes(truth > limit)
+      }
+    }
+  }
 }
 
 test "a question fails for want of a fit only if it needs one" {

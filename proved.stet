@@ -1,5 +1,5 @@
 // Laws about several calls. This file is only here for its proofs, and users can't import it.
-import ./powersums { Percent, Summary }
+import ./powersums { Answer, CountBounds, Percent, Summary }
 
 pub fn add_keeps_exact(edit summary: Summary, values: [F64], value: F64) {
   claim if succeeds and (old summary).describes(values) { summary.describes(values + [value]) }
@@ -27,4 +27,66 @@ pub fn extremes_are_right(summary: Summary, values: [F64], percent: Percent, lim
   }
 
   if summary.exceeds(percent, limit) is :extremes(exceeds) { exceeds } else { none }
+}
+
+// Whether the value is the smallest that at least that percent of the values are at or below.
+spec fn is_percentile(value: F64, values: [F64], percent: Percent) -> Bool {
+  below = values.count(other => other < value)
+  (below == 0 or below * 100_000_000 < percent.units * values.size)
+    and not truly_exceeds(values, percent, value)
+}
+
+spec fn is_extreme(value: F64, summary: Summary) -> Bool {
+  summary.min() == value or summary.max() == value
+}
+
+pub fn extreme_percentiles_are_exact(
+  summary: Summary,
+  values: [F64],
+  percent: Percent,
+  truth: F64,
+) -> F64 {
+  claim if succeeds
+      and summary.describes(values)
+      and is_percentile(truth, values, percent)
+      and is_extreme(truth, summary) {
+    result == truth
+  }
+
+  summary.fit().estimate_percentile(percent)
+}
+
+pub fn extreme_percentiles_are_certain(
+  summary: Summary,
+  values: [F64],
+  percent: Percent,
+  truth: F64,
+  limit: F64,
+) -> Answer {
+  claim if not limit.is_nan()
+      and summary.describes(values)
+      and is_percentile(truth, values, percent)
+      and is_extreme(truth, summary) {
+    succeeds and result == :extremes(truth > limit)
+  }
+
+  summary.exceeds(percent, limit)
+}
+
+pub fn bounds_count_the_extremes(summary: Summary, values: [F64], limit: F64) -> CountBounds {
+  claim if summary.describes(values) and summary.min() == limit {
+    succeeds
+      and result.at_least == values.count(value => value > limit)
+      and result.at_most == result.at_least
+  }
+
+  claim if succeeds
+      and summary.describes(values)
+      and (summary.min(), summary.max()) is (some(least), some(greatest))
+      and least <= limit < greatest {
+    result.at_least >= values.count(value => value == greatest)
+      and result.at_most <= values.count(value => value != least)
+  }
+
+  summary.count_above(limit)
 }

@@ -46,3 +46,16 @@ pub fn Sample.values(self) -> List<F64> {
   drawn = draw(@shape, 1 + Int(@extra_values), @seed)
   drawn.map(value => value * @placement.scale + @placement.offset)
 }
+
+// The sample's values with more copies of its smallest and its largest, in any order.
+pub data Piled { sample: Sample, more_lows: u8, more_highs: u8 }
+
+pub fn Piled.values(self) -> List<F64> {
+  var values = @sample.values(), rng = random.new(@sample.seed)
+  low = values.min() else panic("a sample has values")
+  high = values.max() else panic("a sample has values")
+  values.grow_by(@more_lows, low)
+  values.grow_by(@more_highs, high)
+  rng.shuffle(edit values)
+  values
+}
