@@ -1,25 +1,26 @@
 # Notes
 
 ## Open questions about the spec
-- **Which percentile?** SPEC.md doesn't define one. This uses the nearest rank, with no interpolation, so a percentile is always one of the values. "Exceeds" means strictly greater.
-- **Should a failed fit be retried with fewer powers?** It isn't, since that would hide the failure. The caller can ask for it.
-- **Should there be sums of logarithms too?** They would help with values that span many orders of magnitude. SPEC.md names only powers, so the caller takes logarithms if it wants them.
+None.
 
 ## Rules that must always hold
 1. My count, my smallest value and my largest value are exact, however the summaries were merged.
-2. A firm answer or bound is never wrong, even after rounding.
+2. A certain answer or bound is never wrong, even after rounding.
 3. A higher percentile is never estimated below a lower one, and no estimate is outside the range of my values.
 4. An answer that rests on the fitted curve is labeled as an estimate, and the curve is only fitted when nothing cheaper settles the question.
 5. If no curve was found that matches the sums, I'm told so, and get no guess.
 6. A power that rounding has spoiled is never used.
+7. A percentile that's my smallest or largest value is given exactly, however my summaries were merged. Only summaries that were saved before copies were counted are let off.
 
 ## Other rules
+- A percentile is by nearest rank, with no interpolation. "Exceeds" means strictly greater.
+- A failed fit isn't retried with fewer powers, unless the caller asks. There are no sums of logarithms.
 - "Smoothest" means the most entropy, between the smallest and the largest value.
 - A power is dropped, with all those above it, once the worst case of its rounding passes 0.0001 on a scale from -1 to 1.
 - That worst case grows with the longest chain of additions, so a tree of merges can keep more powers than merging one at a time. The order of merges can change an estimate or a method, but never makes a firm answer wrong.
-- With no trusted power, a fit fails with `:no_trusted_powers`, and doesn't guess a flat curve. If all the values are the same, no power is trusted or needed, and the fit is that value.
-- The 0th percentile is the smallest value. A curve gives the exact value for any percentile that's the smallest or the largest.
-- The curve treats anything within a millionth of the range of an extreme as that extreme, so values that are mostly zero have an estimated median of zero.
+- With no trusted power, a fit fails with `:no_trusted_powers`, and doesn't guess a flat curve, so there are no estimates. The extremes still answer the questions that they settle. If all the values are the same, no power is trusted or needed, and the fit is that value.
+- The 0th percentile is the smallest value.
+- The curve treats anything within a millionth of the range of an extreme as that extreme.
 - An empty summary has no extremes, and `exceeds`, `share_above` and `fit` fail with `:empty`. Its `count_above` is 0.
 - A limit may be infinite. One that's NaN fails with `:limit_is_nan`.
 - If a damaged summary's bounds contradict each other, the call fails with `:inconsistent`.

@@ -1,4 +1,5 @@
 // A fitted distribution, and the percentiles that it estimates.
+import ./copies { Copies }
 import ./numerics/entropy { Histogram, tolerance }
 import ./rank { Percent, rank_of }
 
@@ -11,9 +12,14 @@ pub type Curve {
   pub readonly count: Int,
   pub readonly min: F64,
   pub readonly max: F64,
+  // How many of the values are known to equal each extreme.
+  min_copies: Int,
+  max_copies: Int,
   knots: List<Knot>,
 }
   where count >= 1
+    and min_copies >= 1
+    and max_copies >= 1
     and min.is_finite()
     and max.is_finite()
     and min <= max
@@ -24,7 +30,15 @@ pub type Curve {
 
 // The curve for values that are all the same.
 internal fn Curve.point(count: Int, value: F64) -> Curve {
-  Curve { powers: 0, count, min: value, max: value, knots: [] }
+  Curve {
+    powers: 0,
+    count,
+    min: value,
+    max: value,
+    min_copies: count,
+    max_copies: count,
+    knots: [],
+  }
 }
 
 // Stretches a histogram on -1..1 to cover low..high.
@@ -34,6 +48,8 @@ internal fn Curve.stretch(
   count: Int,
   low: F64,
   high: F64,
+  low_copies: Copies,
+  high_copies: Copies,
 ) -> Curve {
   var knots: List<Knot> = [Knot { value: low, share: 0.0 }], total = 0.0
   for at, share in histogram.shares {
@@ -44,7 +60,15 @@ internal fn Curve.stretch(
     knots.push(Knot { value, share: min(total, 1.0) })
   }
 
-  Curve { powers, count, min: low, max: high, knots }
+  Curve {
+    powers,
+    count,
+    min: low,
+    max: high,
+    min_copies: low_copies.at_least(),
+    max_copies: high_copies.at_least(),
+    knots,
+  }
 }
 
 // Many values that equal an extreme, such as zeros, are fitted as a spike beside it. The fit can't
@@ -58,8 +82,8 @@ pub fn Curve.estimate_percentile(self, percent: Percent) -> F64 {
   claim @min <= result <= @max
 
   rank = rank_of(percent, @count)
-  if rank == 1 { return @min }
-  if rank == @count { return @max }
+  if rank <= @min_copies { return @min }
+  if rank > @count - @max_copies { return @max }
 
   @value_at(share_of(rank, @count))
 }

@@ -4,6 +4,7 @@ pub module
 
 import bytes { Bytes }
 
+import ./copies { Copies, uncounted }
 import ./curve
 import ./numerics/entropy
 import ./numerics/inequalities
@@ -73,6 +74,10 @@ pub type Summary {
   // These are infinite while the summary is empty, so that any value replaces them.
   low: F64,
   high: F64,
+  // The defaults are for summaries that were saved without these. A new version of the type
+  // wouldn't do, since a version isn't always written when a summary is inside a user's own type.
+  low_copies: Copies = uncounted,
+  high_copies: Copies = uncounted,
   // sums[0] adds up the values, sums[1] their squares, and so on. A sum may have overflowed.
   sums: [F64; max_powers],
   // The most additions that any one term of a sum has been through, which bounds its rounding.
@@ -85,17 +90,21 @@ pub type Summary {
   } else {
     @low.is_finite() and @high.is_finite() and @low <= @high
   }
+  claim 0 <= @low_copies.counted <= @count and 0 <= @high_copies.counted <= @count
+  claim if @low < @high { @low_copies.at_least() + @high_copies.at_least() <= @count }
 
 // This lets a summary be stored, or sent to the program that merges it.
 pub Summary is Bytes
 
 pub fn Summary.new() -> Summary {
-  claim result.count == 0
+  claim result.count == 0 and result.describes([])
 
   Summary {
     count: 0,
     low: F64.infinity(),
     high: -F64.infinity(),
+    low_copies: Copies.exactly(0),
+    high_copies: Copies.exactly(0),
     sums: [0.0; max_powers],
     depth: 0,
   }
@@ -126,6 +135,8 @@ pub fn Summary.add(edit self, value: F64) fails Problem {
   if not value.is_finite() { fail :not_finite }
   @count = @count.checked_add(1) else fail :too_many_values
   @depth += 1
+  @low_copies = @low_copies.only_if(@low <= value).plus(Copies.exactly(Int(value <= @low)))
+  @high_copies = @high_copies.only_if(@high >= value).plus(Copies.exactly(Int(value >= @high)))
   @low = min(@low, value)
   @high = max(@high, value)
 
@@ -146,6 +157,10 @@ pub fn Summary.merge(edit self, other: Summary) fails Problem {
   // Adding an empty summary's zeros rounds nothing.
   @depth = max(@depth, other.depth) + Int(@count > 0 and other.count > 0)
   @count = count
+  @low_copies =
+    @low_copies.only_if(@low <= other.low).plus(other.low_copies.only_if(other.low <= @low))
+  @high_copies =
+    @high_copies.only_if(@high >= other.high).plus(other.high_copies.only_if(other.high >= @high))
   @low = min(@low, other.low)
   @high = max(@high, other.high)
   for k in 0..max_powers { @sums[k] += other.sums[k] }
@@ -234,13 +249,16 @@ pub fn Summary.fit(self, most_powers: Powers = max_powers) -> Curve fails Proble
   if powers == 0 { fail :fit_failed(:no_trusted_powers) }
 
   histogram = entropy.fit(trusted.chebyshev[1..=powers]) else fail :fit_failed(:no_match(powers))
-  Curve.stretch(histogram, powers, @count, @low, @high)
+  Curve.stretch(histogram, powers, @count, @low, @high, @low_copies, @high_copies)
 }
 
 fn Summary.count_above_by_extremes(self, limit: F64) -> CountBounds {
   if limit >= @high { return CountBounds { at_least: 0, at_most: 0 } }
   if limit < @low { return CountBounds { at_least: @count, at_most: @count } }
-  CountBounds { at_least: 1, at_most: @count - 1 }
+
+  at_most = @count - @low_copies.at_least()
+  if limit == @low and @low_copies.is_exact { return CountBounds { at_least: at_most, at_most } }
+  CountBounds { at_least: @high_copies.at_least(), at_most }
 }
 
 fn Summary.narrow(self, edit bounds: CountBounds, trusted: Moments, limit: F64, powers: Int) {
@@ -252,13 +270,21 @@ fn Summary.moments(self) -> Moments {
   Moments.of(Sums { count: @count, low: @low, high: @high, powers: @sums, depth: @depth })
 }
 
-// Whether the count and the extremes are exactly those of the values.
+// Whether the count, the extremes and how often each occurs are exactly those of the values.
 pub spec fn Summary.describes(self, values: [F64]) -> Bool {
-  @count == values.size and match (@min(), @max()) {
-    (some(least), some(greatest)) => (every value in values { least <= value <= greatest })
-      and (any value in values { value == least })
-      and (any value in values { value == greatest })
-    (none, none) => values.size == 0
-    else => false
-  }
+  @agrees_with(values) and @low_copies.is_exact and @high_copies.is_exact
+}
+
+// The same, except that some copies may be uncounted, as in a summary that was saved without them.
+pub spec fn Summary.agrees_with(self, values: [F64]) -> Bool {
+  @count == values.size
+    and @low_copies.agrees_with(values, @low)
+    and @high_copies.agrees_with(values, @high)
+    and match (@min(), @max()) {
+      (some(least), some(greatest)) => (every value in values { least <= value <= greatest })
+        and (any value in values { value == least })
+        and (any value in values { value == greatest })
+      (none, none) => values.size == 0
+      else => false
+    }
 }

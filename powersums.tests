@@ -1,5 +1,5 @@
 import big { Integer }
-import bytes
+import bytes { Bytes }
 import codec
 import random
 import ./samples { Piled, Sample, Shape, draw }
@@ -245,7 +245,8 @@ test ask_about_1_to_1000 {
   0, 1.0       => :extremes(false)
   100, 999.9   => :extremes(true)
   99.95, 999.9 => :extremes(true)  // This percentile is the largest value.
-  50, 1.0      => :inequality(true)
+  50, 1.0      => :extremes(true)  // Only one value is at the limit.
+  50, 1.5      => :inequality(true)
   50, 200.0    => :inequality(true)
   50, 800.0    => :inequality(false)
   99, 900.0    => :inequality(true)
@@ -287,8 +288,8 @@ test "a firm answer is right, and any other is the curve's" (sample: Sample, per
 
 test "values that are mostly zero don't have a median above zero" {
   summary = merged(List.filled_by(100, at => if at % 10 == 0 { 1.0 } else { 0.0 }))
-  expect summary.exceeds(50, 0.0) == :estimate(false)
-  expect summary.exceeds(50, 0.5) == :inequality(false)
+  expect summary.exceeds(50, 0.0) == :extremes(false)
+  expect summary.exceeds(50, 0.5) == :extremes(false)
 }
 
 fn one_to(last: Size) -> List<F64> { List.filled_by(last, at => F64(at + 1)) }
@@ -419,6 +420,58 @@ test "a summary that version 1 saved opens and merges" {
   summary.merge(Summary.of(List.filled(10, 0.0)))
   expect summary.count_above(0.0).at_least <= 100 <= summary.count_above(0.0).at_most
   expect summary.exceeds(50, 0.0) is not :extremes(true) | :inequality(true)
+}
+
+data Version1 is Bytes { count: Int, low: F64, high: F64, sums: [F64; max_powers], depth: Int }
+
+// Saves the summary with the fields that version 1 had, and opens it again.
+fn through_version_1(summary: Summary) -> Summary {
+  Summary { count, low, high, sums, depth, .. } = summary
+  saved = bytes.encode(Version1 { count, low, high, sums, depth })
+  bytes.try_decode<Summary>(saved) else panic("an old summary doesn't open")
+}
+
+// With so few values, the groups often share an extreme.
+data Group { values: List<Few>, is_old: Bool }
+
+table Few    | value: F64 {
+  minus_one  | -1.0
+  minus_zero | -0.0
+  zero       | 0.0
+  tiny       | 1e-9
+  five       | 5.0
+}
+
+test "firm answers stay right when old and new summaries are merged" (groups: List<Group>) {
+  var total = Summary.new(), all = List<F64>(), old_values = List<F64>()
+  for group in groups {
+    values = group.values.map(few => few.value)
+    total.merge(if group.is_old { through_version_1(merged(values)) } else { merged(values) })
+    all.extend(values)
+    if group.is_old { old_values.extend(values) }
+  }
+
+  low = all.min() else return
+  for few in Few.all {
+    expect_true_bounds(total, all, few.value)
+    for whole in 0..=100 by 25 {
+      if total.firm_answer(whole_percent(whole), few.value) is some(answer) {
+        truth = true_percentile(all, whole) > few.value
+        expect answer == :extremes(truth) or answer == :inequality(truth)
+      }
+    }
+  }
+
+  if not old_values.has(low) {
+    expect total.count_above(low) == exactly(all.count(value => value > low))
+  }
+}
+
+test "bytes with more copies of the extremes than values are refused" {
+  var saved = bytes.encode(Summary.of(List.filled(77, 1.5) + List.filled(99, 2.5)))
+  at = saved.find_bytes([24, 77]) else panic("the copies of the smallest value are saved")
+  saved[at + 1] = 78
+  expect bytes.try_decode<Summary>(saved) is none
 }
 
 test "bytes with impossible extremes are refused" {

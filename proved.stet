@@ -3,6 +3,7 @@ import ./powersums { Answer, CountBounds, Percent, Summary }
 
 pub fn add_keeps_exact(edit summary: Summary, values: [F64], value: F64) {
   claim if succeeds and (old summary).describes(values) { summary.describes(values + [value]) }
+  claim if succeeds and (old summary).agrees_with(values) { summary.agrees_with(values + [value]) }
 
   summary.add(value)
 }
@@ -10,6 +11,10 @@ pub fn add_keeps_exact(edit summary: Summary, values: [F64], value: F64) {
 pub fn merge_keeps_exact(edit summary: Summary, values: [F64], other: Summary, others: [F64]) {
   claim if succeeds and (old summary).describes(values) and other.describes(others) {
     summary.describes(values + others)
+  }
+
+  claim if succeeds and (old summary).agrees_with(values) and other.agrees_with(others) {
+    summary.agrees_with(values + others)
   }
 
   summary.merge(other)
@@ -22,7 +27,7 @@ spec fn truly_exceeds(values: [F64], percent: Percent, limit: F64) -> Bool {
 }
 
 pub fn extremes_are_right(summary: Summary, values: [F64], percent: Percent, limit: F64) -> Bool? {
-  claim if succeeds and summary.describes(values) and result is some(exceeds) {
+  claim if succeeds and summary.agrees_with(values) and result is some(exceeds) {
     exceeds == truly_exceeds(values, percent, limit)
   }
 
@@ -40,6 +45,18 @@ spec fn is_extreme(value: F64, summary: Summary) -> Bool {
   summary.min() == value or summary.max() == value
 }
 
+proof fn counts_at_an_extreme(values: [F64], extreme: F64) {
+  spec copies = values.count(value => value == extreme)
+
+  claim if every value in values { extreme <= value } {
+    values.count(value => value <= extreme) == copies
+  }
+
+  claim if every value in values { value <= extreme } {
+    values.count(value => value < extreme) == values.size - copies
+  }
+}
+
 pub fn extreme_percentiles_are_exact(
   summary: Summary,
   values: [F64],
@@ -53,6 +70,7 @@ pub fn extreme_percentiles_are_exact(
     result == truth
   }
 
+  proof counts_at_an_extreme(values, truth)
   summary.fit().estimate_percentile(percent)
 }
 
@@ -70,6 +88,7 @@ pub fn extreme_percentiles_are_certain(
     succeeds and result == :extremes(truth > limit)
   }
 
+  proof counts_at_an_extreme(values, truth)
   summary.exceeds(percent, limit)
 }
 
