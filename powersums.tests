@@ -352,6 +352,13 @@ test "a value near an extreme isn't a copy of it" {
   expect summary.count_above(0.0) == exactly(999)
 }
 
+test "a pile near an extreme isn't estimated as that extreme" {
+  sign = each(1.0, -1.0)
+  gap = each(1e-7, 1e-9, 1e-12)
+  values = ([0.0] + List.filled(899, gap) + List.filled(100, 1.0)).map(value => sign * value)
+  expect 0.0 < sign * Summary.of(values).fit().estimate_percentile(50) < 1e-6
+}
+
 test "the copies of an extreme settle a question when no power is trusted" {
   summary = Summary.of((List.filled(6, 0.0) + [1.0, 2.0, 3.0, 5.0]).map(value => 1e15 + value))
   expect summary.trusted_powers() == 0
@@ -429,6 +436,12 @@ fn through_version_1(summary: Summary) -> Summary {
   Summary { count, low, high, sums, depth, .. } = summary
   saved = bytes.encode(Version1 { count, low, high, sums, depth })
   bytes.try_decode<Summary>(saved) else panic("an old summary doesn't open")
+}
+
+test "an old summary still has a spike beside an extreme estimated as that extreme" {
+  sign = each(1.0, -1.0)
+  summary = through_version_1(Summary.of(List.filled(90, 0.0) + List.filled(10, sign)))
+  expect summary.fit().estimate_percentile(50) == 0.0
 }
 
 // With so few values, the groups often share an extreme.
