@@ -359,6 +359,25 @@ test "a pile near an extreme isn't estimated as that extreme" {
   expect 0.0 < sign * Summary.of(values).fit().estimate_percentile(50) < 1e-6
 }
 
+type Digits = Int where 1 <= it <= 12
+
+test "an estimate is an extreme exactly when the percentile is" (
+  copies: u8,
+  near: u8,
+  far: u8,
+  digits: Digits,
+  is_negated: Bool,
+) {
+  sizes = List.filled(1 + Int(copies), 0.0) + List.filled(near, 0.1.powi(digits)) + one_to(far)
+  values = sizes.map(size => if is_negated { -size } else { size })
+  fitted = merged(values).fit()
+  for whole in 0..=100 by 5 {
+    estimate = fitted.estimate_percentile(whole_percent(whole))
+    truth = true_percentile(values, whole)
+    for extreme in [fitted.min, fitted.max] { expect (estimate == extreme) == (truth == extreme) }
+  }
+}
+
 test "the copies of an extreme settle a question when no power is trusted" {
   summary = Summary.of((List.filled(6, 0.0) + [1.0, 2.0, 3.0, 5.0]).map(value => 1e15 + value))
   expect summary.trusted_powers() == 0
