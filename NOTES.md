@@ -20,7 +20,7 @@ None.
 - That worst case grows with the longest chain of additions, so a tree of merges can keep more powers than merging one at a time. The order of merges can change an estimate or a method, but never makes a firm answer wrong.
 - With no trusted power, a fit fails with `:no_trusted_powers`, and doesn't guess a flat curve, so there are no estimates. The extremes still answer the questions that they settle. If all the values are the same, no power is trusted or needed, and the fit is that value.
 - The 0th percentile is the smallest value.
-- The curve treats anything within a millionth of the range of an extreme as that extreme.
+- If an extreme's copies weren't all counted, as in an old summary, the curve treats anything within a millionth of the range of it as that extreme.
 - An empty summary has no extremes, and `exceeds`, `share_above` and `fit` fail with `:empty`. Its `count_above` is 0.
 - A limit may be infinite. One that's NaN fails with `:limit_is_nan`.
 - If a damaged summary's bounds contradict each other, the call fails with `:inconsistent`.

@@ -54,7 +54,8 @@ internal fn Curve.stretch(
   var knots: List<Knot> = [Knot { value: low, share: 0.0 }], total = 0.0
   for at, share in histogram.shares {
     total += share
-    value = between(low, high, snap_to_ends((histogram.edges[at + 1] + 1.0) / 2.0))
+    part = (histogram.edges[at + 1] + 1.0) / 2.0
+    value = between(low, high, snap_to_uncounted_ends(part, low_copies, high_copies))
 
     // Rounding can take the total just past 1.
     knots.push(Knot { value, share: min(total, 1.0) })
@@ -71,10 +72,12 @@ internal fn Curve.stretch(
   }
 }
 
-// Many values that equal an extreme, such as zeros, are fitted as a spike beside it. The fit can't
-// tell the two apart, and the extreme is known to be a real value.
-fn snap_to_ends(part: F64) -> F64 {
-  if part < tolerance / 2.0 { 0.0 } else if part > 1.0 - tolerance / 2.0 { 1.0 } else { part }
+// Many values that equal an extreme, such as zeros, are fitted as a spike beside it. If its copies
+// weren't all counted, nothing tells the two apart, and the extreme is known to be a real value.
+fn snap_to_uncounted_ends(part: F64, low_copies: Copies, high_copies: Copies) -> F64 {
+  if not low_copies.is_exact and part < tolerance / 2.0 { return 0.0 }
+  if not high_copies.is_exact and part > 1.0 - tolerance / 2.0 { return 1.0 }
+  part
 }
 
 // Estimates a percentile. The ones that are the smallest or the largest value are exact.
