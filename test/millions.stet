@@ -29,4 +29,23 @@ fn main() {
   }
 
   check(total.exceeds(99, 300.0) == :inequality(false), "a limit that's far above p99")
+  check_piles(values)
+}
+
+// Cutting the values off at 50 and 100 piles up half of them on one, and 8% on the other.
+fn check_piles(values: [F64]) {
+  var total = Summary.new()
+  for group in values.chunks(5) {
+    total.merge(Summary.of(group.map(ms => ms.clamp(50.0, 100.0))))
+  }
+
+  curve = total.fit()
+  check(curve.estimate_percentile(49) == 50.0, "a percentile that's the smallest value")
+  check(curve.estimate_percentile(92) == 100.0, "a percentile that's the largest value")
+  check(total.exceeds(49, 50.0) == :extremes(false), "a question about the smallest value")
+  check(total.exceeds(92, 99.999) == :extremes(true), "a question about the largest value")
+
+  above = values.count(value => value > 50.0)
+  bounds = total.count_above(50.0)
+  check(bounds.at_least == above and bounds.at_most == above, "the count above the smallest value")
 }
