@@ -59,3 +59,16 @@ pub fn Piled.values(self) -> List<F64> {
   rng.shuffle(edit values)
   values
 }
+
+// The kinds of row in a latency report.
+pub type Latencies = smooth | with_timeouts | mostly_zero
+
+pub fn Latencies.draw(self, count: Size, seed: Int) -> List<F64> {
+  var rng = random.new(seed)
+  median = 20.0 + 40.0 * rng.float()
+  List.filled_by(count, at => match self {
+    :with_timeouts if at % 1000 == 0 => 30_000.0
+    :mostly_zero if rng.chance(0.8) => 0.0
+    else => median * (0.6 * rng.normal()).exp()
+  })
+}

@@ -1,4 +1,5 @@
-import ../samples { Shape, draw }
+import ../plain/entropy as plain
+import ../samples { Latencies, Shape, draw }
 
 fn chebyshev(k: Int, u: F64) -> F64 { (F64(k) * u.acos()).cos() }
 
@@ -52,4 +53,30 @@ test "means that no distribution has are not fitted" {
   expect fit([Ball.exact(1.5)]) is none
   expect fit([Ball.exact(0.5), Ball.exact(-0.9)]) is none  // The variance would be negative.
   expect fit([Ball.exact(F64.nan())]) is none
+}
+
+fn expect_plain_fit(targets: [Ball]) {
+  fitted = fit(targets).map(found => (found.edges, found.shares))
+  expect fitted == plain.fit(targets).map(found => (found.edges, found.shares))
+}
+
+test "latencies get the plain fit's histogram" {
+  expect_plain_fit(targets_of(each(Latencies.all).draw(2000, each(1..=3))))
+}
+
+type Powers = Int where 0 <= it <= max_powers
+
+test "any values get the plain fit's histogram" (
+  shape: Shape,
+  count: u8,
+  seed: u16,
+  powers: Powers,
+  radius: u8,
+) {
+  exact = targets_of(draw(shape, 2 + Int(count), seed)).first_items(max_powers - powers)
+  expect_plain_fit(exact.map(target => Ball { ..target, radius: F64(radius) * 1e-7 }))
+}
+
+test "any means at all get the plain fit's answer" (means: List<F64>) {
+  expect_plain_fit(means.first_items(max_powers).map(mean => Ball.exact(mean)))
 }
