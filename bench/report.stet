@@ -62,7 +62,9 @@ fn merge_into_rows(groups: [Summary]) -> List<Summary> {
 
 fn describe(row: Summary) -> Text {
   var line = "{row.count}"
-  for question in questions { line.add(" | {row.exceeds(question.percent, question.limit_ms)}") }
+  for question in questions {
+    line.add(" | {row.exceeds(question.percent, question.limit_ms)}")
+  }
 
   slow = row.share_above(200.0)
   line.add(" | {slow.at_least} to {slow.at_most}")
