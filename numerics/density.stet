@@ -1,6 +1,6 @@
 // The histogram that some weights give. Every sum over its cells is added from left to right, so
 // the results don't depend on the width of a vector.
-import ./linear { Matrix, Vector, dot }
+import ./linear { Vector, dot }
 import ./mesh { Mesh, lanes, open_gaps }
 import ./moments { max_powers }
 
@@ -9,9 +9,6 @@ const least_level = -200.0
 
 const least_cell_width = 1e-13
 
-// A cell that has a share of the histogram.
-data Part { share: F64, slot: u32 }
-
 // Its lists are reused from one step to the next.
 pub type Density {
   pub readonly weights: Vector = [0.0; max_powers],
@@ -19,11 +16,10 @@ pub type Density {
   levels: List<F64> = [],
   peak: F64 = 0.0,
   // A cell's share is its mass over the total.
-  masses: List<F64> = [],
-  total: F64 = 0.0,
+  pub readonly masses: List<F64> = [],
+  pub readonly total: F64 = 0.0,
   // The first cell of each row that has any mass, or that comes just before a cell that does.
-  live_rows: List<Size> = [],
-  parts: List<Part> = [],
+  pub readonly live_rows: List<Size> = [],
   coarse_cells: List<Size> = [],
 }
 
@@ -194,69 +190,4 @@ fn Density.split_masses(edit self, mesh: Mesh, old_size: Size) -> Bool {
   find_live_rows(@masses[..=end], edit @live_rows, mass => mass != 0.0)
   @total = sum_of_rows(@masses, @live_rows)
   true
-}
-
-// Returns how far each of the histogram's means is from its target. It also lists the parts.
-pub simd fn Density.misses(edit self, mesh: Mesh) -> Vector {
-  @parts.grow_to(@live_rows.size * lanes, Part { share: 0.0, slot: 0 })
-  total = @total
-  var first = [0.0; 4], second = [0.0; 4], third = [0.0; 2], found = 0
-  for at in @live_rows {
-    (masses, slots) = (@masses[at..at + lanes], mesh.slots[at..at + lanes])
-    for lane in 0..lanes {
-      share = masses[lane] / total
-      offsets = mesh.offsets[slots[lane]]
-      for k in 0..4 { first[k] += share * offsets[k] }
-      for k in 0..4 { second[k] += share * offsets[4 + k] }
-      for k in 0..2 { third[k] += share * offsets[8 + k] }
-      @parts[found] = Part { share, slot: slots[lane] }
-      found += Int(share != 0.0)
-    }
-  }
-
-  @parts.truncate(found)
-  var misses = [0.0; max_powers]
-  for k in 0..4 { misses[k] = first[k] }
-  for k in 0..4 { misses[4 + k] = second[k] }
-  for k in 0..2 { misses[8 + k] = third[k] }
-  misses
-}
-
-const rest = max_powers - lanes
-
-// This has to follow a call of misses.
-pub simd fn Density.covariance(self, mesh: Mesh, misses: Vector) -> Matrix {
-  var left = [[0.0; lanes]; max_powers], right = [[0.0; lanes]; rest], corner = [[0.0; rest]; rest]
-  for part in @parts {
-    offsets = mesh.offsets[part.slot]
-    var head = [0.0; lanes]
-    var tail = [0.0; rest]
-    var weighted = [0.0; lanes]
-    var weighted_tail = [0.0; rest]
-    for k in 0..lanes { head[k] = offsets[k] - misses[k] }
-    for k in 0..rest { tail[k] = offsets[lanes + k] - misses[lanes + k] }
-    for k in 0..lanes { weighted[k] = part.share * head[k] }
-    for k in 0..rest { weighted_tail[k] = part.share * tail[k] }
-    for row in 0..lanes {
-      for k in 0..lanes { left[row][k] += weighted[row] * head[k] }
-    }
-
-    for row in 0..rest {
-      for k in 0..lanes { left[lanes + row][k] += weighted_tail[row] * head[k] }
-      for k in 0..lanes { right[row][k] += weighted[k] * tail[row] }
-      for k in 0..rest { corner[row][k] += weighted_tail[row] * tail[k] }
-    }
-  }
-
-  var covariance = [[0.0; max_powers]; max_powers]
-  for row in 0..max_powers {
-    for k in 0..lanes { covariance[row][k] = left[row][k] }
-  }
-
-  for row in 0..rest {
-    for k in 0..lanes { covariance[k][lanes + row] = right[row][k] }
-    for k in 0..rest { covariance[lanes + row][lanes + k] = corner[row][k] }
-  }
-
-  covariance
 }

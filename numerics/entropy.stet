@@ -10,6 +10,7 @@ import ./density { Density }
 import ./linear { Vector, add_scaled, dot, solve }
 import ./mesh { Mesh }
 import ./moments { max_powers }
+import ./statistics { Statistics }
 
 // A histogram is only returned if each of its means is this close to the target's ball.
 pub const tolerance = 2e-6
@@ -37,16 +38,16 @@ pub fn fit(targets: [Ball]) -> Histogram? {
   require targets.size <= max_powers
 
   var mesh = Mesh.new(targets), density = Density.flat(mesh), stage = 0
-  var misses = density.misses(mesh), penalty = penalty_for(targets, penalties[stage])
+  var statistics = Statistics.of(density, mesh), penalty = penalty_for(targets, penalties[stage])
   for _ in 0..max_steps {
-    gain = try improve(edit density, mesh, misses, penalty)
+    gain = try improve(edit density, mesh, edit statistics, penalty)
     is_settled = not gain >= settled_gain
     was_split = is_settled and mesh.size < max_cell_count and density.split_coarse_cells(edit mesh)
-    misses = density.misses(mesh)
+    statistics.update(density, mesh)
     if was_split or not is_settled { continue }
 
     is_last_stage = stage == penalties.size - 1
-    if matches(misses, targets, if is_last_stage { tolerance } else { close_match }) {
+    if matches(statistics.misses, targets, if is_last_stage { tolerance } else { close_match }) {
       return Histogram { edges: copy mesh.edges[..=mesh.size], shares: density.shares(mesh) }
     }
 
@@ -77,10 +78,15 @@ fn cost_of(density: Density, penalty: Vector) -> F64 {
 
 // Takes one step of Newton's method, and returns how much it expected that to lower the cost.
 // Returns 0 if no step lowers it, and none if rounding has left the equations with no solution.
-fn improve(edit density: Density, mesh: Mesh, misses: Vector, penalty: Vector) -> F64? {
+fn improve(
+  edit density: Density,
+  mesh: Mesh,
+  edit statistics: Statistics,
+  penalty: Vector,
+) -> F64? {
   start = density.weights
   cost = cost_of(density, penalty)
-  var gradient = misses, curvature = density.covariance(mesh, misses)
+  var gradient = statistics.misses, curvature = statistics.covariance(mesh)
   for k in 0..max_powers {
     gradient[k] += penalty[k] * start[k]
     curvature[k][k] += penalty[k]

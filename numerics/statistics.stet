@@ -1,0 +1,184 @@
+// The means and the covariance of a histogram's offsets, which are most of the work of a fit.
+//
+// Beside a spike, many cells have so faint a share that adding their terms would leave each sum as
+// it is. They're skipped whenever the sums so far are large enough to be sure of that.
+import ./density { Density }
+import ./linear { Matrix, Vector }
+import ./mesh { Mesh, lanes }
+import ./moments { max_powers }
+
+const faint_share = 1e-25
+
+// If the targets can be matched at all, an offset is at most about 2, and so is its distance from
+// its mean. So a faint term is under 2^-55 of this, and one under 2^-54 of a sum is rounded away.
+const absorbing_sum = 2e-8
+
+// How many powers don't fit in a row.
+const rest = max_powers - lanes
+
+// Working out a batch of terms ahead of their use is faster than using each at once.
+const batch_size = 32
+
+data Run { start: Size, end: Size, is_faint: Bool }
+
+// A cell adds weighted[row] * centered[column] to the covariance.
+data Term { centered: Vector, weighted: Vector }
+
+// Its lists are reused from one step to the next.
+pub type Statistics {
+  // How far each of the histogram's means is from its target.
+  pub readonly misses: Vector = [0.0; max_powers],
+  // These cover every cell that has any mass. The shares outside them are stale.
+  runs: List<Run> = [],
+  shares: List<F64> = [],
+  terms: List<Term>,
+}
+
+pub fn Statistics.of(density: Density, mesh: Mesh) -> Statistics {
+  blank = Term { centered: [0.0; max_powers], weighted: [0.0; max_powers] }
+  var statistics = Statistics { terms: List.filled(batch_size, blank) }
+  statistics.update(density, mesh)
+  statistics
+}
+
+pub fn Statistics.update(edit self, density: Density, mesh: Mesh) {
+  @shares.grow_to(mesh.edges.size, 0.0)
+  @find_runs(density)
+  @misses = @sum_offsets(mesh)
+}
+
+simd fn Statistics.find_runs(edit self, density: Density) {
+  @runs.clear()
+  total = density.total
+  var run = Run { start: 0, end: 0, is_faint: false }
+  for at in density.live_rows {
+    masses = density.masses[at..at + lanes]
+    edit shares = @shares[at..at + lanes]
+    var row = [0.0; lanes], notable: u8 = 0
+    for lane in 0..lanes { row[lane] = masses[lane] }
+    for lane in 0..lanes {
+      notable |= if row[lane] < faint_share * total { 0 } else { u8(1) << lane }
+    }
+
+    for lane in 0..lanes { shares[lane] = row[lane] / total }
+
+    (start, end) = (at + notable.trailing_zeros(), at + notable.bit_width())
+    if start > at {
+      run.extend(Run { start: at, end: start, is_faint: true }, edit @runs)
+    }
+
+    if notable == 0 { continue }
+    run.extend(Run { start, end, is_faint: false }, edit @runs)
+    if end < at + lanes {
+      run.extend(Run { start: end, end: at + lanes, is_faint: true }, edit @runs)
+    }
+  }
+
+  @runs.push(run)
+}
+
+// Joins the next cells to this run if they continue it. If not, they take its place.
+inline fn Run.extend(edit self, next: Run, edit finished: List<Run>) {
+  if next.start == @end and next.is_faint == @is_faint {
+    @end = next.end
+  } else {
+    finished.push(replace(edit self, next))
+  }
+}
+
+// Has a bit for each sum that a faint term might change.
+inline fn small_sums<n>(sums: [F64; n]) -> u8 {
+  var small: u8 = 0
+  for k in 0..n {
+    small |= if sums[k].abs() >= absorbing_sum { 0 } else { u8(1) << k }
+  }
+
+  small
+}
+
+// Each addition waits for the last, and is quicker on these short vectors than on a row.
+simd fn Statistics.sum_offsets(self, mesh: Mesh) -> Vector {
+  var first = [0.0; 4], second = [0.0; 4], tail = [0.0; rest]
+  for run in @runs {
+    if run.is_faint and (small_sums(first) | small_sums(second) | small_sums(tail)) == 0 {
+      continue
+    }
+
+    slots = mesh.slots[run.start..run.end]
+    for cell, share in @shares[run.start..run.end] {
+      offsets = mesh.offsets[slots[cell]]
+      for k in 0..4 { first[k] += share * offsets[k] }
+      for k in 0..4 { second[k] += share * offsets[4 + k] }
+      for k in 0..rest { tail[k] += share * offsets[lanes + k] }
+    }
+  }
+
+  var sums = [0.0; max_powers]
+  for k in 0..4 { sums[k] = first[k] }
+  for k in 0..4 { sums[4 + k] = second[k] }
+  for k in 0..rest { sums[lanes + k] = tail[k] }
+  sums
+}
+
+// Rounding makes this slightly asymmetric, and the fit's path depends on both of its halves.
+pub simd fn Statistics.covariance(edit self, mesh: Mesh) -> Matrix {
+  misses = @misses
+
+  // These fit in registers: the left part of each row, the top of the other columns, and the rest.
+  var left = [[0.0; lanes]; max_powers], top = [[0.0; lanes]; rest], corner = [[0.0; rest]; rest]
+  var was_skipped = false
+  for run in @runs {
+    if run.is_faint and not was_skipped {
+      var small: u8 = 0
+      for row in 0..max_powers { small |= small_sums(left[row]) }
+      for row in 0..rest { small |= small_sums(top[row]) | small_sums(corner[row]) }
+      was_skipped = small == 0
+    }
+
+    if not run.is_faint { was_skipped = false }
+    if was_skipped { continue }
+
+    for start in run.start..run.end by batch_size {
+      end = min(start + batch_size, run.end)
+      (shares, slots) = (@shares[start..end], mesh.slots[start..end])
+      edit terms = @terms[..end - start]
+      for cell, edit term in terms {
+        term.work_out(mesh.offsets[slots[cell]], misses, shares[cell])
+      }
+
+      for term in terms {
+        for row in 0..max_powers {
+          for k in 0..lanes { left[row][k] += term.weighted[row] * term.centered[k] }
+        }
+
+        for row in 0..rest {
+          for k in 0..lanes { top[row][k] += term.weighted[k] * term.centered[lanes + row] }
+          weight = term.weighted[lanes + row]
+          for k in 0..rest { corner[row][k] += weight * term.centered[lanes + k] }
+        }
+      }
+    }
+  }
+
+  var covariance = [[0.0; max_powers]; max_powers]
+  for row in 0..max_powers {
+    for k in 0..lanes { covariance[row][k] = left[row][k] }
+  }
+
+  for row in 0..rest {
+    for k in 0..lanes { covariance[k][lanes + row] = top[row][k] }
+    for k in 0..rest { covariance[lanes + row][lanes + k] = corner[row][k] }
+  }
+
+  covariance
+}
+
+inline fn Term.work_out(edit self, offsets: Vector, misses: Vector, share: F64) {
+  var head = [0.0; lanes], tail = [0.0; rest]
+  for k in 0..lanes { head[k] = offsets[k] - misses[k] }
+  for k in 0..rest { tail[k] = offsets[lanes + k] - misses[lanes + k] }
+  for k in 0..lanes { @centered[k] = head[k] }
+  for k in 0..rest { @centered[lanes + k] = tail[k] }
+  for k in 0..lanes { @weighted[k] = share * head[k] }
+  for k in 0..rest { @weighted[lanes + k] = share * tail[k] }
+}
