@@ -1,7 +1,7 @@
 // The histogram that some weights give. Every sum over its cells is added from left to right, so
 // the results don't depend on the width of a vector.
-import ./linear { Vector, dot }
-import ./mesh { Mesh, lanes, open_gaps }
+import ./linear { Vector, dot, lanes }
+import ./mesh { Mesh, open_gaps }
 import ./moments { max_powers }
 
 // A level this far below the peak counts for nothing, and would lead to slow subnormals.

@@ -86,7 +86,7 @@ fn improve(
 ) -> F64? {
   start = density.weights
   cost = cost_of(density, penalty)
-  var gradient = statistics.misses, curvature = statistics.covariance(mesh)
+  var gradient = copy statistics.misses, curvature = statistics.covariance(mesh)
   for k in 0..max_powers {
     gradient[k] += penalty[k] * start[k]
     curvature[k][k] += penalty[k]

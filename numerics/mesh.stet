@@ -2,11 +2,8 @@
 import math { pi }
 
 import ./ball { Ball }
-import ./linear { Vector }
+import ./linear { Vector, lanes }
 import ./moments { max_powers }
-
-// Cells are worked on in rows of this many.
-pub const lanes = 8
 
 const first_cell_count = 128
 

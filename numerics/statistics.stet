@@ -3,8 +3,8 @@
 // Beside a spike, many cells have so faint a share that adding their terms would leave each sum as
 // it is. They're skipped whenever the sums so far are large enough to be sure of that.
 import ./density { Density }
-import ./linear { Matrix, Vector }
-import ./mesh { Mesh, lanes }
+import ./linear { Matrix, Vector, lanes, rest }
+import ./mesh { Mesh }
 import ./moments { max_powers }
 
 const faint_share = 1e-25
@@ -12,9 +12,6 @@ const faint_share = 1e-25
 // If the targets can be matched at all, an offset is at most about 2, and so is its distance from
 // its mean. So a faint term is under 2^-55 of this, and one under 2^-54 of a sum is rounded away.
 const absorbing_sum = 2e-8
-
-// How many powers don't fit in a row.
-const rest = max_powers - lanes
 
 // Working out a batch of terms ahead of their use is faster than using each at once.
 const batch_size = 32
@@ -124,14 +121,14 @@ simd fn Statistics.sum_offsets(self, mesh: Mesh) -> Vector {
 pub simd fn Statistics.covariance(edit self, mesh: Mesh) -> Matrix {
   misses = @misses
 
-  // These fit in registers: the left part of each row, the top of the other columns, and the rest.
-  var left = [[0.0; lanes]; max_powers], top = [[0.0; lanes]; rest], corner = [[0.0; rest]; rest]
+  // These fit in registers: the top of each column, the left of the other rows, and the corner.
+  var top = [[0.0; lanes]; max_powers], bottom = [[0.0; lanes]; rest], corner = [[0.0; rest]; rest]
   var was_skipped = false
   for run in @runs {
     if run.is_faint and not was_skipped {
       var small: u8 = 0
-      for row in 0..max_powers { small |= small_sums(left[row]) }
-      for row in 0..rest { small |= small_sums(top[row]) | small_sums(corner[row]) }
+      for column in 0..max_powers { small |= small_sums(top[column]) }
+      for row in 0..rest { small |= small_sums(bottom[row]) | small_sums(corner[row]) }
       was_skipped = small == 0
     }
 
@@ -147,27 +144,30 @@ pub simd fn Statistics.covariance(edit self, mesh: Mesh) -> Matrix {
       }
 
       for term in terms {
-        for row in 0..max_powers {
-          for k in 0..lanes { left[row][k] += term.weighted[row] * term.centered[k] }
+        for column in 0..max_powers {
+          for k in 0..lanes { top[column][k] += term.centered[column] * term.weighted[k] }
         }
 
         for row in 0..rest {
-          for k in 0..lanes { top[row][k] += term.weighted[k] * term.centered[lanes + row] }
+          for k in 0..lanes {
+            bottom[row][k] += term.centered[k] * term.weighted[lanes + row]
+          }
+
           weight = term.weighted[lanes + row]
-          for k in 0..rest { corner[row][k] += weight * term.centered[lanes + k] }
+          for k in 0..rest { corner[row][k] += term.centered[lanes + k] * weight }
         }
       }
     }
   }
 
   var covariance = [[0.0; max_powers]; max_powers]
-  for row in 0..max_powers {
-    for k in 0..lanes { covariance[row][k] = left[row][k] }
+  for column in 0..max_powers {
+    for k in 0..lanes { covariance[column][k] = top[column][k] }
   }
 
   for row in 0..rest {
-    for k in 0..lanes { covariance[k][lanes + row] = top[row][k] }
-    for k in 0..rest { covariance[lanes + row][lanes + k] = corner[row][k] }
+    for k in 0..lanes { covariance[k][lanes + row] = bottom[row][k] }
+    for k in 0..rest { covariance[lanes + k][lanes + row] = corner[row][k] }
   }
 
   covariance
