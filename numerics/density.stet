@@ -1,26 +1,43 @@
 // The histogram that some weights give. Every sum over its cells is added from left to right, so
 // the results don't depend on the width of a vector.
+//
+// A cell's level is the log of its density, before scaling. In a fit with spikes most levels are so
+// low that the cell has no mass, and only the other cells, the live ones, are listed.
 import ./linear { Vector, dot, lanes }
-import ./mesh { Mesh, open_gaps }
+import ./mesh { Block, Mesh, Slot, open_gaps }
 import ./moments { max_powers }
 
 // A level this far below the peak counts for nothing, and would lead to slow subnormals.
-const least_level = -200.0
+const least_height = -200.0
 
 const least_cell_width = 1e-13
+
+// Each step of exp waits for the last, so it's worked out for two rows at once.
+const wide_lanes = 2 * lanes
+
+// The cells from start to end in the mesh's order, which are listed from listed_at on.
+data Span { start: Size, end: Size, listed_at: Size }
 
 // Its lists are reused from one step to the next.
 pub type Density {
   pub readonly weights: Vector = [0.0; max_powers],
-  // A cell's level is the log of its density, before scaling. Splitting cells spoils these.
-  levels: List<F64> = [],
+  levels_by_slot: List<F64> = [],
   peak: F64 = 0.0,
+  // Each span has some live cells, and the cell on either side of them.
+  spans: List<Span> = [],
+  old_spans: List<Span> = [],
+  // How many cells are listed. The lists go on with cells that have no mass, to fill their rows.
+  pub readonly size: Size = 0,
+  pub readonly slots: List<Slot> = [],
   // A cell's share is its mass over the total.
   pub readonly masses: List<F64> = [],
   pub readonly total: F64 = 0.0,
-  // The first cell of each row that has any mass, or that comes just before a cell that does.
-  pub readonly live_rows: List<Size> = [],
+  // Splitting cells leaves these two out of date.
+  levels: List<F64> = [],
+  widths: List<F64> = [],
+  // The cells to split, by their places in the lists, and in the mesh.
   coarse_cells: List<Size> = [],
+  coarse_places: List<Size> = [],
 }
 
 pub fn Density.flat(mesh: Mesh) -> Density {
@@ -31,94 +48,184 @@ pub fn Density.flat(mesh: Mesh) -> Density {
 
 pub fn Density.set_weights(edit self, mesh: Mesh, weights: Vector) {
   @weights = weights
-  @levels.grow_to(mesh.edges.size, 0.0)
-  @masses.grow_to(mesh.edges.size, 0.0)
+  @make_room(mesh)
+  edit levels = @levels_by_slot[..mesh.blocks.size * lanes]
+  @peak = work_out_levels(mesh.blocks, weights, edit levels)
+  live = mesh.size() - count_dead(levels, @peak)
 
-  end = mesh.rows() * lanes
-  @peak = work_out_levels(mesh, weights, edit @levels[..end])
-  @levels[end] = @levels[end - 1]
+  // The live cells are nearly always found where they were.
+  swap(edit @spans, edit @old_spans)
+  if @list_live_cells(mesh) < live {
+    @old_spans = [Span { start: 0, end: mesh.size(), listed_at: 0 }]
+    _ = @list_live_cells(mesh)
+  }
 
-  peak = @peak
-  find_live_rows(@levels[..=end], edit @live_rows, level => not level - peak < least_level)
-  @masses[..=end].fill(0.0)
-  work_out_masses(@levels, @peak, mesh.edges, @live_rows, edit @masses)
-  @total = sum_of_rows(@masses, @live_rows)
+  @levels[@size..@size + wide_lanes].fill(@levels[@size - 1])
+  @widths[@size..@size + wide_lanes].fill(0.0)
+  end = @size.round_up(wide_lanes)
+  @total = work_out_masses(@levels[..end], @widths[..end], @peak, edit @masses[..end])
+  @masses[end] = 0.0
+}
+
+fn Density.make_room(edit self, mesh: Mesh) {
+  if @slots.size >= mesh.size() + wide_lanes { return }
+  room = mesh.size() + mesh.size() / 2
+  @levels_by_slot.grow_to(room, 0.0)
+  @slots.grow_to(room, 0)
+  @masses.grow_to(room, 0.0)
+  @levels.grow_to(room, 0.0)
+  @widths.grow_to(room, 0.0)
 }
 
 // Before scaling, the shares added up to e to the power of this.
 pub fn Density.log_total(self) -> F64 { @peak + @total.ln() }
 
+// Every cell's share, from left to right. No cell may have been split since the weights were set.
 pub fn Density.shares(self, mesh: Mesh) -> List<F64> {
-  @masses[..mesh.size].map(mass => mass / @total)
+  var shares = List.filled(mesh.size(), 0.0)
+  for span in @spans {
+    for at, edit share in shares[span.start..span.end] {
+      share = @masses[span.listed_at + at] / @total
+    }
+  }
+
+  shares
 }
 
 // Returns the highest level.
-simd fn work_out_levels(mesh: Mesh, weights: Vector, edit levels: [F64]) -> F64 {
-  var peaks = [-F64.infinity(); lanes], at: Size = 0
-  while at + lanes <= levels.size {
+simd fn work_out_levels(blocks: [Block], weights: Vector, edit levels: [F64]) -> F64 {
+  require levels.size == blocks.size * lanes
+
+  var peaks = [-F64.infinity(); lanes]
+  for at, block in blocks {
     var row = [0.0; lanes]
-    column0 = mesh.columns[0][at..at + lanes]
-    for lane in 0..lanes { row[lane] = column0[lane] * weights[0] }
+    for lane in 0..lanes { row[lane] = block[0][lane] * weights[0] }
     for k in 1..max_powers {
-      column = mesh.columns[k][at..at + lanes]
-      for lane in 0..lanes { row[lane] += column[lane] * weights[k] }
+      for lane in 0..lanes { row[lane] += block[k][lane] * weights[k] }
     }
 
     for lane in 0..lanes { peaks[lane] = higher(row[lane], peaks[lane]) }
-    for lane in 0..lanes { levels[at + lane] = row[lane] }
-    at += lanes
+    for lane in 0..lanes { levels[at * lanes + lane] = row[lane] }
   }
 
-  var peak = peaks[0]
-  for lane in 1..lanes { peak = higher(peaks[lane], peak) }
-  peak
+  low_half = higher(higher(peaks[0], peaks[1]), higher(peaks[2], peaks[3]))
+  higher(low_half, higher(higher(peaks[4], peaks[5]), higher(peaks[6], peaks[7])))
 }
 
-// This is one instruction, unlike max, which has to pass on a NaN.
+// It's b if a is NaN. Unlike max, this is one instruction.
 fn higher(a: F64, b: F64) -> F64 {
   if a > b { a } else { b }
 }
 
-simd fn find_live_rows(cells: [F64], edit rows: List<Size>, is_live: fn(F64) -> Bool) {
-  rows.grow_to(cells.size / lanes, 0)
-  var found = 0, at: Size = 0
-  while at + lanes < cells.size {
-    var live = u8(is_live(cells[at + lanes]))
+// An unused slot's level is NaN, so it isn't counted as dead.
+fn is_dead(level: F64, peak: F64) -> Bool { level - peak < least_height }
+
+simd fn count_dead(levels: [F64], peak: F64) -> Int {
+  var count = 0, at: Size = 0
+  while at + lanes <= levels.size {
+    var dead: u8 = 0
     for lane in 0..lanes {
-      live |= if is_live(cells[at + lane]) { u8(1) << lane } else { 0 }
+      dead |= if is_dead(levels[at + lane], peak) { u8(1) << lane } else { 0 }
     }
 
-    rows[found] = at
-    found += Int(live != 0)
+    count += dead.count_ones()
     at += lanes
   }
 
-  rows.truncate(found)
+  count
+}
+
+// Lists each stretch of live cells that overlaps an old span. Returns how many live cells it found.
+fn Density.list_live_cells(edit self, mesh: Mesh) -> Int {
+  @spans.clear()
+  @size = 0
+  var live = 0, done: Size = 0
+  for at in 0..@old_spans.size {
+    old_span = @old_spans[at]
+    var place = max(done, old_span.start)
+    while place < old_span.end {
+      if @is_dead_at(mesh, place) {
+        place += 1
+        continue
+      }
+
+      while place > done and not @is_dead_at(mesh, place - 1) { place -= 1 }
+      done = @list_span(mesh, max(done, place - 1), place)
+      live += done - place - Int(@is_dead_at(mesh, done - 1))
+      place = done
+    }
+  }
+
+  live
+}
+
+fn Density.is_dead_at(self, mesh: Mesh, place: Int) -> Bool {
+  is_dead(@levels_by_slot[mesh.order[place]], @peak)
+}
+
+// Lists the cells from start to the first dead one after first_live, and returns the span's end.
+inline fn Density.list_span(edit self, mesh: Mesh, start: Size, first_live: Size) -> Size {
+  (order, levels_by_slot, peak) = (mesh.order[start..], @levels_by_slot[..mesh.cells.size], @peak)
+  edit slots = @slots[@size..][..order.size]
+  edit levels = @levels[@size..][..order.size]
+  edit widths = @widths[@size..][..order.size]
+
+  var end = mesh.size()
+  for at, slot in order {
+    level = levels_by_slot[slot]
+    (slots[at], levels[at], widths[at]) = (slot, level, mesh.cells[slot].width())
+    if is_dead(level, peak) and start + at > first_live {
+      end = start + at + 1
+      break
+    }
+  }
+
+  @spans.push(Span { start, end, listed_at: @size })
+  @size += end - start
+  end
 }
 
 inline fn mass_of(height: F64, width: F64) -> F64 {
-  scale = higher(least_level, height).exp()
-  if height < least_level { 0.0 } else { scale * width }
+  scale = higher(least_height, height).exp()
+  if height < least_height { 0.0 } else { scale * width }
 }
 
-simd fn work_out_masses(levels: [F64], peak: F64, edges: [F64], rows: [Size], edit masses: [F64]) {
-  for at in rows {
-    (row, bounds) = (levels[at..at + lanes], edges[at..=at + lanes])
-    edit out = masses[at..at + lanes]
-    var found = [0.0; lanes]
-    for lane in 0..lanes {
-      found[lane] = mass_of(row[lane] - peak, bounds[lane + 1] - bounds[lane])
+// Returns their total.
+simd fn work_out_masses(levels: [F64], widths: [F64], peak: F64, edit masses: [F64]) -> F64 {
+  require widths.size == levels.size, masses.size == levels.size
+
+  var total = 0.0, at: Size = 0
+  while at + wide_lanes <= levels.size {
+    var heights = [0.0; wide_lanes], row = [0.0; wide_lanes]
+    for lane in 0..wide_lanes { heights[lane] = levels[at + lane] - peak }
+    for lane in 0..wide_lanes { row[lane] = higher(least_height, heights[lane]) }
+
+    // The compiler has a faster exp for a loop that does nothing else.
+    for lane in 0..wide_lanes { row[lane] = row[lane].exp() }
+
+    // Adding up the last pass's masses fills the time while exp waits.
+    if at >= wide_lanes {
+      for lane in 0..wide_lanes { total += masses[at - wide_lanes + lane] }
     }
 
-    for lane in 0..lanes { out[lane] = found[lane] }
+    for lane in 0..wide_lanes { row[lane] *= widths[at + lane] }
+    for lane in 0..wide_lanes {
+      row[lane] = if heights[lane] < least_height { 0.0 } else { row[lane] }
+    }
+
+    for lane in 0..wide_lanes { masses[at + lane] = row[lane] }
+    at += wide_lanes
   }
+
+  for mass in masses.last_items(wide_lanes) { total += mass }
+  total
 }
 
-fn sum_of_rows(masses: [F64], rows: [Size]) -> F64 {
-  var total = 0.0
-  for at in rows {
-    row = masses[at..at + lanes]
-    for lane in 0..lanes { total += row[lane] }
+fn sum_in_order(masses: [F64]) -> F64 {
+  var total = 0.0, at: Size = 0
+  while at + lanes <= masses.size {
+    for lane in 0..lanes { total += masses[at + lane] }
+    at += lanes
   }
 
   total
@@ -126,27 +233,35 @@ fn sum_of_rows(masses: [F64], rows: [Size]) -> F64 {
 
 // Halves the cells beside each large jump in the density. Returns whether there were any.
 pub fn Density.split_coarse_cells(edit self, edit mesh: Mesh) -> Bool {
-  @find_coarse_cells(mesh)
+  @find_coarse_cells()
   if @coarse_cells.is_empty() { return false }
 
-  old_size = mesh.size
-  mesh.split(@coarse_cells)
-  if not @split_masses(mesh, old_size) { @set_weights(mesh, @weights) }
+  @coarse_places.clear()
+  for cell in @coarse_cells {
+    span = @spans.last_where(span => span.listed_at <= cell) else panic("the cell is listed")
+    @coarse_places.push(span.start + cell - span.listed_at)
+  }
+
+  mesh.split(@coarse_places)
+  if not @split_masses(mesh) { @set_weights(mesh, @weights) }
   true
 }
 
-simd fn Density.find_coarse_cells(edit self, mesh: Mesh) {
+simd fn Density.find_coarse_cells(edit self) {
   @coarse_cells.clear()
 
   // This lets through a few more jumps than is_steep does, but needs no division.
   bound = 0.999e-3 * @total
-  for at in @live_rows {
+  for at in 0..@size by lanes {
     (levels, masses) = (@levels[at..=at + lanes], @masses[at..=at + lanes])
-    var suspects: u8 = 0
+    var steepness = [0.0; lanes], suspects: u8 = 0
     for lane in 0..lanes {
       jump = (levels[lane + 1] - levels[lane]).abs()
-      steepness = higher(masses[lane + 1], masses[lane]) * higher(0.5 * jump, jump.powi(4))
-      suspects |= if steepness < bound { 0 } else { u8(1) << lane }
+      steepness[lane] = higher(masses[lane + 1], masses[lane]) * higher(0.5 * jump, jump.powi(4))
+    }
+
+    for lane in 0..lanes {
+      suspects |= if steepness[lane] < bound { 0 } else { u8(1) << lane }
     }
 
     while suspects != 0 {
@@ -156,7 +271,7 @@ simd fn Density.find_coarse_cells(edit self, mesh: Mesh) {
       if not is_steep(jump, max(@masses[cell + 1], @masses[cell]) / @total) { continue }
 
       // If one cell is much wider, the jump is its doing.
-      (before, after) = (mesh.width(cell), mesh.width(cell + 1))
+      (before, after) = (@widths[cell], @widths[cell + 1])
       if before > max(0.6 * after, least_cell_width) and @coarse_cells.last() != cell {
         @coarse_cells.push(cell)
       }
@@ -173,21 +288,23 @@ fn is_steep(jump: F64, share: F64) -> Bool {
 
 // Works out the masses of the new halves. Returns false if the peak may have moved, since that
 // changes all the others too.
-fn Density.split_masses(edit self, mesh: Mesh, old_size: Size) -> Bool {
-  @masses.grow_to(mesh.edges.size, 0.0)
-  open_gaps(edit @masses, old_size, @coarse_cells)
+fn Density.split_masses(edit self, mesh: Mesh) -> Bool {
+  @make_room(mesh)
+  open_gaps(edit @slots, @size, @coarse_cells)
+  open_gaps(edit @masses, @size, @coarse_cells)
+  @size += @coarse_cells.size
   for earlier, cell in @coarse_cells {
     if @levels[cell] == @peak { return false }
-    for half in cell + earlier..=cell + earlier + 1 {
-      level = dot(mesh.offsets[mesh.slots[half]], @weights)
+    for half in earlier..=earlier + 1 {
+      slot = mesh.order[@coarse_places[earlier] + half]
+      level = dot(mesh.cells[slot].offsets, @weights)
       if not level <= @peak { return false }
-      @masses[half] = mass_of(level - @peak, mesh.width(half))
+      @slots[cell + half] = slot
+      @masses[cell + half] = mass_of(level - @peak, mesh.cells[slot].width())
     }
   }
 
-  end = mesh.rows() * lanes
-  @masses[mesh.size..=end].fill(0.0)
-  find_live_rows(@masses[..=end], edit @live_rows, mass => mass != 0.0)
-  @total = sum_of_rows(@masses, @live_rows)
+  @masses[@size..@size + lanes].fill(0.0)
+  @total = sum_in_order(@masses[..@size.round_up(lanes)])
   true
 }

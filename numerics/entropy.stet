@@ -42,13 +42,14 @@ pub fn fit(targets: [Ball]) -> Histogram? {
   for _ in 0..max_steps {
     gain = try improve(edit density, mesh, edit statistics, penalty)
     is_settled = not gain >= settled_gain
-    was_split = is_settled and mesh.size < max_cell_count and density.split_coarse_cells(edit mesh)
+    was_split =
+      is_settled and mesh.size() < max_cell_count and density.split_coarse_cells(edit mesh)
     statistics.update(density, mesh)
     if was_split or not is_settled { continue }
 
     is_last_stage = stage == penalties.size - 1
     if matches(statistics.misses, targets, if is_last_stage { tolerance } else { close_match }) {
-      return Histogram { edges: copy mesh.edges[..=mesh.size], shares: density.shares(mesh) }
+      return Histogram { edges: mesh.edges(), shares: density.shares(mesh) }
     }
 
     if not is_last_stage {
@@ -86,7 +87,7 @@ fn improve(
 ) -> F64? {
   start = density.weights
   cost = cost_of(density, penalty)
-  var gradient = copy statistics.misses, curvature = statistics.covariance(mesh)
+  var gradient = copy statistics.misses, curvature = statistics.covariance(density, mesh)
   for k in 0..max_powers {
     gradient[k] += penalty[k] * start[k]
     curvature[k][k] += penalty[k]

@@ -11,121 +11,118 @@ const first_cell_count = 128
 const first_edges: List<F64> =
   List.filled_by(first_cell_count + 1, at => -(pi * F64(at) / F64(first_cell_count)).cos())
 
-const first_means: List<Vector> =
-  List.filled_by(first_cell_count, at => chebyshev_means(first_edges[at], first_edges[at + 1]))
+const first_means: List<Vector> = List.filled_by(
+  first_cell_count,
+  at => chebyshev_means([first_edges[at]], [first_edges[at + 1]])[0],
+)
 
-// A cell's kth offset is the mean of T(k + 1) over it, less its target. It's 0 if there's no
-// target.
-//
-// The lists that go from left to right are padded with copies of the last cell that have no width.
-// Those change no result, so a loop can take whole rows, and look one cell past them.
+// Where a cell is kept. Cells aren't kept in order, so that a split doesn't have to move them.
+pub type Slot = u32
+
+// offsets[k] is the mean of T(k + 1) over the cell, less its target. It's 0 if there's no target.
+pub data Cell { offsets: Vector, left: F64, right: F64 }
+
+pub fn Cell.width(self) -> F64 { @right - @left }
+
+// The offsets of a row of slots: block[k][lane] is one cell's kth. It's NaN if the slot is unused.
+pub type Block = [[F64; lanes]; max_powers]
+
+const unused_block: Block = [[F64.nan(); lanes]; max_powers]
+
 pub type Mesh {
-  pub readonly size: Size,
   targets: [Ball],
-  pub readonly edges: List<F64>,
-  // columns[k] has every cell's kth offset.
-  pub readonly columns: [List<F64>; max_powers],
-  // A cell's offsets are also at offsets[slots[cell]], so that a split doesn't have to move them.
-  pub readonly slots: List<u32>,
-  pub readonly offsets: List<Vector>,
+  // The cells' slots, from left to right.
+  pub readonly order: List<Slot>,
+  pub readonly cells: List<Cell>,
+  pub readonly blocks: List<Block>,
 }
 
 pub fn Mesh.new(targets: [Ball]) -> Mesh {
-  offsets = first_means.map(means => less_targets(means, targets))
-  var mesh = Mesh {
-    size: first_cell_count,
-    targets,
-    edges: first_edges,
-    columns: [List<F64>(); max_powers],
-    slots: List.filled_by(first_cell_count, cell => u32(cell)),
-    offsets,
+  var mesh = Mesh { targets, order: [], cells: [], blocks: [] }
+  mesh.order.reserve(2 * first_cell_count)
+  mesh.cells.reserve(2 * first_cell_count)
+  mesh.blocks.reserve(2 * first_cell_count / lanes)
+  for at, means in first_means {
+    mesh.order.push(mesh.add(cell_of(first_edges[at], first_edges[at + 1], means, targets)))
   }
 
-  for k, edit column in mesh.columns { column = offsets.map(cell => cell[k]) }
-  mesh.make_room()
-  mesh.pad()
   mesh
 }
 
-pub fn Mesh.rows(self) -> Size { @size.ceil_div(lanes) }
+pub fn Mesh.size(self) -> Size { @order.size }
 
-pub fn Mesh.width(self, cell: Int) -> F64 { @edges[cell + 1] - @edges[cell] }
+pub fn Mesh.edges(self) -> List<F64> { @order.map(slot => @cells[slot].left) + [1.0] }
 
-// Halves each of these cells, which have to be in order.
-pub fn Mesh.split(edit self, cells: [Size]) {
-  old_size = @size
-  @size += cells.size
-  @make_room()
-  open_gaps(edit @edges, old_size + 1, cells)
-  open_gaps(edit @slots, old_size, cells)
-  for edit column in @columns { open_gaps(edit column, old_size, cells) }
-
-  for earlier, cell in cells {
-    left = cell + earlier
-    @edges[left + 1] = (@edges[left] + @edges[left + 2]) / 2.0
-    @slots[left + 1] = u32(@offsets.size)
-    @offsets.push([0.0; max_powers])
-    @work_out_offsets(left)
-    @work_out_offsets(left + 1)
+// Halves the cell at each of these places, which have to be in order.
+pub simd fn Mesh.split(edit self, places: [Size]) {
+  old_size = @size()
+  @order.grow_by(places.size, 0)
+  open_gaps(edit @order, old_size, places)
+  for earlier, place in places {
+    slot = @order[place + earlier]
+    Cell { left, right, .. } = @cells[slot]
+    middle = (left + right) / 2.0
+    means = chebyshev_means([left, middle], [middle, right])
+    first = cell_of(left, middle, means[0], @targets)
+    second = cell_of(middle, right, means[1], @targets)
+    @cells[slot] = first
+    @copy_to_block(slot)
+    @order[place + earlier + 1] = @add(second)
   }
-
-  @pad()
 }
 
-// Moves the first few items apart, to leave a gap after each of these cells.
-pub fn open_gaps<T: Plain>(edit items: [T], size: Size, cells: [Size]) {
+// Moves the first few items apart, so that the one at each of these places is there twice.
+pub fn open_gaps<T: Plain>(edit items: [T], size: Size, places: [Size]) {
   var end = size
-  for earlier, cell in reverse cells {
-    items.copy_items(cell, cell + earlier + 1, end - cell)
-    items[cell + earlier] = items[cell]
-    end = cell
+  for earlier, place in reverse places {
+    item = items[place]
+    items.copy_items(place, place + earlier + 1, end - place)
+    items[place + earlier] = item
+    end = place
   }
 }
 
-fn Mesh.work_out_offsets(edit self, cell: Int) {
-  offsets = less_targets(chebyshev_means(@edges[cell], @edges[cell + 1]), @targets)
-  @offsets[@slots[cell]] = offsets
-  for k, edit column in @columns { column[cell] = offsets[k] }
+inline fn Mesh.add(edit self, cell: Cell) -> Slot {
+  slot = Slot(@cells.size)
+  if slot % lanes == 0 { @blocks.push(unused_block) }
+  @cells.push(cell)
+  @copy_to_block(slot)
+  slot
 }
 
-fn Mesh.make_room(edit self) {
-  if @slots.size > @rows() * lanes { return }
-  room = 2 * @rows() * lanes
-  @edges.grow_to(room, 0.0)
-  @slots.grow_to(room, 0)
-  for edit column in @columns { column.grow_to(room, 0.0) }
+inline fn Mesh.copy_to_block(edit self, slot: Slot) {
+  offsets = @cells[slot].offsets
+  edit block = @blocks[slot / lanes]
+  for k in 0..max_powers { block[k][slot % lanes] = offsets[k] }
 }
 
-fn Mesh.pad(edit self) {
-  last = @size - 1
-  @edges[@size..@size + lanes].fill(@edges[@size])
-  @slots[@size..@size + lanes].fill(@slots[last])
-  for edit column in @columns { column[@size..@size + lanes].fill(column[last]) }
-}
-
-inline fn less_targets(means: Vector, targets: [Ball]) -> Vector {
+inline fn cell_of(left: F64, right: F64, means: Vector, targets: [Ball]) -> Cell {
   var offsets = [0.0; max_powers]
-  for k, target in targets { offsets[k] = means[k] - target.middle }
-  offsets
+  for k in 0..max_powers {
+    if k < targets.size { offsets[k] = means[k] - targets[k].middle }
+  }
+
+  Cell { offsets, left, right }
 }
 
-// The mean of each T(k + 1) from left to right.
-fn chebyshev_means(left: F64, right: F64) -> Vector {
-  // slopes[k] is (T(k)(right) - T(k)(left)) / (right - left). That subtraction would cancel in a
+// The mean of each T(k + 1) over each of a few cells, which are worked out side by side.
+inline fn chebyshev_means<n>(left: [F64; n], right: [F64; n]) -> [Vector; n] {
+  // Each slope is (T(k)(right) - T(k)(left)) / (right - left). That subtraction would cancel in a
   // narrow cell, and this recurrence doesn't.
-  var slopes = [0.0; max_powers + 2], previous = 1.0, at_left = left
-  slopes[1] = 1.0
-  for k in 1..=max_powers {
-    slopes[k + 1] = 2.0 * (right * slopes[k] + at_left) - slopes[k - 1]
-    (previous, at_left) = (at_left, 2.0 * left * at_left - previous)
-  }
+  var slope = [1.0; n], last_slope = [0.0; n], at_left = copy left, last_at_left = [1.0; n]
 
   // The integral of T(k) is (T(k + 1) / (k + 1) - T(k - 1) / (k - 1)) / 2.
-  var means = [0.0; max_powers], lower_term = 0.0, middle_term = 1.0
+  var means = [[0.0; max_powers]; n], term = [1.0; n], last_term = [0.0; n]
   for k in 1..=max_powers {
-    upper_term = slopes[k + 1] / F64(k + 1)
-    means[k - 1] = (upper_term - lower_term) / 2.0
-    (lower_term, middle_term) = (middle_term, upper_term)
+    for at in 0..n {
+      next_slope = 2.0 * (right[at] * slope[at] + at_left[at]) - last_slope[at]
+      next_at_left = 2.0 * left[at] * at_left[at] - last_at_left[at]
+      next_term = next_slope / F64(k + 1)
+      means[at][k - 1] = (next_term - last_term[at]) / 2.0
+      (last_slope[at], slope[at]) = (slope[at], next_slope)
+      (last_at_left[at], at_left[at]) = (at_left[at], next_at_left)
+      (last_term[at], term[at]) = (term[at], next_term)
+    }
   }
 
   means

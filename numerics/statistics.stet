@@ -25,7 +25,7 @@ data Term { centered: Vector, weighted: Vector }
 pub type Statistics {
   // How far each of the histogram's means is from its target.
   pub readonly misses: Vector = [0.0; max_powers],
-  // These cover every cell that has any mass. The shares outside them are stale.
+  // These two are about the density's list of cells.
   runs: List<Run> = [],
   shares: List<F64> = [],
   terms: List<Term>,
@@ -39,48 +39,36 @@ pub fn Statistics.of(density: Density, mesh: Mesh) -> Statistics {
 }
 
 pub fn Statistics.update(edit self, density: Density, mesh: Mesh) {
-  @shares.grow_to(mesh.edges.size, 0.0)
   @find_runs(density)
-  @misses = @sum_offsets(mesh)
+  @misses = @sum_offsets(density, mesh)
 }
 
 simd fn Statistics.find_runs(edit self, density: Density) {
+  (size, total) = (density.size, density.total)
+  @shares.grow_to(density.masses.size, 0.0)
   @runs.clear()
-  total = density.total
-  var run = Run { start: 0, end: 0, is_faint: false }
-  for at in density.live_rows {
+  var start: Size = 0, is_faint = false
+  for at in 0..size by lanes {
     masses = density.masses[at..at + lanes]
     edit shares = @shares[at..at + lanes]
-    var row = [0.0; lanes], notable: u8 = 0
+    var row = [0.0; lanes], faint: u8 = 0
     for lane in 0..lanes { row[lane] = masses[lane] }
     for lane in 0..lanes {
-      notable |= if row[lane] < faint_share * total { 0 } else { u8(1) << lane }
+      faint |= if row[lane] < faint_share * total { u8(1) << lane } else { 0 }
     }
 
     for lane in 0..lanes { shares[lane] = row[lane] / total }
 
-    (start, end) = (at + notable.trailing_zeros(), at + notable.bit_width())
-    if start > at {
-      run.extend(Run { start: at, end: start, is_faint: true }, edit @runs)
-    }
-
-    if notable == 0 { continue }
-    run.extend(Run { start, end, is_faint: false }, edit @runs)
-    if end < at + lanes {
-      run.extend(Run { start: end, end: at + lanes, is_faint: true }, edit @runs)
+    var changes = faint ^ ((faint <<% 1) | u8(is_faint))
+    while changes != 0 {
+      end = at + changes.trailing_zeros()
+      changes &= changes - 1
+      @runs.push(Run { start, end, is_faint })
+      (start, is_faint) = (end, not is_faint)
     }
   }
 
-  @runs.push(run)
-}
-
-// Joins the next cells to this run if they continue it. If not, they take its place.
-inline fn Run.extend(edit self, next: Run, edit finished: List<Run>) {
-  if next.start == @end and next.is_faint == @is_faint {
-    @end = next.end
-  } else {
-    finished.push(replace(edit self, next))
-  }
+  @runs.push(Run { start, end: size, is_faint })
 }
 
 // Has a bit for each sum that a faint term might change.
@@ -94,16 +82,16 @@ inline fn small_sums<n>(sums: [F64; n]) -> u8 {
 }
 
 // Each addition waits for the last, and is quicker on these short vectors than on a row.
-simd fn Statistics.sum_offsets(self, mesh: Mesh) -> Vector {
+simd fn Statistics.sum_offsets(self, density: Density, mesh: Mesh) -> Vector {
   var first = [0.0; 4], second = [0.0; 4], tail = [0.0; rest]
   for run in @runs {
     if run.is_faint and (small_sums(first) | small_sums(second) | small_sums(tail)) == 0 {
       continue
     }
 
-    slots = mesh.slots[run.start..run.end]
+    slots = density.slots[run.start..run.end]
     for cell, share in @shares[run.start..run.end] {
-      offsets = mesh.offsets[slots[cell]]
+      offsets = mesh.cells[slots[cell]].offsets
       for k in 0..4 { first[k] += share * offsets[k] }
       for k in 0..4 { second[k] += share * offsets[4 + k] }
       for k in 0..rest { tail[k] += share * offsets[lanes + k] }
@@ -118,29 +106,25 @@ simd fn Statistics.sum_offsets(self, mesh: Mesh) -> Vector {
 }
 
 // Rounding makes this slightly asymmetric, and the fit's path depends on both of its halves.
-pub simd fn Statistics.covariance(edit self, mesh: Mesh) -> Matrix {
+pub simd fn Statistics.covariance(edit self, density: Density, mesh: Mesh) -> Matrix {
   misses = @misses
 
   // These fit in registers: the top of each column, the left of the other rows, and the corner.
   var top = [[0.0; lanes]; max_powers], bottom = [[0.0; lanes]; rest], corner = [[0.0; rest]; rest]
-  var was_skipped = false
   for run in @runs {
-    if run.is_faint and not was_skipped {
+    if run.is_faint {
       var small: u8 = 0
       for column in 0..max_powers { small |= small_sums(top[column]) }
       for row in 0..rest { small |= small_sums(bottom[row]) | small_sums(corner[row]) }
-      was_skipped = small == 0
+      if small == 0 { continue }
     }
-
-    if not run.is_faint { was_skipped = false }
-    if was_skipped { continue }
 
     for start in run.start..run.end by batch_size {
       end = min(start + batch_size, run.end)
-      (shares, slots) = (@shares[start..end], mesh.slots[start..end])
+      (shares, slots) = (@shares[start..end], density.slots[start..end])
       edit terms = @terms[..end - start]
       for cell, edit term in terms {
-        term.work_out(mesh.offsets[slots[cell]], misses, shares[cell])
+        term.work_out(mesh.cells[slots[cell]].offsets, misses, shares[cell])
       }
 
       for term in terms {
