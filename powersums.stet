@@ -111,13 +111,42 @@ pub fn Summary.new() -> Summary {
 }
 
 pub fn Summary.of(values: [F64]) -> Summary fails Problem {
-  claim fails == values.any(value => not value.is_finite())
-  claim if succeeds { result.describes(values) }
+  tested claim fails == values.any(value => not value.is_finite())
+  tested claim if succeeds { result.describes(values) }
 
-  var summary = Summary.new()
-  for value in values { summary.add(value) }
+  // This does what adding each value would, but keeps everything in registers.
+  var low = F64.infinity(), high = -F64.infinity(), lows = 0, highs = 0, sums = [0.0; max_powers]
+  for value in values {
+    if not value.is_finite() { fail :not_finite }
+    lows = lows * Int(low <= value) + Int(value <= low)
+    highs = highs * Int(high >= value) + Int(value >= high)
+    low = if low < value { low } else { value }
+    high = if high > value { high } else { value }
+    add_powers(edit sums, value)
+  }
 
-  summary
+  // Unlike those comparisons, min and max tell zero from minus zero.
+  if low == 0.0 or high == 0.0 {
+    for value in values { (low, high) = (min(low, value), max(high, value)) }
+  }
+
+  Summary {
+    count: values.size,
+    low,
+    high,
+    low_copies: Copies.exactly(lows),
+    high_copies: Copies.exactly(highs),
+    sums,
+    depth: values.size,
+  }
+}
+
+inline fn add_powers(edit sums: [F64; max_powers], value: F64) {
+  var power = 1.0
+  for edit sum in sums {
+    power *= value
+    sum += power
+  }
 }
 
 pub fn Summary.min(self) -> F64? {
@@ -139,12 +168,7 @@ pub fn Summary.add(edit self, value: F64) fails Problem {
   @high_copies = @high_copies.only_if(@high >= value).plus(Copies.exactly(Int(value >= @high)))
   @low = min(@low, value)
   @high = max(@high, value)
-
-  var power = 1.0
-  for edit sum in @sums {
-    power *= value
-    sum += power
-  }
+  add_powers(edit @sums, value)
 }
 
 // Adds all the values that other summarizes.

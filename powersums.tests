@@ -25,6 +25,49 @@ test "the count and the extremes stay exact through merges" (groups: List<List<F
   }
 }
 
+// The same summary, worked out from the definition of each field.
+fn plain_summary(values: [F64]) -> Summary {
+  require values.all(value => value.is_finite())
+
+  var low = F64.infinity(), high = -F64.infinity(), sums = [0.0; max_powers]
+  for value in values {
+    (low, high) = (min(low, value), max(high, value))
+    var power = 1.0
+    for k in 0..max_powers {
+      power *= value
+      sums[k] += power
+    }
+  }
+
+  Summary {
+    count: values.size,
+    low,
+    high,
+    low_copies: Copies.exactly(values.count(value => value == low)),
+    high_copies: Copies.exactly(values.count(value => value == high)),
+    sums,
+    depth: values.size,
+  }
+}
+
+// Bytes tell zero from minus zero, and compare sums that are NaN.
+fn expect_plain_summary(values: [F64]) {
+  var added = Summary.new()
+  for value in values { added.add(value) }
+
+  plain = bytes.encode(plain_summary(values))
+  expect bytes.encode(Summary.of(values)) == plain and bytes.encode(added) == plain
+}
+
+test "values get the plain summary, together or one at a time" (floats: List<F64>, few: List<Few>) {
+  expect_plain_summary(floats.filter(value => value.is_finite()))
+  expect_plain_summary(few.map(each_one => each_one.value))
+}
+
+test "an extreme of zero has the plain summary's sign" {
+  expect_plain_summary([each(0.0, -0.0), each(0.0, -0.0, 1.0, -1.0), each(0.0, -0.0)])
+}
+
 test "a value that isn't finite is refused, and changes nothing" {
   var summary = Summary.of([1.0])
   bad = each(F64.nan(), F64.infinity(), -F64.infinity())
