@@ -12,9 +12,6 @@ const least_height = -200.0
 
 const least_cell_width = 1e-13
 
-// Each step of exp waits for the last, so it's worked out for two rows at once.
-const wide_lanes = 2 * lanes
-
 // The cells from start to end in the mesh's order, which are listed from listed_at on.
 data Span { start: Size, end: Size, listed_at: Size }
 
@@ -60,15 +57,15 @@ pub fn Density.set_weights(edit self, mesh: Mesh, weights: Vector) {
     _ = @list_live_cells(mesh)
   }
 
-  @levels[@size..@size + wide_lanes].fill(@levels[@size - 1])
-  @widths[@size..@size + wide_lanes].fill(0.0)
-  end = @size.round_up(wide_lanes)
+  @levels[@size..@size + lanes].fill(@levels[@size - 1])
+  @widths[@size..@size + lanes].fill(0.0)
+  end = @size.round_up(lanes)
   @total = work_out_masses(@levels[..end], @widths[..end], @peak, edit @masses[..end])
   @masses[end] = 0.0
 }
 
 fn Density.make_room(edit self, mesh: Mesh) {
-  if @slots.size >= mesh.size() + wide_lanes { return }
+  if @slots.size >= mesh.size() + lanes { return }
   room = mesh.size() + mesh.size() / 2
   @levels_by_slot.grow_to(room, 0.0)
   @slots.grow_to(room, 0)
@@ -195,29 +192,29 @@ simd fn work_out_masses(levels: [F64], widths: [F64], peak: F64, edit masses: [F
   require widths.size == levels.size, masses.size == levels.size
 
   var total = 0.0, at: Size = 0
-  while at + wide_lanes <= levels.size {
-    var heights = [0.0; wide_lanes], row = [0.0; wide_lanes]
-    for lane in 0..wide_lanes { heights[lane] = levels[at + lane] - peak }
-    for lane in 0..wide_lanes { row[lane] = higher(least_height, heights[lane]) }
+  while at + lanes <= levels.size {
+    var heights = [0.0; lanes], row = [0.0; lanes]
+    for lane in 0..lanes { heights[lane] = levels[at + lane] - peak }
+    for lane in 0..lanes { row[lane] = higher(least_height, heights[lane]) }
 
     // The compiler has a faster exp for a loop that does nothing else.
-    for lane in 0..wide_lanes { row[lane] = row[lane].exp() }
+    for lane in 0..lanes { row[lane] = row[lane].exp() }
 
     // Adding up the last pass's masses fills the time while exp waits.
-    if at >= wide_lanes {
-      for lane in 0..wide_lanes { total += masses[at - wide_lanes + lane] }
+    if at >= lanes {
+      for lane in 0..lanes { total += masses[at - lanes + lane] }
     }
 
-    for lane in 0..wide_lanes { row[lane] *= widths[at + lane] }
-    for lane in 0..wide_lanes {
+    for lane in 0..lanes { row[lane] *= widths[at + lane] }
+    for lane in 0..lanes {
       row[lane] = if heights[lane] < least_height { 0.0 } else { row[lane] }
     }
 
-    for lane in 0..wide_lanes { masses[at + lane] = row[lane] }
-    at += wide_lanes
+    for lane in 0..lanes { masses[at + lane] = row[lane] }
+    at += lanes
   }
 
-  for mass in masses.last_items(wide_lanes) { total += mass }
+  for mass in masses.last_items(lanes) { total += mass }
   total
 }
 

@@ -14,7 +14,7 @@ const faint_share = 1e-25
 const absorbing_sum = 2e-8
 
 // Working out a batch of terms ahead of their use is faster than using each at once.
-const batch_size = 32
+const batch_size = 12
 
 data Run { start: Size, end: Size, is_faint: Bool }
 
