@@ -111,8 +111,8 @@ pub fn Summary.new() -> Summary {
 }
 
 pub fn Summary.of(values: [F64]) -> Summary fails Problem {
-  tested claim fails == values.any(value => not value.is_finite())
-  tested claim if succeeds { result.describes(values) }
+  claim fails == values.any(value => not value.is_finite())
+  claim if succeeds { result.describes(values) }
 
   // This does what adding each value would, but keeps everything in registers.
   var low = F64.infinity(), high = -F64.infinity(), lows = 0, highs = 0, sums = [0.0; max_powers]
