@@ -80,3 +80,11 @@ test "any values get the plain fit's histogram" (
 test "any means at all get the plain fit's answer" (means: List<F64>) {
   expect_plain_fit(means.first_items(max_powers).map(mean => Ball.exact(mean)))
 }
+
+test "a single narrow spike gets the plain fit's histogram" {
+  (middle, deviation) = (each(-0.3, 0.0, 0.9), each(1e-3, 1e-5, 1e-7))
+  expect_plain_fit(List.filled_by(each(2, max_powers), index => {
+    sides = chebyshev(index + 1, middle - deviation) + chebyshev(index + 1, middle + deviation)
+    Ball.exact(sides / 2.0)
+  }))
+}

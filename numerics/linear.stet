@@ -6,9 +6,11 @@ pub type Vector = [F64; max_powers]
 // A list of columns.
 pub type Matrix = [Vector; max_powers]
 
-// Vector code works on this many numbers at once, which leaves a few powers over.
+// Vector code works on this many numbers at once, which leaves two powers over.
 pub const lanes = 8
 pub const rest = max_powers - lanes
+
+expect rest == 2  // solve relies on this.
 
 pub fn dot(a: Vector, b: Vector) -> F64 {
   var total = 0.0
