@@ -22,5 +22,6 @@ None.
 - The 0th percentile is the smallest value.
 - If an extreme's copies weren't all counted, as in an old summary, the curve treats anything within a millionth of the range of it as that extreme.
 - An empty summary has no extremes, and `exceeds`, `share_above` and `fit` fail with `:empty`. Its `count_above` is 0.
+- A bound on a share is rounded outward to the closest float, so `at_least` and `at_most` differ if the share isn't a float itself, even when the count is exact.
 - A limit may be infinite. One that's NaN fails with `:limit_is_nan`.
 - If a damaged summary's bounds contradict each other, the call fails with `:inconsistent`.

@@ -10,6 +10,7 @@ import ./numerics/entropy
 import ./numerics/inequalities
 import ./numerics/moments { Moments, Sums }
 import ./rank
+import ./share { floats_around }
 
 // How many powers a summary keeps the sums of.
 pub const max_powers = moments.max_powers
@@ -21,7 +22,7 @@ pub type Curve = curve.Curve
 
 // Firm bounds, with both ends included.
 pub type CountBounds = inequalities.CountBounds
-pub data ShareBounds { at_least: F64, at_most: F64 }
+pub type ShareBounds = share.ShareBounds
 
 // Whether a percentile exceeds a limit, inside the method that decided it.
 pub type Answer =
@@ -250,12 +251,14 @@ pub fn Summary.count_above(self, limit: F64) -> CountBounds fails Problem {
   bounds
 }
 
-// The same as count_above, as shares from 0 to 1.
+// The same as count_above, as shares from 0 to 1. They're rounded outward.
 pub fn Summary.share_above(self, limit: F64) -> ShareBounds fails Problem {
   if @count == 0 { fail :empty }
   bounds = @count_above(limit)
-  total = F64(@count)
-  ShareBounds { at_least: F64(bounds.at_least) / total, at_most: F64(bounds.at_most) / total }
+  ShareBounds {
+    at_least: floats_around(bounds.at_least, @count).at_least,
+    at_most: floats_around(bounds.at_most, @count).at_most,
+  }
 }
 
 // Fits the smoothest distribution between the extremes that matches the sums of the trusted powers,

@@ -208,6 +208,21 @@ test "shares are the counts over the total" {
   expect Summary.new().share_above(0.0) fails :empty
 }
 
+test "a share that isn't a float is rounded outward" {
+  // The nearest float is below a third, and above a tenth.
+  third = ShareBounds { at_least: 0.3333333333333333, at_most: 0.33333333333333337 }
+  expect Summary.of([0.0, 0.0, 1.0]).share_above(0.0) == third
+  tenth = ShareBounds { at_least: 0.09999999999999999, at_most: 0.1 }
+  expect Summary.of(List.filled(9, 0.0) + [1.0]).share_above(0.0) == tenth
+}
+
+test "all but one of a huge number of values isn't a share of at least 1" {
+  var summary = Summary.of([1.0])
+  for _ in 0..60 { summary.merge(copy summary) }
+  summary.add(0.0)
+  expect summary.share_above(0.0) == ShareBounds { at_least: 1.0.nextafter(0.0), at_most: 1.0 }
+}
+
 fn whole_percent(percent: Int) -> Percent { Percent.units(percent * 1_000_000) }
 
 // The mean distance between each whole percentile and the share of values below its estimate.
