@@ -1,6 +1,6 @@
 // A fitted distribution, and the percentiles that it estimates.
 import ./copies { Copies }
-import ./numerics/entropy { Histogram, tolerance }
+import ./numerics/histogram { Histogram, tolerance }
 import ./rank { Percent, rank_of }
 
 // The curve puts this share of the values below this value, and is straight between its knots.

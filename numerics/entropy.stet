@@ -7,13 +7,11 @@
 // split wherever the density changes quickly.
 import ./ball { Ball }
 import ./density { Density }
+import ./histogram { Histogram, tolerance }
 import ./linear { Vector, add_scaled, dot, solve }
 import ./mesh { Mesh }
 import ./moments { max_powers }
 import ./statistics { Statistics }
-
-// A histogram is only returned if each of its means is this close to the target's ball.
-pub const tolerance = 2e-6
 
 // Once the means are this close, there's no need for the remaining stages.
 const close_match = 1e-9
@@ -30,11 +28,18 @@ const settled_gain = 0.1
 
 const max_cell_count = 20_000
 
-// shares[i] is spread evenly from edges[i] to edges[i + 1].
-pub data Histogram { edges: List<F64>, shares: List<F64> }
-
 // targets[k] is the mean of T(k + 1). Returns none if no histogram was found that matches them.
 pub fn fit(targets: [Ball]) -> Histogram? {
+  require targets.size <= max_powers
+
+  claim if result is some(found) { found.matches(targets) }
+
+  // The search goes by its own running sums, so what it found is checked from scratch.
+  found = try search(targets)
+  if found.matches(targets) { found } else { none }
+}
+
+fn search(targets: [Ball]) -> Histogram? {
   require targets.size <= max_powers
 
   var mesh = Mesh.new(targets), density = Density.flat(mesh), stage = 0
@@ -48,7 +53,7 @@ pub fn fit(targets: [Ball]) -> Histogram? {
     if was_split or not is_settled { continue }
 
     is_last_stage = stage == penalties.size - 1
-    if matches(statistics.misses, targets, if is_last_stage { tolerance } else { close_match }) {
+    if is_close(statistics.misses, targets, if is_last_stage { tolerance } else { close_match }) {
       return Histogram { edges: mesh.edges(), shares: density.shares(mesh) }
     }
 
@@ -107,7 +112,7 @@ fn improve(
 }
 
 // This is false if anything is NaN.
-fn matches(misses: Vector, targets: [Ball], allowance: F64) -> Bool {
+fn is_close(misses: Vector, targets: [Ball], allowance: F64) -> Bool {
   for k, target in targets {
     if not misses[k].abs() <= target.radius + allowance { return false }
   }
