@@ -73,12 +73,35 @@ simd fn Statistics.find_runs(edit self, density: Density) {
 
 // Has a bit for each sum that a faint term might change.
 inline fn small_sums<n>(sums: [F64; n]) -> u8 {
+  claim (result == 0) == absorbs(sums)
+
   var small: u8 = 0
   for k in 0..n {
     small |= if sums[k].abs() >= absorbing_sum { 0 } else { u8(1) << k }
   }
 
   small
+}
+
+spec fn absorbs(sums: [F64]) -> Bool {
+  every sum in sums { sum.abs() >= absorbing_sum }
+}
+
+// Whether no faint term could change any part of the covariance.
+inline fn all_absorb(
+  top: [[F64; lanes]; max_powers],
+  bottom: [[F64; lanes]; rest],
+  corner: [[F64; rest]; rest],
+) -> Bool {
+  claim result
+    == ((every column in top { absorbs(column) })
+      and (every row in bottom { absorbs(row) })
+      and (every row in corner { absorbs(row) }))
+
+  var small: u8 = 0
+  for column in 0..max_powers { small |= small_sums(top[column]) }
+  for row in 0..rest { small |= small_sums(bottom[row]) | small_sums(corner[row]) }
+  small == 0
 }
 
 // Each addition waits for the last, and is quicker on these short vectors than on a row.
@@ -112,12 +135,7 @@ pub simd fn Statistics.covariance(edit self, density: Density, mesh: Mesh) -> Ma
   // These fit in registers: the top of each column, the left of the other rows, and the corner.
   var top = [[0.0; lanes]; max_powers], bottom = [[0.0; lanes]; rest], corner = [[0.0; rest]; rest]
   for run in @runs {
-    if run.is_faint {
-      var small: u8 = 0
-      for column in 0..max_powers { small |= small_sums(top[column]) }
-      for row in 0..rest { small |= small_sums(bottom[row]) | small_sums(corner[row]) }
-      if small == 0 { continue }
-    }
+    if run.is_faint and all_absorb(top, bottom, corner) { continue }
 
     for start in run.start..run.end by batch_size {
       end = min(start + batch_size, run.end)
