@@ -9,6 +9,9 @@
 //
 // That holds for any points. So plain floats choose them, and a poor choice only loosens the bound.
 // The mean is then worked out with balls, so that rounding can't make the bound false.
+
+must not panic
+
 import ./ball { Ball }
 import ./moments { Moments, multiply_by_factor }
 import ./roots { real_roots }
@@ -58,6 +61,10 @@ pub fn narrow(edit bounds: CountBounds, moments: Moments, count: Int, limit: F64
 // Returns the points where the polynomial meets the step, in order, with each tangent listed twice.
 // Returns none if the argument at the top of this file wouldn't hold for them.
 fn choose_nodes(moments: Moments, limit: F64, powers: Int, ends: Ends) -> List<F64>? {
+  require ends.count() <= powers <= moments.trusted_powers(), (powers - ends.count()) % 2 == 0
+
+  claim if result is some(nodes) { nodes.size == powers + 1 }
+
   var weighted = copy moments.means[..=powers]
   if ends.has_low { multiply_by_factor(edit weighted, Ball.exact(moments.low)) }
   if ends.has_high { multiply_by_factor(edit weighted, Ball.exact(moments.high)) }
@@ -65,12 +72,20 @@ fn choose_nodes(moments: Moments, limit: F64, powers: Int, ends: Ends) -> List<F
   var inner = real_roots(kernel_polynomial(weighted, limit))
   inner.push(limit)
   if inner.any(point => not point.is_finite()) { return none }
+  prove inner[inner.size - 1] == limit
+  prove inner.count(each => each == limit) > 0
   inner.sort_by(point => point)
+  prove inner.count(each => each == limit) > 0
 
   var nodes = List<F64>()
   nodes.reserve(powers + 1)
   if ends.has_low { nodes.push(moments.low) }
-  for point in inner {
+  for at, point in inner {
+    spec limits = inner[..at].count(each => each == limit)
+
+    invariant nodes.size == Int(ends.has_low) + 2 * at - limits
+    invariant limits == 0 or (limits == 1 and nodes.size > 0 and nodes[nodes.size - 1] >= limit)
+
     if nodes.last() is some(last) and last >= point { return none }
     nodes.push(point)
     if point != limit { nodes.push(point) }
@@ -89,6 +104,10 @@ fn choose_nodes(moments: Moments, limit: F64, powers: Int, ends: Ends) -> List<F
 // coefficients. It never divides by the last mean(p^2), which is 0 if there are few different
 // values. The roots are then those values, and the bounds are exact.
 fn kernel_polynomial(means: [Ball], limit: F64) -> List<F64> {
+  require means.size % 2 == 1
+
+  claim result.size == means.size / 2 + 1
+
   degree = means.size / 2
   var current = List.filled(degree + 1, 0.0), previous = copy current
   current[0] = 1.0
@@ -115,6 +134,8 @@ fn kernel_polynomial(means: [Ball], limit: F64) -> List<F64> {
 }
 
 fn mean_of(coefficients: [F64], means: [Ball]) -> F64 {
+  require coefficients.size <= means.size
+
   var total = 0.0
   for k, coefficient in coefficients { total += coefficient * means[k].middle }
   total

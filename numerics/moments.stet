@@ -17,21 +17,24 @@ pub data Sums {
   low: F64,
   high: F64,
   // powers[0] adds up the values, powers[1] their squares, and so on.
-  powers: [F64],
+  powers: [F64; max_powers],
   // The most additions that any one term has been through.
   depth: Int,
 }
 
 // Here every value has been divided by 2^exponent, which puts it between -1 and 1.
-pub data Moments {
-  exponent: Int,
-  low: F64,
-  high: F64,
+pub type Moments {
+  pub readonly exponent: Exponent,
+  pub readonly low: F64,
+  pub readonly high: F64,
   // means[k] is the mean of the kth powers, from 0 up to the last that's trusted.
-  means: List<Ball>,
+  pub readonly means: List<Ball>,
   // The same for the Chebyshev polynomials, with the range mapped to -1..1.
-  chebyshev: List<Ball>,
-}
+  pub readonly chebyshev: List<Ball>,
+} where 1 <= means.size <= max_powers + 1 and chebyshev.size == means.size
+
+// This is the range that frexp promises.
+type Exponent = Int where -1100 <= it <= 1100
 
 pub fn Moments.of(sums: Sums) -> Moments {
   require sums.count > 0
@@ -51,11 +54,17 @@ pub fn Moments.trusted_powers(self) -> Int { @means.size - 1 }
 // Given the means of f(x) * x^k for each k, works out those of f(x) * (x - root) * x^k. There's one
 // fewer of them.
 pub fn multiply_by_factor(edit means: List<Ball>, root: Ball) {
+  require means.size > 0
+
+  claim means.size == old means.size - 1
+
   for k in 1..means.size { means[k - 1] = means[k].minus(root.times(means[k - 1])) }
   _ = means.pop()
 }
 
-fn scaled_means(sums: Sums, exponent: Int) -> List<Ball> {
+fn scaled_means(sums: Sums, exponent: Exponent) -> List<Ball> {
+  claim 1 <= result.size <= max_powers + 1
+
   count = Ball.rounded(F64(sums.count))
   has_both_signs = sums.low < 0.0 < sums.high
 
@@ -83,17 +92,24 @@ fn scaled_means(sums: Sums, exponent: Int) -> List<Ball> {
 
 // Follows T(k + 1) = 2 * u * T(k) - T(k - 1), and stops at the first mean that can't be trusted.
 fn trusted_chebyshev_means(means: [Ball], low: Ball, high: Ball) -> List<Ball> {
+  require means.size > 0
+
+  claim 1 <= result.size <= means.size
+
   center = low.plus(high).times(Ball.exact(0.5))
   inverse_half_width = Ball.exact(2.0).over(high.minus(low))
 
   // current[j] is the mean of T(k) * x^j, and previous is the same for T(k - 1).
   var current = copy means, previous = List<Ball>(), trusted: List<Ball> = [means[0]]
-  while current.size > 1 {
+  for k in 1..means.size {
+    invariant trusted.size == k and current.size == means.size - k + 1
+    invariant k == 1 or previous.size == current.size + 1
+
     var next = copy current
     multiply_by_factor(edit next, center)
     for j, edit mean in next {
       mean = mean.times(inverse_half_width)
-      if not previous.is_empty() { mean = mean.plus(mean).minus(previous[j]) }
+      if k > 1 { mean = mean.plus(mean).minus(previous[j]) }
     }
 
     // A sum that overflowed has a radius that's infinite or NaN.

@@ -5,6 +5,10 @@ const max_steps = 20
 // coefficients[k] goes with x^k. Returns the roots in no particular order. If some aren't real, or
 // the last coefficient is 0, the results mean nothing, and may not be finite.
 pub fn real_roots(take coefficients: List<F64>) -> List<F64> {
+  require coefficients.size > 0
+
+  claim result.size == old coefficients.size - 1
+
   var roots = List<F64>()
   while coefficients.size > 1 {
     // Dividing out the small roots first keeps the others accurate.
