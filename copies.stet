@@ -21,6 +21,8 @@ pub fn Copies.only_if(self, is_kept: Bool) -> Copies {
 }
 
 pub fn Copies.plus(self, other: Copies) -> Copies {
+  proved require 0 <= @counted + other.counted <= Int.max_value()
+
   Copies { counted: @counted + other.counted, is_exact: @is_exact and other.is_exact }
 }
 

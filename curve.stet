@@ -1,4 +1,7 @@
 // A fitted distribution, and the percentiles that it estimates.
+
+must not panic
+
 import ./copies { Copies }
 import ./numerics/histogram { Histogram, tolerance }
 import ./rank { Percent, rank_of }
@@ -23,13 +26,19 @@ pub type Curve {
     and min.is_finite()
     and max.is_finite()
     and min <= max
-    and (every knot in knots { min <= knot.value <= max and 0.0 <= knot.share <= 1.0 })
+  claim are_in_order(@knots, @min, @max)
+
+spec fn are_in_order(knots: [Knot], low: F64, high: F64) -> Bool {
+  (every knot in knots { low <= knot.value <= high and 0.0 <= knot.share <= 1.0 })
     and every at in 1..knots.size {
       knots[at - 1].value <= knots[at].value and knots[at - 1].share <= knots[at].share
     }
+}
 
 // The curve for values that are all the same.
 internal fn Curve.point(count: Int, value: F64) -> Curve {
+  require count >= 1, value.is_finite()
+
   Curve {
     powers: 0,
     count,
@@ -51,11 +60,30 @@ internal fn Curve.stretch(
   low_copies: Copies,
   high_copies: Copies,
 ) -> Curve {
+  require count >= 1, low.is_finite(), high.is_finite(), low <= high
+  proved require histogram.is_well_formed()
+
+  claim result.powers == powers and result.count == count
+
   var knots: List<Knot> = [Knot { value: low, share: 0.0 }], total = 0.0
   for at, share in histogram.shares {
+    spec reached = part_at(histogram.edges[at], low_copies, high_copies)
+
+    invariant knots.size == at + 1 and total >= 0.0 and histogram.edges[at] >= -1.0
+    invariant knots[at].share <= total and knots[at].value <= between(low, high, reached)
+    invariant are_in_order(knots, low, high)
+
+    prove total + share >= total
     total += share
-    part = (histogram.edges[at + 1] + 1.0) / 2.0
-    value = between(low, high, snap_to_uncounted_ends(part, low_copies, high_copies))
+    part = part_at(histogram.edges[at + 1], low_copies, high_copies)
+    proof parts_never_decrease(
+      histogram.edges[at],
+      histogram.edges[at + 1],
+      low_copies,
+      high_copies,
+    )
+    proof between_never_decreases(low, high, reached, part)
+    value = between(low, high, part)
 
     // Rounding can take the total just past 1.
     knots.push(Knot { value, share: min(total, 1.0) })
@@ -72,9 +100,14 @@ internal fn Curve.stretch(
   }
 }
 
+// How far an edge is along the range, from 0 to 1.
+//
 // Many values that equal an extreme, such as zeros, are fitted as a spike beside it. If its copies
 // weren't all counted, nothing tells the two apart, and the extreme is known to be a real value.
-fn snap_to_uncounted_ends(part: F64, low_copies: Copies, high_copies: Copies) -> F64 {
+fn part_at(edge: F64, low_copies: Copies, high_copies: Copies) -> F64 {
+  claim if edge >= -1.0 { result >= 0.0 }
+
+  part = (edge + 1.0) / 2.0
   if not low_copies.is_exact and part < tolerance / 2.0 { return 0.0 }
   if not high_copies.is_exact and part > 1.0 - tolerance / 2.0 { return 1.0 }
   part
@@ -198,4 +231,13 @@ proof fn between_never_decreases(low: F64, high: F64, lower: F64, higher: F64) {
     prove low <= low + short <= low + long
     prove low + short + short <= low + long + short <= low + long + long
   }
+}
+
+proof fn parts_never_decrease(left: F64, right: F64, low_copies: Copies, high_copies: Copies) {
+  require -1.0 <= left <= right
+
+  claim part_at(left, low_copies, high_copies) <= part_at(right, low_copies, high_copies)
+
+  prove 0.0 <= left + 1.0 <= right + 1.0
+  prove 0.0 <= (left + 1.0) / 2.0 <= (right + 1.0) / 2.0
 }

@@ -19,6 +19,8 @@ pub data Histogram { edges: List<F64>, shares: List<F64> }
 pub fn Histogram.matches(self, targets: [Ball]) -> Bool {
   require targets.size <= max_powers
 
+  claim if result { @is_well_formed() }
+
   if not @is_well_formed() { return false }
   means = @chebyshev_means()
   if not means[0].is_near(1.0, total_tolerance) { return false }
