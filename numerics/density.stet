@@ -3,8 +3,11 @@
 //
 // A cell's level is the log of its density, before scaling. In a fit with spikes most levels are so
 // low that the cell has no mass, and only the other cells, the live ones, are listed.
+
+must not panic
+
 import ./linear { Vector, dot, lanes }
-import ./mesh { Block, Mesh, Slot, open_gaps }
+import ./mesh { Block, Mesh, Slot, are_places, are_slots, max_cell_count, open_gaps }
 import ./moments { max_powers }
 
 // A level this far below the peak counts for nothing, and would lead to slow subnormals.
@@ -14,6 +17,9 @@ const least_cell_width = 1e-13
 
 // The cells from start to end in the mesh's order, which are listed from listed_at on.
 data Span { start: Size, end: Size, listed_at: Size }
+
+// How many of the cells before it aren't listed.
+fn Span.skipped(self) -> Int { @start - @listed_at }
 
 // Its lists are reused from one step to the next.
 pub type Density {
@@ -36,14 +42,54 @@ pub type Density {
   coarse_cells: List<Size> = [],
   coarse_places: List<Size> = [],
 }
+  claim @levels_by_slot.size == @slots.size and @masses.size == @slots.size
+  claim @levels.size == @slots.size and @widths.size == @slots.size
+
+// Whether all that it lists is in the mesh. That stays true as the mesh grows.
+pub spec fn Density.is_within(self, mesh: Mesh) -> Bool {
+  are_slots(@slots, mesh.size()) and end_by(@spans, mesh.size())
+}
+
+// Whether it also has room for the whole mesh, and a row after that.
+pub spec fn Density.covers(self, mesh: Mesh) -> Bool {
+  @is_within(mesh) and @size <= mesh.size() and mesh.size() + lanes <= @masses.size
+}
+
+// Whether the spans also say where each listed cell is, as they do until a cell is split.
+pub spec fn Density.is_fresh(self, mesh: Mesh) -> Bool {
+  @covers(mesh) and are_listed(@spans, @size, mesh.size())
+}
+
+spec fn end_by(spans: [Span], end: Int) -> Bool {
+  every span in spans { span.end <= end }
+}
+
+// Whether the spans list this many of the cells before end, in order.
+spec fn are_listed(spans: [Span], size: Int, end: Int) -> Bool {
+  (size == 0 or (spans.size > 0 and spans[0].listed_at == 0))
+    and (every span in spans {
+      span.start <= span.end
+        and 0 <= span.skipped() <= end - size
+        and span.end - span.skipped() <= size
+    })
+    and every later in 0..spans.size {
+      every earlier in 0..later { spans[earlier].skipped() <= spans[later].skipped() }
+    }
+}
 
 pub fn Density.flat(mesh: Mesh) -> Density {
+  claim result.is_fresh(mesh)
+
   var density = Density {}
   density.set_weights(mesh, [0.0; max_powers])
   density
 }
 
 pub fn Density.set_weights(edit self, mesh: Mesh, weights: Vector) {
+  proved require @is_within(mesh)
+
+  claim @is_fresh(mesh)
+
   @weights = weights
   @make_room(mesh)
   edit levels = @levels_by_slot[..mesh.blocks.size * lanes]
@@ -57,7 +103,7 @@ pub fn Density.set_weights(edit self, mesh: Mesh, weights: Vector) {
     _ = @list_live_cells(mesh)
   }
 
-  @levels[@size..@size + lanes].fill(@levels[@size - 1])
+  @levels[@size..@size + lanes].fill(@peak)
   @widths[@size..@size + lanes].fill(0.0)
   end = @size.round_up(lanes)
   @total = work_out_masses(@levels[..end], @widths[..end], @peak, edit @masses[..end])
@@ -79,6 +125,8 @@ pub fn Density.log_total(self) -> F64 { @peak + @total.ln() }
 
 // Every cell's share, from left to right. No cell may have been split since the weights were set.
 pub fn Density.shares(self, mesh: Mesh) -> List<F64> {
+  proved require @is_fresh(mesh)
+
   var shares = List.filled(mesh.size(), 0.0)
   for span in @spans {
     for at, edit share in shares[span.start..span.end] {
@@ -118,6 +166,8 @@ fn higher(a: F64, b: F64) -> F64 {
 fn is_dead(level: F64, peak: F64) -> Bool { level - peak < least_height }
 
 simd fn count_dead(levels: [F64], peak: F64) -> Int {
+  claim 0 <= result <= levels.size
+
   var count = 0, at: Size = 0
   while at + lanes <= levels.size {
     var dead: u8 = 0
@@ -134,13 +184,25 @@ simd fn count_dead(levels: [F64], peak: F64) -> Int {
 
 // Lists each stretch of live cells that overlaps an old span. Returns how many live cells it found.
 fn Density.list_live_cells(edit self, mesh: Mesh) -> Int {
+  proved require are_slots(@slots, mesh.size()) and end_by(@old_spans, mesh.size())
+  proved require mesh.size() + lanes <= @masses.size
+
+  claim @is_fresh(mesh)
+
   @spans.clear()
   @size = 0
   var live = 0, done: Size = 0
   for at in 0..@old_spans.size {
+    invariant @has_listed(mesh, done) and -done <= live <= done
+    invariant identical(@old_spans, old @old_spans)
+
     old_span = @old_spans[at]
     var place = max(done, old_span.start)
     while place < old_span.end {
+      invariant @has_listed(mesh, done) and -done <= live <= done <= place
+      invariant identical(@old_spans, old @old_spans)
+      decreases (mesh.size() - done, old_span.end - place)
+
       if @is_dead_at(mesh, place) {
         place += 1
         continue
@@ -156,12 +218,22 @@ fn Density.list_live_cells(edit self, mesh: Mesh) -> Int {
   live
 }
 
+spec fn Density.has_listed(self, mesh: Mesh, done: Int) -> Bool {
+  @covers(mesh) and @size <= done <= mesh.size() and are_listed(@spans, @size, done)
+}
+
 fn Density.is_dead_at(self, mesh: Mesh, place: Int) -> Bool {
+  proved require 0 <= place < mesh.size() <= @levels_by_slot.size
+
   is_dead(@levels_by_slot[mesh.order[place]], @peak)
 }
 
 // Lists the cells from start to the first dead one after first_live, and returns the span's end.
 inline fn Density.list_span(edit self, mesh: Mesh, start: Size, first_live: Size) -> Size {
+  proved require @has_listed(mesh, start) and start <= first_live < mesh.size()
+
+  claim result > first_live and @has_listed(mesh, result)
+
   (order, levels_by_slot, peak) = (mesh.order[start..], @levels_by_slot[..mesh.cells.size], @peak)
   edit slots = @slots[@size..][..order.size]
   edit levels = @levels[@size..][..order.size]
@@ -230,13 +302,19 @@ fn sum_in_order(masses: [F64]) -> F64 {
 
 // Halves the cells beside each large jump in the density. Returns whether there were any.
 pub fn Density.split_coarse_cells(edit self, edit mesh: Mesh) -> Bool {
+  proved require @is_fresh(mesh) and mesh.size() < max_cell_count
+
+  claim @covers(mesh) and (result or @is_fresh(mesh))
+
   @find_coarse_cells()
   if @coarse_cells.is_empty() { return false }
 
   @coarse_places.clear()
-  for cell in @coarse_cells {
-    span = @spans.last_where(span => span.listed_at <= cell) else panic("the cell is listed")
-    @coarse_places.push(span.start + cell - span.listed_at)
+  for at, cell in @coarse_cells {
+    invariant @coarse_places.size == at and are_places(@coarse_places, mesh.size())
+    invariant at == 0 or @coarse_places[at - 1] == place_of(@spans, @coarse_cells[at - 1])
+
+    @coarse_places.push(place_of(@spans, cell))
   }
 
   mesh.split(@coarse_places)
@@ -244,12 +322,26 @@ pub fn Density.split_coarse_cells(edit self, edit mesh: Mesh) -> Bool {
   true
 }
 
+// Where a listed cell is in the mesh's order.
+fn place_of(spans: [Span], cell: Size) -> Int {
+  proved require spans.size > 0 and spans[0].listed_at == 0
+
+  at = spans.find_last_where(span => span.listed_at <= cell) else never
+  cell + spans[at].skipped()
+}
+
 simd fn Density.find_coarse_cells(edit self) {
+  proved require @size + lanes <= @masses.size
+
+  claim are_places(@coarse_cells, @size)
+
   @coarse_cells.clear()
 
   // This lets through a few more jumps than is_steep does, but needs no division.
   bound = 0.999e-3 * @total
   for at in 0..@size by lanes {
+    invariant are_places(@coarse_cells, min(at + 1, @size))
+
     (levels, masses) = (@levels[at..=at + lanes], @masses[at..=at + lanes])
     var steepness = [0.0; lanes], suspects: u8 = 0
     for lane in 0..lanes {
@@ -262,8 +354,12 @@ simd fn Density.find_coarse_cells(edit self) {
     }
 
     while suspects != 0 {
+      invariant are_places(@coarse_cells, min(at + suspects.trailing_zeros() + 1, @size))
+
       cell = at + suspects.trailing_zeros()
+      if cell + 1 >= @size { break }
       suspects &= suspects - 1
+      prove cell < at + suspects.trailing_zeros() <= at + lanes
       jump = (@levels[cell + 1] - @levels[cell]).abs()
       if not is_steep(jump, max(@masses[cell + 1], @masses[cell]) / @total) { continue }
 
@@ -286,13 +382,23 @@ fn is_steep(jump: F64, share: F64) -> Bool {
 // Works out the masses of the new halves. Returns false if the peak may have moved, since that
 // changes all the others too.
 fn Density.split_masses(edit self, mesh: Mesh) -> Bool {
+  proved require @is_within(mesh) and @size + @coarse_cells.size <= mesh.size()
+  proved require are_places(@coarse_cells, @size) and @coarse_places.size == @coarse_cells.size
+  proved require are_places(@coarse_places, mesh.size() - @coarse_places.size)
+
+  claim @covers(mesh)
+
   @make_room(mesh)
   open_gaps(edit @slots, @size, @coarse_cells)
   open_gaps(edit @masses, @size, @coarse_cells)
   @size += @coarse_cells.size
   for earlier, cell in @coarse_cells {
+    invariant are_slots(@slots, mesh.size())
+
     if @levels[cell] == @peak { return false }
     for half in earlier..=earlier + 1 {
+      invariant are_slots(@slots, mesh.size())
+
       slot = mesh.order[@coarse_places[earlier] + half]
       level = dot(mesh.cells[slot].offsets, @weights)
       if not level <= @peak { return false }

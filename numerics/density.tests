@@ -57,6 +57,8 @@ test "a density is the plain one after any new weights and splits" (seed: u32) {
     for _ in 0..rng.below(4) {
       _ = density.split_coarse_cells(edit mesh)
       expect_plain_density(density, mesh)
+      density.set_weights(mesh, weights)
+      expect_plain_density(density, mesh)
     }
   }
 }

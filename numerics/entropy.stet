@@ -5,11 +5,14 @@
 // weights by minimizing a convex cost. A penalty on large weights keeps that well behaved, even for
 // values that bunch into spikes. The penalty is relaxed in stages, and in each one the cells are
 // split wherever the density changes quickly.
+
+must not panic
+
 import ./ball { Ball }
 import ./density { Density }
 import ./histogram { Histogram, tolerance }
 import ./linear { Vector, add_scaled, dot, solve }
-import ./mesh { Mesh }
+import ./mesh { Mesh, max_cell_count }
 import ./moments { max_powers }
 import ./statistics { Statistics }
 
@@ -25,8 +28,6 @@ const max_halvings = 40
 
 // A stage has settled when a step expects to lower the cost by less than this.
 const settled_gain = 0.1
-
-const max_cell_count = 20_000
 
 // targets[k] is the mean of T(k + 1). Returns none if no histogram was found that matches them.
 pub fn fit(targets: [Ball]) -> Histogram? {
@@ -45,6 +46,8 @@ fn search(targets: [Ball]) -> Histogram? {
   var mesh = Mesh.new(targets), density = Density.flat(mesh), stage = 0
   var statistics = Statistics.of(density, mesh), penalty = penalty_for(targets, penalties[stage])
   for _ in 0..max_steps {
+    invariant density.covers(mesh) and statistics.is_within(density)
+
     gain = try improve(edit density, mesh, edit statistics, penalty)
     is_settled = not gain >= settled_gain
     was_split =
@@ -71,6 +74,8 @@ fn search(targets: [Ball]) -> Histogram? {
 // A target that may be further off is held to less firmly, so that the fit doesn't chase its
 // rounding. Its radius is the worst case, and far more than the likely error.
 fn penalty_for(targets: [Ball], least: F64) -> Vector {
+  require targets.size <= max_powers
+
   var penalty = [least; max_powers]
   for k, target in targets { penalty[k] += (target.radius / 10.0).powi(2) }
   penalty
@@ -90,6 +95,10 @@ fn improve(
   edit statistics: Statistics,
   penalty: Vector,
 ) -> F64? {
+  proved require density.covers(mesh) and statistics.is_within(density)
+
+  claim result is none or density.is_fresh(mesh)
+
   start = density.weights
   cost = cost_of(density, penalty)
   var gradient = copy statistics.misses, curvature = statistics.covariance(density, mesh)
@@ -102,6 +111,8 @@ fn improve(
   gain = dot(direction, gradient)
   var length = 1.0
   for _ in 0..max_halvings {
+    invariant density.is_within(mesh)
+
     density.set_weights(mesh, add_scaled(start, -length, direction))
     if cost_of(density, penalty) < cost - 0.1 * length * gain { return gain }
     length /= 2.0
@@ -113,6 +124,8 @@ fn improve(
 
 // This is false if anything is NaN.
 fn is_close(misses: Vector, targets: [Ball], allowance: F64) -> Bool {
+  require targets.size <= max_powers
+
   for k, target in targets {
     if not misses[k].abs() <= target.radius + allowance { return false }
   }

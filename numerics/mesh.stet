@@ -1,4 +1,7 @@
 // The cells of a histogram on -1..1, laid out for vector code.
+
+must not panic
+
 import math { pi }
 
 import ./ball { Ball }
@@ -6,6 +9,9 @@ import ./linear { Vector, lanes }
 import ./moments { max_powers }
 
 const first_cell_count = 128
+
+// A mesh isn't split once it has this many cells.
+pub const max_cell_count = 20_000
 
 // The cells are narrowest at the ends, where the polynomials change fastest.
 const first_edges: List<F64> =
@@ -36,29 +42,56 @@ pub type Mesh {
   pub readonly cells: List<Cell>,
   pub readonly blocks: List<Block>,
 }
+  claim first_cell_count <= @cells.size <= 2 * max_cell_count and @order.size == @cells.size
+  claim fills(@cells.size, @blocks.size)
+  claim are_slots(@order, @cells.size)
+
+spec fn fills(cells: Int, blocks: Int) -> Bool { cells <= blocks * lanes < cells + lanes }
+
+pub spec fn are_slots(slots: [Slot], cells: Int) -> Bool {
+  every slot in slots { slot < cells }
+}
+
+// Whether these are places in a list of this size, in order.
+pub spec fn are_places(places: [Size], size: Int) -> Bool {
+  places.size <= size
+    and (every place in places { place < size })
+    and every at in 1..places.size { places[at - 1] < places[at] }
+}
 
 pub fn Mesh.new(targets: [Ball]) -> Mesh {
-  var mesh = Mesh { targets, order: [], cells: [], blocks: [] }
-  mesh.order.reserve(2 * first_cell_count)
-  mesh.cells.reserve(2 * first_cell_count)
-  mesh.blocks.reserve(2 * first_cell_count / lanes)
+  var order = List<Slot>(), cells = List<Cell>(), blocks = List<Block>()
+  order.reserve(2 * first_cell_count)
+  cells.reserve(2 * first_cell_count)
+  blocks.reserve(2 * first_cell_count / lanes)
   for at, means in first_means {
-    mesh.order.push(mesh.add(cell_of(first_edges[at], first_edges[at + 1], means, targets)))
+    invariant order.size == at and cells.size == at and fills(at, blocks.size)
+    invariant are_slots(order, at)
+
+    cell = cell_of(first_edges[at], first_edges[at + 1], means, targets)
+    order.push(add_cell(edit cells, edit blocks, cell))
   }
 
-  mesh
+  Mesh { targets, order, cells, blocks }
 }
 
 pub fn Mesh.size(self) -> Size { @order.size }
 
 pub fn Mesh.edges(self) -> List<F64> { @order.map(slot => @cells[slot].left) + [1.0] }
 
-// Halves the cell at each of these places, which have to be in order.
+// Halves the cell at each of these places.
 pub simd fn Mesh.split(edit self, places: [Size]) {
+  proved require @size() < max_cell_count and are_places(places, @size())
+
+  claim @size() == old @order.size + places.size
+
   old_size = @size()
   @order.grow_by(places.size, 0)
   open_gaps(edit @order, old_size, places)
   for earlier, place in places {
+    invariant @order.size == old_size + places.size and @cells.size == old_size + earlier
+    invariant fills(@cells.size, @blocks.size) and are_slots(@order, @cells.size)
+
     slot = @order[place + earlier]
     Cell { left, right, .. } = @cells[slot]
     middle = (left + right) / 2.0
@@ -66,15 +99,26 @@ pub simd fn Mesh.split(edit self, places: [Size]) {
     first = cell_of(left, middle, means[0], @targets)
     second = cell_of(middle, right, means[1], @targets)
     @cells[slot] = first
-    @copy_to_block(slot)
-    @order[place + earlier + 1] = @add(second)
+    copy_to_block(edit @blocks, slot, first.offsets)
+    @order[place + earlier + 1] = add_cell(edit @cells, edit @blocks, second)
   }
 }
 
 // Moves the first few items apart, so that the one at each of these places is there twice.
 pub fn open_gaps<T: Plain>(edit items: [T], size: Size, places: [Size]) {
+  proved require are_places(places, size) and size + places.size <= items.size
+
+  claim every item in items {
+    any was in old items { identical(item, was) }
+  }
+
   var end = size
   for earlier, place in reverse places {
+    invariant end == if earlier == places.size { size } else { places[earlier] }
+    invariant every item in items {
+      any was in old items { identical(item, was) }
+    }
+
     item = items[place]
     items.copy_items(place, place + earlier + 1, end - place)
     items[place + earlier] = item
@@ -82,17 +126,16 @@ pub fn open_gaps<T: Plain>(edit items: [T], size: Size, places: [Size]) {
   }
 }
 
-inline fn Mesh.add(edit self, cell: Cell) -> Slot {
-  slot = Slot(@cells.size)
-  if slot % lanes == 0 { @blocks.push(unused_block) }
-  @cells.push(cell)
-  @copy_to_block(slot)
+inline fn add_cell(edit cells: List<Cell>, edit blocks: List<Block>, cell: Cell) -> Slot {
+  slot = Slot(cells.size)
+  if slot % lanes == 0 { blocks.push(unused_block) }
+  cells.push(cell)
+  copy_to_block(edit blocks, slot, cell.offsets)
   slot
 }
 
-inline fn Mesh.copy_to_block(edit self, slot: Slot) {
-  offsets = @cells[slot].offsets
-  edit block = @blocks[slot / lanes]
+inline fn copy_to_block(edit blocks: [Block], slot: Slot, offsets: Vector) {
+  edit block = blocks[slot / lanes]
   for k in 0..max_powers { block[k][slot % lanes] = offsets[k] }
 }
 

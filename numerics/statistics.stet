@@ -30,8 +30,22 @@ pub type Statistics {
   shares: List<F64> = [],
   terms: List<Term>,
 }
+  claim @terms.size == batch_size
+
+// Whether its runs are among the density's cells.
+pub spec fn Statistics.is_within(self, density: Density) -> Bool {
+  density.size <= @shares.size and end_by(@runs, density.size)
+}
+
+spec fn end_by(runs: [Run], end: Int) -> Bool {
+  every run in runs { run.start <= run.end <= end }
+}
 
 pub fn Statistics.of(density: Density, mesh: Mesh) -> Statistics {
+  proved require density.covers(mesh)
+
+  claim result.is_within(density)
+
   blank = Term { centered: [0.0; max_powers], weighted: [0.0; max_powers] }
   var statistics = Statistics { terms: List.filled(batch_size, blank) }
   statistics.update(density, mesh)
@@ -39,16 +53,26 @@ pub fn Statistics.of(density: Density, mesh: Mesh) -> Statistics {
 }
 
 pub fn Statistics.update(edit self, density: Density, mesh: Mesh) {
+  proved require density.covers(mesh)
+
+  claim @is_within(density)
+
   @find_runs(density)
   @misses = @sum_offsets(density, mesh)
 }
 
 simd fn Statistics.find_runs(edit self, density: Density) {
+  proved require density.size + lanes <= density.masses.size
+
+  claim @is_within(density)
+
   (size, total) = (density.size, density.total)
   @shares.grow_to(density.masses.size, 0.0)
   @runs.clear()
   var start: Size = 0, is_faint = false
   for at in 0..size by lanes {
+    invariant start <= min(at, size) and end_by(@runs, size)
+
     masses = density.masses[at..at + lanes]
     edit shares = @shares[at..at + lanes]
     var row = [0.0; lanes], faint: u8 = 0
@@ -61,8 +85,13 @@ simd fn Statistics.find_runs(edit self, density: Density) {
 
     var changes = faint ^ ((faint <<% 1) | u8(is_faint))
     while changes != 0 {
+      invariant start <= min(at + changes.trailing_zeros(), size) and end_by(@runs, size)
+
+      // The last row is filled out with cells that aren't listed.
       end = at + changes.trailing_zeros()
+      if end > size { break }
       changes &= changes - 1
+      prove end <= at + changes.trailing_zeros() <= at + lanes
       @runs.push(Run { start, end, is_faint })
       (start, is_faint) = (end, not is_faint)
     }
@@ -106,6 +135,8 @@ inline fn all_absorb(
 
 // Each addition waits for the last, and is quicker on these short vectors than on a row.
 simd fn Statistics.sum_offsets(self, density: Density, mesh: Mesh) -> Vector {
+  proved require density.covers(mesh) and @is_within(density)
+
   var first = [0.0; 4], second = [0.0; 4], tail = [0.0; rest]
   for run in @runs {
     if run.is_faint and (small_sums(first) | small_sums(second) | small_sums(tail)) == 0 {
@@ -130,6 +161,8 @@ simd fn Statistics.sum_offsets(self, density: Density, mesh: Mesh) -> Vector {
 
 // Rounding makes this slightly asymmetric, and the fit's path depends on both of its halves.
 pub simd fn Statistics.covariance(edit self, density: Density, mesh: Mesh) -> Matrix {
+  proved require density.covers(mesh) and @is_within(density)
+
   misses = @misses
 
   // These fit in registers: the top of each column, the left of the other rows, and the corner.

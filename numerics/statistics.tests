@@ -53,8 +53,11 @@ test "any weights get the plain sums" (seed: u32) {
   size = 10.0.powi(rng.below(5))
   for edit weight in weights { weight = size * rng.normal() }
   density.set_weights(mesh, weights)
-  for _ in 0..rng.below(4) { _ = density.split_coarse_cells(edit mesh) }
-  density.set_weights(mesh, weights)
+  for _ in 0..rng.below(4) {
+    _ = density.split_coarse_cells(edit mesh)
+    density.set_weights(mesh, weights)
+  }
+
   expect_plain_statistics(density, mesh)
 }
 
