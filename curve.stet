@@ -1,7 +1,4 @@
 // A fitted distribution, and the percentiles that it estimates.
-
-must not panic
-
 import ./copies { Copies }
 import ./numerics/histogram { Histogram, tolerance }
 import ./rank { Percent, rank_of }

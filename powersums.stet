@@ -2,6 +2,8 @@
 
 pub module
 
+must not panic
+
 import bytes { Bytes }
 
 import ./copies { Copies, uncounted }
@@ -206,6 +208,8 @@ pub fn Summary.exceeds(self, percent: Percent, limit: F64) -> Answer fails Probl
     any Summary.fit returned fitted { exceeds == (fitted.estimate_percentile(percent) > limit) }
   }
 
+  claim terminates
+
   // The fit is the last resort, and its failure is never hidden.
   claim before Summary.fit { Summary.firm_answer returned none }
   claim if Summary.fit failed _ { fails }
@@ -253,6 +257,8 @@ pub fn Summary.count_above(self, limit: F64) -> CountBounds fails Problem {
 
 // The same as count_above, as shares from 0 to 1. They're rounded outward.
 pub fn Summary.share_above(self, limit: F64) -> ShareBounds fails Problem {
+  claim terminates
+
   if @count == 0 { fail :empty }
   bounds = @count_above(limit)
   ShareBounds {
@@ -289,11 +295,15 @@ fn Summary.count_above_by_extremes(self, limit: F64) -> CountBounds {
 }
 
 fn Summary.narrow(self, edit bounds: CountBounds, trusted: Moments, limit: F64, powers: Int) {
+  require 1 <= powers <= trusted.trusted_powers()
+
   inequalities.narrow(edit bounds, trusted, @count, limit, powers)
   if bounds.at_least > bounds.at_most { fail Problem.inconsistent }
 }
 
 fn Summary.moments(self) -> Moments {
+  require @count > 0
+
   Moments.of(Sums { count: @count, low: @low, high: @high, powers: @sums, depth: @depth })
 }
 

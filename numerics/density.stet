@@ -3,9 +3,6 @@
 //
 // A cell's level is the log of its density, before scaling. In a fit with spikes most levels are so
 // low that the cell has no mass, and only the other cells, the live ones, are listed.
-
-must not panic
-
 import ./linear { Vector, dot, lanes }
 import ./mesh { Block, Mesh, Slot, are_places, are_slots, max_cell_count, open_gaps }
 import ./moments { max_powers }
@@ -201,16 +198,16 @@ fn Density.list_live_cells(edit self, mesh: Mesh) -> Int {
     while place < old_span.end {
       invariant @has_listed(mesh, done) and -done <= live <= done <= place
       invariant identical(@old_spans, old @old_spans)
-      decreases (mesh.size() - done, old_span.end - place)
 
       if @is_dead_at(mesh, place) {
         place += 1
         continue
       }
 
-      while place > done and not @is_dead_at(mesh, place - 1) { place -= 1 }
-      done = @list_span(mesh, max(done, place - 1), place)
-      live += done - place - Int(@is_dead_at(mesh, done - 1))
+      var first = place
+      while first > done and not @is_dead_at(mesh, first - 1) { first -= 1 }
+      done = @list_span(mesh, max(done, first - 1), place)
+      live += done - first - Int(@is_dead_at(mesh, done - 1))
       place = done
     }
   }
@@ -228,11 +225,13 @@ fn Density.is_dead_at(self, mesh: Mesh, place: Int) -> Bool {
   is_dead(@levels_by_slot[mesh.order[place]], @peak)
 }
 
-// Lists the cells from start to the first dead one after first_live, and returns the span's end.
-inline fn Density.list_span(edit self, mesh: Mesh, start: Size, first_live: Size) -> Size {
-  proved require @has_listed(mesh, start) and start <= first_live < mesh.size()
+// Lists the cells from start to the first dead one after live_place, and returns the span's end.
+inline fn Density.list_span(edit self, mesh: Mesh, start: Size, live_place: Size) -> Size {
+  require start <= live_place < mesh.size()
+  proved require @has_listed(mesh, start)
 
-  claim result > first_live and @has_listed(mesh, result)
+  claim result > live_place
+  claim @has_listed(mesh, result)
 
   (order, levels_by_slot, peak) = (mesh.order[start..], @levels_by_slot[..mesh.cells.size], @peak)
   edit slots = @slots[@size..][..order.size]
@@ -243,7 +242,7 @@ inline fn Density.list_span(edit self, mesh: Mesh, start: Size, first_live: Size
   for at, slot in order {
     level = levels_by_slot[slot]
     (slots[at], levels[at], widths[at]) = (slot, level, mesh.cells[slot].width())
-    if is_dead(level, peak) and start + at > first_live {
+    if is_dead(level, peak) and start + at > live_place {
       end = start + at + 1
       break
     }

@@ -5,9 +5,6 @@
 // weights by minimizing a convex cost. A penalty on large weights keeps that well behaved, even for
 // values that bunch into spikes. The penalty is relaxed in stages, and in each one the cells are
 // split wherever the density changes quickly.
-
-must not panic
-
 import ./ball { Ball }
 import ./density { Density }
 import ./histogram { Histogram, tolerance }

@@ -9,9 +9,6 @@
 //
 // That holds for any points. So plain floats choose them, and a poor choice only loosens the bound.
 // The mean is then worked out with balls, so that rounding can't make the bound false.
-
-must not panic
-
 import ./ball { Ball }
 import ./moments { Moments, multiply_by_factor }
 import ./roots { real_roots }

@@ -1,7 +1,4 @@
 // The cells of a histogram on -1..1, laid out for vector code.
-
-must not panic
-
 import math { pi }
 
 import ./ball { Ball }
