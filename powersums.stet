@@ -12,7 +12,7 @@ import ./numerics/entropy
 import ./numerics/inequalities
 import ./numerics/moments { Moments, Sums }
 import ./rank
-import ./share { floats_around }
+import ./share { floats_around, is_at_least, is_at_most }
 
 // How many powers a summary keeps the sums of.
 pub const max_powers = moments.max_powers
@@ -221,15 +221,30 @@ pub fn Summary.exceeds(self, percent: Percent, limit: F64) -> Answer fails Probl
 }
 
 fn Summary.firm_answer(self, percent: Percent, limit: F64) -> Answer? {
-  require @count > 0
+  require @count > 0, not limit.is_nan()
 
-  // The percentile exceeds the limit if it and all the values after it do.
-  needed = @count - rank.rank_of(percent, @count) + 1
+  // Whatever the true count is, bounds that hold it give the answer that it would.
+  claim every above: Int {
+    if @all_bounds_hold(limit, above) {
+      succeeds
+        and if result is some(answer) {
+          answer == :extremes(above >= @needed_above(percent))
+            or answer == :inequality(above >= @needed_above(percent))
+        }
+    }
+  }
+
+  needed = @needed_above(percent)
   var bounds = @count_above_by_extremes(limit)
   if bounds.reaches(needed) is some(exceeds) { return :extremes(exceeds) }
 
+  prove @low <= limit < @high
   trusted = @moments()
   for powers in 1..=trusted.trusted_powers() {
+    invariant every above: Int {
+      if @all_bounds_hold(limit, above) { bounds.holds(above) }
+    }
+
     @narrow(edit bounds, trusted, limit, powers)
     if bounds.reaches(needed) is some(exceeds) { return :inequality(exceeds) }
   }
@@ -237,10 +252,20 @@ fn Summary.firm_answer(self, percent: Percent, limit: F64) -> Answer? {
   none
 }
 
+// A percentile exceeds a limit if it and all the values after it do.
+fn Summary.needed_above(self, percent: Percent) -> Int {
+  require @count > 0
+
+  @count - rank.rank_of(percent, @count) + 1
+}
+
 // Bounds how many of the values are greater than the limit. It never uses a fitted curve.
 pub fn Summary.count_above(self, limit: F64) -> CountBounds fails Problem {
   claim if limit.is_nan() { fails :limit_is_nan } else { succeeds or fails :inconsistent }
   claim if succeeds { 0 <= result.at_least <= result.at_most <= @count }
+  claim every above: Int {
+    if not limit.is_nan() and @all_bounds_hold(limit, above) { succeeds and result.holds(above) }
+  }
 
   if limit.is_nan() { fail :limit_is_nan }
   var bounds = @count_above_by_extremes(limit)
@@ -248,6 +273,11 @@ pub fn Summary.count_above(self, limit: F64) -> CountBounds fails Problem {
 
   trusted = @moments()
   for powers in 1..=trusted.trusted_powers() {
+    invariant 0 <= bounds.at_least <= bounds.at_most <= @count
+    invariant every above: Int {
+      if @all_bounds_hold(limit, above) { bounds.holds(above) }
+    }
+
     @narrow(edit bounds, trusted, limit, powers)
     if bounds.at_least == bounds.at_most { break }
   }
@@ -257,6 +287,12 @@ pub fn Summary.count_above(self, limit: F64) -> CountBounds fails Problem {
 
 // The same as count_above, as shares from 0 to 1. They're rounded outward.
 pub fn Summary.share_above(self, limit: F64) -> ShareBounds fails Problem {
+  claim if succeeds {
+    @count_above(limit) returns counts
+      and is_at_most(result.at_least, counts.at_least, @count)
+      and is_at_least(result.at_most, counts.at_most, @count)
+  }
+
   claim terminates
 
   if @count == 0 { fail :empty }
@@ -297,7 +333,15 @@ fn Summary.count_above_by_extremes(self, limit: F64) -> CountBounds {
 fn Summary.narrow(self, edit bounds: CountBounds, trusted: Moments, limit: F64, powers: Int) {
   require 1 <= powers <= trusted.trusted_powers()
 
-  inequalities.narrow(edit bounds, trusted, @count, limit, powers)
+  spec more = inequalities.count_above(trusted, @count, limit, powers)
+
+  claim bounds.at_least == max(old bounds.at_least, more.at_least)
+  claim bounds.at_most == min(old bounds.at_most, more.at_most)
+  claim if bounds.at_least > bounds.at_most { fails :inconsistent } else { succeeds }
+
+  found = inequalities.count_above(trusted, @count, limit, powers)
+  bounds.at_least = max(bounds.at_least, found.at_least)
+  bounds.at_most = min(bounds.at_most, found.at_most)
   if bounds.at_least > bounds.at_most { fail Problem.inconsistent }
 }
 
@@ -324,4 +368,17 @@ pub spec fn Summary.agrees_with(self, values: [F64]) -> Bool {
       (none, none) => values.size == 0
       else => false
     }
+}
+
+// Whether each inequality's bounds hold this count of the values above the limit. That's only
+// tested. It asks nothing of a limit that's outside the range, where no inequality is tried.
+pub spec fn Summary.inequalities_hold(self, limit: F64, above: Int) -> Bool {
+  if not @low <= limit < @high { return true }
+  every powers in 1..=@trusted_powers() {
+    inequalities.count_above(@moments(), @count, limit, powers).holds(above)
+  }
+}
+
+spec fn Summary.all_bounds_hold(self, limit: F64, above: Int) -> Bool {
+  @count_above_by_extremes(limit).holds(above) and @inequalities_hold(limit, above)
 }

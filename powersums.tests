@@ -173,6 +173,21 @@ test "the bounds hold the true count for any floats" (floats: List<F64>, limit: 
   for value in values.first_items(5) { expect_true_bounds(summary, values, value) }
 }
 
+// The proofs of answers and bounds start from this.
+test "each inequality holds the true count by itself" (piled: Piled) {
+  values = piled.values()
+  summary = merged(values)
+  trusted = summary.moments()
+  for limit in limits_around(values[0], values[values.size - 1]) {
+    if not summary.low <= limit < summary.high { continue }
+    above = values.count(value => value > limit)
+    for powers in 1..=trusted.trusted_powers() {
+      bounds = inequalities.count_above(trusted, values.size, limit, powers)
+      expect bounds.at_least <= above <= bounds.at_most
+    }
+  }
+}
+
 test "the bounds are exact between the values, if there are at most six different ones" {
   points = [-1.0, 0.5, 2.0, 3.0, 7.0, 11.0][..each(2..=6)]
   var values = List<F64>()

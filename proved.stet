@@ -1,5 +1,6 @@
 // Laws about several calls. This file is only here for its proofs, and users can't import it.
-import ./powersums { Answer, CountBounds, Percent, Summary }
+import ./powersums { Answer, CountBounds, Percent, ShareBounds, Summary }
+import ./share { is_at_least, is_at_most, wider_bounds_hold }
 
 pub fn add_keeps_exact(edit summary: Summary, values: [F64], value: F64) {
   claim if succeeds and (old summary).describes(values) { summary.describes(values + [value]) }
@@ -32,6 +33,69 @@ pub fn extremes_are_right(summary: Summary, values: [F64], percent: Percent, lim
   }
 
   if summary.exceeds(percent, limit) is :extremes(exceeds) { exceeds } else { none }
+}
+
+// A question can also be refused as inconsistent, but not if the inequalities hold.
+pub fn inequalities_give_right_answers(
+  summary: Summary,
+  values: [F64],
+  percent: Percent,
+  limit: F64,
+) -> Answer {
+  claim if is_bounded_rightly(summary, values, limit) {
+    not (fails :inconsistent)
+      and if succeeds and result is :inequality(exceeds) {
+        exceeds == truly_exceeds(values, percent, limit)
+      }
+  }
+
+  summary.exceeds(percent, limit)
+}
+
+spec fn true_count_above(values: [F64], limit: F64) -> Int { values.count(value => value > limit) }
+
+spec fn is_bounded_rightly(summary: Summary, values: [F64], limit: F64) -> Bool {
+  not limit.is_nan()
+    and summary.agrees_with(values)
+    and summary.inequalities_hold(limit, true_count_above(values, limit))
+}
+
+pub fn counts_are_right(summary: Summary, values: [F64], limit: F64) -> CountBounds {
+  spec above = true_count_above(values, limit)
+
+  claim if is_bounded_rightly(summary, values, limit) {
+    succeeds and result.at_least <= above <= result.at_most
+  }
+
+  // Outside the range, the count is exact, and rests on no inequality.
+  claim if not limit.is_nan()
+      and summary.agrees_with(values)
+      and (above == 0 or above == values.size) {
+    succeeds and result.at_least == above and result.at_most == above
+  }
+
+  summary.count_above(limit)
+}
+
+pub fn shares_are_right(summary: Summary, values: [F64], limit: F64) -> ShareBounds {
+  spec above = true_count_above(values, limit)
+
+  claim if is_bounded_rightly(summary, values, limit) and values.size > 0 {
+    succeeds
+      and is_at_most(result.at_least, above, values.size)
+      and is_at_least(result.at_most, above, values.size)
+  }
+
+  counts = counts_are_right(summary, values, limit)
+  shares = summary.share_above(limit)
+  prove is_at_most(shares.at_least, counts.at_least, summary.count)
+  prove is_at_least(shares.at_most, counts.at_most, summary.count)
+  prove if is_bounded_rightly(summary, values, limit) {
+    counts.at_least <= above <= counts.at_most and summary.count == values.size
+  }
+
+  proof wider_bounds_hold(shares, counts.at_least, above, counts.at_most, summary.count)
+  shares
 }
 
 // Whether the value is the smallest that at least that percent of the values are at or below.

@@ -90,3 +90,13 @@ proof fn float_is_exact(significand: Int, halvings: Int, part: Int, whole: Int) 
     prove exact_value(share) == (significand, 1 << (52 + halvings))
   }
 }
+
+pub proof fn wider_bounds_hold(shares: ShareBounds, least: Int, part: Int, most: Int, whole: Int) {
+  claim if is_at_most(shares.at_least, least, whole) and least <= part {
+    is_at_most(shares.at_least, part, whole)
+  }
+
+  claim if is_at_least(shares.at_most, most, whole) and part <= most {
+    is_at_least(shares.at_most, part, whole)
+  }
+}

@@ -20,6 +20,8 @@ pub fn CountBounds.reaches(self, needed: Int) -> Bool? {
   if @at_least >= needed { true } else if @at_most < needed { false } else { none }
 }
 
+pub spec fn CountBounds.holds(self, count: Int) -> Bool { @at_least <= count <= @at_most }
+
 // The ends of the range at which the polynomial meets the step.
 table Ends | has_low: Bool | has_high: Bool {
   neither  | false         | false
@@ -30,12 +32,11 @@ table Ends | has_low: Bool | has_high: Bool {
 
 fn Ends.count(self) -> Int { Int(@has_low) + Int(@has_high) }
 
-// Narrows the bounds by the two inequalities that use exactly this many powers.
-pub fn narrow(edit bounds: CountBounds, moments: Moments, count: Int, limit: F64, powers: Int) {
+// Bounds the count above a limit, by the two inequalities that use exactly this many powers.
+pub fn count_above(moments: Moments, count: Int, limit: F64, powers: Int) -> CountBounds {
   require 1 <= powers <= moments.trusted_powers()
 
-  claim bounds.at_least >= old bounds.at_least and bounds.at_most <= old bounds.at_most
-
+  var bounds = CountBounds { at_least: 0, at_most: count }
   scaled_limit = limit.ldexp(-moments.exponent)
   total = Ball.rounded(F64(count))
   for ends in Ends.all {
@@ -53,6 +54,8 @@ pub fn narrow(edit bounds: CountBounds, moments: Moments, count: Int, limit: F64
       bounds.at_most = min(bounds.at_most, at_most)
     }
   }
+
+  bounds
 }
 
 // Returns the points where the polynomial meets the step, in order, with each tangent listed twice.
