@@ -212,7 +212,19 @@ pub fn Summary.exceeds(self, percent: Percent, limit: F64) -> Answer fails Probl
 
   // The fit is the last resort, and its failure is never hidden.
   claim before Summary.fit { Summary.firm_answer returned none }
+  claim if Summary.fit called { @is_left_open(percent, limit) }
   claim if Summary.fit failed _ { fails }
+
+  // It fails for no other reason than these.
+  claim if @count == 0 {
+    fails :empty
+  } else if limit.is_nan() {
+    fails :limit_is_nan
+  } else if Summary.fit failed _ {
+    fails :fit_failed(_)
+  } else {
+    succeeds or (fails :inconsistent)
+  }
 
   if @count == 0 { fail :empty }
   if limit.is_nan() { fail :limit_is_nan }
@@ -234,6 +246,9 @@ fn Summary.firm_answer(self, percent: Percent, limit: F64) -> Answer? {
     }
   }
 
+  claim succeeds or fails :inconsistent
+  claim if succeeds and result is none { @is_left_open(percent, limit) }
+
   needed = @needed_above(percent)
   var bounds = @count_above_by_extremes(limit)
   if bounds.reaches(needed) is some(exceeds) { return :extremes(exceeds) }
@@ -243,6 +258,10 @@ fn Summary.firm_answer(self, percent: Percent, limit: F64) -> Answer? {
   for powers in 1..=trusted.trusted_powers() {
     invariant every above: Int {
       if @all_bounds_hold(limit, above) { bounds.holds(above) }
+    }
+
+    invariant every tried in 1..powers {
+      inequalities.count_above(trusted, @count, limit, tried).reaches(needed) is none
     }
 
     @narrow(edit bounds, trusted, limit, powers)
@@ -293,6 +312,14 @@ pub fn Summary.share_above(self, limit: F64) -> ShareBounds fails Problem {
       and is_at_least(result.at_most, counts.at_most, @count)
   }
 
+  claim if @count == 0 {
+    fails :empty
+  } else if limit.is_nan() {
+    fails :limit_is_nan
+  } else {
+    succeeds or (fails :inconsistent)
+  }
+
   claim terminates
 
   if @count == 0 { fail :empty }
@@ -308,6 +335,24 @@ pub fn Summary.share_above(self, limit: F64) -> ShareBounds fails Problem {
 pub fn Summary.fit(self, most_powers: Powers = max_powers) -> Curve fails Problem {
   claim if succeeds {
     result.count == @count and result.min == @min() and result.max == @max()
+  }
+
+  // It fails for want of values, of a trusted power or of a match, and says which.
+  spec tried = min(@trusted_powers(), most_powers)
+  claim if @count == 0 {
+    fails :empty
+  } else if @low == @high {
+    succeeds
+  } else if tried == 0 {
+    fails :fit_failed(:no_trusted_powers)
+  } else if entropy.fit(@moments().chebyshev[1..=tried]) is some(histogram) {
+    succeeds
+      and identical(
+        result,
+        Curve.stretch(histogram, tried, @count, @low, @high, @low_copies, @high_copies),
+      )
+  } else {
+    fails :fit_failed(:no_match(reported)) and reported == tried
   }
 
   if @count == 0 { fail :empty }
@@ -381,4 +426,14 @@ pub spec fn Summary.inequalities_hold(self, limit: F64, above: Int) -> Bool {
 
 spec fn Summary.all_bounds_hold(self, limit: F64, above: Int) -> Bool {
   @count_above_by_extremes(limit).holds(above) and @inequalities_hold(limit, above)
+}
+
+// Whether the extremes and the inequalities for every trusted power all allow either answer.
+spec fn Summary.is_left_open(self, percent: Percent, limit: F64) -> Bool {
+  if @count == 0 { return false }
+  needed = @needed_above(percent)
+  @count_above_by_extremes(limit).reaches(needed) is none
+    and every powers in 1..=@trusted_powers() {
+      inequalities.count_above(@moments(), @count, limit, powers).reaches(needed) is none
+    }
 }
