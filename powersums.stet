@@ -196,6 +196,8 @@ pub fn Summary.merge(edit self, other: Summary) fails Problem {
 // How many powers, from the first, rounding has left fit to use. The rest are ignored. It's 0
 // unless there are two different values, since the extremes then say everything.
 pub fn Summary.trusted_powers(self) -> Int {
+  claim 0 <= result <= max_powers and every k in 0..result { @sums[k].is_finite() }
+
   if @count == 0 { 0 } else { @moments().trusted_powers() }
 }
 

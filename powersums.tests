@@ -122,6 +122,32 @@ test "a long chain of additions is trusted less than a balanced tree of merges" 
   expect chain.trusted_powers() < tree.trusted_powers()
 }
 
+// All that a summary says about a limit, including how it fails.
+fn report_on(summary: Summary, limit: F64) -> List<Text> {
+  [
+    "{summary.trusted_powers()}",
+    "{summary.count_above(limit)}" catch problem { "{problem}" },
+    "{summary.exceeds(30, limit)}" catch problem { "{problem}" },
+    "{summary.fit().estimate_percentile(60)}" catch problem { "{problem}" },
+  ]
+}
+
+test "the sums of dropped powers make no difference" {
+  (scale, offset) =
+    each((1.0, 10.0), (1.0, 1000.0), (1.0, 1e6), (1.0, 1e12), (1e60, 0.0), (1e-60, 0.0))
+  values = draw(:two_humps, 200, 1).map(value => value / 10.0 * scale + offset)
+  summary = merged(values)
+  first_dropped = summary.trusted_powers()
+  expect first_dropped < max_powers
+
+  var spoiled = copy summary
+  spoiled.sums[first_dropped] = F64.nan()
+  spoiled.sums[first_dropped + 1..].fill(each(0.0, F64.nan()))
+  for limit in values.first_items(5) {
+    expect report_on(spoiled, limit) == report_on(summary, limit)
+  }
+}
+
 // Returns value * 2^shift, rounded down to a whole number.
 fn fixed_point(value: F64, shift: Int) -> Integer {
   (fraction, exponent) = value.frexp()

@@ -4,6 +4,8 @@
 // A number that's known to be within radius of middle. If either isn't finite, nothing is known.
 pub data Ball { middle: F64, radius: F64 }
 
+pub spec fn Ball.is_unknown(self) -> Bool { not @radius.is_finite() }
+
 // This covers underflow. It's far more than that needs, to keep clear of slow subnormal numbers.
 const least_radius = 1e-150
 

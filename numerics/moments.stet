@@ -32,12 +32,22 @@ pub type Moments {
   // The same for the Chebyshev polynomials, with the range mapped to -1..1.
   pub readonly chebyshev: List<Ball>,
 } where 1 <= means.size <= max_powers + 1 and chebyshev.size == means.size
+  // It has no spoiled power, so nothing that works from it can use one.
+  claim are_unspoiled(@chebyshev)
+
+// The limit is written out, so that changing the code's constant doesn't change the rule.
+spec fn are_unspoiled(chebyshev: [Ball]) -> Bool {
+  every k in 1..chebyshev.size { 0.0 <= chebyshev[k].radius <= 0.0001 }
+}
 
 // This is the range that frexp promises.
 type Exponent = Int where -1100 <= it <= 1100
 
 pub fn Moments.of(sums: Sums) -> Moments {
   require sums.count > 0
+
+  // A sum that has overflowed is never trusted, and nor is any after it.
+  claim every k in 0..result.trusted_powers() { sums.powers[k].is_finite() }
 
   (_, exponent) = max(sums.low.abs(), sums.high.abs()).frexp()
   low = sums.low.ldexp(-exponent)
@@ -57,19 +67,30 @@ pub fn multiply_by_factor(edit means: List<Ball>, root: Ball) {
   require means.size > 0
 
   claim means.size == old means.size - 1
+  claim every k in 0..means.size { means[k].is_unknown() or not (old means)[k + 1].is_unknown() }
 
-  for k in 1..means.size { means[k - 1] = means[k].minus(root.times(means[k - 1])) }
+  for k in 1..means.size {
+    invariant every j in k..means.size { identical(means[j], (old means)[j]) }
+    invariant every j in 0..k - 1 { means[j].is_unknown() or not (old means)[j + 1].is_unknown() }
+
+    means[k - 1] = means[k].minus(root.times(means[k - 1]))
+  }
+
   _ = means.pop()
 }
 
 fn scaled_means(sums: Sums, exponent: Exponent) -> List<Ball> {
   claim 1 <= result.size <= max_powers + 1
+  claim every k in 1..result.size { sums.powers[k - 1].is_finite() or result[k].is_unknown() }
 
   count = Ball.rounded(F64(sums.count))
   has_both_signs = sums.low < 0.0 < sums.high
 
   var means: List<Ball> = [Ball.exact(1.0)], magnitude = 1.0
   for index, sum in sums.powers {
+    invariant means.size == index + 1
+    invariant every k in 1..means.size { sums.powers[k - 1].is_finite() or means[k].is_unknown() }
+
     power = index + 1
 
     // Each rounding costs half an epsilon. The other half covers the errors in the errors.
@@ -95,6 +116,8 @@ fn trusted_chebyshev_means(means: [Ball], low: Ball, high: Ball) -> List<Ball> {
   require means.size > 0
 
   claim 1 <= result.size <= means.size
+  claim are_unspoiled(result)
+  claim every k in 1..result.size { not means[k].is_unknown() }
 
   center = low.plus(high).times(Ball.exact(0.5))
   inverse_half_width = Ball.exact(2.0).over(high.minus(low))
@@ -104,16 +127,22 @@ fn trusted_chebyshev_means(means: [Ball], low: Ball, high: Ball) -> List<Ball> {
   for k in 1..means.size {
     invariant trusted.size == k and current.size == means.size - k + 1
     invariant k == 1 or previous.size == current.size + 1
+    invariant are_unspoiled(trusted) and every j in 1..k { not means[j].is_unknown() }
+    invariant every j in 0..current.size {
+      current[j].is_unknown() or not means[j + k - 1].is_unknown()
+    }
 
     var next = copy current
     multiply_by_factor(edit next, center)
     for j, edit mean in next {
+      invariant every i in 0..next.size { next[i].is_unknown() or not means[i + k].is_unknown() }
+
       mean = mean.times(inverse_half_width)
       if k > 1 { mean = mean.plus(mean).minus(previous[j]) }
     }
 
     // A sum that overflowed has a radius that's infinite or NaN.
-    if not next[0].radius <= max_trusted_error { break }
+    if not 0.0 <= next[0].radius <= max_trusted_error { break }
     trusted.push(next[0])
     previous = replace(edit current, next)
   }
