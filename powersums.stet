@@ -8,6 +8,7 @@ import bytes { Bytes }
 
 import ./copies { Copies, uncounted }
 import ./curve
+import ./numerics/additions { Additions, one_by_one, raised }
 import ./numerics/entropy
 import ./numerics/inequalities
 import ./numerics/moments { Moments, Sums }
@@ -100,7 +101,7 @@ pub type Summary {
 pub Summary is Bytes
 
 pub fn Summary.new() -> Summary {
-  claim result.count == 0 and result.describes([])
+  claim result.count == 0 and result.describes([]) and result.comes_from(:nothing)
 
   Summary {
     count: 0,
@@ -116,10 +117,23 @@ pub fn Summary.new() -> Summary {
 pub fn Summary.of(values: [F64]) -> Summary fails Problem {
   claim fails == values.any(value => not value.is_finite())
   claim if succeeds { result.describes(values) }
+  claim if succeeds { result.comes_from(one_by_one(values)) }
 
   // This does what adding each value would, but keeps everything in registers.
   var low = F64.infinity(), high = -F64.infinity(), lows = 0, highs = 0, sums = [0.0; max_powers]
-  for value in values {
+  for at, value in values {
+    spec done = values[..at]
+
+    invariant every each in done { each.is_finite() and low <= each <= high }
+    invariant if at == 0 {
+      low == F64.infinity() and high == -F64.infinity()
+    } else {
+      (any each in done { each == low }) and (any each in done { each == high })
+    }
+
+    invariant lows == done.count(each => each == low) and highs == done.count(each => each == high)
+    invariant one_by_one(done).add_up_to(sums)
+
     if not value.is_finite() { fail :not_finite }
     lows = lows * Int(low <= value) + Int(value <= low)
     highs = highs * Int(high >= value) + Int(value >= high)
@@ -145,8 +159,15 @@ pub fn Summary.of(values: [F64]) -> Summary fails Problem {
 }
 
 inline fn add_powers(edit sums: [F64; max_powers], value: F64) {
+  claim every k in 0..max_powers { identical(sums[k], (old sums)[k] + raised(value, k + 1)) }
+
   var power = 1.0
-  for edit sum in sums {
+  for at, edit sum in sums {
+    invariant identical(power, raised(value, at))
+    invariant every k in 0..max_powers {
+      identical(sums[k], if k < at { (old sums)[k] + raised(value, k + 1) } else { (old sums)[k] })
+    }
+
     power *= value
     sum += power
   }
@@ -395,8 +416,16 @@ fn Summary.narrow(self, edit bounds: CountBounds, trusted: Moments, limit: F64, 
 fn Summary.moments(self) -> Moments {
   require @count > 0
 
-  Moments.of(Sums { count: @count, low: @low, high: @high, powers: @sums, depth: @depth })
+  Moments.of(@recorded())
 }
+
+fn Summary.recorded(self) -> Sums {
+  Sums { count: @count, low: @low, high: @high, powers: @sums, depth: @depth }
+}
+
+// Whether these additions give its sums, and the chain that its rounding bounds allow for is long
+// enough.
+internal spec fn Summary.comes_from(self, history: Additions) -> Bool { history.give(@recorded()) }
 
 // Whether the count, the extremes and how often each occurs are exactly those of the values.
 pub spec fn Summary.describes(self, values: [F64]) -> Bool {
@@ -419,7 +448,7 @@ pub spec fn Summary.agrees_with(self, values: [F64]) -> Bool {
 
 // Whether each inequality's bounds hold this count of the values above the limit. That's only
 // tested. It asks nothing of a limit that's outside the range, where no inequality is tried.
-pub spec fn Summary.inequalities_hold(self, limit: F64, above: Int) -> Bool {
+internal spec fn Summary.inequalities_hold(self, limit: F64, above: Int) -> Bool {
   if not @low <= limit < @high { return true }
   every powers in 1..=@trusted_powers() {
     inequalities.count_above(@moments(), @count, limit, powers).holds(above)

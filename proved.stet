@@ -1,4 +1,5 @@
 // Laws about several calls. This file is only here for its proofs, and users can't import it.
+import ./numerics/additions { Additions }
 import ./powersums { Answer, CountBounds, Percent, ShareBounds, Summary }
 import ./share { is_at_least, is_at_most, wider_bounds_hold }
 
@@ -16,6 +17,27 @@ pub fn merge_keeps_exact(edit summary: Summary, values: [F64], other: Summary, o
 
   claim if succeeds and (old summary).agrees_with(values) and other.agrees_with(others) {
     summary.agrees_with(values + others)
+  }
+
+  summary.merge(other)
+}
+
+pub fn add_keeps_the_chain(edit summary: Summary, history: ProofOnly<Additions>, value: F64) {
+  claim if succeeds and (old summary).comes_from(history) {
+    summary.comes_from(:plus(history, :term(value)))
+  }
+
+  summary.add(value)
+}
+
+pub fn merge_keeps_the_chain(
+  edit summary: Summary,
+  history: ProofOnly<Additions>,
+  other: Summary,
+  other_history: ProofOnly<Additions>,
+) {
+  claim if succeeds and (old summary).comes_from(history) and other.comes_from(other_history) {
+    summary.comes_from(:plus(history, other_history))
   }
 
   summary.merge(other)
