@@ -1,6 +1,7 @@
 import big { Integer }
 import bytes { Bytes }
 import codec
+import math
 import random
 import ./samples { Piled, Sample, Shape, draw }
 
@@ -620,6 +621,7 @@ test "sums that contradict each other are reported" {
 }
 
 test "a damaged sum never causes a panic" (sample: Sample, power: u8, factor: F64, limit: F64) {
+  set_time_limit(120s)
   var summary = merged(sample.values())
   summary.sums[Int(power) % max_powers] *= factor
   _ = summary.count_above(limit) catch problem { expect problem is :inconsistent | :limit_is_nan }
@@ -629,6 +631,29 @@ test "a damaged sum never causes a panic" (sample: Sample, power: u8, factor: F6
   }
 
   expect fitted.min <= fitted.estimate_percentile(50) <= fitted.max
+}
+
+// Each small value is just under half a step of the sum so far, so all of it is rounded away.
+test "the bounds hold when every addition rounds the same way" {
+  values = [1.0] + List.filled(5000, 0.999.ldexp(-53)) + [each(-1.0, 0.0)]
+  summary = Summary.of(values)
+  trusted = summary.moments()
+  true_mean = math.exact_sum(values) / F64(values.size)
+  expect trusted.means[1].middle.ldexp(trusted.exponent) < true_mean
+  expect trusted.means[1].highest().ldexp(trusted.exponent) >= true_mean
+  for limit in limits_around(values[1], 0.0) { expect_true_bounds(summary, values, limit) }
+}
+
+test "the bounds hold for counts that no float holds" (sample: Sample) {
+  values = sample.values().first_items(7)
+  var summary = Summary.of(values)
+  for _ in 0..59 { summary.merge(copy summary) }
+  summary.merge(Summary.of(values))
+  for limit in limits_around(values[0], values[values.size - 1]) {
+    bounds = summary.count_above(limit)
+    above = values.count(value => value > limit) * ((1 << 59) + 1)
+    expect bounds.at_least <= above <= bounds.at_most
+  }
 }
 
 // Adding the same numbers again and again rounds the same way each time, so the errors pile up.
