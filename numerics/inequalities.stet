@@ -64,6 +64,7 @@ fn choose_nodes(moments: Moments, limit: F64, powers: Int, ends: Ends) -> List<F
   require ends.count() <= powers <= moments.trusted_powers(), (powers - ends.count()) % 2 == 0
 
   claim if result is some(nodes) { nodes.size == powers + 1 }
+  claim if result is some(nodes) { suit_the_step(nodes, limit, ends, moments.low, moments.high) }
 
   var weighted = copy moments.means[..=powers]
   if ends.has_low { multiply_by_factor(edit weighted, Ball.exact(moments.low)) }
@@ -85,18 +86,39 @@ fn choose_nodes(moments: Moments, limit: F64, powers: Int, ends: Ends) -> List<F
 
     invariant nodes.size == Int(ends.has_low) + 2 * at - limits
     invariant limits == 0 or (limits == 1 and nodes.size > 0 and nodes[nodes.size - 1] >= limit)
+    invariant limits == 0 or any place in Int(ends.has_low)..nodes.size { nodes[place] == limit }
+    invariant not ends.has_low or identical(nodes[0], moments.low)
+    invariant are_listed_rightly(nodes, limit, ends.has_low, false)
 
-    if nodes.last() is some(last) and last >= point { return none }
+    if nodes.last() is some(last) and not last < point { return none }
     nodes.push(point)
     if point != limit { nodes.push(point) }
   }
 
   if ends.has_high {
-    if nodes[nodes.size - 1] >= moments.high { return none }
+    if not nodes[nodes.size - 1] < moments.high { return none }
     nodes.push(moments.high)
   }
 
   nodes
+}
+
+// Whether the nodes are as the argument at the top of this file needs them.
+spec fn suit_the_step(nodes: [F64], limit: F64, ends: Ends, low: F64, high: F64) -> Bool {
+  (any at in Int(ends.has_low)..nodes.size - Int(ends.has_high) { nodes[at] == limit })
+    and (not ends.has_low or nodes.first() == low)
+    and (not ends.has_high or nodes.last() == high)
+    and are_listed_rightly(nodes, limit, ends.has_low, ends.has_high)
+}
+
+// Whether they're in order, with the limit and the ends listed once, and every other point twice.
+spec fn are_listed_rightly(nodes: [F64], limit: F64, has_low: Bool, has_high: Bool) -> Bool {
+  (every at in 1..nodes.size { nodes[at - 1] <= nodes[at] }) and every at, node in nodes {
+    is_single = node == limit or (has_low and at == 0) or (has_high and at == nodes.size - 1)
+    is_second = at > 0 and nodes[at - 1] == node
+    is_first = at + 1 < nodes.size and nodes[at + 1] == node
+    if is_single { not is_first and not is_second } else { is_first != is_second }
+  }
 }
 
 // The best places for the tangents are the roots of the sum of p(x) * p(limit) / mean(p^2), over
