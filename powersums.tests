@@ -563,6 +563,12 @@ test "an old summary still has a spike beside an extreme estimated as that extre
   expect summary.fit().estimate_percentile(50) == 0.0
 }
 
+test "an old summary's spike isn't estimated as an extreme that's over a millionth away" {
+  sign = each(1.0, -1.0)
+  values = ([0.0] + List.filled(899, 2e-5) + List.filled(100, 1.0)).map(value => sign * value)
+  expect 1e-6 < sign * through_version_1(Summary.of(values)).fit().estimate_percentile(50) < 4e-5
+}
+
 // With so few values, the groups often share an extreme.
 data Group { values: List<Few>, is_old: Bool }
 
