@@ -236,5 +236,4 @@ proof fn parts_never_decrease(left: F64, right: F64, low_copies: Copies, high_co
   claim part_at(left, low_copies, high_copies) <= part_at(right, low_copies, high_copies)
 
   prove 0.0 <= left + 1.0 <= right + 1.0
-  prove 0.0 <= (left + 1.0) / 2.0 <= (right + 1.0) / 2.0
 }

@@ -132,6 +132,8 @@ pub fn Summary.of(values: [F64]) -> Summary fails Problem {
     }
 
     invariant lows == done.count(each => each == low) and highs == done.count(each => each == high)
+
+    // The first value has been through one addition for each value, so that's the depth.
     invariant one_by_one(done).add_up_to(sums)
 
     if not value.is_finite() { fail :not_finite }
@@ -164,9 +166,6 @@ inline fn add_powers(edit sums: [F64; max_powers], value: F64) {
   var power = 1.0
   for at, edit sum in sums {
     invariant identical(power, raised(value, at))
-    invariant every k in 0..max_powers {
-      identical(sums[k], if k < at { (old sums)[k] + raised(value, k + 1) } else { (old sums)[k] })
-    }
 
     power *= value
     sum += power
@@ -316,6 +315,8 @@ pub fn Summary.count_above(self, limit: F64) -> CountBounds fails Problem {
   trusted = @moments()
   for powers in 1..=trusted.trusted_powers() {
     invariant 0 <= bounds.at_least <= bounds.at_most <= @count
+
+    // Narrowing never loses a count that all of the bounds hold.
     invariant every above: Int {
       if @all_bounds_hold(limit, above) { bounds.holds(above) }
     }

@@ -1,7 +1,7 @@
 // Laws about several calls. This file is only here for its proofs, and users can't import it.
 import ./numerics/additions { Additions }
 import ./powersums { Answer, CountBounds, Percent, ShareBounds, Summary }
-import ./share { is_at_least, is_at_most, wider_bounds_hold }
+import ./share { is_at_least, is_at_most }
 
 pub fn add_keeps_exact(edit summary: Summary, values: [F64], value: F64) {
   claim if succeeds and (old summary).describes(values) { summary.describes(values + [value]) }
@@ -57,7 +57,7 @@ pub fn extremes_are_right(summary: Summary, values: [F64], percent: Percent, lim
   if summary.exceeds(percent, limit) is :extremes(exceeds) { exceeds } else { none }
 }
 
-// A question can also be refused as inconsistent, but not if the inequalities hold.
+// If each inequality's bounds hold, the answer is right, and isn't refused as inconsistent.
 pub fn inequalities_give_right_answers(
   summary: Summary,
   values: [F64],
@@ -112,11 +112,7 @@ pub fn shares_are_right(summary: Summary, values: [F64], limit: F64) -> ShareBou
   shares = summary.share_above(limit)
   prove is_at_most(shares.at_least, counts.at_least, summary.count)
   prove is_at_least(shares.at_most, counts.at_most, summary.count)
-  prove if is_bounded_rightly(summary, values, limit) {
-    counts.at_least <= above <= counts.at_most and summary.count == values.size
-  }
 
-  proof wider_bounds_hold(shares, counts.at_least, above, counts.at_most, summary.count)
   shares
 }
 

@@ -39,7 +39,6 @@ fn double_until(part: Int, whole: Int) -> (i128, Int) {
   var doubled = i128(part)
   for doublings in 0..63 {
     invariant doubled == part * (1 << doublings)
-    invariant 0 < doubled < 2 * whole
 
     if doubled >= whole { return (doubled, doublings) }
     doubled *= 2
@@ -82,21 +81,4 @@ proof fn float_is_exact(significand: Int, halvings: Int, part: Int, whole: Int) 
 
   claim is_at_most(share, part, whole) == (excess <= 0)
   claim is_at_least(share, part, whole) == (excess >= 0)
-
-  if significand == 2 * leading_one {
-    prove exact_value(share) == (leading_one, 1 << (51 + halvings))
-    prove 1 << (52 + halvings) == 2 * (1 << (51 + halvings))
-  } else {
-    prove exact_value(share) == (significand, 1 << (52 + halvings))
-  }
-}
-
-pub proof fn wider_bounds_hold(shares: ShareBounds, least: Int, part: Int, most: Int, whole: Int) {
-  claim if is_at_most(shares.at_least, least, whole) and least <= part {
-    is_at_most(shares.at_least, part, whole)
-  }
-
-  claim if is_at_least(shares.at_most, most, whole) and part <= most {
-    is_at_least(shares.at_most, part, whole)
-  }
 }

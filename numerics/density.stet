@@ -191,13 +191,11 @@ fn Density.list_live_cells(edit self, mesh: Mesh) -> Int {
   var live = 0, done: Size = 0
   for at in 0..@old_spans.size {
     invariant @has_listed(mesh, done) and -done <= live <= done
-    invariant identical(@old_spans, old @old_spans)
 
     old_span = @old_spans[at]
     var place = max(done, old_span.start)
     while place < old_span.end {
       invariant @has_listed(mesh, done) and -done <= live <= done <= place
-      invariant identical(@old_spans, old @old_spans)
 
       if @is_dead_at(mesh, place) {
         place += 1
@@ -392,12 +390,8 @@ fn Density.split_masses(edit self, mesh: Mesh) -> Bool {
   open_gaps(edit @masses, @size, @coarse_cells)
   @size += @coarse_cells.size
   for earlier, cell in @coarse_cells {
-    invariant are_slots(@slots, mesh.size())
-
     if @levels[cell] == @peak { return false }
     for half in earlier..=earlier + 1 {
-      invariant are_slots(@slots, mesh.size())
-
       slot = mesh.order[@coarse_places[earlier] + half]
       level = dot(mesh.cells[slot].offsets, @weights)
       if not level <= @peak { return false }

@@ -43,6 +43,7 @@ fn search(targets: [Ball]) -> Histogram? {
   var mesh = Mesh.new(targets), density = Density.flat(mesh), stage = 0
   var statistics = Statistics.of(density, mesh), penalty = penalty_for(targets, penalties[stage])
   for _ in 0..max_steps {
+    // Each step ends by bringing the statistics up to date, and any split has made room.
     invariant density.covers(mesh) and statistics.is_within(density)
 
     gain = try improve(edit density, mesh, edit statistics, penalty)
@@ -108,8 +109,6 @@ fn improve(
   gain = dot(direction, gradient)
   var length = 1.0
   for _ in 0..max_halvings {
-    invariant density.is_within(mesh)
-
     density.set_weights(mesh, add_scaled(start, -length, direction))
     if cost_of(density, penalty) < cost - 0.1 * length * gain { return gain }
     length /= 2.0

@@ -73,8 +73,6 @@ fn choose_nodes(moments: Moments, limit: F64, powers: Int, ends: Ends) -> List<F
   var inner = real_roots(kernel_polynomial(weighted, limit))
   inner.push(limit)
   if inner.any(point => not point.is_finite()) { return none }
-  prove inner[inner.size - 1] == limit
-  prove inner.count(each => each == limit) > 0
   inner.sort_by(point => point)
   prove inner.count(each => each == limit) > 0
 

@@ -62,9 +62,6 @@ pub fn Mesh.new(targets: [Ball]) -> Mesh {
   cells.reserve(2 * first_cell_count)
   blocks.reserve(2 * first_cell_count / lanes)
   for at, means in first_means {
-    invariant order.size == at and cells.size == at and fills(at, blocks.size)
-    invariant are_slots(order, at)
-
     cell = cell_of(first_edges[at], first_edges[at + 1], means, targets)
     order.push(add_cell(edit cells, edit blocks, cell))
   }
@@ -86,8 +83,8 @@ pub simd fn Mesh.split(edit self, places: [Size]) {
   @order.grow_by(places.size, 0)
   open_gaps(edit @order, old_size, places)
   for earlier, place in places {
+    // The order already has all its gaps, and the cells catch up with it.
     invariant @order.size == old_size + places.size and @cells.size == old_size + earlier
-    invariant fills(@cells.size, @blocks.size) and are_slots(@order, @cells.size)
 
     slot = @order[place + earlier]
     Cell { left, right, .. } = @cells[slot]
@@ -111,10 +108,8 @@ pub fn open_gaps<T: Plain>(edit items: [T], size: Size, places: [Size]) {
 
   var end = size
   for earlier, place in reverse places {
+    // The items from end on have been moved.
     invariant end == if earlier == places.size { size } else { places[earlier] }
-    invariant every item in items {
-      any was in old items { identical(item, was) }
-    }
 
     item = items[place]
     items.copy_items(place, place + earlier + 1, end - place)

@@ -69,12 +69,7 @@ pub fn multiply_by_factor(edit means: List<Ball>, root: Ball) {
   claim means.size == old means.size - 1
   claim every k in 0..means.size { means[k].is_unknown() or not (old means)[k + 1].is_unknown() }
 
-  for k in 1..means.size {
-    invariant every j in k..means.size { identical(means[j], (old means)[j]) }
-    invariant every j in 0..k - 1 { means[j].is_unknown() or not (old means)[j + 1].is_unknown() }
-
-    means[k - 1] = means[k].minus(root.times(means[k - 1]))
-  }
+  for k in 1..means.size { means[k - 1] = means[k].minus(root.times(means[k - 1])) }
 
   _ = means.pop()
 }
@@ -126,7 +121,6 @@ fn trusted_chebyshev_means(means: [Ball], low: Ball, high: Ball) -> List<Ball> {
   var current = copy means, previous = List<Ball>(), trusted: List<Ball> = [means[0]]
   for k in 1..means.size {
     invariant trusted.size == k and current.size == means.size - k + 1
-    invariant k == 1 or previous.size == current.size + 1
     invariant are_unspoiled(trusted) and every j in 1..k { not means[j].is_unknown() }
     invariant every j in 0..current.size {
       current[j].is_unknown() or not means[j + k - 1].is_unknown()

@@ -91,7 +91,6 @@ simd fn Statistics.find_runs(edit self, density: Density) {
       end = at + changes.trailing_zeros()
       if end > size { break }
       changes &= changes - 1
-      prove end <= at + changes.trailing_zeros() <= at + lanes
       @runs.push(Run { start, end, is_faint })
       (start, is_faint) = (end, not is_faint)
     }
