@@ -308,6 +308,8 @@ pub fn Summary.count_above(self, limit: F64) -> CountBounds fails Problem {
     if not limit.is_nan() and @all_bounds_hold(limit, above) { succeeds and result.holds(above) }
   }
 
+  claim terminates
+
   if limit.is_nan() { fail :limit_is_nan }
   var bounds = @count_above_by_extremes(limit)
   if bounds.at_least == bounds.at_most { return bounds }
@@ -378,6 +380,8 @@ pub fn Summary.fit(self, most_powers: Powers = max_powers) -> Curve fails Proble
   } else {
     fails :fit_failed(:no_match(reported)) and reported == tried
   }
+
+  claim terminates
 
   if @count == 0 { fail :empty }
   if @low == @high { return Curve.point(@count, @low) }
