@@ -11,6 +11,7 @@ None.
 5. If no curve was found that matches the sums, I'm told so, and get no guess.
 6. A power that rounding has spoiled is never used.
 7. A percentile that's my smallest or largest value is given exactly, however my summaries were merged. Only summaries that were saved before copies were counted are let off.
+8. No call panics, even on a summary that was read from damaged bytes.
 
 ## Other rules
 - A percentile is by nearest rank, with no interpolation. "Exceeds" means strictly greater.
