@@ -485,6 +485,16 @@ test "the copies of an extreme settle a question when no power is trusted" {
   expect summary.exceeds(80, 1e15 + 2.0) fails :fit_failed(:no_trusted_powers)
 }
 
+test "a percentile that's an extreme is given, whether or not the merges left a power trusted" {
+  values = waits().map(wait => 1e9 + wait / 100.0)
+  (in_groups, one_at_a_time) = (merged(values), Summary.of(values))
+  expect in_groups.trusted_powers() == 1 and one_at_a_time.trusted_powers() == 0
+  for summary in [in_groups, one_at_a_time] {
+    expect summary.fit().estimate_percentile(50) == 1e9
+    expect summary.fit().estimate_percentile(100) == 1e9 + 1.0
+  }
+}
+
 test "zero and minus zero are the same value" {
   summary = Summary.of([0.0, -0.0, 0.0, 5.0])
   expect summary.count_above(0.0) == exactly(1)
