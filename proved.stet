@@ -156,6 +156,23 @@ pub fn extreme_percentiles_are_exact(
   summary.fit().estimate_percentile(percent)
 }
 
+// It's given even if no curve can be fitted.
+pub fn extreme_percentiles_are_given(
+  summary: Summary,
+  values: [F64],
+  percent: Percent,
+  truth: F64,
+) -> F64 {
+  claim if summary.describes(values)
+      and is_percentile(truth, values, percent)
+      and is_extreme(truth, summary) {
+    succeeds and result == truth
+  }
+
+  proof counts_at_an_extreme(values, truth)
+  summary.fit().estimate_percentile(percent)
+}
+
 pub fn extreme_percentiles_are_certain(
   summary: Summary,
   values: [F64],
