@@ -19,10 +19,10 @@ None.
 - "Smoothest" means the most entropy, between the smallest and the largest value.
 - A power is dropped, with all those above it, once the worst case of its rounding passes 0.0001 on a scale from -1 to 1.
 - That worst case grows with the longest chain of additions, so a tree of merges can keep more powers than merging one at a time. The order of merges can change an estimate or a method, but never makes a firm answer wrong.
-- With no trusted power, a fit fails with `:no_trusted_powers`, and doesn't guess a flat curve, so there are no estimates. The extremes still answer the questions that they settle. If all the values are the same, no power is trusted or needed, and the fit is that value.
+- With no trusted power, a fit fails with `:no_trusted_powers`, and doesn't guess a flat curve, so the only percentiles that are given are the extremes. They also still answer the questions that they settle. If all the values are the same, no power is trusted or needed, and the fit is that value.
 - The 0th percentile is the smallest value.
 - If an extreme's copies weren't all counted, as in an old summary, the curve treats anything within a millionth of the range of it as that extreme.
-- An empty summary has no extremes, and `exceeds`, `share_above` and `fit` fail with `:empty`. Its `count_above` is 0.
+- An empty summary has no extremes, and `exceeds`, `share_above`, `estimate_percentile` and `fit` fail with `:empty`. Its `count_above` is 0.
 - A bound on a share is rounded outward to the closest float, so `at_least` and `at_most` differ if the share isn't a float itself, even when the count is exact.
 - A limit may be infinite. One that's NaN fails with `:limit_is_nan`.
 - If a damaged summary's bounds contradict each other, the call fails with `:inconsistent`.

@@ -356,6 +356,26 @@ pub fn Summary.share_above(self, limit: F64) -> ShareBounds fails Problem {
   }
 }
 
+// Estimates a percentile. One that's the smallest or the largest value is exact and needs no curve,
+// so it's given even if a fit would fail. For many others, fit once and ask the curve.
+pub fn Summary.estimate_percentile(self, percent: Percent) -> F64 fails Problem {
+  claim if @count == 0 {
+    fails :empty
+  } else if Summary.fit failed _ {
+    fails :fit_failed(_)
+  } else {
+    succeeds
+  }
+
+  claim terminates
+
+  if @count == 0 { fail :empty }
+  place = rank.rank_of(percent, @count)
+  if place <= @low_copies.at_least() { return @low }
+  if place > @count - @high_copies.at_least() { return @high }
+  @fit().estimate_percentile(percent)
+}
+
 // Fits the smoothest distribution between the extremes that matches the sums of the trusted powers,
 // or of the first few of those. If that fails, it doesn't try fewer, but the caller may.
 pub fn Summary.fit(self, most_powers: Powers = max_powers) -> Curve fails Problem {

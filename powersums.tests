@@ -490,9 +490,13 @@ test "a percentile that's an extreme is given, whether or not the merges left a 
   (in_groups, one_at_a_time) = (merged(values), Summary.of(values))
   expect in_groups.trusted_powers() == 1 and one_at_a_time.trusted_powers() == 0
   for summary in [in_groups, one_at_a_time] {
-    expect summary.fit().estimate_percentile(50) == 1e9
-    expect summary.fit().estimate_percentile(100) == 1e9 + 1.0
+    expect summary.estimate_percentile(50) == 1e9
+    expect summary.estimate_percentile(100) == 1e9 + 1.0
   }
+
+  // The next value up isn't an extreme, so it does need a curve.
+  expect in_groups.estimate_percentile(90.1) == in_groups.fit().estimate_percentile(90.1)
+  expect one_at_a_time.estimate_percentile(90.1) fails :fit_failed(:no_trusted_powers)
 }
 
 test "zero and minus zero are the same value" {
@@ -510,6 +514,7 @@ test "the extremes settle a percentile that's one of them, and bounds stay right
       expect_true_bounds(summary, values, limit)
       if truth == values.min() or truth == values.max() {
         expect summary.exceeds(whole_percent(whole), limit) == :extremes(truth > limit)
+        expect summary.estimate_percentile(whole_percent(whole)) == truth
       }
     }
   }
@@ -523,6 +528,7 @@ test "a question fails for want of a fit only if it needs one" {
 
 test "a question with no answer is refused" {
   expect Summary.new().exceeds(50, 0.0) fails :empty
+  expect Summary.new().estimate_percentile(50) fails :empty
   expect Summary.of([1.0]).exceeds(50, F64.nan()) fails :limit_is_nan
 }
 

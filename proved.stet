@@ -170,7 +170,31 @@ pub fn extreme_percentiles_are_given(
   }
 
   proof counts_at_an_extreme(values, truth)
-  summary.fit().estimate_percentile(percent)
+  summary.estimate_percentile(percent)
+}
+
+// So what's proved of a curve's estimates holds of a summary's too.
+pub fn estimates_are_the_curves(summary: Summary, percent: Percent) -> F64 {
+  claim if summary.fit() returns fitted {
+    succeeds and result == fitted.estimate_percentile(percent)
+  }
+
+  summary.estimate_percentile(percent)
+}
+
+// With no curve there's no guess: all that's given is a percentile that is an extreme.
+pub fn estimates_without_a_curve_are_right(
+  summary: Summary,
+  values: [F64],
+  percent: Percent,
+) -> F64 {
+  claim if succeeds and summary.agrees_with(values) and not (summary.fit() returns _) {
+    is_extreme(result, summary) and is_percentile(result, values, percent)
+  }
+
+  estimate = summary.estimate_percentile(percent)
+  proof counts_at_an_extreme(values, estimate)
+  estimate
 }
 
 pub fn extreme_percentiles_are_certain(
