@@ -1,6 +1,6 @@
 // Laws about several calls. This file is only here for its proofs, and users can't import it.
 import ./numerics/additions { Additions }
-import ./powersums { Answer, CountBounds, Percent, ShareBounds, Summary }
+import ./powersums { Answer, CountBounds, Percent, Powers, ShareBounds, Summary }
 import ./share { is_at_least, is_at_most }
 
 pub fn add_keeps_exact(edit summary: Summary, values: [F64], value: F64) {
@@ -141,6 +141,7 @@ proof fn counts_at_an_extreme(values: [F64], extreme: F64) {
 
 pub fn extreme_percentiles_are_exact(
   summary: Summary,
+  most_powers: Powers,
   values: [F64],
   percent: Percent,
   truth: F64,
@@ -153,7 +154,7 @@ pub fn extreme_percentiles_are_exact(
   }
 
   proof counts_at_an_extreme(values, truth)
-  summary.fit().estimate_percentile(percent)
+  summary.fit(most_powers).estimate_percentile(percent)
 }
 
 // It's given even if no curve can be fitted.
