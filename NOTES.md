@@ -1,7 +1,11 @@
 # Notes
 
 ## Open questions about the spec
-None.
+1. **Should an estimate be kept within what the inequalities allow?** Today it's the curve's alone, so it can contradict a certain answer from the same summary.
+   - For 1 to 100 and one value of 10^12, the median is estimated as 2,512, and certainly doesn't exceed 101. The curve only matches the sums to within a small part of the range, and here that's wider than the rest of the values.
+   - For 37, 40, 42, 44, 50, 60, 66 and 69, the 75th percentile is estimated as 61.2, and certainly doesn't exceed 60.5. The inequalities know that counts are whole numbers, and a smooth curve doesn't.
+   - The alternative is to move such an estimate to the nearest value that the bounds allow. It would no longer be the smoothest distribution's, and each estimate would need a search over the bounds, which could cost as much as a fit.
+2. **Should saved bytes have a checksum?** Today they don't, so rule 2 only holds if storage keeps them intact. Of the 1,080 ways to flip one bit of a saved summary of 1,000 latencies, 30 opened and gave a wrong firm bound. A checksum would add a few bytes to each saved summary, and change the format again.
 
 ## Rules that must always hold
 1. My count, my smallest value and my largest value are exact, however the summaries were merged.
