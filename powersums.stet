@@ -316,6 +316,7 @@ pub fn Summary.count_above(self, limit: F64) -> CountBounds fails Problem {
 
   trusted = @moments()
   for powers in 1..=trusted.trusted_powers() {
+    // Narrowing fails if the bounds cross.
     invariant 0 <= bounds.at_least <= bounds.at_most <= @count
 
     // Narrowing never loses a count that all of the bounds hold.

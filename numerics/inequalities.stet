@@ -85,6 +85,8 @@ fn choose_nodes(moments: Moments, limit: F64, powers: Int, ends: Ends) -> List<F
     invariant nodes.size == Int(ends.has_low) + 2 * at - limits
     invariant limits == 0 or (limits == 1 and nodes.size > 0 and nodes[nodes.size - 1] >= limit)
     invariant limits == 0 or any place in Int(ends.has_low)..nodes.size { nodes[place] == limit }
+
+    // The low end stays first, and what follows it is in order.
     invariant not ends.has_low or identical(nodes[0], moments.low)
     invariant are_listed_rightly(nodes, limit, ends.has_low, false)
 
