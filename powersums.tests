@@ -573,6 +573,13 @@ fn through_version_1(summary: Summary) -> Summary {
   bytes.try_decode<Summary>(saved) else panic("an old summary doesn't open")
 }
 
+test "an old summary with a far outlier keeps its other values" {
+  summary = through_version_1(Summary.of(one_to(1000) + [1e10]))
+  expect summary.estimate_percentile(10).round() == 54.0
+  expect summary.estimate_percentile(50).round() == 349.0
+  expect summary.estimate_percentile(90).round() == 1158.0
+}
+
 test "an old summary still has a spike beside an extreme estimated as that extreme" {
   sign = each(1.0, -1.0)
   summary = through_version_1(Summary.of(List.filled(90, 0.0) + List.filled(10, sign)))
