@@ -3,7 +3,7 @@ import bytes { Bytes }
 import codec
 import math
 import random
-import ./samples { Piled, Sample, Shape, draw }
+import ./samples { Outlying, Piled, Sample, Shape, draw }
 
 test "an empty summary has no extremes" {
   empty = Summary.new()
@@ -578,6 +578,24 @@ test "an old summary with a far outlier keeps its other values" {
   expect summary.estimate_percentile(10).round() == 54.0
   expect summary.estimate_percentile(50).round() == 349.0
   expect summary.estimate_percentile(90).round() == 1158.0
+}
+
+test "an old summary is estimated as a new one is, apart from the copies of its extremes" (
+  outlying: Outlying,
+) {
+  values = outlying.values()
+  summary = merged(values)
+  fitted = summary.fit() catch :fit_failed(:no_trusted_powers) { return }
+  old_fitted = through_version_1(summary).fit()
+  for whole in 0..=100 by 20 {
+    truth = true_percentile(values, whole)
+    if truth == fitted.min or truth == fitted.max { continue }
+
+    // Only the new one knows that this percentile is above the smallest value.
+    estimate = old_fitted.estimate_percentile(whole_percent(whole))
+    highest = if estimate == fitted.min { estimate.nextafter(fitted.max) } else { estimate }
+    expect estimate <= fitted.estimate_percentile(whole_percent(whole)) <= highest
+  }
 }
 
 test "an old summary still has a spike beside an extreme estimated as that extreme" {

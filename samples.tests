@@ -60,6 +60,21 @@ pub fn Piled.values(self) -> List<F64> {
   values
 }
 
+type Digits = Int where 0 <= it <= 12
+
+// The sample's values, and one more that's up to 10^12 times their range away, on either side.
+pub data Outlying { sample: Sample, digits: Digits, is_below: Bool }
+
+pub fn Outlying.values(self) -> List<F64> {
+  var values = @sample.values()
+  low = values.min() else panic("a sample has values")
+  high = values.max() else panic("a sample has values")
+  gap = (high - low) * 10.0.powi(@digits)
+  outlier = if @is_below { low - gap } else { high + gap }
+  values.push(outlier.clamp(-F64.max_value(), F64.max_value()))
+  values
+}
+
 // The kinds of row in a latency report.
 pub type Latencies = smooth | with_timeouts | mostly_zero
 
