@@ -6,7 +6,6 @@
    - For 37, 40, 42, 44, 50, 60, 66 and 69, the 75th percentile is estimated as 61.2, and certainly doesn't exceed 60.5. The inequalities know that counts are whole numbers, and a smooth curve doesn't.
    - The alternative is to move such an estimate to the nearest value that the bounds allow. It would no longer be the smoothest distribution's, and each estimate would need a search over the bounds, which could cost as much as a fit.
 2. **Should saved bytes have a checksum?** Today they don't, so rule 2 only holds if storage keeps them intact. Of the 1,080 ways to flip one bit of a saved summary of 1,000 latencies, 30 opened and gave a wrong firm bound. A checksum would add a few bytes to each saved summary, and change the format again.
-3. **Should an old summary's curve still treat values near an extreme as that extreme?** Today it does, as it did when the summary was saved, which gives a pile of zeros a median of 0. But with a far outlier it flattens the rest: for 1 to 1,000 and 10^10, the 10th, 50th and 90th percentiles are all estimated as 1. Without it, that pile's median would be slightly above 0.
 
 ## Rules that must always hold
 1. My count, my smallest value and my largest value are exact, however the summaries were merged.
@@ -26,7 +25,6 @@
 - That worst case grows with the longest chain of additions, so a tree of merges can keep more powers than merging one at a time. The order of merges can change an estimate or a method, but never makes a firm answer wrong.
 - With no trusted power, a fit fails with `:no_trusted_powers`, and doesn't guess a flat curve, so the only percentiles that are given are the extremes. They also still answer the questions that they settle. If all the values are the same, no power is trusted or needed, and the fit is that value.
 - The 0th percentile is the smallest value.
-- If an extreme's copies weren't all counted, as in an old summary, the curve treats anything within a millionth of the range of it as that extreme.
 - An empty summary has no extremes, and `exceeds`, `share_above`, `estimate_percentile` and `fit` fail with `:empty`. Its `count_above` is 0.
 - A bound on a share is rounded outward to the closest float, so `at_least` and `at_most` differ if the share isn't a float itself, even when the count is exact.
 - A limit may be infinite. One that's NaN fails with `:limit_is_nan`.

@@ -1,6 +1,6 @@
 // A fitted distribution, and the percentiles that it estimates.
 import ./copies { Copies }
-import ./numerics/histogram { Histogram, tolerance }
+import ./numerics/histogram { Histogram }
 import ./rank { Percent, rank_of }
 
 // The curve puts this share of the values below this value, and is straight between its knots.
@@ -64,7 +64,7 @@ internal fn Curve.stretch(
 
   var knots: List<Knot> = [Knot { value: low, share: 0.0 }], total = 0.0
   for at, share in histogram.shares {
-    spec reached = part_at(histogram.edges[at], low_copies, high_copies)
+    spec reached = part_at(histogram.edges[at])
 
     invariant knots.size == at + 1 and total >= 0.0 and histogram.edges[at] >= -1.0
     invariant knots[at].share <= total and knots[at].value <= between(low, high, reached)
@@ -72,13 +72,8 @@ internal fn Curve.stretch(
 
     prove total + share >= total
     total += share
-    part = part_at(histogram.edges[at + 1], low_copies, high_copies)
-    proof parts_never_decrease(
-      histogram.edges[at],
-      histogram.edges[at + 1],
-      low_copies,
-      high_copies,
-    )
+    part = part_at(histogram.edges[at + 1])
+    proof parts_never_decrease(histogram.edges[at], histogram.edges[at + 1])
     proof between_never_decreases(low, high, reached, part)
     value = between(low, high, part)
 
@@ -98,16 +93,10 @@ internal fn Curve.stretch(
 }
 
 // How far an edge is along the range, from 0 to 1.
-//
-// Many values that equal an extreme, such as zeros, are fitted as a spike beside it. If its copies
-// weren't all counted, nothing tells the two apart, and the extreme is known to be a real value.
-fn part_at(edge: F64, low_copies: Copies, high_copies: Copies) -> F64 {
+fn part_at(edge: F64) -> F64 {
   claim if edge >= -1.0 { result >= 0.0 }
 
-  part = (edge + 1.0) / 2.0
-  if not low_copies.is_exact and part < tolerance / 2.0 { return 0.0 }
-  if not high_copies.is_exact and part > 1.0 - tolerance / 2.0 { return 1.0 }
-  part
+  (edge + 1.0) / 2.0
 }
 
 // Estimates a percentile. The ones that are the smallest or the largest value are exact.
@@ -230,10 +219,10 @@ proof fn between_never_decreases(low: F64, high: F64, lower: F64, higher: F64) {
   }
 }
 
-proof fn parts_never_decrease(left: F64, right: F64, low_copies: Copies, high_copies: Copies) {
+proof fn parts_never_decrease(left: F64, right: F64) {
   require -1.0 <= left <= right
 
-  claim part_at(left, low_copies, high_copies) <= part_at(right, low_copies, high_copies)
+  claim part_at(left) <= part_at(right)
 
   prove 0.0 <= left + 1.0 <= right + 1.0
 }

@@ -598,10 +598,10 @@ test "an old summary is estimated as a new one is, apart from the copies of its 
   }
 }
 
-test "an old summary still has a spike beside an extreme estimated as that extreme" {
+test "an old summary's pile on an extreme is estimated as near it" {
   sign = each(1.0, -1.0)
   summary = through_version_1(Summary.of(List.filled(90, 0.0) + List.filled(10, sign)))
-  expect summary.fit().estimate_percentile(50) == 0.0
+  expect 0.0 <= sign * summary.fit().estimate_percentile(50) <= 1e-6
 }
 
 test "an old summary's spike isn't estimated as an extreme that's over a millionth away" {
