@@ -499,6 +499,36 @@ test "a percentile that's an extreme is given, whether or not the merges left a 
   expect one_at_a_time.estimate_percentile(90.1) fails :fit_failed(:no_trusted_powers)
 }
 
+fn far_outlier() -> List<F64> { one_to(100) + [1e12] }
+
+const eight_latencies = [37.0, 40.0, 42.0, 44.0, 50.0, 60.0, 66.0, 69.0]
+const five_latencies = [11.0, 12.0, 15.0, 19.0, 240.0]
+
+test "a far outlier doesn't take the estimates past the certain answers" {
+  summary = Summary.of(far_outlier())
+  expect 1.0 < summary.estimate_percentile(10) <= 57.0
+  expect 1.0 < summary.estimate_percentile(50) <= 101.0
+  expect 1.0 < summary.estimate_percentile(90) <= 500.0
+  expect 1.0 < summary.estimate_percentile(99) <= 5000.0
+  expect summary.estimate_percentile(100) == 1e12
+}
+
+test "a small group's estimates come down to what the certain answers allow" {
+  summary = Summary.of(eight_latencies)
+  expect 60.1 <= summary.estimate_percentile(75) <= 60.2
+  expect 65.9 <= summary.estimate_percentile(87.5) <= 66.0
+  expect summary.estimate_percentile(50).to_fixed(2) == "43.67"
+  expect summary.exceeds(75, 60.0) == :estimate(true)
+  expect summary.exceeds(75, 60.2) == :inequality(false)
+}
+
+test "a curve keeps to the certain answers, however few powers it was fitted to" {
+  fitted = Summary.of(five_latencies).fit(most_powers: each(1, 2, max_powers))
+  expect fitted.estimate_percentile(40).is_near(12.0, 0.001)
+  expect fitted.estimate_percentile(50).is_near(15.0, 0.001)
+  expect fitted.estimate_percentile(80).is_near(19.0, 0.001)
+}
+
 test "zero and minus zero are the same value" {
   summary = Summary.of([0.0, -0.0, 0.0, 5.0])
   expect summary.count_above(0.0) == exactly(1)
