@@ -230,6 +230,12 @@ pub fn Summary.exceeds(self, percent: Percent, limit: F64) -> Answer fails Probl
     any Summary.fit returned fitted { exceeds == (fitted.estimate_percentile(percent) > limit) }
   }
 
+  // The certain answers that estimates keep to are the ones that it gives.
+  claim match @certainly_exceeds(percent, limit) {
+    some(exceeds) => succeeds and (result == :extremes(exceeds) or result == :inequality(exceeds))
+    none => fails or result is :estimate(_)
+  }
+
   claim terminates
 
   // The fit is the last resort, and its failure is never hidden.
@@ -252,6 +258,13 @@ pub fn Summary.exceeds(self, percent: Percent, limit: F64) -> Answer fails Probl
   if limit.is_nan() { fail :limit_is_nan }
   if @firm_answer(percent, limit) is some(answer) { return answer }
   :estimate(@fit().estimate_percentile(percent) > limit)
+}
+
+// What `exceeds` would say for certain. It's none if that would give an estimate, or would fail.
+internal fn Summary.certainly_exceeds(self, percent: Percent, limit: F64) -> Bool? {
+  if @count == 0 or limit.is_nan() { return none }
+  answer = @firm_answer(percent, limit) catch _ { none }
+  if answer is some(:extremes(exceeds) | :inequality(exceeds)) { exceeds } else { none }
 }
 
 fn Summary.firm_answer(self, percent: Percent, limit: F64) -> Answer? {
@@ -493,4 +506,13 @@ spec fn Summary.is_left_open(self, percent: Percent, limit: F64) -> Bool {
     and every powers in 1..=@trusted_powers() {
       inequalities.count_above(@moments(), @count, limit, powers).reaches(needed) is none
     }
+}
+
+// Whether the answer is certain at the limit, and at every limit that's safer for that answer.
+// Rounding can leave a safer one open, so this is what it means to be outside that blur.
+internal spec fn Summary.is_settled(self, percent: Percent, limit: F64, exceeds: Bool) -> Bool {
+  not limit.is_nan() and every other: F64 {
+    is_safer = if exceeds { other <= limit } else { other >= limit }
+    if is_safer { @certainly_exceeds(percent, other) == exceeds }
+  }
 }

@@ -529,6 +529,34 @@ test "a curve keeps to the certain answers, however few powers it was fitted to"
   expect fitted.estimate_percentile(80).is_near(19.0, 0.001)
 }
 
+// The proof lets an estimate miss by the blur of rounding. This tests that the blur is narrow.
+fn expect_allowed(summary: Summary, fitted: Curve, percent: Percent) {
+  estimate = fitted.estimate_percentile(percent)
+  for part in [0.0, 0.001, 0.01, 0.1] {
+    gap = part * fitted.max - part * fitted.min
+    expect summary.certainly_exceeds(percent, estimate + gap) != true
+    expect summary.certainly_exceeds(percent, (estimate - gap).nextafter(-F64.infinity())) != false
+  }
+}
+
+test "no certain answer rules out an estimate" (
+  outlying: Outlying,
+  most_powers: Powers,
+  percent: u8,
+) {
+  values = outlying.values()
+  for group in [
+    values[..],
+    outlying.sample.values()[..],
+    values.last_items(8),
+    values.first_items(8),
+  ] {
+    summary = merged(group)
+    fitted = summary.fit(most_powers) catch :fit_failed(:no_trusted_powers) { continue }
+    expect_allowed(summary, fitted, whole_percent(Int(percent) % 101))
+  }
+}
+
 test "zero and minus zero are the same value" {
   summary = Summary.of([0.0, -0.0, 0.0, 5.0])
   expect summary.count_above(0.0) == exactly(1)

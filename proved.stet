@@ -183,6 +183,18 @@ pub fn estimates_are_the_curves(summary: Summary, percent: Percent) -> F64 {
   summary.estimate_percentile(percent)
 }
 
+pub fn estimates_keep_to_certain_answers(
+  summary: Summary,
+  most_powers: Powers,
+  percent: Percent,
+  limit: F64,
+  exceeds: Bool,
+) -> F64 {
+  claim if succeeds and summary.is_settled(percent, limit, exceeds) { (result > limit) == exceeds }
+
+  summary.fit(most_powers).estimate_percentile(percent)
+}
+
 // With no curve there's no guess: all that's given is a percentile that is an extreme.
 pub fn estimates_without_a_curve_are_right(
   summary: Summary,
