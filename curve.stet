@@ -1,6 +1,7 @@
 // A fitted distribution, and the percentiles that it estimates.
-import ./copies { Copies }
+import ./allowed { nearest_allowed, results_never_decrease }
 import ./numerics/histogram { Histogram }
+import ./powersums { Summary }
 import ./rank { Percent, rank_of }
 
 // The curve puts this share of the values below this value, and is straight between its knots.
@@ -12,17 +13,11 @@ pub type Curve {
   pub readonly count: Int,
   pub readonly min: F64,
   pub readonly max: F64,
-  // How many of the values are known to equal each extreme.
-  min_copies: Int,
-  max_copies: Int,
+  // The summary as it was when it was fitted. Estimates keep to its certain answers.
+  internal readonly summary: Summary,
   knots: List<Knot>,
-}
-  where count >= 1
-    and min_copies >= 1
-    and max_copies >= 1
-    and min.is_finite()
-    and max.is_finite()
-    and min <= max
+} where count >= 1 and min.is_finite() and max.is_finite() and min <= max
+  claim @count == @summary.count and @min == @summary.low and @max == @summary.high
   claim are_in_order(@knots, @min, @max)
 
 spec fn are_in_order(knots: [Knot], low: F64, high: F64) -> Bool {
@@ -33,35 +28,20 @@ spec fn are_in_order(knots: [Knot], low: F64, high: F64) -> Bool {
 }
 
 // The curve for values that are all the same.
-internal fn Curve.point(count: Int, value: F64) -> Curve {
-  require count >= 1, value.is_finite()
+internal fn Curve.point(summary: Summary) -> Curve {
+  require summary.low == summary.high
 
-  Curve {
-    powers: 0,
-    count,
-    min: value,
-    max: value,
-    min_copies: count,
-    max_copies: count,
-    knots: [],
-  }
+  Curve { powers: 0, count: summary.count, min: summary.low, max: summary.low, summary, knots: [] }
 }
 
-// Stretches a histogram on -1..1 to cover low..high.
-internal fn Curve.stretch(
-  histogram: Histogram,
-  powers: Int,
-  count: Int,
-  low: F64,
-  high: F64,
-  low_copies: Copies,
-  high_copies: Copies,
-) -> Curve {
-  require count >= 1, low.is_finite(), high.is_finite(), low <= high
+// Stretches a histogram on -1..1 to cover the summary's range.
+internal fn Curve.stretch(histogram: Histogram, powers: Int, summary: Summary) -> Curve {
+  require summary.count >= 1
   proved require histogram.is_well_formed()
 
-  claim result.powers == powers and result.count == count
+  claim result.powers == powers and identical(result.summary, summary)
 
+  (low, high) = (summary.low, summary.high)
   var knots: List<Knot> = [Knot { value: low, share: 0.0 }], total = 0.0
   for at, share in histogram.shares {
     spec reached = part_at(histogram.edges[at])
@@ -81,15 +61,7 @@ internal fn Curve.stretch(
     knots.push(Knot { value, share: min(total, 1.0) })
   }
 
-  Curve {
-    powers,
-    count,
-    min: low,
-    max: high,
-    min_copies: low_copies.at_least(),
-    max_copies: high_copies.at_least(),
-    knots,
-  }
+  Curve { powers, count: summary.count, min: low, max: high, summary, knots }
 }
 
 // How far an edge is along the range, from 0 to 1.
@@ -99,15 +71,20 @@ fn part_at(edge: F64) -> F64 {
   (edge + 1.0) / 2.0
 }
 
-// Estimates a percentile. The ones that are the smallest or the largest value are exact.
+// Estimates a percentile. The ones that are the smallest or the largest value are exact. Any other
+// is the curve's value, or the nearest to that which the summary's certain answers allow.
 pub fn Curve.estimate_percentile(self, percent: Percent) -> F64 {
   claim @min <= result <= @max
+  claim terminates
 
-  rank = rank_of(percent, @count)
-  if rank <= @min_copies { return @min }
-  if rank > @count - @max_copies { return @max }
+  @summary.extreme_at(percent) else nearest_allowed(@summary, percent, @smooth_percentile(percent))
+}
 
-  @value_at(share_of(rank, @count))
+// Where the curve alone puts a percentile.
+internal fn Curve.smooth_percentile(self, percent: Percent) -> F64 {
+  claim @min <= result <= @max
+
+  @value_at(share_of(rank_of(percent, @count), @count))
 }
 
 // Each value stands for an equal share of the curve, and is put in the middle of it.
@@ -169,6 +146,13 @@ pub proof fn estimates_never_decrease(curve: Curve, lower: Percent, higher: Perc
   spec first = rank_of(lower, curve.count)
   spec second = rank_of(higher, curve.count)
   values_never_decrease(curve, share_of(first, curve.count), share_of(second, curve.count))
+  results_never_decrease(
+    curve.summary,
+    lower,
+    higher,
+    curve.smooth_percentile(lower),
+    curve.smooth_percentile(higher),
+  )
 }
 
 proof fn values_never_decrease(curve: Curve, lower: F64, higher: F64) {

@@ -76,8 +76,8 @@ pub Problem is Shown {
 pub type Summary {
   pub readonly count: Count,
   // These are infinite while the summary is empty, so that any value replaces them.
-  low: F64,
-  high: F64,
+  internal readonly low: F64,
+  internal readonly high: F64,
   // The defaults are for summaries that were saved without these. A new version of the type
   // wouldn't do, since a version isn't always written when a summary is inside a user's own type.
   low_copies: Copies = uncounted,
@@ -263,6 +263,8 @@ pub fn Summary.exceeds(self, percent: Percent, limit: F64) -> Answer fails Probl
 // What `exceeds` would say for certain. It's none if that would give an estimate, or would fail.
 internal fn Summary.certainly_exceeds(self, percent: Percent, limit: F64) -> Bool? {
   if @count == 0 or limit.is_nan() { return none }
+
+  // This only fails if the summary is damaged, and then it knows nothing about this limit.
   answer = @firm_answer(percent, limit) catch _ { none }
   if answer is some(:extremes(exceeds) | :inequality(exceeds)) { exceeds } else { none }
 }
@@ -284,8 +286,22 @@ fn Summary.firm_answer(self, percent: Percent, limit: F64) -> Answer? {
   claim succeeds or fails :inconsistent
   claim if succeeds and result is none { @is_left_open(percent, limit) }
 
+  // It answers exactly when some number of powers settles the question, even if it's damaged.
+  claim if succeeds and result is some(:extremes(exceeds) | :inequality(exceeds)) {
+    any powers in 0..=@trusted_powers() {
+      @narrowed(limit, powers).settles(@needed_above(percent)) == exceeds
+    }
+  }
+
+  claim every powers in 0..=@trusted_powers() {
+    if @narrowed(limit, powers).settles(@needed_above(percent)) is some(exceeds) {
+      succeeds and (result == :extremes(exceeds) or result == :inequality(exceeds))
+    }
+  }
+
   needed = @needed_above(percent)
   var bounds = @count_above_by_extremes(limit)
+  prove bounds == @narrowed(limit, 0)
   if bounds.reaches(needed) is some(exceeds) { return :extremes(exceeds) }
 
   prove @low <= limit < @high
@@ -295,11 +311,13 @@ fn Summary.firm_answer(self, percent: Percent, limit: F64) -> Answer? {
       if @all_bounds_hold(limit, above) { bounds.holds(above) }
     }
 
+    invariant bounds == @narrowed(limit, powers - 1) and bounds.reaches(needed) is none
     invariant every tried in 1..powers {
       inequalities.count_above(trusted, @count, limit, tried).reaches(needed) is none
     }
 
     @narrow(edit bounds, trusted, limit, powers)
+    prove bounds == @narrowed(limit, powers)
     if bounds.reaches(needed) is some(exceeds) { return :inequality(exceeds) }
   }
 
@@ -384,10 +402,17 @@ pub fn Summary.estimate_percentile(self, percent: Percent) -> F64 fails Problem 
   claim terminates
 
   if @count == 0 { fail :empty }
+  @extreme_at(percent) else @fit().estimate_percentile(percent)
+}
+
+// The percentile, if it's among the copies of an extreme that are known.
+internal fn Summary.extreme_at(self, percent: Percent) -> F64? {
+  require @count > 0
+
   place = rank.rank_of(percent, @count)
   if place <= @low_copies.at_least() { return @low }
   if place > @count - @high_copies.at_least() { return @high }
-  @fit().estimate_percentile(percent)
+  none
 }
 
 // Fits the smoothest distribution between the extremes that matches the sums of the trusted powers,
@@ -396,6 +421,8 @@ pub fn Summary.fit(self, most_powers: Powers = max_powers) -> Curve fails Proble
   claim if succeeds {
     result.count == @count and result.min == @min() and result.max == @max()
   }
+
+  claim if succeeds { identical(result.summary, self) }
 
   // It fails for want of values, of a trusted power or of a match, and says which.
   spec tried = min(@trusted_powers(), most_powers)
@@ -406,11 +433,7 @@ pub fn Summary.fit(self, most_powers: Powers = max_powers) -> Curve fails Proble
   } else if tried == 0 {
     fails :fit_failed(:no_trusted_powers)
   } else if entropy.fit(@moments().chebyshev[1..=tried]) is some(histogram) {
-    succeeds
-      and identical(
-        result,
-        Curve.stretch(histogram, tried, @count, @low, @high, @low_copies, @high_copies),
-      )
+    succeeds and identical(result, Curve.stretch(histogram, tried, self))
   } else {
     fails :fit_failed(:no_match(reported)) and reported == tried
   }
@@ -418,14 +441,14 @@ pub fn Summary.fit(self, most_powers: Powers = max_powers) -> Curve fails Proble
   claim terminates
 
   if @count == 0 { fail :empty }
-  if @low == @high { return Curve.point(@count, @low) }
+  if @low == @high { return Curve.point(self) }
 
   trusted = @moments()
   powers = min(trusted.trusted_powers(), most_powers)
   if powers == 0 { fail :fit_failed(:no_trusted_powers) }
 
   histogram = entropy.fit(trusted.chebyshev[1..=powers]) else fail :fit_failed(:no_match(powers))
-  Curve.stretch(histogram, powers, @count, @low, @high, @low_copies, @high_copies)
+  Curve.stretch(histogram, powers, self)
 }
 
 fn Summary.count_above_by_extremes(self, limit: F64) -> CountBounds {
@@ -514,5 +537,57 @@ internal spec fn Summary.is_settled(self, percent: Percent, limit: F64, exceeds:
   not limit.is_nan() and every other: F64 {
     is_safer = if exceeds { other <= limit } else { other >= limit }
     if is_safer { @certainly_exceeds(percent, other) == exceeds }
+  }
+}
+
+// Whether the certain answer about some limit says that the percentile isn't this value.
+internal spec fn Summary.rules_out(self, percent: Percent, value: F64) -> Bool {
+  any limit: F64 { @certainly_exceeds(percent, limit) == (value <= limit) }
+}
+
+// The bounds from the extremes and the inequalities for up to this many powers. They may cross.
+spec fn Summary.narrowed(self, limit: F64, powers: Int) -> CountBounds {
+  require @count > 0, 0 <= powers <= @trusted_powers()
+
+  claim every fewer in 0..powers {
+    @narrowed(limit, fewer).at_least <= result.at_least
+      and result.at_most <= @narrowed(limit, fewer).at_most
+  }
+
+  if powers == 0 { return @count_above_by_extremes(limit) }
+  so_far = @narrowed(limit, powers - 1)
+  more = inequalities.count_above(@moments(), @count, limit, powers)
+  CountBounds {
+    at_least: max(so_far.at_least, more.at_least),
+    at_most: min(so_far.at_most, more.at_most),
+  }
+}
+
+internal proof fn certain_answers_are_in_order(
+  summary: Summary,
+  lower: Percent,
+  higher: Percent,
+  limit: F64,
+) {
+  require lower <= higher
+
+  claim if summary.certainly_exceeds(lower, limit) == true {
+    summary.certainly_exceeds(higher, limit) == true
+  }
+
+  claim if summary.certainly_exceeds(higher, limit) == false {
+    summary.certainly_exceeds(lower, limit) == false
+  }
+}
+
+internal proof fn known_extremes_are_certain(summary: Summary, percent: Percent, limit: F64) {
+  require summary.count > 0
+
+  claim if not limit.is_nan() and summary.extreme_at(percent) is some(extreme) {
+    summary.certainly_exceeds(percent, limit) == (extreme > limit)
+  }
+
+  if summary.extreme_at(percent) is some(extreme) and not limit.is_nan() {
+    prove summary.narrowed(limit, 0).settles(summary.needed_above(percent)) == (extreme > limit)
   }
 }

@@ -317,7 +317,8 @@ test "a few different values are found again" {
 
 test "a caller may ask for fewer powers" {
   fitted = Summary.of([0.0, 1.0, 5.0, 9.0, 10.0]).fit(most_powers: 1)
-  expect fitted.powers == 1 and (fitted.estimate_percentile(40) - 3.0).abs() < 1e-6
+  expect fitted.powers == 1 and (fitted.smooth_percentile(40) - 3.0).abs() < 1e-6
+  expect fitted.estimate_percentile(40).is_near(1.0, 1e-6)
 }
 
 // No values from 0 to 10 have a mean of 5 and squares that add up to this.
@@ -527,6 +528,35 @@ test "a curve keeps to the certain answers, however few powers it was fitted to"
   expect fitted.estimate_percentile(40).is_near(12.0, 0.001)
   expect fitted.estimate_percentile(50).is_near(15.0, 0.001)
   expect fitted.estimate_percentile(80).is_near(19.0, 0.001)
+}
+
+test "an estimate that the certain answers allow is the curve's own value" {
+  fitted = Summary.of(one_to(1000)).fit()
+  expect fitted.estimate_percentile(50).to_fixed(2) == "500.00"
+  expect fitted.estimate_percentile(90).to_fixed(2) == "899.86"
+  expect fitted.estimate_percentile(90) == fitted.smooth_percentile(90)
+}
+
+test "a curve goes by what its summary knew when it was fitted" {
+  var summary = Summary.of(five_latencies)
+  fitted = summary.fit()
+  percents: [Percent; 3] = [40, 50, 80]
+  before = percents.map(percent => fitted.estimate_percentile(percent))
+  for _ in 0..1000 { summary.add(100.0) }
+  expect percents.map(percent => fitted.estimate_percentile(percent)) == before
+  expect summary.estimate_percentile(50).is_near(100.0, 0.001)
+}
+
+test "an estimate is above the smallest value if the percentile certainly is" {
+  var summary = Summary.of([1e9 + 0.1, 1e9 + 0.1, 1e9 + 1.0])
+  for _ in 0..30 { summary.merge(copy summary) }
+  summary.add(1e9)
+
+  // The floats are so far apart here that the curve's own value rounds to the smallest.
+  fitted = summary.fit()
+  expect fitted.smooth_percentile(0.000001) == 1e9
+  expect summary.exceeds(0.000001, 1e9) == :extremes(true)
+  expect fitted.estimate_percentile(0.000001) > 1e9
 }
 
 // The proof lets an estimate miss by the blur of rounding. This tests that the blur is narrow.

@@ -1,6 +1,9 @@
 // Laws about several calls. This file is only here for its proofs, and users can't import it.
+import ./allowed { results_keep_to_settled_limits, results_only_pass_what_is_ruled_out }
 import ./numerics/additions { Additions }
-import ./powersums { Answer, CountBounds, Percent, Powers, ShareBounds, Summary }
+import ./powersums {
+  Answer, CountBounds, Curve, Percent, Powers, ShareBounds, Summary, known_extremes_are_certain,
+}
 import ./share { is_at_least, is_at_most }
 
 pub fn add_keeps_exact(edit summary: Summary, values: [F64], value: F64) {
@@ -192,7 +195,43 @@ pub fn estimates_keep_to_certain_answers(
 ) -> F64 {
   claim if succeeds and summary.is_settled(percent, limit, exceeds) { (result > limit) == exceeds }
 
-  summary.fit(most_powers).estimate_percentile(percent)
+  fitted = summary.fit(most_powers)
+  proof results_keep_to_settled_limits(
+    summary,
+    percent,
+    fitted.smooth_percentile(percent),
+    limit,
+    exceeds,
+  )
+  proof known_extremes_are_certain(summary, percent, limit)
+  fitted.estimate_percentile(percent)
+}
+
+// An estimate only leaves the curve's value if that's ruled out, and passes none that's allowed.
+pub fn estimates_move_no_further_than_needed(
+  summary: Summary,
+  most_powers: Powers,
+  percent: Percent,
+  passed: F64,
+) -> Curve {
+  claim if succeeds {
+    smooth = result.smooth_percentile(percent)
+    estimate = result.estimate_percentile(percent)
+    if smooth <= passed < estimate or estimate < passed <= smooth {
+      summary.rules_out(percent, passed)
+    }
+  }
+
+  fitted = summary.fit(most_powers)
+  proof results_only_pass_what_is_ruled_out(
+    summary,
+    percent,
+    fitted.smooth_percentile(percent),
+    passed,
+  )
+  proof known_extremes_are_certain(summary, percent, passed)
+  proof known_extremes_are_certain(summary, percent, summary.low)
+  fitted
 }
 
 // With no curve there's no guess: all that's given is a percentile that is an extreme.

@@ -22,6 +22,11 @@ pub fn CountBounds.reaches(self, needed: Int) -> Bool? {
 
 pub spec fn CountBounds.holds(self, count: Int) -> Bool { @at_least <= count <= @at_most }
 
+// The same as reaches, except that bounds which have crossed say nothing.
+pub spec fn CountBounds.settles(self, needed: Int) -> Bool? {
+  if @at_least <= @at_most { @reaches(needed) } else { none }
+}
+
 // The ends of the range at which the polynomial meets the step.
 table Ends | has_low: Bool | has_high: Bool {
   neither  | false         | false

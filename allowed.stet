@@ -1,0 +1,88 @@
+// Moves a guess at a percentile to the nearest value that a summary's certain answers allow.
+//
+// Rounding can settle one limit and leave a safer one open, so where a search ends depends on the
+// limits that it tries. This one always starts from the whole range and halves it, whatever the
+// percentile and the guess. Searches for two percentiles then try the same limits until they part,
+// and the higher one goes up, which keeps the results in order. Trying the guess first would be
+// quicker, but would lose that.
+part proofs/allowed
+
+import ./numerics/places { Place, float_at, place_of, places_are_in_order }
+import ./powersums { Summary, certain_answers_are_in_order }
+import ./rank { Percent }
+
+pub fn nearest_allowed(summary: Summary, percent: Percent, guess: F64) -> F64 {
+  require summary.low <= guess <= summary.high
+
+  claim summary.low <= result <= summary.high
+  claim identical(result, float_at(Search.of(summary).end(summary, percent, place_of(guess))))
+
+  var search = Search.of(summary)
+  spec start = search
+  while search.first < search.last {
+    invariant start.first <= search.first and search.last <= start.last
+    invariant search.end(summary, percent, place_of(guess))
+      == start.end(summary, percent, place_of(guess))
+    decreases search.last - search.first
+
+    search = search.halved(summary, percent, place_of(guess))
+  }
+
+  proof places_are_in_order(float_at(search.first), summary.low)
+  proof places_are_in_order(summary.high, float_at(search.first))
+  float_at(search.first)
+}
+
+// The result is one of the floats from first to last.
+data Search {
+  first: Place,
+  last: Place,
+  // Whether only certain answers have moved each end. Once the guess has moved one, it's past the
+  // limits that are settled on that side, and any more such answers are only the blur of rounding.
+  is_first_certain: Bool = true,
+  is_last_certain: Bool = true,
+} where first <= last
+
+fn Search.of(summary: Summary) -> Search {
+  require summary.count > 0
+
+  proof places_are_in_order(summary.high, summary.low)
+  Search { first: place_of(summary.low), last: place_of(summary.high) }
+}
+
+fn Search.middle(self) -> Place {
+  require @first < @last
+
+  claim @first <= result < @last
+
+  Int((i128(@first) + i128(@last)) >> 1)
+}
+
+fn Search.halved(self, summary: Summary, percent: Percent, guess: Place) -> Search {
+  require @first < @last
+
+  middle = @middle()
+
+  // Asking is slow, so this is what keeps most estimates cheap.
+  if @is_first_certain or @is_last_certain {
+    exceeds = summary.certainly_exceeds(percent, float_at(middle))
+    if @is_first_certain and exceeds == true { return Search { ..self, first: middle + 1 } }
+    if @is_last_certain and exceeds == false { return Search { ..self, last: middle } }
+  }
+
+  if guess > middle {
+    Search { ..self, first: middle + 1, is_first_certain: false }
+  } else {
+    Search { ..self, last: middle, is_last_certain: false }
+  }
+}
+
+// The one float that's left after halving for as long as there are more.
+spec fn Search.end(self, summary: Summary, percent: Percent, guess: Place) -> Place {
+  decreases @last - @first
+
+  claim @first <= result <= @last
+
+  if @first == @last { return @first }
+  @halved(summary, percent, guess).end(summary, percent, guess)
+}

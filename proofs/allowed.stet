@@ -1,0 +1,158 @@
+part of allowed
+
+pub proof fn results_never_decrease(
+  summary: Summary,
+  lower: Percent,
+  higher: Percent,
+  lower_guess: F64,
+  higher_guess: F64,
+) {
+  require lower <= higher, summary.low <= lower_guess <= higher_guess <= summary.high
+
+  claim nearest_allowed(summary, lower, lower_guess)
+    <= nearest_allowed(summary, higher, higher_guess)
+
+  spec start = Search.of(summary)
+  places_are_in_order(higher_guess, lower_guess)
+  ends_never_decrease(
+    summary,
+    start,
+    start,
+    lower,
+    higher,
+    place_of(lower_guess),
+    place_of(higher_guess),
+  )
+  places_are_in_order(
+    nearest_allowed(summary, higher, higher_guess),
+    nearest_allowed(summary, lower, lower_guess),
+  )
+}
+
+proof fn ends_never_decrease(
+  summary: Summary,
+  low: Search,
+  high: Search,
+  lower: Percent,
+  higher: Percent,
+  lower_guess: Place,
+  higher_guess: Place,
+) {
+  require lower <= higher, lower_guess <= higher_guess
+  require low.first == high.first, low.last == high.last
+  require not low.is_first_certain or high.is_first_certain
+  require not high.is_last_certain or low.is_last_certain
+  decreases low.last - low.first
+
+  claim low.end(summary, lower, lower_guess) <= high.end(summary, higher, higher_guess)
+
+  if low.first < low.last {
+    certain_answers_are_in_order(summary, lower, higher, float_at(low.middle()))
+    spec next_low = low.halved(summary, lower, lower_guess)
+    spec next_high = high.halved(summary, higher, higher_guess)
+    if next_low.first == next_high.first {
+      ends_never_decrease(summary, next_low, next_high, lower, higher, lower_guess, higher_guess)
+    }
+  }
+}
+
+pub proof fn results_keep_to_settled_limits(
+  summary: Summary,
+  percent: Percent,
+  guess: F64,
+  limit: F64,
+  exceeds: Bool,
+) {
+  require summary.low <= guess <= summary.high
+
+  claim if summary.is_settled(percent, limit, exceeds) {
+    (nearest_allowed(summary, percent, guess) > limit) == exceeds
+      and summary.certainly_exceeds(percent, limit) == exceeds
+  }
+
+  if not summary.is_settled(percent, limit, exceeds) { return }
+  prove summary.certainly_exceeds(percent, limit) == exceeds
+
+  if summary.low <= limit < summary.high {
+    places_are_in_order(limit, summary.low)
+    places_are_in_order(limit, summary.high)
+    ends_keep_to_settled_limits(
+      summary,
+      Search.of(summary),
+      percent,
+      place_of(guess),
+      limit,
+      exceeds,
+    )
+    places_are_in_order(limit, nearest_allowed(summary, percent, guess))
+  }
+}
+
+proof fn ends_keep_to_settled_limits(
+  summary: Summary,
+  search: Search,
+  percent: Percent,
+  guess: Place,
+  limit: F64,
+  exceeds: Bool,
+) {
+  require limit.is_finite(), summary.is_settled(percent, limit, exceeds)
+  require search.first <= place_of(limit) < search.last
+  require if exceeds { search.is_first_certain } else { search.is_last_certain }
+  decreases search.last - search.first
+
+  claim (search.end(summary, percent, guess) > place_of(limit)) == exceeds
+
+  spec tried = float_at(search.middle())
+  places_are_in_order(limit, tried)
+  spec next = search.halved(summary, percent, guess)
+  if next.first <= place_of(limit) < next.last {
+    ends_keep_to_settled_limits(summary, next, percent, guess, limit, exceeds)
+  }
+}
+
+pub proof fn results_only_pass_what_is_ruled_out(
+  summary: Summary,
+  percent: Percent,
+  guess: F64,
+  passed: F64,
+) {
+  require summary.low <= guess <= summary.high
+
+  spec found = nearest_allowed(summary, percent, guess)
+
+  claim if guess <= passed < found or found < passed <= guess { summary.rules_out(percent, passed) }
+
+  if summary.low <= passed <= summary.high {
+    places_are_in_order(passed, guess)
+    places_are_in_order(passed, found)
+    places_are_in_order(passed, summary.low)
+    places_are_in_order(passed, summary.high)
+    ends_only_pass_what_is_ruled_out(summary, Search.of(summary), percent, place_of(guess), passed)
+  }
+}
+
+proof fn ends_only_pass_what_is_ruled_out(
+  summary: Summary,
+  search: Search,
+  percent: Percent,
+  guess: Place,
+  passed: F64,
+) {
+  require passed.is_finite(), search.first <= place_of(passed) <= search.last
+  decreases search.last - search.first
+
+  spec end = search.end(summary, percent, guess)
+
+  claim if guess <= place_of(passed) < end or end < place_of(passed) <= guess {
+    summary.rules_out(percent, passed)
+  }
+
+  if search.first < search.last {
+    places_are_in_order(float_at(search.middle()), passed)
+    spec next = search.halved(summary, percent, guess)
+    if next.first <= place_of(passed) <= next.last {
+      ends_only_pass_what_is_ruled_out(summary, next, percent, guess, passed)
+    }
+  }
+}
