@@ -1,7 +1,7 @@
 // Times each call, on two million groups of five values.
 import random
 
-import powersums { Summary }
+import powersums { Percent, Summary }
 
 // The work returns something to print, so that it can't be optimized away.
 fn time<E>(name: Str, calls: Int, work: fn() -> Text fails E) fails E {
@@ -16,6 +16,16 @@ fn time_question(name: Str, summary: Summary, limit: F64) {
   time(name, calls, () => {
     answers = List.filled_by(calls, at => summary.exceeds(99, limit + F64(at) * 1e-6))
     "{answers[calls - 1]}"
+  })
+}
+
+fn time_estimate(name: Str, summary: Summary, percent: Percent) {
+  calls = 2000
+  curve = summary.fit()
+  time(name, calls, () => {
+    estimates =
+      List.filled_by(calls, at => curve.estimate_percentile(Percent.units(percent.units - at)))
+    "{estimates[calls - 1]}"
   })
 }
 
@@ -34,4 +44,7 @@ fn main() {
   time_question("inequality", total, 600.0)
   time_question("inequality", total, 220.0)
   time_question("estimate", total, 165.0)
+  time_estimate("allowed", total, 50)
+  time_estimate("allowed", total, 99)
+  time_estimate("moved", Summary.of([37.0, 40.0, 42.0, 44.0, 50.0, 60.0, 66.0, 69.0]), 75)
 }
