@@ -20,7 +20,6 @@ pub fn nearest_allowed(summary: Summary, percent: Percent, guess: F64) -> F64 {
   var search = Search.of(summary)
   spec start = search
   while search.first < search.last {
-    invariant start.first <= search.first and search.last <= start.last
     invariant search.end(summary, percent, place_of(guess))
       == start.end(summary, percent, place_of(guess))
     decreases search.last - search.first
@@ -28,8 +27,6 @@ pub fn nearest_allowed(summary: Summary, percent: Percent, guess: F64) -> F64 {
     search = search.halved(summary, percent, place_of(guess))
   }
 
-  proof places_are_in_order(float_at(search.first), summary.low)
-  proof places_are_in_order(summary.high, float_at(search.first))
   float_at(search.first)
 }
 
@@ -46,7 +43,6 @@ data Search {
 fn Search.of(summary: Summary) -> Search {
   require summary.count > 0
 
-  proof places_are_in_order(summary.high, summary.low)
   Search { first: place_of(summary.low), last: place_of(summary.high) }
 }
 

@@ -166,8 +166,6 @@ proof fn values_never_decrease(curve: Curve, lower: F64, higher: F64) {
   if 0 < first and second < curve.knots.size {
     if first == second {
       segments_never_decrease(curve.knots[first - 1], curve.knots[first], lower, higher)
-    } else {
-      prove curve.knots[first].value <= curve.knots[second - 1].value
     }
   }
 }
@@ -207,6 +205,4 @@ proof fn parts_never_decrease(left: F64, right: F64) {
   require -1.0 <= left <= right
 
   claim part_at(left) <= part_at(right)
-
-  prove 0.0 <= left + 1.0 <= right + 1.0
 }

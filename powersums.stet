@@ -304,7 +304,6 @@ fn Summary.firm_answer(self, percent: Percent, limit: F64) -> Answer? {
   prove bounds == @narrowed(limit, 0)
   if bounds.reaches(needed) is some(exceeds) { return :extremes(exceeds) }
 
-  prove @low <= limit < @high
   trusted = @moments()
   for powers in 1..=trusted.trusted_powers() {
     invariant every above: Int {

@@ -13,7 +13,6 @@ pub proof fn results_never_decrease(
     <= nearest_allowed(summary, higher, higher_guess)
 
   spec start = Search.of(summary)
-  places_are_in_order(higher_guess, lower_guess)
   ends_never_decrease(
     summary,
     start,
@@ -22,10 +21,6 @@ pub proof fn results_never_decrease(
     higher,
     place_of(lower_guess),
     place_of(higher_guess),
-  )
-  places_are_in_order(
-    nearest_allowed(summary, higher, higher_guess),
-    nearest_allowed(summary, lower, lower_guess),
   )
 }
 
@@ -47,6 +42,7 @@ proof fn ends_never_decrease(
   claim low.end(summary, lower, lower_guess) <= high.end(summary, higher, higher_guess)
 
   if low.first < low.last {
+    // Both try the same limit, and its answers can't send only the lower search up.
     certain_answers_are_in_order(summary, lower, higher, float_at(low.middle()))
     spec next_low = low.halved(summary, lower, lower_guess)
     spec next_high = high.halved(summary, higher, higher_guess)
@@ -103,8 +99,6 @@ proof fn ends_keep_to_settled_limits(
 
   claim (search.end(summary, percent, guess) > place_of(limit)) == exceeds
 
-  spec tried = float_at(search.middle())
-  places_are_in_order(limit, tried)
   spec next = search.halved(summary, percent, guess)
   if next.first <= place_of(limit) < next.last {
     ends_keep_to_settled_limits(summary, next, percent, guess, limit, exceeds)
@@ -124,10 +118,6 @@ pub proof fn results_only_pass_what_is_ruled_out(
   claim if guess <= passed < found or found < passed <= guess { summary.rules_out(percent, passed) }
 
   if summary.low <= passed <= summary.high {
-    places_are_in_order(passed, guess)
-    places_are_in_order(passed, found)
-    places_are_in_order(passed, summary.low)
-    places_are_in_order(passed, summary.high)
     ends_only_pass_what_is_ruled_out(summary, Search.of(summary), percent, place_of(guess), passed)
   }
 }
@@ -149,7 +139,6 @@ proof fn ends_only_pass_what_is_ruled_out(
   }
 
   if search.first < search.last {
-    places_are_in_order(float_at(search.middle()), passed)
     spec next = search.halved(summary, percent, guess)
     if next.first <= place_of(passed) <= next.last {
       ends_only_pass_what_is_ruled_out(summary, next, percent, guess, passed)
