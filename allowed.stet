@@ -12,9 +12,9 @@ import ./powersums { Summary, certain_answers_are_in_order }
 import ./rank { Percent }
 
 pub fn nearest_allowed(summary: Summary, percent: Percent, guess: F64) -> F64 {
-  require summary.low <= guess <= summary.high
+  require summary.lowest() <= guess <= summary.highest()
 
-  claim summary.low <= result <= summary.high
+  claim summary.lowest() <= result <= summary.highest()
   claim identical(result, float_at(Search.of(summary).end(summary, percent, place_of(guess))))
 
   var search = Search.of(summary)
@@ -43,7 +43,7 @@ data Search {
 fn Search.of(summary: Summary) -> Search {
   require summary.count > 0
 
-  Search { first: place_of(summary.low), last: place_of(summary.high) }
+  Search { first: place_of(summary.lowest()), last: place_of(summary.highest()) }
 }
 
 fn Search.middle(self) -> Place {

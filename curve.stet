@@ -17,7 +17,7 @@ pub type Curve {
   internal readonly summary: Summary,
   knots: List<Knot>,
 } where count >= 1 and min.is_finite() and max.is_finite() and min <= max
-  claim @count == @summary.count and @min == @summary.low and @max == @summary.high
+  claim @count == @summary.count and @min == @summary.lowest() and @max == @summary.highest()
   claim are_in_order(@knots, @min, @max)
 
 spec fn are_in_order(knots: [Knot], low: F64, high: F64) -> Bool {
@@ -29,9 +29,16 @@ spec fn are_in_order(knots: [Knot], low: F64, high: F64) -> Bool {
 
 // The curve for values that are all the same.
 internal fn Curve.point(summary: Summary) -> Curve {
-  require summary.low == summary.high
+  require summary.lowest() == summary.highest()
 
-  Curve { powers: 0, count: summary.count, min: summary.low, max: summary.low, summary, knots: [] }
+  Curve {
+    powers: 0,
+    count: summary.count,
+    min: summary.lowest(),
+    max: summary.lowest(),
+    summary,
+    knots: [],
+  }
 }
 
 // Stretches a histogram on -1..1 to cover the summary's range.
@@ -41,7 +48,7 @@ internal fn Curve.stretch(histogram: Histogram, powers: Int, summary: Summary) -
 
   claim result.powers == powers and identical(result.summary, summary)
 
-  (low, high) = (summary.low, summary.high)
+  (low, high) = (summary.lowest(), summary.highest())
   var knots: List<Knot> = [Knot { value: low, share: 0.0 }], total = 0.0
   for at, share in histogram.shares {
     spec reached = part_at(histogram.edges[at])

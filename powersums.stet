@@ -76,8 +76,8 @@ pub Problem is Shown {
 pub type Summary {
   pub readonly count: Count,
   // These are infinite while the summary is empty, so that any value replaces them.
-  internal readonly low: F64,
-  internal readonly high: F64,
+  low: F64,
+  high: F64,
   // The defaults are for summaries that were saved without these. A new version of the type
   // wouldn't do, since a version isn't always written when a summary is inside a user's own type.
   low_copies: Copies = uncounted,
@@ -179,6 +179,10 @@ pub fn Summary.min(self) -> F64? {
 pub fn Summary.max(self) -> F64? {
   if @count == 0 { none } else { @high }
 }
+
+// The same, except that they're infinite if it's empty.
+internal fn Summary.lowest(self) -> F64 { @low }
+internal fn Summary.highest(self) -> F64 { @high }
 
 pub fn Summary.add(edit self, value: F64) fails Problem {
   claim fails == (not value.is_finite() or old @count == Int.max_value())

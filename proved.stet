@@ -230,7 +230,7 @@ pub fn estimates_move_no_further_than_needed(
     passed,
   )
   proof known_extremes_are_certain(summary, percent, passed)
-  proof known_extremes_are_certain(summary, percent, summary.low)
+  proof known_extremes_are_certain(summary, percent, summary.lowest())
   fitted
 }
 

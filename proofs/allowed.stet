@@ -7,7 +7,7 @@ pub proof fn results_never_decrease(
   lower_guess: F64,
   higher_guess: F64,
 ) {
-  require lower <= higher, summary.low <= lower_guess <= higher_guess <= summary.high
+  require lower <= higher, summary.lowest() <= lower_guess <= higher_guess <= summary.highest()
 
   claim nearest_allowed(summary, lower, lower_guess)
     <= nearest_allowed(summary, higher, higher_guess)
@@ -59,7 +59,7 @@ pub proof fn results_keep_to_settled_limits(
   limit: F64,
   exceeds: Bool,
 ) {
-  require summary.low <= guess <= summary.high
+  require summary.lowest() <= guess <= summary.highest()
 
   claim if summary.is_settled(percent, limit, exceeds) {
     (nearest_allowed(summary, percent, guess) > limit) == exceeds
@@ -69,9 +69,9 @@ pub proof fn results_keep_to_settled_limits(
   if not summary.is_settled(percent, limit, exceeds) { return }
   prove summary.certainly_exceeds(percent, limit) == exceeds
 
-  if summary.low <= limit < summary.high {
-    places_are_in_order(limit, summary.low)
-    places_are_in_order(limit, summary.high)
+  if summary.lowest() <= limit < summary.highest() {
+    places_are_in_order(limit, summary.lowest())
+    places_are_in_order(limit, summary.highest())
     ends_keep_to_settled_limits(
       summary,
       Search.of(summary),
@@ -111,13 +111,13 @@ pub proof fn results_only_pass_what_is_ruled_out(
   guess: F64,
   passed: F64,
 ) {
-  require summary.low <= guess <= summary.high
+  require summary.lowest() <= guess <= summary.highest()
 
   spec found = nearest_allowed(summary, percent, guess)
 
   claim if guess <= passed < found or found < passed <= guess { summary.rules_out(percent, passed) }
 
-  if summary.low <= passed <= summary.high {
+  if summary.lowest() <= passed <= summary.highest() {
     ends_only_pass_what_is_ruled_out(summary, Search.of(summary), percent, place_of(guess), passed)
   }
 }
