@@ -57,6 +57,8 @@ fn Search.middle(self) -> Place {
 fn Search.halved(self, summary: Summary, percent: Percent, guess: Place) -> Search {
   require @first < @last
 
+  claim result.last - result.first < @last - @first
+
   middle = @middle()
 
   // Asking is slow, so this is what keeps most estimates cheap.
