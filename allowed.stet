@@ -1,30 +1,30 @@
-// Moves a guess at a percentile to the nearest value that a summary's certain answers allow.
+// Moves a guess at a rank's value to the nearest value that a summary's certain answers allow.
 //
 // Rounding can settle one limit and leave a safer one open, so where a search ends depends on the
 // limits that it tries. This one always starts from the whole range and halves it, whatever the
-// percentile and the guess. Searches for two percentiles then try the same limits until they part,
-// and the higher one goes up, which keeps the results in order. Trying the guess first would be
-// quicker, but would lose that.
+// rank and the guess. Searches for two ranks then try the same limits until they part, and the
+// higher one goes up, which keeps the results in order. Trying the guess first would be quicker,
+// but would lose that.
 part proofs/allowed
 
 import ./numerics/places { Place, float_at, place_of, places_are_in_order }
 import ./powersums { Summary, certain_answers_are_in_order }
-import ./rank { Percent }
+import ./rank { Rank }
 
-pub fn nearest_allowed(summary: Summary, percent: Percent, guess: F64) -> F64 {
+pub fn nearest_allowed(summary: Summary, rank: Rank, guess: F64) -> F64 {
   require summary.lowest() <= guess <= summary.highest()
 
   claim summary.lowest() <= result <= summary.highest()
-  claim identical(result, float_at(Search.of(summary).end(summary, percent, place_of(guess))))
+  claim identical(result, float_at(Search.of(summary).end(summary, rank, place_of(guess))))
 
   var search = Search.of(summary)
   spec start = search
   while search.first < search.last {
-    invariant search.end(summary, percent, place_of(guess))
-      == start.end(summary, percent, place_of(guess))
+    invariant search.end(summary, rank, place_of(guess))
+      == start.end(summary, rank, place_of(guess))
     decreases search.last - search.first
 
-    search = search.halved(summary, percent, place_of(guess))
+    search = search.halved(summary, rank, place_of(guess))
   }
 
   float_at(search.first)
@@ -54,7 +54,7 @@ fn Search.middle(self) -> Place {
   Int((i128(@first) + i128(@last)) >> 1)
 }
 
-fn Search.halved(self, summary: Summary, percent: Percent, guess: Place) -> Search {
+fn Search.halved(self, summary: Summary, rank: Rank, guess: Place) -> Search {
   require @first < @last
 
   claim result.last - result.first < @last - @first
@@ -63,7 +63,7 @@ fn Search.halved(self, summary: Summary, percent: Percent, guess: Place) -> Sear
 
   // Asking is slow, so this is what keeps most estimates cheap.
   if @is_first_certain or @is_last_certain {
-    exceeds = summary.certainly_exceeds(percent, float_at(middle))
+    exceeds = summary.certainly_exceeds(rank, float_at(middle))
     if @is_first_certain and exceeds == true { return Search { ..self, first: middle + 1 } }
     if @is_last_certain and exceeds == false { return Search { ..self, last: middle } }
   }
@@ -76,11 +76,11 @@ fn Search.halved(self, summary: Summary, percent: Percent, guess: Place) -> Sear
 }
 
 // The one float that's left after halving for as long as there are more.
-spec fn Search.end(self, summary: Summary, percent: Percent, guess: Place) -> Place {
+spec fn Search.end(self, summary: Summary, rank: Rank, guess: Place) -> Place {
   decreases @last - @first
 
   claim @first <= result <= @last
 
   if @first == @last { return @first }
-  @halved(summary, percent, guess).end(summary, percent, guess)
+  @halved(summary, rank, guess).end(summary, rank, guess)
 }

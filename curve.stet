@@ -2,7 +2,7 @@
 import ./allowed { nearest_allowed, results_never_decrease }
 import ./numerics/histogram { Histogram }
 import ./powersums { Summary }
-import ./rank { Percent, rank_of }
+import ./rank { Percent, Rank, rank_of }
 
 // The curve puts this share of the values below this value, and is straight between its knots.
 data Knot { value: F64, share: F64 }
@@ -84,14 +84,15 @@ pub fn Curve.estimate_percentile(self, percent: Percent) -> F64 {
   claim @min <= result <= @max
   claim terminates
 
-  @summary.extreme_at(percent) else nearest_allowed(@summary, percent, @smooth_percentile(percent))
+  rank = rank_of(percent, @count)
+  @summary.extreme_at(rank) else nearest_allowed(@summary, rank, @smooth_value(rank))
 }
 
-// Where the curve alone puts a percentile.
-internal fn Curve.smooth_percentile(self, percent: Percent) -> F64 {
+// Where the curve alone puts the value at a rank.
+internal fn Curve.smooth_value(self, rank: Rank) -> F64 {
   claim @min <= result <= @max
 
-  @value_at(share_of(rank_of(percent, @count), @count))
+  @value_at(share_of(rank, @count))
 }
 
 // Each value stands for an equal share of the curve, and is put in the middle of it.
@@ -155,10 +156,10 @@ pub proof fn estimates_never_decrease(curve: Curve, lower: Percent, higher: Perc
   values_never_decrease(curve, share_of(first, curve.count), share_of(second, curve.count))
   results_never_decrease(
     curve.summary,
-    lower,
-    higher,
-    curve.smooth_percentile(lower),
-    curve.smooth_percentile(higher),
+    first,
+    second,
+    curve.smooth_value(first),
+    curve.smooth_value(second),
   )
 }
 

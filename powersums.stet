@@ -12,7 +12,7 @@ import ./numerics/additions { Additions, one_by_one, raised }
 import ./numerics/entropy
 import ./numerics/inequalities
 import ./numerics/moments { Moments, Sums }
-import ./rank
+import ./rank as ranks { Rank, rank_of }
 import ./share { floats_around, is_at_least, is_at_most }
 
 // How many powers a summary keeps the sums of.
@@ -20,7 +20,7 @@ pub const max_powers = moments.max_powers
 
 pub type Count = Int where it >= 0
 pub type Powers = Int where 1 <= it <= max_powers
-pub type Percent = rank.Percent
+pub type Percent = ranks.Percent
 pub type Curve = curve.Curve
 
 // Firm bounds, with both ends included.
@@ -235,7 +235,7 @@ pub fn Summary.exceeds(self, percent: Percent, limit: F64) -> Answer fails Probl
   }
 
   // The certain answers that estimates keep to are the ones that it gives.
-  claim match @certainly_exceeds(percent, limit) {
+  claim @count == 0 or match @certainly_exceeds(@rank_of(percent), limit) {
     some(exceeds) => succeeds and (result == :extremes(exceeds) or result == :inequality(exceeds))
     none => fails or result is :estimate(_)
   }
@@ -244,7 +244,7 @@ pub fn Summary.exceeds(self, percent: Percent, limit: F64) -> Answer fails Probl
 
   // The fit is the last resort, and its failure is never hidden.
   claim before Summary.fit { Summary.firm_answer returned none }
-  claim if Summary.fit called { @is_left_open(percent, limit) }
+  claim if Summary.fit called { @count > 0 and @is_left_open(@rank_of(percent), limit) }
   claim if Summary.fit failed _ { fails }
 
   // It fails for no other reason than these.
@@ -260,20 +260,26 @@ pub fn Summary.exceeds(self, percent: Percent, limit: F64) -> Answer fails Probl
 
   if @count == 0 { fail :empty }
   if limit.is_nan() { fail :limit_is_nan }
-  if @firm_answer(percent, limit) is some(answer) { return answer }
+  if @firm_answer(@rank_of(percent), limit) is some(answer) { return answer }
   :estimate(@fit().estimate_percentile(percent) > limit)
 }
 
+internal fn Summary.rank_of(self, percent: Percent) -> Rank {
+  require @count > 0
+
+  rank_of(percent, @count)
+}
+
 // What `exceeds` would say for certain. It's none if that would give an estimate, or would fail.
-internal fn Summary.certainly_exceeds(self, percent: Percent, limit: F64) -> Bool? {
+internal fn Summary.certainly_exceeds(self, rank: Rank, limit: F64) -> Bool? {
   if @count == 0 or limit.is_nan() { return none }
 
   // This only fails if the summary is damaged, and then it knows nothing about this limit.
-  answer = @firm_answer(percent, limit) catch _ { none }
+  answer = @firm_answer(rank, limit) catch _ { none }
   if answer is some(:extremes(exceeds) | :inequality(exceeds)) { exceeds } else { none }
 }
 
-fn Summary.firm_answer(self, percent: Percent, limit: F64) -> Answer? {
+fn Summary.firm_answer(self, rank: Rank, limit: F64) -> Answer? {
   require @count > 0, not limit.is_nan()
 
   // Whatever the true count is, bounds that hold it give the answer that it would.
@@ -281,29 +287,29 @@ fn Summary.firm_answer(self, percent: Percent, limit: F64) -> Answer? {
     if @all_bounds_hold(limit, above) {
       succeeds
         and if result is some(answer) {
-          answer == :extremes(above >= @needed_above(percent))
-            or answer == :inequality(above >= @needed_above(percent))
+          answer == :extremes(above >= @needed_above(rank))
+            or answer == :inequality(above >= @needed_above(rank))
         }
     }
   }
 
   claim succeeds or fails :inconsistent
-  claim if succeeds and result is none { @is_left_open(percent, limit) }
+  claim if succeeds and result is none { @is_left_open(rank, limit) }
 
   // It answers exactly when some number of powers settles the question, even if it's damaged.
   claim if succeeds and result is some(:extremes(exceeds) | :inequality(exceeds)) {
     any powers in 0..=@trusted_powers() {
-      @narrowed(limit, powers).settles(@needed_above(percent)) == exceeds
+      @narrowed(limit, powers).settles(@needed_above(rank)) == exceeds
     }
   }
 
   claim every powers in 0..=@trusted_powers() {
-    if @narrowed(limit, powers).settles(@needed_above(percent)) is some(exceeds) {
+    if @narrowed(limit, powers).settles(@needed_above(rank)) is some(exceeds) {
       succeeds and (result == :extremes(exceeds) or result == :inequality(exceeds))
     }
   }
 
-  needed = @needed_above(percent)
+  needed = @needed_above(rank)
   var bounds = @count_above_by_extremes(limit)
   prove bounds == @narrowed(limit, 0)
   if bounds.reaches(needed) is some(exceeds) { return :extremes(exceeds) }
@@ -327,12 +333,8 @@ fn Summary.firm_answer(self, percent: Percent, limit: F64) -> Answer? {
   none
 }
 
-// A percentile exceeds a limit if it and all the values after it do.
-fn Summary.needed_above(self, percent: Percent) -> Int {
-  require @count > 0
-
-  @count - rank.rank_of(percent, @count) + 1
-}
+// The value at a rank exceeds a limit if it and all the values after it do.
+fn Summary.needed_above(self, rank: Rank) -> Int { @count - rank + 1 }
 
 // Bounds how many of the values are greater than the limit. It never uses a fitted curve.
 pub fn Summary.count_above(self, limit: F64) -> CountBounds fails Problem {
@@ -405,16 +407,15 @@ pub fn Summary.estimate_percentile(self, percent: Percent) -> F64 fails Problem 
   claim terminates
 
   if @count == 0 { fail :empty }
-  @extreme_at(percent) else @fit().estimate_percentile(percent)
+  @extreme_at(@rank_of(percent)) else @fit().estimate_percentile(percent)
 }
 
-// The percentile, if it's among the copies of an extreme that are known.
-internal fn Summary.extreme_at(self, percent: Percent) -> F64? {
-  require @count > 0
+// The value at a rank, if it's among the copies of an extreme that are known.
+internal fn Summary.extreme_at(self, rank: Rank) -> F64? {
+  require rank <= @count
 
-  place = rank.rank_of(percent, @count)
-  if place <= @low_copies.at_least() { return @low }
-  if place > @count - @high_copies.at_least() { return @high }
+  if rank <= @low_copies.at_least() { return @low }
+  if rank > @count - @high_copies.at_least() { return @high }
   none
 }
 
@@ -525,9 +526,9 @@ spec fn Summary.all_bounds_hold(self, limit: F64, above: Int) -> Bool {
 }
 
 // Whether the extremes and the inequalities for every trusted power all allow either answer.
-spec fn Summary.is_left_open(self, percent: Percent, limit: F64) -> Bool {
+spec fn Summary.is_left_open(self, rank: Rank, limit: F64) -> Bool {
   if @count == 0 { return false }
-  needed = @needed_above(percent)
+  needed = @needed_above(rank)
   @count_above_by_extremes(limit).reaches(needed) is none
     and every powers in 1..=@trusted_powers() {
       inequalities.count_above(@moments(), @count, limit, powers).reaches(needed) is none
@@ -536,16 +537,16 @@ spec fn Summary.is_left_open(self, percent: Percent, limit: F64) -> Bool {
 
 // Whether the answer is certain at the limit, and at every limit that's safer for that answer.
 // Rounding can leave a safer one open, so this is what it means to be outside that blur.
-internal spec fn Summary.is_settled(self, percent: Percent, limit: F64, exceeds: Bool) -> Bool {
+internal spec fn Summary.is_settled(self, rank: Rank, limit: F64, exceeds: Bool) -> Bool {
   not limit.is_nan() and every other: F64 {
     is_safer = if exceeds { other <= limit } else { other >= limit }
-    if is_safer { @certainly_exceeds(percent, other) == exceeds }
+    if is_safer { @certainly_exceeds(rank, other) == exceeds }
   }
 }
 
-// Whether the certain answer about some limit says that the percentile isn't this value.
-internal spec fn Summary.rules_out(self, percent: Percent, value: F64) -> Bool {
-  any limit: F64 { @certainly_exceeds(percent, limit) == (value <= limit) }
+// Whether the certain answer about some limit says that this value isn't at the rank.
+internal spec fn Summary.rules_out(self, rank: Rank, value: F64) -> Bool {
+  any limit: F64 { @certainly_exceeds(rank, limit) == (value <= limit) }
 }
 
 // The bounds from the extremes and the inequalities for up to this many powers. They may cross.
@@ -568,8 +569,8 @@ spec fn Summary.narrowed(self, limit: F64, powers: Int) -> CountBounds {
 
 internal proof fn certain_answers_are_in_order(
   summary: Summary,
-  lower: Percent,
-  higher: Percent,
+  lower: Rank,
+  higher: Rank,
   limit: F64,
 ) {
   require lower <= higher
@@ -583,14 +584,14 @@ internal proof fn certain_answers_are_in_order(
   }
 }
 
-internal proof fn known_extremes_are_certain(summary: Summary, percent: Percent, limit: F64) {
-  require summary.count > 0
+internal proof fn known_extremes_are_certain(summary: Summary, rank: Rank, limit: F64) {
+  require rank <= summary.count
 
-  claim if not limit.is_nan() and summary.extreme_at(percent) is some(extreme) {
-    summary.certainly_exceeds(percent, limit) == (extreme > limit)
+  claim if not limit.is_nan() and summary.extreme_at(rank) is some(extreme) {
+    summary.certainly_exceeds(rank, limit) == (extreme > limit)
   }
 
-  if summary.extreme_at(percent) is some(extreme) and not limit.is_nan() {
-    prove summary.narrowed(limit, 0).settles(summary.needed_above(percent)) == (extreme > limit)
+  if summary.extreme_at(rank) is some(extreme) and not limit.is_nan() {
+    prove summary.narrowed(limit, 0).settles(summary.needed_above(rank)) == (extreme > limit)
   }
 }

@@ -315,9 +315,13 @@ test "a few different values are found again" {
   }
 }
 
+fn smooth_percentile(fitted: Curve, percent: Percent) -> F64 {
+  fitted.smooth_value(rank_of(percent, fitted.count))
+}
+
 test "a caller may ask for fewer powers" {
   fitted = Summary.of([0.0, 1.0, 5.0, 9.0, 10.0]).fit(most_powers: 1)
-  expect fitted.powers == 1 and (fitted.smooth_percentile(40) - 3.0).abs() < 1e-6
+  expect fitted.powers == 1 and (smooth_percentile(fitted, 40) - 3.0).abs() < 1e-6
   expect fitted.estimate_percentile(40).is_near(1.0, 1e-6)
 }
 
@@ -534,7 +538,7 @@ test "an estimate that the certain answers allow is the curve's own value" {
   fitted = Summary.of(one_to(1000)).fit()
   expect fitted.estimate_percentile(50).to_fixed(2) == "500.00"
   expect fitted.estimate_percentile(90).to_fixed(2) == "899.86"
-  expect fitted.estimate_percentile(90) == fitted.smooth_percentile(90)
+  expect fitted.estimate_percentile(90) == smooth_percentile(fitted, 90)
 }
 
 test "a curve goes by what its summary knew when it was fitted" {
@@ -554,7 +558,7 @@ test "an estimate is above the smallest value if the percentile certainly is" {
 
   // The floats are so far apart here that the curve's own value rounds to the smallest.
   fitted = summary.fit()
-  expect fitted.smooth_percentile(0.000001) == 1e9
+  expect smooth_percentile(fitted, 0.000001) == 1e9
   expect summary.exceeds(0.000001, 1e9) == :extremes(true)
   expect fitted.estimate_percentile(0.000001) > 1e9
 }
@@ -562,10 +566,11 @@ test "an estimate is above the smallest value if the percentile certainly is" {
 // The proof lets an estimate miss by the blur of rounding. This tests that the blur is narrow.
 fn expect_allowed(summary: Summary, fitted: Curve, percent: Percent) {
   estimate = fitted.estimate_percentile(percent)
+  rank = summary.rank_of(percent)
   for part in [0.0, 0.001, 0.01, 0.1] {
     gap = part * fitted.max - part * fitted.min
-    expect summary.certainly_exceeds(percent, estimate + gap) != true
-    expect summary.certainly_exceeds(percent, (estimate - gap).nextafter(-F64.infinity())) != false
+    expect summary.certainly_exceeds(rank, estimate + gap) != true
+    expect summary.certainly_exceeds(rank, (estimate - gap).nextafter(-F64.infinity())) != false
   }
 }
 
@@ -722,7 +727,7 @@ test "firm answers stay right when old and new summaries are merged" (groups: Li
   for few in Few.all {
     expect_true_bounds(total, all, few.value)
     for whole in 0..=100 by 25 {
-      if total.firm_answer(whole_percent(whole), few.value) is some(answer) {
+      if total.firm_answer(total.rank_of(whole_percent(whole)), few.value) is some(answer) {
         truth = true_percentile(all, whole) > few.value
         expect answer == :extremes(truth) or answer == :inequality(truth)
       }

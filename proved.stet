@@ -193,17 +193,14 @@ pub fn estimates_keep_to_certain_answers(
   limit: F64,
   exceeds: Bool,
 ) -> F64 {
-  claim if succeeds and summary.is_settled(percent, limit, exceeds) { (result > limit) == exceeds }
+  claim if succeeds and summary.is_settled(summary.rank_of(percent), limit, exceeds) {
+    (result > limit) == exceeds
+  }
 
   fitted = summary.fit(most_powers)
-  proof results_keep_to_settled_limits(
-    summary,
-    percent,
-    fitted.smooth_percentile(percent),
-    limit,
-    exceeds,
-  )
-  proof known_extremes_are_certain(summary, percent, limit)
+  spec rank = summary.rank_of(percent)
+  proof results_keep_to_settled_limits(summary, rank, fitted.smooth_value(rank), limit, exceeds)
+  proof known_extremes_are_certain(summary, rank, limit)
   fitted.estimate_percentile(percent)
 }
 
@@ -215,22 +212,18 @@ pub fn estimates_move_no_further_than_needed(
   passed: F64,
 ) -> Curve {
   claim if succeeds {
-    smooth = result.smooth_percentile(percent)
+    smooth = result.smooth_value(summary.rank_of(percent))
     estimate = result.estimate_percentile(percent)
     if smooth <= passed < estimate or estimate < passed <= smooth {
-      summary.rules_out(percent, passed)
+      summary.rules_out(summary.rank_of(percent), passed)
     }
   }
 
   fitted = summary.fit(most_powers)
-  proof results_only_pass_what_is_ruled_out(
-    summary,
-    percent,
-    fitted.smooth_percentile(percent),
-    passed,
-  )
-  proof known_extremes_are_certain(summary, percent, passed)
-  proof known_extremes_are_certain(summary, percent, summary.lowest())
+  spec rank = summary.rank_of(percent)
+  proof results_only_pass_what_is_ruled_out(summary, rank, fitted.smooth_value(rank), passed)
+  proof known_extremes_are_certain(summary, rank, passed)
+  proof known_extremes_are_certain(summary, rank, summary.lowest())
   fitted
 }
 

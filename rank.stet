@@ -3,11 +3,13 @@
 // A decimal, so that 7% of 100 values is exactly 7 of them, which it isn't in floats.
 pub type Percent = Decimal(6) where 0 <= it <= 100
 
+// A value's place in sorted order, counting from 1.
+pub type Rank = Int where it >= 1
+
 const units_in_whole = 100_000_000
 
 // A percentile is the smallest value that at least that percent of the values are at or below.
-// Returns its place in sorted order, counting from 1.
-pub fn rank_of(percent: Percent, count: Int) -> Int {
+pub fn rank_of(percent: Percent, count: Int) -> Rank {
   require count >= 1
 
   claim 1 <= result <= count

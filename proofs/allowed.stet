@@ -2,8 +2,8 @@ part of allowed
 
 pub proof fn results_never_decrease(
   summary: Summary,
-  lower: Percent,
-  higher: Percent,
+  lower: Rank,
+  higher: Rank,
   lower_guess: F64,
   higher_guess: F64,
 ) {
@@ -28,8 +28,8 @@ proof fn ends_never_decrease(
   summary: Summary,
   low: Search,
   high: Search,
-  lower: Percent,
-  higher: Percent,
+  lower: Rank,
+  higher: Rank,
   lower_guess: Place,
   higher_guess: Place,
 ) {
@@ -54,94 +54,87 @@ proof fn ends_never_decrease(
 
 pub proof fn results_keep_to_settled_limits(
   summary: Summary,
-  percent: Percent,
+  rank: Rank,
   guess: F64,
   limit: F64,
   exceeds: Bool,
 ) {
   require summary.lowest() <= guess <= summary.highest()
 
-  claim if summary.is_settled(percent, limit, exceeds) {
-    (nearest_allowed(summary, percent, guess) > limit) == exceeds
-      and summary.certainly_exceeds(percent, limit) == exceeds
+  claim if summary.is_settled(rank, limit, exceeds) {
+    (nearest_allowed(summary, rank, guess) > limit) == exceeds
+      and summary.certainly_exceeds(rank, limit) == exceeds
   }
 
-  if not summary.is_settled(percent, limit, exceeds) { return }
-  prove summary.certainly_exceeds(percent, limit) == exceeds
+  if not summary.is_settled(rank, limit, exceeds) { return }
+  prove summary.certainly_exceeds(rank, limit) == exceeds
 
   if summary.lowest() <= limit < summary.highest() {
     places_are_in_order(limit, summary.lowest())
     places_are_in_order(limit, summary.highest())
-    ends_keep_to_settled_limits(
-      summary,
-      Search.of(summary),
-      percent,
-      place_of(guess),
-      limit,
-      exceeds,
-    )
-    places_are_in_order(limit, nearest_allowed(summary, percent, guess))
+    ends_keep_to_settled_limits(summary, Search.of(summary), rank, place_of(guess), limit, exceeds)
+    places_are_in_order(limit, nearest_allowed(summary, rank, guess))
   }
 }
 
 proof fn ends_keep_to_settled_limits(
   summary: Summary,
   search: Search,
-  percent: Percent,
+  rank: Rank,
   guess: Place,
   limit: F64,
   exceeds: Bool,
 ) {
-  require limit.is_finite(), summary.is_settled(percent, limit, exceeds)
+  require limit.is_finite(), summary.is_settled(rank, limit, exceeds)
   require search.first <= place_of(limit) < search.last
   require if exceeds { search.is_first_certain } else { search.is_last_certain }
   decreases search.last - search.first
 
-  claim (search.end(summary, percent, guess) > place_of(limit)) == exceeds
+  claim (search.end(summary, rank, guess) > place_of(limit)) == exceeds
 
-  spec next = search.halved(summary, percent, guess)
+  spec next = search.halved(summary, rank, guess)
   if next.first <= place_of(limit) < next.last {
-    ends_keep_to_settled_limits(summary, next, percent, guess, limit, exceeds)
+    ends_keep_to_settled_limits(summary, next, rank, guess, limit, exceeds)
   }
 }
 
 pub proof fn results_only_pass_what_is_ruled_out(
   summary: Summary,
-  percent: Percent,
+  rank: Rank,
   guess: F64,
   passed: F64,
 ) {
   require summary.lowest() <= guess <= summary.highest()
 
-  spec found = nearest_allowed(summary, percent, guess)
+  spec found = nearest_allowed(summary, rank, guess)
 
-  claim if guess <= passed < found or found < passed <= guess { summary.rules_out(percent, passed) }
+  claim if guess <= passed < found or found < passed <= guess { summary.rules_out(rank, passed) }
 
   if summary.lowest() <= passed <= summary.highest() {
-    ends_only_pass_what_is_ruled_out(summary, Search.of(summary), percent, place_of(guess), passed)
+    ends_only_pass_what_is_ruled_out(summary, Search.of(summary), rank, place_of(guess), passed)
   }
 }
 
 proof fn ends_only_pass_what_is_ruled_out(
   summary: Summary,
   search: Search,
-  percent: Percent,
+  rank: Rank,
   guess: Place,
   passed: F64,
 ) {
   require passed.is_finite(), search.first <= place_of(passed) <= search.last
   decreases search.last - search.first
 
-  spec end = search.end(summary, percent, guess)
+  spec end = search.end(summary, rank, guess)
 
   claim if guess <= place_of(passed) < end or end < place_of(passed) <= guess {
-    summary.rules_out(percent, passed)
+    summary.rules_out(rank, passed)
   }
 
   if search.first < search.last {
-    spec next = search.halved(summary, percent, guess)
+    spec next = search.halved(summary, rank, guess)
     if next.first <= place_of(passed) <= next.last {
-      ends_only_pass_what_is_ruled_out(summary, next, percent, guess, passed)
+      ends_only_pass_what_is_ruled_out(summary, next, rank, guess, passed)
     }
   }
 }
