@@ -10,6 +10,7 @@ pub spec fn Ball.is_unknown(self) -> Bool { not @radius.is_finite() }
 const least_radius = 1e-150
 
 // The ball for a middle that has been rounded once, and a radius that has been rounded a few times.
+// It reaches a whole step to either side, so it also holds a logarithm's true value.
 pub fn Ball.rounded(middle: F64, radius: F64 = 0.0) -> Ball {
   widened = radius * (1.0 + 8.0 * F64.epsilon()) + middle.abs() * F64.epsilon() + least_radius
   Ball { middle, radius: widened }

@@ -172,7 +172,9 @@ fn mean_of(coefficients: [F64], means: [Ball]) -> F64 {
 fn step_polynomial_means(means: [Ball], nodes: [F64], limit: F64) -> (Ball, Ball) {
   require means.size == nodes.size
 
-  // The limit and the ends may have been rounded when they were scaled.
+  // The limit and the ends may have been rounded when they were scaled, or be logarithms that are
+  // up to a step off. The means that come out hold for any points in these balls, so for the true
+  // ones too. A point that may be on the other side of the limit makes them unknown.
   points = nodes.map(node => Ball.rounded(node))
   var lower = nodes.map(node => Ball.exact(if node > limit { 1.0 } else { 0.0 }))
   var upper = nodes.map(node => Ball.exact(if node >= limit { 1.0 } else { 0.0 }))

@@ -20,6 +20,8 @@ pub data Sums {
   powers: [F64; max_powers],
   // The most additions that any one term has been through.
   depth: Int,
+  // How many roundings each value had been through before its powers were taken.
+  roundings: Int = 0,
 }
 
 // Here every value has been divided by 2^exponent, which puts it between -1 and 1.
@@ -89,7 +91,8 @@ fn scaled_means(sums: Sums, exponent: Exponent) -> List<Ball> {
     power = index + 1
 
     // Each rounding costs half an epsilon. The other half covers the errors in the errors.
-    relative_error = (F64(sums.depth) + F64(power)) * F64.epsilon()
+    term_roundings = F64(power) * (1.0 + F64(sums.roundings))
+    relative_error = (F64(sums.depth) + term_roundings) * F64.epsilon()
     if relative_error > max_relative_error { break }
 
     mean = Ball.rounded(sum.ldexp(-power * exponent)).over(count)
