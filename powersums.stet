@@ -8,10 +8,12 @@ import bytes { Bytes }
 
 import ./copies { Copies, uncounted }
 import ./curve
+import ./long_tail
 import ./numerics/additions { Additions, one_by_one, raised }
 import ./numerics/entropy
 import ./numerics/inequalities
 import ./numerics/moments { Moments, Sums }
+import ./numerics/scale { Scale }
 import ./rank as ranks { Rank, rank_of }
 import ./share { floats_around, is_at_least, is_at_most }
 
@@ -22,6 +24,10 @@ pub type Count = Int where it >= 0
 pub type Powers = Int where 1 <= it <= max_powers
 pub type Percent = ranks.Percent
 pub type Curve = curve.Curve
+
+// The other kind of summary, for values that span orders of magnitude, and its extra failure.
+pub type LongTailSummary = long_tail.LongTailSummary
+pub type SignProblem = long_tail.SignProblem
 
 // Firm bounds, with both ends included.
 pub type CountBounds = inequalities.CountBounds
@@ -82,7 +88,8 @@ pub type Summary {
   // wouldn't do, since a version isn't always written when a summary is inside a user's own type.
   low_copies: Copies = uncounted,
   high_copies: Copies = uncounted,
-  // sums[0] adds up the values, sums[1] their squares, and so on. A sum may have overflowed.
+  // sums[0] adds up the values, sums[1] their squares, and so on. A sum may have overflowed. In the
+  // summary that a LongTailSummary holds they're of logarithms, so what reads them takes a scale.
   sums: [F64; max_powers],
   // The most additions that any one term of a sum has been through, which bounds its rounding.
   depth: Count,
@@ -189,13 +196,20 @@ pub fn Summary.add(edit self, value: F64) fails Problem {
   claim if fails { identical(self, old self) }
 
   if not value.is_finite() { fail :not_finite }
-  @count = @count.checked_add(1) else fail :too_many_values
+  if @count == Int.max_value() { fail :too_many_values }
+  @add_on(:linear, value)
+}
+
+internal inline fn Summary.add_on(edit self, scale: Scale, value: F64) {
+  proved require value.is_finite() and @count < Int.max_value()
+
+  @count += 1
   @depth += 1
   @low_copies = @low_copies.only_if(@low <= value).plus(Copies.exactly(Int(value <= @low)))
   @high_copies = @high_copies.only_if(@high >= value).plus(Copies.exactly(Int(value >= @high)))
   @low = min(@low, value)
   @high = max(@high, value)
-  add_powers(edit @sums, value)
+  add_powers(edit @sums, scale.position(value))
 }
 
 // Adds all the values that other summarizes.
@@ -222,7 +236,13 @@ pub fn Summary.merge(edit self, other: Summary) fails Problem {
 pub fn Summary.trusted_powers(self) -> Int {
   claim 0 <= result <= max_powers and every k in 0..result { @sums[k].is_finite() }
 
-  if @count == 0 { 0 } else { @moments().trusted_powers() }
+  @trusted_powers_on(:linear)
+}
+
+internal fn Summary.trusted_powers_on(self, scale: Scale) -> Int {
+  claim 0 <= result <= max_powers and every k in 0..result { @sums[k].is_finite() }
+
+  if @count == 0 { 0 } else { @moments(scale).trusted_powers() }
 }
 
 // Says whether a percentile is greater than the limit, by the cheapest method that settles it. A
@@ -314,7 +334,7 @@ fn Summary.firm_answer(self, rank: Rank, limit: F64) -> Answer? {
   prove bounds == @narrowed(limit, 0)
   if bounds.reaches(needed) is some(exceeds) { return :extremes(exceeds) }
 
-  trusted = @moments()
+  trusted = @moments(:linear)
   for powers in 1..=trusted.trusted_powers() {
     invariant every above: Int {
       if @all_bounds_hold(limit, above) { bounds.holds(above) }
@@ -350,7 +370,7 @@ pub fn Summary.count_above(self, limit: F64) -> CountBounds fails Problem {
   var bounds = @count_above_by_extremes(limit)
   if bounds.at_least == bounds.at_most { return bounds }
 
-  trusted = @moments()
+  trusted = @moments(:linear)
   for powers in 1..=trusted.trusted_powers() {
     // Narrowing fails if the bounds cross.
     invariant 0 <= bounds.at_least <= bounds.at_most <= @count
@@ -436,7 +456,7 @@ pub fn Summary.fit(self, most_powers: Powers = max_powers) -> Curve fails Proble
     succeeds
   } else if tried == 0 {
     fails :fit_failed(:no_trusted_powers)
-  } else if entropy.fit(@moments().chebyshev[1..=tried]) is some(histogram) {
+  } else if entropy.fit(@moments(:linear).chebyshev[1..=tried]) is some(histogram) {
     succeeds and identical(result, Curve.stretch(histogram, tried, self))
   } else {
     fails :fit_failed(:no_match(reported)) and reported == tried
@@ -447,7 +467,7 @@ pub fn Summary.fit(self, most_powers: Powers = max_powers) -> Curve fails Proble
   if @count == 0 { fail :empty }
   if @low == @high { return Curve.point(self) }
 
-  trusted = @moments()
+  trusted = @moments(:linear)
   powers = min(trusted.trusted_powers(), most_powers)
   if powers == 0 { fail :fit_failed(:no_trusted_powers) }
 
@@ -479,19 +499,28 @@ fn Summary.narrow(self, edit bounds: CountBounds, trusted: Moments, limit: F64, 
   if bounds.at_least > bounds.at_most { fail Problem.inconsistent }
 }
 
-fn Summary.moments(self) -> Moments {
+internal fn Summary.moments(self, scale: Scale) -> Moments {
   require @count > 0
 
-  Moments.of(@recorded())
+  Moments.of(@recorded(scale))
 }
 
-fn Summary.recorded(self) -> Sums {
-  Sums { count: @count, low: @low, high: @high, powers: @sums, depth: @depth }
+fn Summary.recorded(self, scale: Scale) -> Sums {
+  Sums {
+    count: @count,
+    low: scale.position(@low),
+    high: scale.position(@high),
+    powers: @sums,
+    depth: @depth,
+    roundings: scale.roundings,
+  }
 }
 
 // Whether these additions give its sums, and the chain that its rounding bounds allow for is long
 // enough.
-internal spec fn Summary.comes_from(self, history: Additions) -> Bool { history.give(@recorded()) }
+internal spec fn Summary.comes_from(self, history: Additions) -> Bool {
+  history.give(@recorded(:linear))
+}
 
 // Whether the count, the extremes and how often each occurs are exactly those of the values.
 pub spec fn Summary.describes(self, values: [F64]) -> Bool {
@@ -517,7 +546,7 @@ pub spec fn Summary.agrees_with(self, values: [F64]) -> Bool {
 internal spec fn Summary.inequalities_hold(self, limit: F64, above: Int) -> Bool {
   if not @low <= limit < @high { return true }
   every powers in 1..=@trusted_powers() {
-    inequalities.count_above(@moments(), @count, limit, powers).holds(above)
+    inequalities.count_above(@moments(:linear), @count, limit, powers).holds(above)
   }
 }
 
@@ -531,7 +560,7 @@ spec fn Summary.is_left_open(self, rank: Rank, limit: F64) -> Bool {
   needed = @needed_above(rank)
   @count_above_by_extremes(limit).reaches(needed) is none
     and every powers in 1..=@trusted_powers() {
-      inequalities.count_above(@moments(), @count, limit, powers).reaches(needed) is none
+      inequalities.count_above(@moments(:linear), @count, limit, powers).reaches(needed) is none
     }
 }
 
@@ -560,7 +589,7 @@ spec fn Summary.narrowed(self, limit: F64, powers: Int) -> CountBounds {
 
   if powers == 0 { return @count_above_by_extremes(limit) }
   so_far = @narrowed(limit, powers - 1)
-  more = inequalities.count_above(@moments(), @count, limit, powers)
+  more = inequalities.count_above(@moments(:linear), @count, limit, powers)
   CountBounds {
     at_least: max(so_far.at_least, more.at_least),
     at_most: min(so_far.at_most, more.at_most),

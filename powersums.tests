@@ -159,7 +159,7 @@ fn fixed_point(value: F64, shift: Int) -> Integer {
 
 test "each mean's error bound holds the mean that exact integers give" (sample: Sample) {
   values = sample.values()
-  trusted = merged(values).moments()
+  trusted = merged(values).moments(:linear)
   places = 200  // That's enough to lose none of the values' bits.
   exact = values.map(value => fixed_point(value, places - trusted.exponent))
   for power in 1..trusted.means.size {
@@ -204,7 +204,7 @@ test "the bounds hold the true count for any floats" (floats: List<F64>, limit: 
 test "each inequality holds the true count by itself" (piled: Piled) {
   values = piled.values()
   summary = merged(values)
-  trusted = summary.moments()
+  trusted = summary.moments(:linear)
   for limit in limits_around(values[0], values[values.size - 1]) {
     if not summary.low <= limit < summary.high { continue }
     above = values.count(value => value > limit)
@@ -777,7 +777,7 @@ test "a damaged sum never causes a panic" (sample: Sample, power: u8, factor: F6
 test "the bounds hold when every addition rounds the same way" {
   values = [1.0] + List.filled(5000, 0.999.ldexp(-53)) + [each(-1.0, 0.0)]
   summary = Summary.of(values)
-  trusted = summary.moments()
+  trusted = summary.moments(:linear)
   true_mean = math.exact_sum(values) / F64(values.size)
   expect trusted.means[1].middle.ldexp(trusted.exponent) < true_mean
   expect trusted.means[1].highest().ldexp(trusted.exponent) >= true_mean

@@ -87,3 +87,29 @@ pub fn Latencies.draw(self, count: Size, seed: Int) -> List<F64> {
     else => median * (0.6 * rng.normal()).exp()
   })
 }
+
+// How a shape's values are spread over the floats. All but the first two are hard on logarithms.
+pub table Spread | scale: F64 | exponent: F64 {
+  latencies      | 50.0       | 1.0
+  sizes          | 3000.0     | 3.0
+  every_float    | 1.0        | 200.0
+  near_one       | 1.0        | 1e-15
+  close_together | 1000.0     | 1e-4
+  barely_apart   | 1e6        | 1e-11
+  one_logarithm  | 1e15       | 1e-15
+  huge           | 1e300      | 2.0
+  subnormal      | 1e-320     | 1.0
+}
+
+// Values for a long-tail summary, with some zeros, in any order.
+pub data Tailed { shape: Shape, spread: Spread, extra_values: u8, zeros: u8, seed: u16 }
+
+pub fn Tailed.values(self) -> List<F64> {
+  drawn = draw(@shape, 1 + Int(@extra_values), @seed)
+  var values =
+    drawn.map(each => min(@spread.scale * (each * @spread.exponent).exp(), F64.max_value()))
+  values.grow_by(@zeros, 0.0)
+  var rng = random.new(@seed)
+  rng.shuffle(edit values)
+  values
+}

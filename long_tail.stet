@@ -1,0 +1,73 @@
+// A summary for values that span orders of magnitude. It sums the powers of their logarithms.
+import ./powersums { Count, Problem, Summary, max_powers }
+
+// This isn't a case of Problem, since that would break the programs that match all of its cases.
+pub type SignProblem = | negative
+
+pub SignProblem is Shown {
+  fn text(self) -> Text { "a value is negative" }
+}
+
+pub type LongTailSummary {
+  pub readonly count: Count,
+  // The values above zero, and the rest are zeros. Its extremes are those values themselves, but
+  // its sums are of their logarithms, so it has to be asked on that scale.
+  internal readonly positives: Summary,
+}
+  claim @positives.count <= @count and @positives.lowest() > 0.0
+
+pub fn LongTailSummary.new() -> LongTailSummary {
+  LongTailSummary { count: 0, positives: Summary.new() }
+}
+
+pub fn LongTailSummary.of(values: [F64]) -> LongTailSummary fails Problem | SignProblem {
+  var summary = LongTailSummary.new()
+  for value in values { summary.add(value) }
+  summary
+}
+
+internal fn LongTailSummary.zeros(self) -> Count { @count - @positives.count }
+
+pub fn LongTailSummary.min(self) -> F64? {
+  if @zeros() > 0 { 0.0 } else { @positives.min() }
+}
+
+pub fn LongTailSummary.max(self) -> F64? {
+  if @count > 0 and @positives.count == 0 { 0.0 } else { @positives.max() }
+}
+
+pub fn LongTailSummary.add(edit self, value: F64) fails Problem | SignProblem {
+  claim if not value.is_finite() {
+    fails :not_finite
+  } else if value < 0.0 {
+    fails :negative
+  } else if old @count == Int.max_value() {
+    fails :too_many_values
+  } else {
+    succeeds
+  }
+
+  claim if fails { identical(self, old self) }
+
+  if not value.is_finite() { fail Problem.not_finite }
+  if value < 0.0 { fail SignProblem.negative }
+  @count = @count.checked_add(1) else fail Problem.too_many_values
+  if value > 0.0 { @positives.add_on(:logarithmic, value) }
+}
+
+// Adds all the values that other summarizes.
+pub fn LongTailSummary.merge(edit self, other: LongTailSummary) fails Problem {
+  claim fails == (old @count + other.count > Int.max_value())
+  claim if fails { identical(self, old self) }
+
+  @count = @count.checked_add(other.count) else fail :too_many_values
+  @positives.merge(other.positives)
+}
+
+// How many powers of the logarithms, from the first, rounding has left fit to use. It's 0 unless
+// there are two different values above zero.
+pub fn LongTailSummary.trusted_powers(self) -> Int {
+  claim 0 <= result <= max_powers
+
+  @positives.trusted_powers_on(:logarithmic)
+}
