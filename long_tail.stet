@@ -1,5 +1,6 @@
 // A summary for values that span orders of magnitude. It sums the powers of their logarithms.
-import ./powersums { Count, Problem, Summary, max_powers }
+import ./powersums { Count, CountBounds, Problem, ShareBounds, Summary, max_powers }
+import ./share { is_at_least, is_at_most, shares_of }
 
 // This isn't a case of Problem, since that would break the programs that match all of its cases.
 pub type SignProblem = | negative
@@ -70,4 +71,36 @@ pub fn LongTailSummary.trusted_powers(self) -> Int {
   claim 0 <= result <= max_powers
 
   @positives.trusted_powers_on(:logarithmic)
+}
+
+// Bounds how many of the values are greater than the limit. It never uses a fitted curve.
+pub fn LongTailSummary.count_above(self, limit: F64) -> CountBounds fails Problem {
+  claim if limit.is_nan() { fails :limit_is_nan } else { succeeds or fails :inconsistent }
+  claim if succeeds { 0 <= result.at_least <= result.at_most <= @count }
+  claim terminates
+
+  if limit < 0.0 { return CountBounds { at_least: @count, at_most: @count } }
+  @positives.count_above_on(:logarithmic, limit)
+}
+
+// The same as count_above, as shares from 0 to 1. They're rounded outward.
+pub fn LongTailSummary.share_above(self, limit: F64) -> ShareBounds fails Problem {
+  claim if succeeds {
+    @count_above(limit) returns counts
+      and is_at_most(result.at_least, counts.at_least, @count)
+      and is_at_least(result.at_most, counts.at_most, @count)
+  }
+
+  claim if @count == 0 {
+    fails :empty
+  } else if limit.is_nan() {
+    fails :limit_is_nan
+  } else {
+    succeeds or (fails :inconsistent)
+  }
+
+  claim terminates
+
+  if @count == 0 { fail :empty }
+  shares_of(@count_above(limit), @count)
 }

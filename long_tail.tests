@@ -1,5 +1,6 @@
 import big { Integer }
 import ./numerics/exact { is_in_ball, logarithm_places, true_logarithm }
+import ./numerics/inequalities
 import ./samples { Tailed }
 
 // Summarizes the values in groups, and merges those.
@@ -86,4 +87,112 @@ test trusted_powers_between {
   5.0, 5.0       => 0
   1.0, 1.0       => 0
   0.0, 0.0       => 0
+}
+
+fn over_k() -> List<F64> { List.filled_by(10_000, at => 1e7 / F64(at + 1)) }
+fn over_k_squared() -> List<F64> { List.filled_by(10_000, at => 1e8 / F64(at + 1).powi(2)) }
+fn half_zeros() -> List<F64> { over_k() + List.filled(10_000, 0.0) }
+
+const one_logarithm = [1e15, 1e15, 1e15, 1e15 + 1.0, 1e15 + 2.0]
+const powers_of_ten = [10.0, 100.0, 1000.0, 10_000.0, 100_000.0]
+
+fn exactly(count: Int) -> CountBounds { CountBounds { at_least: count, at_most: count } }
+
+// Limits at a value, and just beside it, are where rounding is likeliest to make a bound false.
+fn limits_around(value: F64) -> [F64; 3] {
+  [value, value.nextafter(-F64.infinity()), value.nextafter(F64.infinity())]
+}
+
+fn expect_true_bounds(summary: LongTailSummary, values: [F64], limit: F64) {
+  bounds = summary.count_above(limit)
+  above = values.count(value => value > limit)
+  expect 0 <= bounds.at_least <= above <= bounds.at_most <= values.size
+}
+
+test "the bounds on a steep tail are useful" {
+  bounds = LongTailSummary.of(over_k_squared()).count_above(100.0)
+  expect 300 <= bounds.at_least <= 999 <= bounds.at_most <= 2100
+}
+
+test "the count is exact for any limit up to the smallest value above zero" {
+  summary = LongTailSummary.of(half_zeros())
+  expect summary.count_above(each(-F64.infinity(), -1.0, -5e-324)) == exactly(20_000)
+  expect summary.count_above(each(-0.0, 0.0, 999.0)) == exactly(10_000)
+  expect summary.count_above(1000.0) == exactly(9999)
+  expect summary.count_above(F64.infinity()) == exactly(0)
+}
+
+test "different values aren't copies, even if their logarithms round to the same float" {
+  expect one_logarithm.all(value => value.ln() == 1e15.ln())
+  summary = LongTailSummary.of(one_logarithm)
+  expect summary.trusted_powers() == 0 and summary.count_above(1e15) == exactly(2)
+}
+
+test "the bounds hold at each power of ten, and on either side of it" {
+  for value in powers_of_ten {
+    for limit in limits_around(value) {
+      expect_true_bounds(LongTailSummary.of(powers_of_ten), powers_of_ten, limit)
+    }
+  }
+}
+
+test "the bounds hold the true count" (tailed: Tailed) {
+  values = tailed.values()
+  summary = merged(values)
+  for value in values.filter(value => value > 0.0).first_items(5) {
+    for limit in limits_around(value) { expect_true_bounds(summary, values, limit) }
+  }
+}
+
+test "the bounds hold the true count for any floats" (floats: List<F64>, limit: F64) {
+  values = sizes_of(floats)
+  summary = merged(values)
+  if not limit.is_nan() { expect_true_bounds(summary, values, limit) }
+  for value in values.first_items(5) { expect_true_bounds(summary, values, value) }
+}
+
+// With few values the inequalities are at their tightest, so the least slip shows.
+test "the bounds hold for limits whose logarithms are within a few steps of a value's" {
+  (first, step) = (each(1e-60, 0.7, 1e15), each(1.001, 1.5, 10.0, 1e30))
+  values = List.filled_by(each(3..=6), at => first * step.powi(at))
+  var summary = LongTailSummary.of(values)
+  for _ in 0..40 { summary.merge(copy summary) }
+  for value in values {
+    for steps in [-4096, -64, -8, -1, 0, 1, 8, 64, 4096] {
+      limit = value * (1.0 + F64(steps) * F64.epsilon())
+      bounds = summary.count_above(limit)
+      expect bounds.at_least <= (values.count(other => other > limit) << 40) <= bounds.at_most
+    }
+  }
+}
+
+// The proofs of answers and bounds start from this.
+test "each inequality holds the true count by itself" (tailed: Tailed) {
+  values = tailed.values().filter(value => value > 0.0)
+  low = values.min() else return
+  high = values.max() else return
+  trusted = merged(values).positives.moments(:logarithmic)
+  for limit in limits_around(values[0]).list() + [low, high.nextafter(0.0)] {
+    if not low <= limit < high { continue }
+    above = values.count(value => value > limit)
+    for powers in 1..=trusted.trusted_powers() {
+      bounds = inequalities.count_above(trusted, values.size, limit.ln(), powers)
+      expect bounds.at_least <= above <= bounds.at_most
+    }
+  }
+}
+
+test "shares are of all the values, zeros too" {
+  summary = LongTailSummary.of([0.0, 0.0, 1.0])
+  third = ShareBounds { at_least: 0.3333333333333333, at_most: 0.33333333333333337 }
+  expect summary.share_above(0.0) == third
+  expect summary.share_above(-1.0) == ShareBounds { at_least: 1.0, at_most: 1.0 }
+  expect summary.share_above(F64.nan()) fails :limit_is_nan
+}
+
+test "an empty summary has nothing above any limit, and no shares" {
+  empty = LongTailSummary.new()
+  expect empty.count_above(each(-F64.infinity(), -1.0, 0.0, 1.0, F64.infinity())) == exactly(0)
+  expect empty.count_above(F64.nan()) fails :limit_is_nan
+  expect empty.share_above(0.0) fails :empty
 }

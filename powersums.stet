@@ -15,7 +15,7 @@ import ./numerics/inequalities
 import ./numerics/moments { Moments, Sums }
 import ./numerics/scale { Scale }
 import ./rank as ranks { Rank, rank_of }
-import ./share { floats_around, is_at_least, is_at_most }
+import ./share { is_at_least, is_at_most, shares_of }
 
 // How many powers a summary keeps the sums of.
 pub const max_powers = moments.max_powers
@@ -304,7 +304,7 @@ fn Summary.firm_answer(self, rank: Rank, limit: F64) -> Answer? {
 
   // Whatever the true count is, bounds that hold it give the answer that it would.
   claim every above: Int {
-    if @all_bounds_hold(limit, above) {
+    if @all_bounds_hold(:linear, limit, above) {
       succeeds
         and if result is some(answer) {
           answer == :extremes(above >= @needed_above(rank))
@@ -337,7 +337,7 @@ fn Summary.firm_answer(self, rank: Rank, limit: F64) -> Answer? {
   trusted = @moments(:linear)
   for powers in 1..=trusted.trusted_powers() {
     invariant every above: Int {
-      if @all_bounds_hold(limit, above) { bounds.holds(above) }
+      if @all_bounds_hold(:linear, limit, above) { bounds.holds(above) }
     }
 
     invariant bounds == @narrowed(limit, powers - 1) and bounds.reaches(needed) is none
@@ -360,27 +360,35 @@ fn Summary.needed_above(self, rank: Rank) -> Int { @count - rank + 1 }
 pub fn Summary.count_above(self, limit: F64) -> CountBounds fails Problem {
   claim if limit.is_nan() { fails :limit_is_nan } else { succeeds or fails :inconsistent }
   claim if succeeds { 0 <= result.at_least <= result.at_most <= @count }
-  claim every above: Int {
-    if not limit.is_nan() and @all_bounds_hold(limit, above) { succeeds and result.holds(above) }
-  }
-
   claim terminates
+
+  @count_above_on(:linear, limit)
+}
+
+internal fn Summary.count_above_on(self, scale: Scale, limit: F64) -> CountBounds fails Problem {
+  claim if limit.is_nan() { fails :limit_is_nan } else { succeeds or fails :inconsistent }
+  claim if succeeds { 0 <= result.at_least <= result.at_most <= @count }
+  claim every above: Int {
+    if not limit.is_nan() and @all_bounds_hold(scale, limit, above) {
+      succeeds and result.holds(above)
+    }
+  }
 
   if limit.is_nan() { fail :limit_is_nan }
   var bounds = @count_above_by_extremes(limit)
   if bounds.at_least == bounds.at_most { return bounds }
 
-  trusted = @moments(:linear)
+  (trusted, position) = (@moments(scale), scale.position(limit))
   for powers in 1..=trusted.trusted_powers() {
     // Narrowing fails if the bounds cross.
     invariant 0 <= bounds.at_least <= bounds.at_most <= @count
 
     // Narrowing never loses a count that all of the bounds hold.
     invariant every above: Int {
-      if @all_bounds_hold(limit, above) { bounds.holds(above) }
+      if @all_bounds_hold(scale, limit, above) { bounds.holds(above) }
     }
 
-    @narrow(edit bounds, trusted, limit, powers)
+    @narrow(edit bounds, trusted, position, powers)
     if bounds.at_least == bounds.at_most { break }
   }
 
@@ -406,11 +414,7 @@ pub fn Summary.share_above(self, limit: F64) -> ShareBounds fails Problem {
   claim terminates
 
   if @count == 0 { fail :empty }
-  bounds = @count_above(limit)
-  ShareBounds {
-    at_least: floats_around(bounds.at_least, @count).at_least,
-    at_most: floats_around(bounds.at_most, @count).at_most,
-  }
+  shares_of(@count_above(limit), @count)
 }
 
 // Estimates a percentile. One that's the smallest or the largest value is exact and needs no curve,
@@ -484,16 +488,16 @@ fn Summary.count_above_by_extremes(self, limit: F64) -> CountBounds {
   CountBounds { at_least: @high_copies.at_least(), at_most }
 }
 
-fn Summary.narrow(self, edit bounds: CountBounds, trusted: Moments, limit: F64, powers: Int) {
+fn Summary.narrow(self, edit bounds: CountBounds, trusted: Moments, position: F64, powers: Int) {
   require 1 <= powers <= trusted.trusted_powers()
 
-  spec more = inequalities.count_above(trusted, @count, limit, powers)
+  spec more = inequalities.count_above(trusted, @count, position, powers)
 
   claim bounds.at_least == max(old bounds.at_least, more.at_least)
   claim bounds.at_most == min(old bounds.at_most, more.at_most)
   claim if bounds.at_least > bounds.at_most { fails :inconsistent } else { succeeds }
 
-  found = inequalities.count_above(trusted, @count, limit, powers)
+  found = inequalities.count_above(trusted, @count, position, powers)
   bounds.at_least = max(bounds.at_least, found.at_least)
   bounds.at_most = min(bounds.at_most, found.at_most)
   if bounds.at_least > bounds.at_most { fail Problem.inconsistent }
@@ -543,15 +547,15 @@ pub spec fn Summary.agrees_with(self, values: [F64]) -> Bool {
 
 // Whether each inequality's bounds hold this count of the values above the limit. That's only
 // tested. It asks nothing of a limit that's outside the range, where no inequality is tried.
-internal spec fn Summary.inequalities_hold(self, limit: F64, above: Int) -> Bool {
+internal spec fn Summary.inequalities_hold(self, scale: Scale, limit: F64, above: Int) -> Bool {
   if not @low <= limit < @high { return true }
-  every powers in 1..=@trusted_powers() {
-    inequalities.count_above(@moments(:linear), @count, limit, powers).holds(above)
+  every powers in 1..=@trusted_powers_on(scale) {
+    inequalities.count_above(@moments(scale), @count, scale.position(limit), powers).holds(above)
   }
 }
 
-spec fn Summary.all_bounds_hold(self, limit: F64, above: Int) -> Bool {
-  @count_above_by_extremes(limit).holds(above) and @inequalities_hold(limit, above)
+spec fn Summary.all_bounds_hold(self, scale: Scale, limit: F64, above: Int) -> Bool {
+  @count_above_by_extremes(limit).holds(above) and @inequalities_hold(scale, limit, above)
 }
 
 // Whether the extremes and the inequalities for every trusted power all allow either answer.

@@ -82,7 +82,7 @@ spec fn true_count_above(values: [F64], limit: F64) -> Int { values.count(value 
 spec fn is_bounded_rightly(summary: Summary, values: [F64], limit: F64) -> Bool {
   not limit.is_nan()
     and summary.agrees_with(values)
-    and summary.inequalities_hold(limit, true_count_above(values, limit))
+    and summary.inequalities_hold(:linear, limit, true_count_above(values, limit))
 }
 
 pub fn counts_are_right(summary: Summary, values: [F64], limit: F64) -> CountBounds {

@@ -1,10 +1,20 @@
 // Shares as floats that are rounded outward, so that a bound on one stays true.
+import ./numerics/inequalities { CountBounds }
 
 pub data ShareBounds { at_least: F64, at_most: F64 }
 
 // A float's bits are its exponent, followed by its significand without the leading 1.
 const leading_one = 1 << 52
 const exponent_of_one = 1023
+
+pub fn shares_of(counts: CountBounds, whole: Int) -> ShareBounds {
+  require 0 <= counts.at_least <= counts.at_most <= whole, whole > 0
+
+  ShareBounds {
+    at_least: floats_around(counts.at_least, whole).at_least,
+    at_most: floats_around(counts.at_most, whole).at_most,
+  }
+}
 
 // The closest floats on either side of part / whole. They're the same if it's a float itself.
 pub fn floats_around(part: Int, whole: Int) -> ShareBounds {
