@@ -8,23 +8,24 @@
 part proofs/allowed
 
 import ./numerics/places { Place, float_at, place_of, places_are_in_order }
+import ./numerics/scale { Scale }
 import ./powersums { Summary, certain_answers_are_in_order }
 import ./rank { Rank }
 
-pub fn nearest_allowed(summary: Summary, rank: Rank, guess: F64) -> F64 {
+pub fn nearest_allowed(summary: Summary, scale: Scale, rank: Rank, guess: F64) -> F64 {
   require summary.lowest() <= guess <= summary.highest()
 
   claim summary.lowest() <= result <= summary.highest()
-  claim identical(result, float_at(Search.of(summary).end(summary, rank, place_of(guess))))
+  claim identical(result, float_at(Search.of(summary).end(summary, scale, rank, place_of(guess))))
 
   var search = Search.of(summary)
   spec start = search
   while search.first < search.last {
-    invariant search.end(summary, rank, place_of(guess))
-      == start.end(summary, rank, place_of(guess))
+    invariant search.end(summary, scale, rank, place_of(guess))
+      == start.end(summary, scale, rank, place_of(guess))
     decreases search.last - search.first
 
-    search = search.halved(summary, rank, place_of(guess))
+    search = search.halved(summary, scale, rank, place_of(guess))
   }
 
   float_at(search.first)
@@ -54,7 +55,7 @@ fn Search.middle(self) -> Place {
   Int((i128(@first) + i128(@last)) >> 1)
 }
 
-fn Search.halved(self, summary: Summary, rank: Rank, guess: Place) -> Search {
+fn Search.halved(self, summary: Summary, scale: Scale, rank: Rank, guess: Place) -> Search {
   require @first < @last
 
   claim result.last - result.first < @last - @first
@@ -63,7 +64,7 @@ fn Search.halved(self, summary: Summary, rank: Rank, guess: Place) -> Search {
 
   // Asking is slow, so this is what keeps most estimates cheap.
   if @is_first_certain or @is_last_certain {
-    exceeds = summary.certainly_exceeds(rank, float_at(middle))
+    exceeds = summary.certainly_exceeds(scale, rank, float_at(middle))
     if @is_first_certain and exceeds == true { return Search { ..self, first: middle + 1 } }
     if @is_last_certain and exceeds == false { return Search { ..self, last: middle } }
   }
@@ -76,11 +77,11 @@ fn Search.halved(self, summary: Summary, rank: Rank, guess: Place) -> Search {
 }
 
 // The one float that's left after halving for as long as there are more.
-spec fn Search.end(self, summary: Summary, rank: Rank, guess: Place) -> Place {
+spec fn Search.end(self, summary: Summary, scale: Scale, rank: Rank, guess: Place) -> Place {
   decreases @last - @first
 
   claim @first <= result <= @last
 
   if @first == @last { return @first }
-  @halved(summary, rank, guess).end(summary, rank, guess)
+  @halved(summary, scale, rank, guess).end(summary, scale, rank, guess)
 }

@@ -85,7 +85,7 @@ pub fn Curve.estimate_percentile(self, percent: Percent) -> F64 {
   claim terminates
 
   rank = rank_of(percent, @count)
-  @summary.extreme_at(rank) else nearest_allowed(@summary, rank, @smooth_value(rank))
+  @summary.extreme_at(rank) else nearest_allowed(@summary, :linear, rank, @smooth_value(rank))
 }
 
 // Where the curve alone puts the value at a rank.
@@ -156,6 +156,7 @@ pub proof fn estimates_never_decrease(curve: Curve, lower: Percent, higher: Perc
   values_never_decrease(curve, share_of(first, curve.count), share_of(second, curve.count))
   results_never_decrease(
     curve.summary,
+    :linear,
     first,
     second,
     curve.smooth_value(first),

@@ -255,7 +255,7 @@ pub fn Summary.exceeds(self, percent: Percent, limit: F64) -> Answer fails Probl
   }
 
   // The certain answers that estimates keep to are the ones that it gives.
-  claim @count == 0 or match @certainly_exceeds(@rank_of(percent), limit) {
+  claim @count == 0 or match @certainly_exceeds(:linear, @rank_of(percent), limit) {
     some(exceeds) => succeeds and (result == :extremes(exceeds) or result == :inequality(exceeds))
     none => fails or result is :estimate(_)
   }
@@ -264,7 +264,10 @@ pub fn Summary.exceeds(self, percent: Percent, limit: F64) -> Answer fails Probl
 
   // The fit is the last resort, and its failure is never hidden.
   claim before Summary.fit { Summary.firm_answer returned none }
-  claim if Summary.fit called { @count > 0 and @is_left_open(@rank_of(percent), limit) }
+  claim if Summary.fit called {
+    @count > 0 and @is_left_open(:linear, @rank_of(percent), limit)
+  }
+
   claim if Summary.fit failed _ { fails }
 
   // It fails for no other reason than these.
@@ -280,7 +283,7 @@ pub fn Summary.exceeds(self, percent: Percent, limit: F64) -> Answer fails Probl
 
   if @count == 0 { fail :empty }
   if limit.is_nan() { fail :limit_is_nan }
-  if @firm_answer(@rank_of(percent), limit) is some(answer) { return answer }
+  if @firm_answer(:linear, @rank_of(percent), limit) is some(answer) { return answer }
   :estimate(@fit().estimate_percentile(percent) > limit)
 }
 
@@ -291,20 +294,21 @@ internal fn Summary.rank_of(self, percent: Percent) -> Rank {
 }
 
 // What `exceeds` would say for certain. It's none if that would give an estimate, or would fail.
-internal fn Summary.certainly_exceeds(self, rank: Rank, limit: F64) -> Bool? {
+internal fn Summary.certainly_exceeds(self, scale: Scale, rank: Rank, limit: F64) -> Bool? {
   if @count == 0 or limit.is_nan() { return none }
 
   // This only fails if the summary is damaged, and then it knows nothing about this limit.
-  answer = @firm_answer(rank, limit) catch _ { none }
+  answer = @firm_answer(scale, rank, limit) catch _ { none }
   if answer is some(:extremes(exceeds) | :inequality(exceeds)) { exceeds } else { none }
 }
 
-fn Summary.firm_answer(self, rank: Rank, limit: F64) -> Answer? {
+internal fn Summary.firm_answer(self, scale: Scale, rank: Rank, limit: F64) -> Answer?
+    fails Problem {
   require @count > 0, not limit.is_nan()
 
   // Whatever the true count is, bounds that hold it give the answer that it would.
   claim every above: Int {
-    if @all_bounds_hold(:linear, limit, above) {
+    if @all_bounds_hold(scale, limit, above) {
       succeeds
         and if result is some(answer) {
           answer == :extremes(above >= @needed_above(rank))
@@ -314,39 +318,39 @@ fn Summary.firm_answer(self, rank: Rank, limit: F64) -> Answer? {
   }
 
   claim succeeds or fails :inconsistent
-  claim if succeeds and result is none { @is_left_open(rank, limit) }
+  claim if succeeds and result is none { @is_left_open(scale, rank, limit) }
 
   // It answers exactly when some number of powers settles the question, even if it's damaged.
   claim if succeeds and result is some(:extremes(exceeds) | :inequality(exceeds)) {
-    any powers in 0..=@trusted_powers() {
-      @narrowed(limit, powers).settles(@needed_above(rank)) == exceeds
+    any powers in 0..=@trusted_powers_on(scale) {
+      @narrowed(scale, limit, powers).settles(@needed_above(rank)) == exceeds
     }
   }
 
-  claim every powers in 0..=@trusted_powers() {
-    if @narrowed(limit, powers).settles(@needed_above(rank)) is some(exceeds) {
+  claim every powers in 0..=@trusted_powers_on(scale) {
+    if @narrowed(scale, limit, powers).settles(@needed_above(rank)) is some(exceeds) {
       succeeds and (result == :extremes(exceeds) or result == :inequality(exceeds))
     }
   }
 
   needed = @needed_above(rank)
   var bounds = @count_above_by_extremes(limit)
-  prove bounds == @narrowed(limit, 0)
+  prove bounds == @narrowed(scale, limit, 0)
   if bounds.reaches(needed) is some(exceeds) { return :extremes(exceeds) }
 
-  trusted = @moments(:linear)
+  (trusted, position) = (@moments(scale), scale.position(limit))
   for powers in 1..=trusted.trusted_powers() {
     invariant every above: Int {
-      if @all_bounds_hold(:linear, limit, above) { bounds.holds(above) }
+      if @all_bounds_hold(scale, limit, above) { bounds.holds(above) }
     }
 
-    invariant bounds == @narrowed(limit, powers - 1) and bounds.reaches(needed) is none
+    invariant bounds == @narrowed(scale, limit, powers - 1) and bounds.reaches(needed) is none
     invariant every tried in 1..powers {
-      inequalities.count_above(trusted, @count, limit, tried).reaches(needed) is none
+      inequalities.count_above(trusted, @count, position, tried).reaches(needed) is none
     }
 
-    @narrow(edit bounds, trusted, limit, powers)
-    prove bounds == @narrowed(limit, powers)
+    @narrow(edit bounds, trusted, position, powers)
+    prove bounds == @narrowed(scale, limit, powers)
     if bounds.reaches(needed) is some(exceeds) { return :inequality(exceeds) }
   }
 
@@ -559,41 +563,49 @@ spec fn Summary.all_bounds_hold(self, scale: Scale, limit: F64, above: Int) -> B
 }
 
 // Whether the extremes and the inequalities for every trusted power all allow either answer.
-spec fn Summary.is_left_open(self, rank: Rank, limit: F64) -> Bool {
+internal spec fn Summary.is_left_open(self, scale: Scale, rank: Rank, limit: F64) -> Bool {
   if @count == 0 { return false }
   needed = @needed_above(rank)
   @count_above_by_extremes(limit).reaches(needed) is none
-    and every powers in 1..=@trusted_powers() {
-      inequalities.count_above(@moments(:linear), @count, limit, powers).reaches(needed) is none
+    and every powers in 1..=@trusted_powers_on(scale) {
+      inequalities.count_above(@moments(scale), @count, scale.position(limit), powers)
+          .reaches(needed)
+        is none
     }
 }
 
 // Whether the answer is certain at the limit, and at every limit that's safer for that answer.
 // Rounding can leave a safer one open, so this is what it means to be outside that blur.
-internal spec fn Summary.is_settled(self, rank: Rank, limit: F64, exceeds: Bool) -> Bool {
+internal spec fn Summary.is_settled(
+  self,
+  scale: Scale,
+  rank: Rank,
+  limit: F64,
+  exceeds: Bool,
+) -> Bool {
   not limit.is_nan() and every other: F64 {
     is_safer = if exceeds { other <= limit } else { other >= limit }
-    if is_safer { @certainly_exceeds(rank, other) == exceeds }
+    if is_safer { @certainly_exceeds(scale, rank, other) == exceeds }
   }
 }
 
 // Whether the certain answer about some limit says that this value isn't at the rank.
-internal spec fn Summary.rules_out(self, rank: Rank, value: F64) -> Bool {
-  any limit: F64 { @certainly_exceeds(rank, limit) == (value <= limit) }
+internal spec fn Summary.rules_out(self, scale: Scale, rank: Rank, value: F64) -> Bool {
+  any limit: F64 { @certainly_exceeds(scale, rank, limit) == (value <= limit) }
 }
 
 // The bounds from the extremes and the inequalities for up to this many powers. They may cross.
-spec fn Summary.narrowed(self, limit: F64, powers: Int) -> CountBounds {
-  require @count > 0, 0 <= powers <= @trusted_powers()
+spec fn Summary.narrowed(self, scale: Scale, limit: F64, powers: Int) -> CountBounds {
+  require @count > 0, 0 <= powers <= @trusted_powers_on(scale)
 
   claim every fewer in 0..powers {
-    @narrowed(limit, fewer).at_least <= result.at_least
-      and result.at_most <= @narrowed(limit, fewer).at_most
+    @narrowed(scale, limit, fewer).at_least <= result.at_least
+      and result.at_most <= @narrowed(scale, limit, fewer).at_most
   }
 
   if powers == 0 { return @count_above_by_extremes(limit) }
-  so_far = @narrowed(limit, powers - 1)
-  more = inequalities.count_above(@moments(:linear), @count, limit, powers)
+  so_far = @narrowed(scale, limit, powers - 1)
+  more = inequalities.count_above(@moments(scale), @count, scale.position(limit), powers)
   CountBounds {
     at_least: max(so_far.at_least, more.at_least),
     at_most: min(so_far.at_most, more.at_most),
@@ -602,29 +614,35 @@ spec fn Summary.narrowed(self, limit: F64, powers: Int) -> CountBounds {
 
 internal proof fn certain_answers_are_in_order(
   summary: Summary,
+  scale: Scale,
   lower: Rank,
   higher: Rank,
   limit: F64,
 ) {
   require lower <= higher
 
-  claim if summary.certainly_exceeds(lower, limit) == true {
-    summary.certainly_exceeds(higher, limit) == true
+  claim if summary.certainly_exceeds(scale, lower, limit) == true {
+    summary.certainly_exceeds(scale, higher, limit) == true
   }
 
-  claim if summary.certainly_exceeds(higher, limit) == false {
-    summary.certainly_exceeds(lower, limit) == false
+  claim if summary.certainly_exceeds(scale, higher, limit) == false {
+    summary.certainly_exceeds(scale, lower, limit) == false
   }
 }
 
-internal proof fn known_extremes_are_certain(summary: Summary, rank: Rank, limit: F64) {
+internal proof fn known_extremes_are_certain(
+  summary: Summary,
+  scale: Scale,
+  rank: Rank,
+  limit: F64,
+) {
   require rank <= summary.count
 
   claim if not limit.is_nan() and summary.extreme_at(rank) is some(extreme) {
-    summary.certainly_exceeds(rank, limit) == (extreme > limit)
+    summary.certainly_exceeds(scale, rank, limit) == (extreme > limit)
   }
 
   if summary.extreme_at(rank) is some(extreme) and not limit.is_nan() {
-    prove summary.narrowed(limit, 0).settles(summary.needed_above(rank)) == (extreme > limit)
+    prove summary.narrowed(scale, limit, 0).settles(summary.needed_above(rank)) == (extreme > limit)
   }
 }

@@ -569,8 +569,9 @@ fn expect_allowed(summary: Summary, fitted: Curve, percent: Percent) {
   rank = summary.rank_of(percent)
   for part in [0.0, 0.001, 0.01, 0.1] {
     gap = part * fitted.max - part * fitted.min
-    expect summary.certainly_exceeds(rank, estimate + gap) != true
-    expect summary.certainly_exceeds(rank, (estimate - gap).nextafter(-F64.infinity())) != false
+    expect summary.certainly_exceeds(:linear, rank, estimate + gap) != true
+    expect summary.certainly_exceeds(:linear, rank, (estimate - gap).nextafter(-F64.infinity()))
+      != false
   }
 }
 
@@ -727,7 +728,8 @@ test "firm answers stay right when old and new summaries are merged" (groups: Li
   for few in Few.all {
     expect_true_bounds(total, all, few.value)
     for whole in 0..=100 by 25 {
-      if total.firm_answer(total.rank_of(whole_percent(whole)), few.value) is some(answer) {
+      if total.firm_answer(:linear, total.rank_of(whole_percent(whole)), few.value)
+          is some(answer) {
         truth = true_percentile(all, whole) > few.value
         expect answer == :extremes(truth) or answer == :inequality(truth)
       }

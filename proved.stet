@@ -193,14 +193,21 @@ pub fn estimates_keep_to_certain_answers(
   limit: F64,
   exceeds: Bool,
 ) -> F64 {
-  claim if succeeds and summary.is_settled(summary.rank_of(percent), limit, exceeds) {
+  claim if succeeds and summary.is_settled(:linear, summary.rank_of(percent), limit, exceeds) {
     (result > limit) == exceeds
   }
 
   fitted = summary.fit(most_powers)
   spec rank = summary.rank_of(percent)
-  proof results_keep_to_settled_limits(summary, rank, fitted.smooth_value(rank), limit, exceeds)
-  proof known_extremes_are_certain(summary, rank, limit)
+  proof results_keep_to_settled_limits(
+    summary,
+    :linear,
+    rank,
+    fitted.smooth_value(rank),
+    limit,
+    exceeds,
+  )
+  proof known_extremes_are_certain(summary, :linear, rank, limit)
   fitted.estimate_percentile(percent)
 }
 
@@ -215,15 +222,21 @@ pub fn estimates_move_no_further_than_needed(
     smooth = result.smooth_value(summary.rank_of(percent))
     estimate = result.estimate_percentile(percent)
     if smooth <= passed < estimate or estimate < passed <= smooth {
-      summary.rules_out(summary.rank_of(percent), passed)
+      summary.rules_out(:linear, summary.rank_of(percent), passed)
     }
   }
 
   fitted = summary.fit(most_powers)
   spec rank = summary.rank_of(percent)
-  proof results_only_pass_what_is_ruled_out(summary, rank, fitted.smooth_value(rank), passed)
-  proof known_extremes_are_certain(summary, rank, passed)
-  proof known_extremes_are_certain(summary, rank, summary.lowest())
+  proof results_only_pass_what_is_ruled_out(
+    summary,
+    :linear,
+    rank,
+    fitted.smooth_value(rank),
+    passed,
+  )
+  proof known_extremes_are_certain(summary, :linear, rank, passed)
+  proof known_extremes_are_certain(summary, :linear, rank, summary.lowest())
   fitted
 }
 

@@ -2,6 +2,7 @@ part of allowed
 
 pub proof fn results_never_decrease(
   summary: Summary,
+  scale: Scale,
   lower: Rank,
   higher: Rank,
   lower_guess: F64,
@@ -9,12 +10,13 @@ pub proof fn results_never_decrease(
 ) {
   require lower <= higher, summary.lowest() <= lower_guess <= higher_guess <= summary.highest()
 
-  claim nearest_allowed(summary, lower, lower_guess)
-    <= nearest_allowed(summary, higher, higher_guess)
+  claim nearest_allowed(summary, scale, lower, lower_guess)
+    <= nearest_allowed(summary, scale, higher, higher_guess)
 
   spec start = Search.of(summary)
   ends_never_decrease(
     summary,
+    scale,
     start,
     start,
     lower,
@@ -26,6 +28,7 @@ pub proof fn results_never_decrease(
 
 proof fn ends_never_decrease(
   summary: Summary,
+  scale: Scale,
   low: Search,
   high: Search,
   lower: Rank,
@@ -39,21 +42,25 @@ proof fn ends_never_decrease(
   require not high.is_last_certain or low.is_last_certain
   decreases low.last - low.first
 
-  claim low.end(summary, lower, lower_guess) <= high.end(summary, higher, higher_guess)
+  claim low.end(summary, scale, lower, lower_guess)
+    <= high.end(summary, scale, higher, higher_guess)
 
   if low.first < low.last {
     // Both try the same limit, and its answers can't send only the lower search up.
-    certain_answers_are_in_order(summary, lower, higher, float_at(low.middle()))
-    spec next_low = low.halved(summary, lower, lower_guess)
-    spec next_high = high.halved(summary, higher, higher_guess)
+    certain_answers_are_in_order(summary, scale, lower, higher, float_at(low.middle()))
+    spec next_low = low.halved(summary, scale, lower, lower_guess)
+    spec next_high = high.halved(summary, scale, higher, higher_guess)
     if next_low.first == next_high.first {
-      ends_never_decrease(summary, next_low, next_high, lower, higher, lower_guess, higher_guess)
+      ends_never_decrease(
+        summary, scale, next_low, next_high, lower, higher, lower_guess, higher_guess,
+      )
     }
   }
 }
 
 pub proof fn results_keep_to_settled_limits(
   summary: Summary,
+  scale: Scale,
   rank: Rank,
   guess: F64,
   limit: F64,
@@ -61,62 +68,82 @@ pub proof fn results_keep_to_settled_limits(
 ) {
   require summary.lowest() <= guess <= summary.highest()
 
-  claim if summary.is_settled(rank, limit, exceeds) {
-    (nearest_allowed(summary, rank, guess) > limit) == exceeds
-      and summary.certainly_exceeds(rank, limit) == exceeds
+  claim if summary.is_settled(scale, rank, limit, exceeds) {
+    (nearest_allowed(summary, scale, rank, guess) > limit) == exceeds
+      and summary.certainly_exceeds(scale, rank, limit) == exceeds
   }
 
-  if not summary.is_settled(rank, limit, exceeds) { return }
-  prove summary.certainly_exceeds(rank, limit) == exceeds
+  if not summary.is_settled(scale, rank, limit, exceeds) { return }
+  prove summary.certainly_exceeds(scale, rank, limit) == exceeds
 
   if summary.lowest() <= limit < summary.highest() {
     places_are_in_order(limit, summary.lowest())
     places_are_in_order(limit, summary.highest())
-    ends_keep_to_settled_limits(summary, Search.of(summary), rank, place_of(guess), limit, exceeds)
-    places_are_in_order(limit, nearest_allowed(summary, rank, guess))
+    ends_keep_to_settled_limits(
+      summary,
+      scale,
+      Search.of(summary),
+      rank,
+      place_of(guess),
+      limit,
+      exceeds,
+    )
+    places_are_in_order(limit, nearest_allowed(summary, scale, rank, guess))
   }
 }
 
 proof fn ends_keep_to_settled_limits(
   summary: Summary,
+  scale: Scale,
   search: Search,
   rank: Rank,
   guess: Place,
   limit: F64,
   exceeds: Bool,
 ) {
-  require limit.is_finite(), summary.is_settled(rank, limit, exceeds)
+  require limit.is_finite(), summary.is_settled(scale, rank, limit, exceeds)
   require search.first <= place_of(limit) < search.last
   require if exceeds { search.is_first_certain } else { search.is_last_certain }
   decreases search.last - search.first
 
-  claim (search.end(summary, rank, guess) > place_of(limit)) == exceeds
+  claim (search.end(summary, scale, rank, guess) > place_of(limit)) == exceeds
 
-  spec next = search.halved(summary, rank, guess)
+  spec next = search.halved(summary, scale, rank, guess)
   if next.first <= place_of(limit) < next.last {
-    ends_keep_to_settled_limits(summary, next, rank, guess, limit, exceeds)
+    ends_keep_to_settled_limits(summary, scale, next, rank, guess, limit, exceeds)
   }
 }
 
 pub proof fn results_only_pass_what_is_ruled_out(
   summary: Summary,
+  scale: Scale,
   rank: Rank,
   guess: F64,
   passed: F64,
 ) {
   require summary.lowest() <= guess <= summary.highest()
 
-  spec found = nearest_allowed(summary, rank, guess)
+  spec found = nearest_allowed(summary, scale, rank, guess)
 
-  claim if guess <= passed < found or found < passed <= guess { summary.rules_out(rank, passed) }
+  claim if guess <= passed < found or found < passed <= guess {
+    summary.rules_out(scale, rank, passed)
+  }
 
   if summary.lowest() <= passed <= summary.highest() {
-    ends_only_pass_what_is_ruled_out(summary, Search.of(summary), rank, place_of(guess), passed)
+    ends_only_pass_what_is_ruled_out(
+      summary,
+      scale,
+      Search.of(summary),
+      rank,
+      place_of(guess),
+      passed,
+    )
   }
 }
 
 proof fn ends_only_pass_what_is_ruled_out(
   summary: Summary,
+  scale: Scale,
   search: Search,
   rank: Rank,
   guess: Place,
@@ -125,16 +152,16 @@ proof fn ends_only_pass_what_is_ruled_out(
   require passed.is_finite(), search.first <= place_of(passed) <= search.last
   decreases search.last - search.first
 
-  spec end = search.end(summary, rank, guess)
+  spec end = search.end(summary, scale, rank, guess)
 
   claim if guess <= place_of(passed) < end or end < place_of(passed) <= guess {
-    summary.rules_out(rank, passed)
+    summary.rules_out(scale, rank, passed)
   }
 
   if search.first < search.last {
-    spec next = search.halved(summary, rank, guess)
+    spec next = search.halved(summary, scale, rank, guess)
     if next.first <= place_of(passed) <= next.last {
-      ends_only_pass_what_is_ruled_out(summary, next, rank, guess, passed)
+      ends_only_pass_what_is_ruled_out(summary, scale, next, rank, guess, passed)
     }
   }
 }
