@@ -7,7 +7,7 @@
 // but would lose that.
 part proofs/allowed
 
-import ./numerics/places { Place, float_at, place_of, places_are_in_order }
+import ./numerics/places { Place, float_at, middle_of, place_of, places_are_in_order }
 import ./numerics/scale { Scale }
 import ./powersums { Summary, certain_answers_are_in_order }
 import ./rank { Rank }
@@ -47,20 +47,12 @@ fn Search.of(summary: Summary) -> Search {
   Search { first: place_of(summary.lowest()), last: place_of(summary.highest()) }
 }
 
-fn Search.middle(self) -> Place {
-  require @first < @last
-
-  claim @first <= result < @last
-
-  Int((i128(@first) + i128(@last)) >> 1)
-}
-
 fn Search.halved(self, summary: Summary, scale: Scale, rank: Rank, guess: Place) -> Search {
   require @first < @last
 
   claim result.last - result.first < @last - @first
 
-  middle = @middle()
+  middle = middle_of(@first, @last)
 
   // Asking is slow, so this is what keeps most estimates cheap.
   if @is_first_certain or @is_last_certain {

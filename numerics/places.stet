@@ -19,6 +19,14 @@ pub fn float_at(place: Place) -> F64 {
   if place < 0 { -size } else { size }
 }
 
+pub fn middle_of(first: Place, last: Place) -> Place {
+  require first < last
+
+  claim first <= result < last
+
+  Int((i128(first) + i128(last)) >> 1)
+}
+
 pub proof fn places_are_in_order(a: F64, b: F64) {
   require a.is_finite(), b.is_finite()
 

@@ -47,7 +47,13 @@ proof fn ends_never_decrease(
 
   if low.first < low.last {
     // Both try the same limit, and its answers can't send only the lower search up.
-    certain_answers_are_in_order(summary, scale, lower, higher, float_at(low.middle()))
+    certain_answers_are_in_order(
+      summary,
+      scale,
+      lower,
+      higher,
+      float_at(middle_of(low.first, low.last)),
+    )
     spec next_low = low.halved(summary, scale, lower, lower_guess)
     spec next_high = high.halved(summary, scale, higher, higher_guess)
     if next_low.first == next_high.first {
