@@ -1,10 +1,14 @@
 // A fitted distribution, and the percentiles that it estimates.
 import ./allowed { nearest_allowed, results_never_decrease }
+import ./numerics/geometric
 import ./numerics/histogram { Histogram }
+import ./numerics/scale { Scale }
 import ./powersums { Summary }
-import ./rank { Percent, Rank, rank_of }
+import ./rank { Percent, Rank, rank_among_largest }
 
-// The curve puts this share of the values below this value, and is straight between its knots.
+// The curve puts this share of its summary's values below this value, and is straight between its
+// knots. On the scale of logarithms, a knot's value is how far it is along their range, from 0
+// to 1.
 data Knot { value: F64, share: F64 }
 
 pub type Curve {
@@ -13,12 +17,27 @@ pub type Curve {
   pub readonly count: Int,
   pub readonly min: F64,
   pub readonly max: F64,
-  // The summary as it was when it was fitted. Estimates keep to its certain answers.
+  // The summary as it was when it was fitted. Estimates keep to its certain answers. Any values
+  // that it doesn't count are a long-tail summary's zeros, which take the first ranks.
   internal readonly summary: Summary,
+  internal readonly scale: Scale,
   knots: List<Knot>,
 } where count >= 1 and min.is_finite() and max.is_finite() and min <= max
-  claim @count == @summary.count and @min == @summary.lowest() and @max == @summary.highest()
-  claim are_in_order(@knots, @min, @max)
+  claim @summary.count <= @count
+  claim if @count == @summary.count {
+    @min == @summary.lowest()
+  } else {
+    @min == 0.0 < @summary.lowest()
+  }
+  claim @max == if @summary.count == 0 { 0.0 } else { @summary.highest() }
+  claim are_in_order(@knots, knot_range(@summary, @scale).0, knot_range(@summary, @scale).1)
+
+fn knot_range(summary: Summary, scale: Scale) -> (F64, F64) {
+  match scale {
+    :linear => (summary.lowest(), summary.highest())
+    :logarithmic => (0.0, 1.0)
+  }
+}
 
 spec fn are_in_order(knots: [Knot], low: F64, high: F64) -> Bool {
   (every knot in knots { low <= knot.value <= high and 0.0 <= knot.share <= 1.0 })
@@ -28,7 +47,7 @@ spec fn are_in_order(knots: [Knot], low: F64, high: F64) -> Bool {
 }
 
 // The curve for values that are all the same.
-internal fn Curve.point(summary: Summary) -> Curve {
+internal fn Curve.point(summary: Summary, scale: Scale) -> Curve {
   require summary.lowest() == summary.highest()
 
   Curve {
@@ -37,18 +56,47 @@ internal fn Curve.point(summary: Summary) -> Curve {
     min: summary.lowest(),
     max: summary.lowest(),
     summary,
+    scale,
     knots: [],
   }
 }
 
+// The curve for a long-tail summary that has only zeros.
+internal fn Curve.of_zeros(count: Int) -> Curve {
+  require count >= 1
+
+  Curve {
+    powers: 0,
+    count,
+    min: 0.0,
+    max: 0.0,
+    summary: Summary.new(),
+    scale: :logarithmic,
+    knots: [],
+  }
+}
+
+// Puts zeros below the values, to make this many in all.
+internal fn Curve.padded_with_zeros(take self, count: Int) -> Curve {
+  require @count <= count, @summary.lowest() > 0.0
+
+  Curve { ..self, count, min: if count > @count { 0.0 } else { @min } }
+}
+
 // Stretches a histogram on -1..1 to cover the summary's range.
-internal fn Curve.stretch(histogram: Histogram, powers: Int, summary: Summary) -> Curve {
+internal fn Curve.stretch(
+  histogram: Histogram,
+  powers: Int,
+  summary: Summary,
+  scale: Scale,
+) -> Curve {
   require summary.count >= 1
   proved require histogram.is_well_formed()
 
-  claim result.powers == powers and identical(result.summary, summary)
+  claim result.powers == powers and identical(result.summary, summary) and result.scale == scale
+  claim result.count == summary.count
 
-  (low, high) = (summary.lowest(), summary.highest())
+  (low, high) = knot_range(summary, scale)
   var knots: List<Knot> = [Knot { value: low, share: 0.0 }], total = 0.0
   for at, share in histogram.shares {
     spec reached = part_at(histogram.edges[at])
@@ -68,7 +116,15 @@ internal fn Curve.stretch(histogram: Histogram, powers: Int, summary: Summary) -
     knots.push(Knot { value, share: min(total, 1.0) })
   }
 
-  Curve { powers, count: summary.count, min: low, max: high, summary, knots }
+  Curve {
+    powers,
+    count: summary.count,
+    min: summary.lowest(),
+    max: summary.highest(),
+    summary,
+    scale,
+    knots,
+  }
 }
 
 // How far an edge is along the range, from 0 to 1.
@@ -78,32 +134,47 @@ fn part_at(edge: F64) -> F64 {
   (edge + 1.0) / 2.0
 }
 
-// Estimates a percentile. The ones that are the smallest or the largest value are exact. Any other
-// is the curve's value, or the nearest to that which the summary's certain answers allow.
+// Estimates a percentile. The ones that are the smallest or the largest value are exact, and so is
+// a long-tail summary's smallest above zero. Any other is the curve's value, or the nearest to that
+// which the summary's certain answers allow.
 pub fn Curve.estimate_percentile(self, percent: Percent) -> F64 {
   claim @min <= result <= @max
   claim terminates
 
-  rank = rank_of(percent, @count)
-  @summary.extreme_at(rank) else nearest_allowed(@summary, :linear, rank, @smooth_value(rank))
+  rank = @rank_in_summary(percent) else return 0.0
+  @summary.extreme_at(rank) else nearest_allowed(@summary, @scale, rank, @smooth_value(rank))
 }
 
-// Where the curve alone puts the value at a rank.
-internal fn Curve.smooth_value(self, rank: Rank) -> F64 {
-  claim @min <= result <= @max
+// It's none if the percentile is one of the zeros that the summary doesn't count.
+internal fn Curve.rank_in_summary(self, percent: Percent) -> Rank? {
+  rank_among_largest(percent, @count, @summary.count)
+}
 
-  @value_at(share_of(rank, @count))
+// Where the curve alone puts the value at a rank in its summary.
+internal fn Curve.smooth_value(self, rank: Rank) -> F64 {
+  require @summary.count > 0
+
+  claim @summary.lowest() <= result <= @summary.highest()
+
+  value = @value_at(share_of(rank, @summary.count))
+  match @scale {
+    :linear => value
+    :logarithmic => geometric.between(@summary.lowest(), @summary.highest(), value)
+  }
 }
 
 // Each value stands for an equal share of the curve, and is put in the middle of it.
 fn share_of(rank: Int, count: Int) -> F64 { (F64(rank) - 0.5) / F64(count) }
 
 fn Curve.value_at(self, share: F64) -> F64 {
-  claim @min <= result <= @max
+  require @summary.count > 0
 
+  claim knot_range(@summary, @scale).0 <= result <= knot_range(@summary, @scale).1
+
+  (low, high) = knot_range(@summary, @scale)
   next = @next_knot(share)
-  if next == 0 { return @min }
-  if next == @knots.size { return @max }
+  if next == 0 { return low }
+  if next == @knots.size { return high }
   interpolate(@knots[next - 1], @knots[next], share)
 }
 
@@ -151,21 +222,37 @@ pub proof fn estimates_never_decrease(curve: Curve, lower: Percent, higher: Perc
 
   claim curve.estimate_percentile(lower) <= curve.estimate_percentile(higher)
 
-  spec first = rank_of(lower, curve.count)
-  spec second = rank_of(higher, curve.count)
-  values_never_decrease(curve, share_of(first, curve.count), share_of(second, curve.count))
-  results_never_decrease(
-    curve.summary,
-    :linear,
-    first,
-    second,
-    curve.smooth_value(first),
-    curve.smooth_value(second),
+  if (curve.rank_in_summary(lower), curve.rank_in_summary(higher)) is (some(first), some(second)) {
+    smooth_values_never_decrease(curve, first, second)
+    results_never_decrease(
+      curve.summary,
+      curve.scale,
+      first,
+      second,
+      curve.smooth_value(first),
+      curve.smooth_value(second),
+    )
+  }
+}
+
+proof fn smooth_values_never_decrease(curve: Curve, lower: Rank, higher: Rank) {
+  require lower <= higher <= curve.summary.count
+
+  claim curve.smooth_value(lower) <= curve.smooth_value(higher)
+
+  spec first = share_of(lower, curve.summary.count)
+  spec second = share_of(higher, curve.summary.count)
+  values_never_decrease(curve, first, second)
+  geometric.results_never_decrease(
+    curve.summary.lowest(),
+    curve.summary.highest(),
+    curve.value_at(first),
+    curve.value_at(second),
   )
 }
 
 proof fn values_never_decrease(curve: Curve, lower: F64, higher: F64) {
-  require lower <= higher
+  require curve.summary.count > 0, lower <= higher
 
   claim curve.value_at(lower) <= curve.value_at(higher)
 

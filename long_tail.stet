@@ -1,5 +1,9 @@
 // A summary for values that span orders of magnitude. It sums the powers of their logarithms.
-import ./powersums { Count, CountBounds, Problem, ShareBounds, Summary, max_powers }
+import ./numerics/entropy
+import ./powersums {
+  Count, CountBounds, Curve, Percent, Powers, Problem, ShareBounds, Summary, max_powers,
+}
+import ./rank { Rank, rank_among_largest }
 import ./share { is_at_least, is_at_most, shares_of }
 
 // This isn't a case of Problem, since that would break the programs that match all of its cases.
@@ -103,4 +107,61 @@ pub fn LongTailSummary.share_above(self, limit: F64) -> ShareBounds fails Proble
 
   if @count == 0 { fail :empty }
   shares_of(@count_above(limit), @count)
+}
+
+// Estimates a percentile. One that's zero, the smallest value above zero or the largest is exact
+// and needs no curve, so it's given even if a fit would fail. For many others, fit once and ask the
+// curve.
+pub fn LongTailSummary.estimate_percentile(self, percent: Percent) -> F64 fails Problem {
+  claim if @count == 0 {
+    fails :empty
+  } else if LongTailSummary.fit failed _ {
+    fails :fit_failed(_)
+  } else {
+    succeeds
+  }
+
+  claim terminates
+
+  if @count == 0 { fail :empty }
+  rank = @rank_among_positives(percent) else return 0.0
+  @positives.extreme_at(rank) else @fit().estimate_percentile(percent)
+}
+
+// It's none if the percentile is zero.
+internal fn LongTailSummary.rank_among_positives(self, percent: Percent) -> Rank? {
+  require @count > 0
+
+  rank_among_largest(percent, @count, @positives.count)
+}
+
+// Fits the distribution that's smoothest on the scale of logarithms, from the smallest value above
+// zero to the largest. If that fails, it doesn't try fewer powers, but the caller may.
+pub fn LongTailSummary.fit(self, most_powers: Powers = max_powers) -> Curve fails Problem {
+  claim if succeeds {
+    result.count == @count and result.min == @min() and result.max == @max()
+  }
+
+  // It fails for want of values, of a trusted power or of a match, and says which.
+  spec tried = min(@trusted_powers(), most_powers)
+  claim if @count == 0 {
+    fails :empty
+  } else if @positives.min() == @positives.max() {
+    succeeds
+  } else if tried == 0 {
+    fails :fit_failed(:no_trusted_powers)
+  } else if entropy.fit(@positives.moments(:logarithmic).chebyshev[1..=tried]) is some(histogram) {
+    succeeds
+      and identical(
+        result,
+        Curve.stretch(histogram, tried, @positives, :logarithmic).padded_with_zeros(@count),
+      )
+  } else {
+    fails :fit_failed(:no_match(reported)) and reported == tried
+  }
+
+  claim terminates
+
+  if @count > 0 and @positives.count == 0 { return Curve.of_zeros(@count) }
+  @positives.fit_on(:logarithmic, most_powers).padded_with_zeros(@count)
 }

@@ -196,3 +196,138 @@ test "an empty summary has nothing above any limit, and no shares" {
   expect empty.count_above(F64.nan()) fails :limit_is_nan
   expect empty.share_above(0.0) fails :empty
 }
+
+fn whole_percent(percent: Int) -> Percent { Percent.units(percent * 1_000_000) }
+
+fn expect_estimate(summary: LongTailSummary, percent: Percent, truth: F64, part: F64) {
+  expect summary.estimate_percentile(percent).is_near(truth, truth * part)
+}
+
+test "a long tail's percentiles are estimated to within 2%" {
+  factor = each(1.0, 1e6)
+  values = over_k().map(value => value * factor)
+  summary = if each(false, true) { merged(values, 20) } else { LongTailSummary.of(values) }
+  expect summary.min() == 1000.0 * factor and summary.max() == 1e7 * factor
+  expect_estimate(summary, 10, 1111.0 * factor, 0.02)
+  expect_estimate(summary, 50, 2000.0 * factor, 0.02)
+  expect_estimate(summary, 90, 9990.0 * factor, 0.02)
+  expect_estimate(summary, 99, 99_010.0 * factor, 0.02)
+}
+
+test "a steeper tail's percentiles are estimated to within 2%" {
+  summary = LongTailSummary.of(over_k_squared())
+  expect_estimate(summary, 50, 4.0, 0.02)
+  expect_estimate(summary, 90, 99.8, 0.02)
+  expect_estimate(summary, 99, 9803.0, 0.02)
+}
+
+test "a far outlier doesn't spoil the other estimates" {
+  summary = LongTailSummary.of(List.filled_by(100, at => F64(at + 1)) + [1e12])
+  expect_estimate(summary, 10, 11.0, 0.1)
+  expect_estimate(summary, 50, 51.0, 0.1)
+  expect_estimate(summary, 90, 91.0, 0.1)
+}
+
+test "values may span every float above zero" {
+  summary = LongTailSummary.of([5e-324, 1.0, F64.max_value()])
+  expect summary.estimate_percentile(0) == 5e-324
+  expect summary.estimate_percentile(100) == F64.max_value()
+  expect 0.5 <= summary.estimate_percentile(50) <= 2.0
+}
+
+test "with one power, evenly spread logarithms get a curve that's flat on their scale" {
+  fitted = LongTailSummary.of([1e-100, 1e-50, 1.0, 1e50, 1e100]).fit(most_powers: 1)
+  expect fitted.powers == 1 and fitted.smooth_value(2).is_near(1e-40, 1e-43)
+  expect fitted.estimate_percentile(40).is_near(1e-50, 1e-52)
+}
+
+test "zeros take their places in the ranks" {
+  without = LongTailSummary.of(over_k())
+  var summary = copy without
+  if each(false, true) {
+    for _ in 0..10_000 { summary.add(0.0) }
+  } else {
+    summary.merge(LongTailSummary.of(List.filled(10_000, 0.0)))
+  }
+
+  expect summary == LongTailSummary.of(half_zeros())
+  expect summary.min() == 0.0 and summary.estimate_percentile(50) == 0.0
+  expect summary.estimate_percentile(50.005) == 1000.0
+  expect summary.estimate_percentile(75) == without.estimate_percentile(50)
+  expect summary.estimate_percentile(95) == without.estimate_percentile(90)
+}
+
+// The percent whose value is this many places from the top, where the largest is the first.
+fn percent_from_top(places: Int, count: Int) -> Percent {
+  Percent.units((count - places + 1) * 100_000_000 / count)
+}
+
+// All that a summary says about the values above zero, including how it fails.
+fn report_on(summary: LongTailSummary, limit: F64, places: Int) -> List<Text> {
+  [
+    "{summary.trusted_powers()}",
+    "{summary.count_above(0.0)} {summary.count_above(limit)}",
+    "{summary.estimate_percentile(percent_from_top(places, summary.count))}" catch e { "{e}" },
+  ]
+}
+
+test "zeros change nothing else, however they get in" (tailed: Tailed, place: u8) {
+  values = tailed.values()
+  positives = values.filter(value => value > 0.0)
+  limit = positives.first() else return
+  places = 1 + Int(place) % positives.size
+
+  without = LongTailSummary.of(positives)
+  zeros = merged(List.filled(tailed.zeros, -0.0))
+  var zeros_first = copy zeros, zeros_last = copy without
+  zeros_first.merge(without)
+  for _ in 0..100 { zeros_last.merge(zeros) }
+
+  expected = report_on(without, limit, places)
+  for summary in [LongTailSummary.of(values), zeros_first, zeros_last] {
+    expect report_on(summary, limit, places) == expected
+  }
+}
+
+test "the extremes are given even if the logarithms leave no curve" {
+  summary = LongTailSummary.of(one_logarithm)
+  expect summary.estimate_percentile(60) == 1e15 and summary.estimate_percentile(100) == 1e15 + 2.0
+  expect summary.estimate_percentile(80) fails :fit_failed(:no_trusted_powers)
+  expect LongTailSummary.of([1e15, 1e15 + 1.0]).fit() fails :fit_failed(:no_trusted_powers)
+}
+
+test "with fewer than two different values above zero, a fit needs no power" {
+  summary = LongTailSummary.of([0.0, -0.0, 5.0, 5.0])
+  fitted = summary.fit()
+  expect summary.estimate_percentile(50) == 0.0 and summary.estimate_percentile(75) == 5.0
+  expect fitted.estimate_percentile(50) == 0.0 and fitted.estimate_percentile(75) == 5.0
+  expect (fitted.powers, fitted.count, fitted.min, fitted.max) == (0, 4, 0.0, 5.0)
+}
+
+test "every percentile of zeros alone is zero" {
+  zeros = LongTailSummary.of([0.0, 0.0, 0.0])
+  percent = whole_percent(each(0..=100))
+  expect zeros.estimate_percentile(percent) == 0.0
+    and zeros.fit().estimate_percentile(percent) == 0.0
+}
+
+test "an empty summary has no estimates" {
+  expect LongTailSummary.new().fit() fails :empty
+  expect LongTailSummary.new().estimate_percentile(50) fails :empty
+}
+
+test "estimates never decrease or leave the range" (tailed: Tailed) {
+  values = tailed.values()
+  summary = merged(values)
+  positives = values.filter(value => value > 0.0)
+  if summary.trusted_powers() == 0 and positives.min() != positives.max() {
+    expect summary.fit() fails :fit_failed(:no_trusted_powers)
+    return
+  }
+
+  fitted = summary.fit()
+  expect fitted.powers == summary.trusted_powers()
+  estimates = List.filled_by(21, step => fitted.estimate_percentile(whole_percent(5 * step)))
+  expect estimates.is_sorted()
+  expect estimates.first() == values.min() and estimates.last() == values.max()
+}

@@ -454,7 +454,7 @@ pub fn Summary.fit(self, most_powers: Powers = max_powers) -> Curve fails Proble
     result.count == @count and result.min == @min() and result.max == @max()
   }
 
-  claim if succeeds { identical(result.summary, self) }
+  claim if succeeds { identical(result.summary, self) and result.scale == :linear }
 
   // It fails for want of values, of a trusted power or of a match, and says which.
   spec tried = min(@trusted_powers(), most_powers)
@@ -465,22 +465,26 @@ pub fn Summary.fit(self, most_powers: Powers = max_powers) -> Curve fails Proble
   } else if tried == 0 {
     fails :fit_failed(:no_trusted_powers)
   } else if entropy.fit(@moments(:linear).chebyshev[1..=tried]) is some(histogram) {
-    succeeds and identical(result, Curve.stretch(histogram, tried, self))
+    succeeds and identical(result, Curve.stretch(histogram, tried, self, :linear))
   } else {
     fails :fit_failed(:no_match(reported)) and reported == tried
   }
 
   claim terminates
 
-  if @count == 0 { fail :empty }
-  if @low == @high { return Curve.point(self) }
+  @fit_on(:linear, most_powers)
+}
 
-  trusted = @moments(:linear)
+internal fn Summary.fit_on(self, scale: Scale, most_powers: Powers) -> Curve fails Problem {
+  if @count == 0 { fail :empty }
+  if @low == @high { return Curve.point(self, scale) }
+
+  trusted = @moments(scale)
   powers = min(trusted.trusted_powers(), most_powers)
   if powers == 0 { fail :fit_failed(:no_trusted_powers) }
 
   histogram = entropy.fit(trusted.chebyshev[1..=powers]) else fail :fit_failed(:no_match(powers))
-  Curve.stretch(histogram, powers, self)
+  Curve.stretch(histogram, powers, self, scale)
 }
 
 fn Summary.count_above_by_extremes(self, limit: F64) -> CountBounds {

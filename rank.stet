@@ -19,6 +19,13 @@ pub fn rank_of(percent: Percent, count: Int) -> Rank {
   max(1, count.mul_div(percent.units, units_in_whole, :ceiling) else never)
 }
 
+// The percentile's rank among the largest few of the values, or none if it's below all of those.
+pub fn rank_among_largest(percent: Percent, count: Int, largest: Int) -> Rank? {
+  require 0 <= largest <= count, count >= 1
+
+  Rank.of(rank_of(percent, count) - (count - largest))
+}
+
 test rank_of {
   0, 10                          => 1
   50, 10                         => 5
