@@ -1,7 +1,7 @@
 // A summary for values that span orders of magnitude. It sums the powers of their logarithms.
 import ./numerics/entropy
 import ./powersums {
-  Count, CountBounds, Curve, Percent, Powers, Problem, ShareBounds, Summary, max_powers,
+  Answer, Count, CountBounds, Curve, Percent, Powers, Problem, ShareBounds, Summary, max_powers,
 }
 import ./rank { Rank, rank_among_largest }
 import ./share { is_at_least, is_at_most, shares_of }
@@ -75,6 +75,54 @@ pub fn LongTailSummary.trusted_powers(self) -> Int {
   claim 0 <= result <= max_powers
 
   @positives.trusted_powers_on(:logarithmic)
+}
+
+// Says whether a percentile is greater than the limit, by the cheapest method that settles it. A
+// percentile is the smallest value that at least that percent of the values are at or below.
+pub fn LongTailSummary.exceeds(self, percent: Percent, limit: F64) -> Answer fails Problem {
+  // An answer is labeled as an estimate exactly when a curve was fitted, and it's that curve's.
+  claim if succeeds { (result is :estimate(_)) == (LongTailSummary.fit called) }
+  claim if succeeds and result is :estimate(exceeds) {
+    any LongTailSummary.fit returned fitted {
+      exceeds == (fitted.estimate_percentile(percent) > limit)
+    }
+  }
+
+  // The certain answers that estimates keep to are the ones that it gives.
+  claim if @count > 0 and @rank_among_positives(percent) is some(rank) {
+    match @positives.certainly_exceeds(:logarithmic, rank, limit) {
+      some(exceeds) => succeeds and (result == :extremes(exceeds) or result == :inequality(exceeds))
+      none => fails or result is :estimate(_)
+    }
+  }
+
+  claim terminates
+
+  // The fit is the last resort, and its failure is never hidden.
+  claim if LongTailSummary.fit called {
+    @count > 0
+      and @rank_among_positives(percent) is some(rank)
+      and @positives.is_left_open(:logarithmic, rank, limit)
+  }
+
+  claim if LongTailSummary.fit failed _ { fails }
+
+  // It fails for no other reason than these.
+  claim if @count == 0 {
+    fails :empty
+  } else if limit.is_nan() {
+    fails :limit_is_nan
+  } else if LongTailSummary.fit failed _ {
+    fails :fit_failed(_)
+  } else {
+    succeeds or (fails :inconsistent)
+  }
+
+  if @count == 0 { fail :empty }
+  if limit.is_nan() { fail :limit_is_nan }
+  rank = @rank_among_positives(percent) else return :extremes(0.0 > limit)
+  if @positives.firm_answer(:logarithmic, rank, limit) is some(answer) { return answer }
+  :estimate(@fit().estimate_percentile(percent) > limit)
 }
 
 // Bounds how many of the values are greater than the limit. It never uses a fitted curve.

@@ -331,3 +331,105 @@ test "estimates never decrease or leave the range" (tailed: Tailed) {
   expect estimates.is_sorted()
   expect estimates.first() == values.min() and estimates.last() == values.max()
 }
+
+test "a question is answered by the cheapest method that settles it" {
+  summary = LongTailSummary.of(over_k_squared())
+  expect summary.exceeds(50, 100.0) == :inequality(false)
+  expect summary.exceeds(99, 100.0) == :inequality(true)
+  expect summary.exceeds(50, 5.0) == :estimate(false)
+  expect summary.exceeds(50, each(-F64.infinity(), -1.0, 0.0, 1.0)) == :extremes(true)
+  expect summary.exceeds(50, each(1e8, F64.infinity())) == :extremes(false)
+}
+
+test "a median of zero exceeds only a negative limit" {
+  summary = LongTailSummary.of(if each(false, true) { half_zeros() } else { [0.0, 0.0, 0.0] })
+  expect summary.exceeds(50, each(-0.0, 0.0, 1.0, F64.infinity())) == :extremes(false)
+  expect summary.exceeds(50, each(-F64.infinity(), -5e-324)) == :extremes(true)
+}
+
+test "a question fails for want of a fit only if it needs one" {
+  summary = LongTailSummary.of(one_logarithm)
+  expect summary.exceeds(80, 1e15) == :extremes(true)
+  expect summary.exceeds(80, 1e15 + 1.0) fails :fit_failed(:no_trusted_powers)
+}
+
+test "a question with no answer is refused" {
+  expect LongTailSummary.new().exceeds(50, 0.0) fails :empty
+  expect LongTailSummary.of([each(0.0, 1.0)]).exceeds(50, F64.nan()) fails :limit_is_nan
+}
+
+// The definition, worked out from the values themselves.
+fn true_percentile(values: [F64], percent: Int) -> F64 {
+  sorted = values.sorted_by(value => value)
+  for at, value in sorted {
+    if (at + 1) * 100 >= percent * sorted.size { return value }
+  }
+
+  panic("the largest value is at or above all of them")
+}
+
+fn expect_right_answer(summary: LongTailSummary, percent: Percent, limit: F64, truth: F64) {
+  answer = summary.exceeds(percent, limit) catch problem {
+    expect problem == :fit_failed(:no_trusted_powers) and summary.trusted_powers() == 0
+    return
+  }
+
+  match answer {
+    :extremes(exceeds) | :inequality(exceeds) => expect exceeds == (truth > limit)
+    :estimate(exceeds) => expect exceeds == (summary.fit().estimate_percentile(percent) > limit)
+  }
+}
+
+test "certain answers are right at each power of ten, and on either side of it" {
+  summary = LongTailSummary.of(powers_of_ten)
+  for at, truth in powers_of_ten {
+    for value in powers_of_ten {
+      for limit in limits_around(value) {
+        expect_right_answer(summary, whole_percent(20 * (at + 1)), limit, truth)
+      }
+    }
+  }
+}
+
+test "a certain answer is right, and any other is the curve's" (tailed: Tailed, percent: u8) {
+  values = tailed.values()
+  whole = Int(percent) % 101
+  truth = true_percentile(values, whole)
+  for limit in limits_around(truth).list() + [values[0]] {
+    expect_right_answer(merged(values), whole_percent(whole), limit, truth)
+  }
+}
+
+test "the extremes give and settle zero, the smallest value above it and the largest" (
+  tailed: Tailed,
+) {
+  values = tailed.values()
+  summary = merged(values)
+  least_positive = values.filter(value => value > 0.0).min()
+  for whole in 0..=100 by 5 {
+    truth = true_percentile(values, whole)
+    if truth != 0.0 and truth != least_positive and truth != values.max() { continue }
+    expect summary.estimate_percentile(whole_percent(whole)) == truth
+    for limit in limits_around(truth).list() + [values[0]] {
+      expect summary.exceeds(whole_percent(whole), limit) == :extremes(truth > limit)
+    }
+  }
+}
+
+// The proof lets an estimate miss by the blur of rounding. This tests that the blur is narrow.
+test "no certain answer rules out an estimate" (tailed: Tailed, most_powers: Powers, percent: u8) {
+  values = tailed.values()
+  for group in [values[..], values.first_items(8)] {
+    summary = merged(group)
+    fitted = summary.fit(most_powers) catch :fit_failed(:no_trusted_powers) { continue }
+    rank = summary.rank_among_positives(whole_percent(Int(percent) % 101)) else continue
+    estimate = fitted.estimate_percentile(whole_percent(Int(percent) % 101))
+    positives = summary.positives
+    for part in [0.0, 0.001, 0.01, 0.1] {
+      ratio = (part * (positives.highest().ln() - positives.lowest().ln())).exp()
+      expect positives.certainly_exceeds(:logarithmic, rank, estimate * ratio) != true
+      below = (estimate / ratio).nextafter(-F64.infinity())
+      expect positives.certainly_exceeds(:logarithmic, rank, below) != false
+    }
+  }
+}
