@@ -1,4 +1,6 @@
 // A summary for values that span orders of magnitude. It sums the powers of their logarithms.
+import bytes { Bytes }
+
 import ./numerics/entropy
 import ./powersums {
   Answer, Count, CountBounds, Curve, Percent, Powers, Problem, ShareBounds, Summary, max_powers,
@@ -20,6 +22,9 @@ pub type LongTailSummary {
   internal readonly positives: Summary,
 }
   claim @positives.count <= @count and @positives.lowest() > 0.0
+
+// Each kind has a field that the other lacks and can't do without, so neither opens as the other.
+pub LongTailSummary is Bytes
 
 pub fn LongTailSummary.new() -> LongTailSummary {
   LongTailSummary { count: 0, positives: Summary.new() }
