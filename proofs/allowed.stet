@@ -72,7 +72,7 @@ pub proof fn results_keep_to_settled_limits(
   limit: F64,
   exceeds: Bool,
 ) {
-  require summary.lowest() <= guess <= summary.highest()
+  require rank <= summary.count, summary.lowest() <= guess <= summary.highest()
 
   claim if summary.is_settled(scale, rank, limit, exceeds) {
     (nearest_allowed(summary, scale, rank, guess) > limit) == exceeds
