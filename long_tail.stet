@@ -1,6 +1,9 @@
 // A summary for values that span orders of magnitude. It sums the powers of their logarithms.
+part proofs/long_tail
+
 import bytes { Bytes }
 
+import ./numerics/additions { Additions, one_by_one }
 import ./numerics/entropy
 import ./powersums {
   Answer, Count, CountBounds, Curve, Percent, Powers, Problem, ShareBounds, Summary, max_powers,
@@ -27,12 +30,33 @@ pub type LongTailSummary {
 pub LongTailSummary is Bytes
 
 pub fn LongTailSummary.new() -> LongTailSummary {
+  claim result.describes([]) and result.positives.comes_from(:nothing)
+
   LongTailSummary { count: 0, positives: Summary.new() }
 }
 
 pub fn LongTailSummary.of(values: [F64]) -> LongTailSummary fails Problem | SignProblem {
+  claim fails == values.any(value => not value.is_finite() or value < 0.0)
+  claim if succeeds { result.describes(values) }
+  claim if succeeds {
+    result.positives.comes_from(one_by_one(logarithms_of(values)))
+  }
+
   var summary = LongTailSummary.new()
-  for value in values { summary.add(value) }
+  for at, value in values {
+    invariant summary.describes(values[..at])
+    invariant summary.positives.comes_from(one_by_one(logarithms_of(values[..at])))
+
+    spec before = summary
+    summary.add(value)
+    prove identical(values[..at + 1], values[..at] + [value])
+    proof one_more(values[..at], value)
+    proof adding_keeps_exact(before.positives, above_zero(values[..at]), value)
+    proof adding_keeps_the_chain(before.positives, one_by_one(logarithms_of(values[..at])), value)
+    prove identical(summary.positives, after_adding(before.positives, value))
+    prove summary.positives.describes(above_zero(values[..at + 1]))
+  }
+
   summary
 }
 
@@ -71,7 +95,14 @@ pub fn LongTailSummary.merge(edit self, other: LongTailSummary) fails Problem {
   claim if fails { identical(self, old self) }
 
   @count = @count.checked_add(other.count) else fail :too_many_values
-  @positives.merge(other.positives)
+
+  // A side that has only zeros takes no part in the additions, so it can't change a bit of them.
+  if other.positives.count == 0 { return }
+  if @positives.count == 0 {
+    @positives = other.positives
+  } else {
+    @positives.merge(other.positives)
+  }
 }
 
 // How many powers of the logarithms, from the first, rounding has left fit to use. It's 0 unless
@@ -218,3 +249,15 @@ pub fn LongTailSummary.fit(self, most_powers: Powers = max_powers) -> Curve fail
   if @count > 0 and @positives.count == 0 { return Curve.of_zeros(@count) }
   @positives.fit_on(:logarithmic, most_powers).padded_with_zeros(@count)
 }
+
+// Whether it has counted these values, and knows the extremes of those above zero and how often
+// each occurs.
+pub spec fn LongTailSummary.describes(self, values: [F64]) -> Bool {
+  @count == values.size
+    and (every value in values { value.is_finite() and value >= 0.0 })
+    and @positives.describes(above_zero(values))
+}
+
+internal spec fn above_zero(values: [F64]) -> [F64] { values.filter(value => value > 0.0) }
+
+spec fn logarithms_of(values: [F64]) -> [F64] { above_zero(values).map(value => value.ln()) }

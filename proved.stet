@@ -1,9 +1,13 @@
 // Laws about several calls. This file is only here for its proofs, and users can't import it.
+part proved_long_tail
+
 import ./allowed { results_keep_to_settled_limits, results_only_pass_what_is_ruled_out }
+import ./long_tail { LongTailSummary, above_zero, one_more }
 import ./numerics/additions { Additions }
 import ./powersums {
   Answer, CountBounds, Curve, Percent, Powers, ShareBounds, Summary, known_extremes_are_certain,
 }
+import ./rank { rank_of }
 import ./share { is_at_least, is_at_most }
 
 pub fn add_keeps_exact(edit summary: Summary, values: [F64], value: F64) {
