@@ -320,6 +320,12 @@ internal fn Summary.firm_answer(self, scale: Scale, rank: Rank, limit: F64) -> A
   claim succeeds or fails :inconsistent
   claim if succeeds and result is none { @is_left_open(scale, rank, limit) }
 
+  // The extremes come first, and are only credited with what they settle.
+  claim match @count_above_by_extremes(limit).reaches(@needed_above(rank)) {
+    some(exceeds) => succeeds and result == :extremes(exceeds)
+    none => fails or result is not some(:extremes(_))
+  }
+
   // It answers exactly when some number of powers settles the question, even if it's damaged.
   claim if succeeds and result is some(:extremes(exceeds) | :inequality(exceeds)) {
     any powers in 0..=@trusted_powers_on(scale) {
@@ -376,6 +382,11 @@ internal fn Summary.count_above_on(self, scale: Scale, limit: F64) -> CountBound
     if not limit.is_nan() and @all_bounds_hold(scale, limit, above) {
       succeeds and result.holds(above)
     }
+  }
+
+  spec by_extremes = @count_above_by_extremes(limit)
+  claim if not limit.is_nan() and by_extremes.at_least == by_extremes.at_most {
+    succeeds and result == by_extremes
   }
 
   if limit.is_nan() { fail :limit_is_nan }
@@ -648,5 +659,18 @@ internal proof fn known_extremes_are_certain(
 
   if summary.extreme_at(rank) is some(extreme) and not limit.is_nan() {
     prove summary.narrowed(scale, limit, 0).settles(summary.needed_above(rank)) == (extreme > limit)
+  }
+}
+
+internal proof fn extremes_bound_the_count(summary: Summary, values: [F64], limit: F64) {
+  claim if summary.agrees_with(values) and not limit.is_nan() {
+    summary.count_above_by_extremes(limit).holds(values.count(value => value > limit))
+  }
+}
+
+internal proof fn extremes_give_the_count(summary: Summary, values: [F64], limit: F64) {
+  claim if summary.describes(values) and (limit <= summary.low or limit >= summary.high) {
+    summary.count_above_by_extremes(limit).at_least
+      == summary.count_above_by_extremes(limit).at_most
   }
 }

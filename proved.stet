@@ -5,7 +5,8 @@ import ./allowed { results_keep_to_settled_limits, results_only_pass_what_is_rul
 import ./long_tail { LongTailSummary, above_zero, one_more }
 import ./numerics/additions { Additions }
 import ./powersums {
-  Answer, CountBounds, Curve, Percent, Powers, ShareBounds, Summary, known_extremes_are_certain,
+  Answer, CountBounds, Curve, Percent, Powers, ShareBounds, Summary, extremes_bound_the_count,
+  extremes_give_the_count, known_extremes_are_certain,
 }
 import ./rank { rank_of }
 import ./share { is_at_least, is_at_most }
