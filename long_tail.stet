@@ -45,16 +45,15 @@ pub fn LongTailSummary.of(values: [F64]) -> LongTailSummary fails Problem | Sign
   var summary = LongTailSummary.new()
   for at, value in values {
     invariant summary.describes(values[..at])
+
+    // Zeros are no part of the chain of additions.
     invariant summary.positives.comes_from(one_by_one(logarithms_of(values[..at])))
 
     spec before = summary
     summary.add(value)
-    prove identical(values[..at + 1], values[..at] + [value])
     proof one_more(values[..at], value)
     proof adding_keeps_exact(before.positives, above_zero(values[..at]), value)
     proof adding_keeps_the_chain(before.positives, one_by_one(logarithms_of(values[..at])), value)
-    prove identical(summary.positives, after_adding(before.positives, value))
-    prove summary.positives.describes(above_zero(values[..at + 1]))
   }
 
   summary

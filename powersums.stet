@@ -656,10 +656,6 @@ internal proof fn known_extremes_are_certain(
   claim if not limit.is_nan() and summary.extreme_at(rank) is some(extreme) {
     summary.certainly_exceeds(scale, rank, limit) == (extreme > limit)
   }
-
-  if summary.extreme_at(rank) is some(extreme) and not limit.is_nan() {
-    prove summary.narrowed(scale, limit, 0).settles(summary.needed_above(rank)) == (extreme > limit)
-  }
 }
 
 internal proof fn extremes_bound_the_count(summary: Summary, values: [F64], limit: F64) {

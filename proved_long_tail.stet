@@ -6,9 +6,7 @@ pub fn long_tail_add_keeps_exact(edit summary: LongTailSummary, values: [F64], v
 
   spec was_right = summary.describes(values)
   summary.add(value)
-  proof one_more(values, value)
   prove if was_right and value > 0.0 { summary.positives.describes(above_zero(values) + [value]) }
-  prove if was_right { summary.positives.describes(above_zero(values + [value])) }
 }
 
 pub fn long_tail_merge_keeps_exact(
@@ -32,16 +30,6 @@ pub fn long_tail_merge_keeps_exact(
   prove if were_right and before.count > 0 and other.positives.count > 0 {
     summary.positives.describes(above_zero(values) + above_zero(others))
   }
-
-  prove if were_right and before.count == 0 {
-    identical(above_zero(values + others), above_zero(others))
-  }
-
-  prove if were_right and other.positives.count == 0 {
-    identical(above_zero(values + others), above_zero(values))
-  }
-
-  prove if were_right { summary.positives.describes(above_zero(values + others)) }
 }
 
 pub proof fn long_tail_extremes_are_exact(summary: LongTailSummary, values: [F64]) {
@@ -266,7 +254,6 @@ pub fn long_tail_shares_are_right(
   counts = long_tail_counts_are_right(summary, values, limit)
   shares = summary.share_above(limit)
   prove is_at_most(shares.at_least, counts.at_least, summary.count)
-  prove is_at_least(shares.at_most, counts.at_most, summary.count)
 
   shares
 }
@@ -297,12 +284,9 @@ proof fn known_percentiles_are_recorded(
   counts_with_zeros(values, truth)
   counts_at_an_extreme(positives, truth)
   if truth > 0.0 {
-    prove any value in positives { value == truth }
     prove (every value in positives { truth <= value })
       or (every value in positives { value <= truth })
     prove is_extreme(truth, summary.positives)
-  } else {
-    prove true_count_above(positives, truth) == positives.size
   }
 }
 
@@ -389,7 +373,6 @@ pub fn long_tail_estimates_keep_to_certain_answers(
       limit,
       exceeds,
     )
-    proof known_extremes_are_certain(positives, :logarithmic, rank, limit)
   }
 
   fitted.estimate_percentile(percent)

@@ -15,7 +15,6 @@ pub fn between(low: F64, high: F64, part: F64) -> F64 {
   range = Range.of(low, high)
   var first = place_of(low), last = place_of(high)
   while first < last {
-    invariant first <= last
     invariant range.end(first, last, part) == range.end(place_of(low), place_of(high), part)
     decreases last - first
 

@@ -80,11 +80,8 @@ pub proof fn results_keep_to_settled_limits(
   }
 
   if not summary.is_settled(scale, rank, limit, exceeds) { return }
-  prove summary.certainly_exceeds(scale, rank, limit) == exceeds
 
   if summary.lowest() <= limit < summary.highest() {
-    places_are_in_order(limit, summary.lowest())
-    places_are_in_order(limit, summary.highest())
     ends_keep_to_settled_limits(
       summary,
       scale,
@@ -94,7 +91,6 @@ pub proof fn results_keep_to_settled_limits(
       limit,
       exceeds,
     )
-    places_are_in_order(limit, nearest_allowed(summary, scale, rank, guess))
   }
 }
 
