@@ -1,7 +1,7 @@
 // Merges two million small groups, and compares the answers with the ten million values.
 import random
 
-import powersums { Percent, Summary }
+import powersums { LongTailSummary, Percent, Summary }
 
 fn check(holds: Bool, what: Str) {
   if not holds { panic("wrong: {what}") }
@@ -30,6 +30,7 @@ fn main() {
 
   check(total.exceeds(99, 300.0) == :inequality(false), "a limit that's far above p99")
   check_piles(values)
+  check_long_tail()
 }
 
 // Cutting the values off at 50 and 100 piles up half of them on one, and 8% on the other.
@@ -48,4 +49,40 @@ fn check_piles(values: [F64]) {
   above = values.count(value => value > 50.0)
   bounds = total.count_above(50.0)
   check(bounds.at_least == above and bounds.at_most == above, "the count above the smallest value")
+}
+
+// Response sizes with a fifth that are empty, and a median of 3,000 bytes among the rest.
+fn check_long_tail() {
+  var rng = random.new(2)
+  sizes = List.filled_by(10_000_000, _ => if rng.chance(0.2) {
+    0.0
+  } else {
+    3000.0 * (2.2 * rng.normal()).exp()
+  })
+
+  var total = LongTailSummary.new()
+  for group in sizes.chunks(5) { total.merge(LongTailSummary.of(group)) }
+
+  check(total.count == sizes.size, "the count of sizes")
+  check(total.min() == 0.0 and total.max() == sizes.max(), "the extreme sizes")
+
+  curve = total.fit()
+  check(curve.estimate_percentile(19) == 0.0, "a percentile that's zero")
+  percents: [Percent; 4] = [30, 50, 90, 99]
+  for percent in percents {
+    estimate = curve.estimate_percentile(percent)
+    needed = sizes.size - percent.units / 10 + 1
+    check(
+      sizes.count(size => size > estimate / 1.02) >= needed,
+      "p{percent} of the sizes is too high",
+    )
+    check(
+      sizes.count(size => size > estimate * 1.02) < needed,
+      "p{percent} of the sizes is too low",
+    )
+
+    above = sizes.count(size => size > estimate)
+    bounds = total.count_above(estimate)
+    check(bounds.at_least <= above <= bounds.at_most, "the bounds at p{percent} of the sizes")
+  }
 }
