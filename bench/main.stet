@@ -1,31 +1,15 @@
 // Times each call, on two million groups of five values.
 import random
 
-import powersums { Percent, Summary }
+import powersums { Summary }
 
-// The work returns something to print, so that it can't be optimized away.
-fn time<E>(name: Str, calls: Int, work: fn() -> Text fails E) fails E {
-  start = Clock.monotonic()
-  outcome = work()
-  nanoseconds = (Clock.monotonic() - start).float_seconds() * 1e9 / F64(calls)
-  Console.print("{name.pad_end(12)}{nanoseconds.to_fixed(1).pad_start(10)} ns   {outcome}")
-}
+import ./timing { time, time_estimate }
 
 fn time_question(name: Str, summary: Summary, limit: F64) {
   calls = 2000
   time(name, calls, () => {
     answers = List.filled_by(calls, at => summary.exceeds(99, limit + F64(at) * 1e-6))
     "{answers[calls - 1]}"
-  })
-}
-
-fn time_estimate(name: Str, summary: Summary, percent: Percent) {
-  calls = 2000
-  curve = summary.fit()
-  time(name, calls, () => {
-    estimates =
-      List.filled_by(calls, at => curve.estimate_percentile(Percent.units(percent.units - at)))
-    "{estimates[calls - 1]}"
   })
 }
 
@@ -44,7 +28,7 @@ fn main() {
   time_question("inequality", total, 600.0)
   time_question("inequality", total, 220.0)
   time_question("estimate", total, 165.0)
-  time_estimate("allowed", total, 50)
-  time_estimate("allowed", total, 99)
-  time_estimate("moved", Summary.of([37.0, 40.0, 42.0, 44.0, 50.0, 60.0, 66.0, 69.0]), 75)
+  time_estimate("allowed", total.fit(), 50)
+  time_estimate("allowed", total.fit(), 99)
+  time_estimate("moved", Summary.of([37.0, 40.0, 42.0, 44.0, 50.0, 60.0, 66.0, 69.0]).fit(), 75)
 }
