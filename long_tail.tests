@@ -289,6 +289,15 @@ test "zeros change nothing else, however they get in" (tailed: Tailed, place: u8
   }
 }
 
+test "zeros in the groups that are merged change nothing else" (tailed: Tailed) {
+  var without = LongTailSummary.new()
+  for group in tailed.values().chunks(7) {
+    without.merge(LongTailSummary.of(group.filter(value => value > 0.0)))
+  }
+
+  expect bytes.encode(merged(tailed.values()).positives) == bytes.encode(without.positives)
+}
+
 test "the extremes are given even if the logarithms leave no curve" {
   summary = LongTailSummary.of(one_logarithm)
   expect summary.estimate_percentile(60) == 1e15 and summary.estimate_percentile(100) == 1e15 + 2.0
