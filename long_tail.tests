@@ -93,6 +93,12 @@ fn over_k() -> List<F64> { List.filled_by(10_000, at => 1e7 / F64(at + 1)) }
 fn over_k_squared() -> List<F64> { List.filled_by(10_000, at => 1e8 / F64(at + 1).powi(2)) }
 fn half_zeros() -> List<F64> { over_k() + List.filled(10_000, 0.0) }
 
+// README.md quotes these figures.
+test "a unit that brings the values nearer to 1 keeps more powers" {
+  expect LongTailSummary.of(over_k()).trusted_powers() == 8
+  expect LongTailSummary.of(over_k().map(value => value * 1e6)).trusted_powers() == 6
+}
+
 const one_logarithm = [1e15, 1e15, 1e15, 1e15 + 1.0, 1e15 + 2.0]
 const powers_of_ten = [10.0, 100.0, 1000.0, 10_000.0, 100_000.0]
 
