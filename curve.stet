@@ -1,10 +1,10 @@
-// A fitted distribution, and the percentiles that it estimates.
+// A fitted distribution, and the percentiles and counts that it estimates.
 import ./allowed { nearest_allowed, results_never_decrease }
 import ./numerics/geometric
 import ./numerics/histogram { Histogram }
 import ./numerics/scale { Scale }
-import ./powersums { Summary }
-import ./rank { Percent, Rank, rank_among_largest }
+import ./powersums { Problem, Summary }
+import ./rank { Percent, Rank, last_rank_where, rank_among_largest }
 
 // The curve puts this share of its summary's values below this value, and is straight between its
 // knots. On the scale of logarithms, a knot's value is how far it is along their range, from 0
@@ -142,6 +142,34 @@ pub fn Curve.estimate_percentile(self, percent: Percent) -> F64 {
   claim terminates
 
   rank = @rank_in_summary(percent) else return 0.0
+  @estimate_at(rank)
+}
+
+// Estimates how many of the values are greater than the limit. It counts the ranks whose estimates
+// are, so it never disagrees with estimate_percentile.
+pub fn Curve.estimate_count_above(self, limit: F64) -> Int fails Problem {
+  claim if limit.is_nan() { fails :limit_is_nan } else { succeeds and 0 <= result <= @count }
+  claim if limit < @min { succeeds and result == @count }
+  claim if limit >= @max { succeeds and result == 0 }
+  claim terminates
+
+  if limit.is_nan() { fail :limit_is_nan }
+  if limit < @min { return @count }
+  @summary.count - last_rank_where(@summary.count, rank => @estimate_at(rank) <= limit)
+}
+
+// The same as estimate_count_above, as a share from 0 to 1.
+pub fn Curve.estimate_share_above(self, limit: F64) -> F64 fails Problem {
+  claim if limit.is_nan() { fails :limit_is_nan } else { succeeds and 0.0 <= result <= 1.0 }
+  claim terminates
+
+  F64(@estimate_count_above(limit)) / F64(@count)
+}
+
+// Estimates the value at a rank in its summary.
+internal fn Curve.estimate_at(self, rank: Rank) -> F64 {
+  require rank <= @summary.count
+
   @summary.extreme_at(rank) else nearest_allowed(@summary, @scale, rank, @smooth_value(rank))
 }
 

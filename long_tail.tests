@@ -1,7 +1,7 @@
 import big { Integer }
 import ./numerics/exact { is_in_ball, logarithm_places, true_logarithm }
 import ./numerics/inequalities
-import ./samples { Tailed }
+import ./samples { Tailed, is_near_count }
 
 // Summarizes the values in groups, and merges those.
 fn merged(values: [F64], group_size: Size = 7) -> LongTailSummary {
@@ -506,4 +506,20 @@ test "damaged bytes never cause a panic" (tailed: Tailed, at: u8, byte: u8, limi
   }
 
   expect fitted.min <= fitted.estimate_percentile(75) <= fitted.max
+}
+
+test "a curve's estimated share is of all the values, zeros too" {
+  fitted = LongTailSummary.of(half_zeros()).fit()
+  count = fitted.estimate_count_above(30_000.0)
+  expect is_near_count(count, 333)
+    and fitted.estimate_share_above(30_000.0) == F64(count) / 20_000.0
+  expect fitted.estimate_count_above(-1.0) == 20_000 and fitted.estimate_share_above(-1.0) == 1.0
+  expect fitted.estimate_count_above(each(-0.0, 0.0, 999.0)) == 10_000
+  expect fitted.estimate_count_above(1000.0) == 9999
+}
+
+test "a curve of zeros alone has values only above a negative limit" {
+  fitted = LongTailSummary.of([0.0, 0.0, 0.0]).fit()
+  expect fitted.estimate_count_above(-5e-324) == 3
+  expect fitted.estimate_count_above(each(-0.0, 0.0, 1.0)) == 0
 }

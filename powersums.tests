@@ -3,7 +3,7 @@ import bytes { Bytes }
 import codec
 import math
 import random
-import ./samples { Outlying, Piled, Sample, Shape, draw }
+import ./samples { Outlying, Piled, Sample, Shape, draw, is_near_count }
 
 test "an empty summary has no extremes" {
   empty = Summary.new()
@@ -812,5 +812,51 @@ test "the bounds hold when rounding has drifted through many merges" {
       bounds = total.count_above(limit)
       expect bounds.at_least <= 200_000 * group.count(value => value > limit) <= bounds.at_most
     }
+  }
+}
+
+test "a curve estimates the count and the share above a limit" {
+  fitted = Summary.of(one_to(1000)).fit(most_powers: each(4, max_powers))
+  for (limit, truth) in [(100.5, 900), (500.5, 500), (900.5, 100)] {
+    count = fitted.estimate_count_above(limit)
+    expect is_near_count(count, truth) and fitted.estimate_share_above(limit) == F64(count) / 1000.0
+  }
+}
+
+test "a curve has all of the values above a low limit, and none above a high one" {
+  fitted = Summary.of(one_to(1000)).fit()
+  for limit in [-F64.infinity(), 0.0] {
+    expect fitted.estimate_count_above(limit) == 1000 and fitted.estimate_share_above(limit) == 1.0
+  }
+
+  for limit in [1000.0, F64.infinity()] {
+    expect fitted.estimate_count_above(limit) == 0 and fitted.estimate_share_above(limit) == 0.0
+  }
+
+  expect fitted.estimate_count_above(F64.nan()) fails :limit_is_nan
+  expect fitted.estimate_share_above(F64.nan()) fails :limit_is_nan
+}
+
+test "the estimated count is that of the estimated percentiles above the limit" {
+  values = each(five_latencies.list(), eight_latencies.list(), [0.0, 0.0, 1.0, 2.0, 1e12])
+  fitted = Summary.of(values).fit(most_powers: each(1, max_powers))
+  estimates = List.filled_by(
+    values.size,
+    at => fitted.estimate_percentile(Percent.units((at + 1) * 100_000_000 / values.size)),
+  )
+
+  for estimate in estimates {
+    for limit in limits_around(estimate, values[0]) {
+      expect fitted.estimate_count_above(limit) == estimates.count(other => other > limit)
+    }
+  }
+}
+
+test "an estimated count keeps to the bounds, however few powers the curve was fitted to" {
+  summary = Summary.of(each(far_outlier(), waits(), five_latencies.list()))
+  fitted = summary.fit(most_powers: each(1, max_powers))
+  for limit in [0.0, 0.5, 1.0, 13.0, 17.0, 50.5, 200.0, 1e4, 1e9] {
+    bounds = summary.count_above(limit)
+    expect bounds.at_least <= fitted.estimate_count_above(limit) <= bounds.at_most
   }
 }

@@ -26,6 +26,26 @@ pub fn rank_among_largest(percent: Percent, count: Int, largest: Int) -> Rank? {
   Rank.of(rank_of(percent, count) - (count - largest))
 }
 
+// The last of this many ranks that passes, or 0 if none does. Those that pass have to come first.
+pub fn last_rank_where(count: Int, passes: pure fn(Rank) -> Bool) -> Int {
+  require count >= 0
+
+  claim 0 <= result <= count
+  claim (result == 0 or passes(result)) and (result == count or not passes(result + 1))
+
+  var first = 0, last = count
+  while first < last {
+    invariant 0 <= first <= last <= count
+    invariant (first == 0 or passes(first)) and (last == count or not passes(last + 1))
+    decreases last - first
+
+    middle = last - (last - first) / 2
+    if passes(middle) { first = middle } else { last = middle - 1 }
+  }
+
+  first
+}
+
 test rank_of {
   0, 10                          => 1
   50, 10                         => 5
@@ -34,4 +54,10 @@ test rank_of {
   99.9, 1000                     => 999
   99.900001, 1000                => 1000
   100, 9_223_372_036_854_775_807 => 9_223_372_036_854_775_807
+}
+
+test "the last rank that passes is found, for any count" {
+  count = each(0, 1, 2, 7, Int.max_value())
+  last = each(0, count / 3, count / 2, count)
+  expect last_rank_where(count, rank => rank <= last) == last
 }

@@ -113,3 +113,8 @@ pub fn Tailed.values(self) -> List<F64> {
   rng.shuffle(edit values)
   values
 }
+
+// Whether an estimated count is within 2% of the true one, or within two values.
+pub fn is_near_count(estimate: Int, truth: Int) -> Bool {
+  (estimate - truth).abs() <= max(2, truth / 50)
+}
