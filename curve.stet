@@ -1,5 +1,5 @@
 // A fitted distribution, and the percentiles and counts that it estimates.
-import ./allowed { nearest_allowed, results_never_decrease }
+import ./allowed { results_never_decrease }
 import ./numerics/geometric
 import ./numerics/histogram { Histogram }
 import ./numerics/scale { Scale }
@@ -170,7 +170,7 @@ pub fn Curve.estimate_share_above(self, limit: F64) -> F64 fails Problem {
 internal fn Curve.estimate_at(self, rank: Rank) -> F64 {
   require rank <= @summary.count
 
-  @summary.extreme_at(rank) else nearest_allowed(@summary, @scale, rank, @smooth_value(rank))
+  @summary.estimate_at(@scale, rank, @smooth_value(rank))
 }
 
 // It's none if the percentile is one of the zeros that the summary doesn't count.

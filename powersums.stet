@@ -6,6 +6,7 @@ must not panic
 
 import bytes { Bytes }
 
+import ./allowed { nearest_allowed }
 import ./copies { Copies, uncounted }
 import ./curve
 import ./long_tail
@@ -456,6 +457,71 @@ internal fn Summary.extreme_at(self, rank: Rank) -> F64? {
   if rank <= @low_copies.at_least() { return @low }
   if rank > @count - @high_copies.at_least() { return @high }
   none
+}
+
+// Estimates the value at a rank, from a curve's guess at it.
+internal fn Summary.estimate_at(self, scale: Scale, rank: Rank, guess: F64) -> F64 {
+  require rank <= @count, @low <= guess <= @high
+
+  @extreme_at(rank) else nearest_allowed(self, scale, rank, guess)
+}
+
+// Estimates how many of the values are greater than the limit. A count that's certain needs no
+// curve, so it's given even if a fit would fail. For many others, fit once and ask the curve.
+pub fn Summary.estimate_count_above(self, limit: F64) -> Int fails Problem {
+  claim if limit.is_nan() {
+    fails :limit_is_nan
+  } else if Summary.fit failed _ {
+    fails :fit_failed(_)
+  } else {
+    succeeds and 0 <= result <= @count
+  }
+
+  // The fit is the last resort.
+  claim if Summary.fit called { @settled_count_above(:linear, limit) is none }
+  claim terminates
+
+  if limit.is_nan() { fail :limit_is_nan }
+  @settled_count_above(:linear, limit) else @fit().estimate_count_above(limit)
+}
+
+// The same as estimate_count_above, as a share from 0 to 1.
+pub fn Summary.estimate_share_above(self, limit: F64) -> F64 fails Problem {
+  claim if @count == 0 {
+    fails :empty
+  } else if limit.is_nan() {
+    fails :limit_is_nan
+  } else if Summary.fit failed _ {
+    fails :fit_failed(_)
+  } else {
+    succeeds and 0.0 <= result <= 1.0
+  }
+
+  claim terminates
+
+  if @count == 0 { fail :empty }
+  F64(@estimate_count_above(limit)) / F64(@count)
+}
+
+// The count above a limit, if it's certain and any curve would estimate it as that.
+internal fn Summary.settled_count_above(self, scale: Scale, limit: F64) -> Int? {
+  require not limit.is_nan()
+
+  by_extremes = @count_above_by_extremes(limit)
+  if by_extremes.at_least == by_extremes.at_most { return by_extremes.at_least }
+
+  // This only fails if the summary is damaged, and then it knows nothing about this limit.
+  bounds = @count_above_on(scale, limit) catch _ { return none }
+  if bounds.at_least != bounds.at_most { return none }
+
+  // In the blur of rounding a curve's estimates can miss this count, and giving it could put the
+  // summary's out of order. So the ranks on either side are tried with the worst possible guesses.
+  within = @count - bounds.at_least
+  if @estimate_at(scale, within, @high) <= limit < @estimate_at(scale, within + 1, @low) {
+    bounds.at_least
+  } else {
+    none
+  }
 }
 
 // Fits the smoothest distribution between the extremes that matches the sums of the trusted powers,

@@ -3,7 +3,7 @@ import bytes { Bytes }
 import codec
 import math
 import random
-import ./samples { Outlying, Piled, Sample, Shape, draw, is_near_count }
+import ./samples { Outlying, Piled, Sample, Shape, draw, even_limits, is_near_count }
 
 test "an empty summary has no extremes" {
   empty = Summary.new()
@@ -91,10 +91,12 @@ test "a count that would overflow is refused, and changes nothing" {
   expect summary == before
 }
 
-// Summarizes the values in groups of seven, and merges those.
-fn merged(values: [F64]) -> Summary {
+// Summarizes the values in groups, and merges those.
+fn merged(values: [F64], group_size: Size = 7) -> Summary {
+  require group_size > 0
+
   var total = Summary.new()
-  for group in values.chunks(7) { total.merge(Summary.of(group)) }
+  for group in values.chunks(group_size) { total.merge(Summary.of(group)) }
   total
 }
 
@@ -859,4 +861,86 @@ test "an estimated count keeps to the bounds, however few powers the curve was f
     bounds = summary.count_above(limit)
     expect bounds.at_least <= fitted.estimate_count_above(limit) <= bounds.at_most
   }
+}
+
+fn expect_count_near(summary: Summary, limit: F64, truth: Int) {
+  count = summary.estimate_count_above(limit)
+  expect is_near_count(count, truth)
+  expect summary.estimate_share_above(limit) == F64(count) / F64(summary.count)
+}
+
+test "a summary estimates the count and the share above a limit" {
+  summary = Summary.of(one_to(1000))
+  expect_count_near(summary, 100.5, 900)
+  expect_count_near(summary, 500.5, 500)
+  expect_count_near(summary, 900.5, 100)
+}
+
+fn decaying() -> List<F64> {
+  one_to(10_000).map(k => -100.0 * ((k - 0.5) / 10_000.0).ln())
+}
+
+test "the counts in a decaying tail are estimated to within 2%" {
+  summary = if each(false, true) { merged(decaying(), 20) } else { Summary.of(decaying()) }
+  expect_count_near(summary, 100.0, 3679)
+  expect_count_near(summary, 300.0, 498)
+  expect_count_near(summary, 500.0, 67)
+}
+
+test "all of the values are above a low limit, and none is above a high one, even with no curve" {
+  summary = Summary.of(each(one_to(1000), one_to(1000).map(k => 1.0 + k * 1e-15)))
+  for limit in [-F64.infinity(), 0.0] {
+    expect summary.estimate_count_above(limit) == 1000
+    expect summary.estimate_share_above(limit) == 1.0
+  }
+
+  for limit in [1000.0, F64.infinity()] {
+    expect summary.estimate_count_above(limit) == 0 and summary.estimate_share_above(limit) == 0.0
+  }
+
+  expect summary.estimate_count_above(F64.nan()) fails :limit_is_nan
+  expect summary.estimate_share_above(F64.nan()) fails :limit_is_nan
+}
+
+test "an empty summary has an estimated count of 0, and no share" {
+  empty = Summary.new()
+  expect empty.estimate_count_above(each(-F64.infinity(), 5.0, F64.infinity())) == 0
+  expect empty.estimate_count_above(F64.nan()) fails :limit_is_nan
+  expect empty.estimate_share_above(each(5.0, F64.nan())) fails :empty
+}
+
+test "an estimated count fails for want of a fit only if the extremes leave it open" {
+  summary = Summary.of([1e15, 1e15, 1e15 + 1.0, 1e15 + 5.0])
+  expect summary.estimate_count_above(1e15) == 2 and summary.estimate_share_above(1e15) == 0.5
+  expect summary.estimate_count_above(1e15 + 2.0) fails :fit_failed(:no_trusted_powers)
+  expect summary.estimate_share_above(1e15 + 2.0) fails :fit_failed(:no_trusted_powers)
+}
+
+test "a count that the inequalities settle needs no curve" {
+  summary = Summary.of(five_latencies)
+  expect summary.settled_count_above(:linear, 13.0) == 3
+  expect summary.settled_count_above(:linear, 100.0) == 1
+  expect summary.settled_count_above(:linear, 15.0) is none
+}
+
+test "a damaged summary's estimated count takes the limit as unsettled" {
+  var summary = Summary.of([0.0, 1.0, 5.0, 9.0, 10.0])
+  summary.sums[0] = 70.0
+  expect summary.count_above(5.0) fails :inconsistent
+  expect summary.estimate_count_above(5.0) fails :fit_failed(:no_match(10))
+}
+
+// The limits have to be in order.
+fn expect_the_curves_counts(summary: Summary, fitted: Curve, limits: [F64]) {
+  counts = limits.map(limit => summary.estimate_count_above(limit))
+  expect counts == limits.map(limit => fitted.estimate_count_above(limit))
+  shares = limits.map(limit => summary.estimate_share_above(limit))
+  expect shares == limits.map(limit => fitted.estimate_share_above(limit))
+  expect counts.reversed().is_sorted() and shares.reversed().is_sorted()
+}
+
+test "estimated counts never rise across the range, and are the curve's" {
+  (values, group_size) = each((one_to(1000), 1000), (decaying(), 10_000), (decaying(), 20))
+  summary = merged(values, group_size)
+  expect_the_curves_counts(summary, summary.fit(), even_limits(values))
 }

@@ -114,6 +114,13 @@ pub fn Tailed.values(self) -> List<F64> {
   values
 }
 
+// 200 limits that are evenly spaced from the smallest value to the largest.
+pub fn even_limits(values: [F64]) -> List<F64> {
+  low = values.min() else panic("there are values")
+  high = values.max() else panic("there are values")
+  List.filled_by(199, at => low + (high - low) * (F64(at) / 199.0)) + [high]
+}
+
 // Whether an estimated count is within 2% of the true one, or within two values.
 pub fn is_near_count(estimate: Int, truth: Int) -> Bool {
   (estimate - truth).abs() <= max(2, truth / 50)
