@@ -211,6 +211,47 @@ pub fn LongTailSummary.estimate_percentile(self, percent: Percent) -> F64 fails 
   @positives.extreme_at(rank) else @fit().estimate_percentile(percent)
 }
 
+// Estimates how many of the values are greater than the limit. A count that's certain needs no
+// curve, so it's given even if a fit would fail. For many others, fit once and ask the curve.
+pub fn LongTailSummary.estimate_count_above(self, limit: F64) -> Int fails Problem {
+  claim if limit.is_nan() {
+    fails :limit_is_nan
+  } else if LongTailSummary.fit failed _ {
+    fails :fit_failed(_)
+  } else {
+    succeeds and 0 <= result <= @count
+  }
+
+  // The fit is the last resort.
+  claim if LongTailSummary.fit called {
+    limit >= 0.0 and @positives.settled_count_above(:logarithmic, limit) is none
+  }
+
+  claim terminates
+
+  if limit.is_nan() { fail :limit_is_nan }
+  if limit < 0.0 { return @count }
+  @positives.settled_count_above(:logarithmic, limit) else @fit().estimate_count_above(limit)
+}
+
+// The same as estimate_count_above, as a share from 0 to 1.
+pub fn LongTailSummary.estimate_share_above(self, limit: F64) -> F64 fails Problem {
+  claim if @count == 0 {
+    fails :empty
+  } else if limit.is_nan() {
+    fails :limit_is_nan
+  } else if LongTailSummary.fit failed _ {
+    fails :fit_failed(_)
+  } else {
+    succeeds and 0.0 <= result <= 1.0
+  }
+
+  claim terminates
+
+  if @count == 0 { fail :empty }
+  F64(@estimate_count_above(limit)) / F64(@count)
+}
+
 // It's none if the percentile is zero.
 internal fn LongTailSummary.rank_among_positives(self, percent: Percent) -> Rank? {
   require @count > 0

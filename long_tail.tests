@@ -1,7 +1,7 @@
 import big { Integer }
 import ./numerics/exact { is_in_ball, logarithm_places, true_logarithm }
 import ./numerics/inequalities
-import ./samples { Tailed, is_near_count }
+import ./samples { Tailed, even_limits, is_near_count }
 
 // Summarizes the values in groups, and merges those.
 fn merged(values: [F64], group_size: Size = 7) -> LongTailSummary {
@@ -274,6 +274,7 @@ fn report_on(summary: LongTailSummary, limit: F64, places: Int) -> List<Text> {
     "{summary.trusted_powers()}",
     "{summary.count_above(0.0)} {summary.count_above(limit)}",
     "{summary.estimate_percentile(percent_from_top(places, summary.count))}" catch e { "{e}" },
+    "{summary.estimate_count_above(0.0)} {summary.estimate_count_above(limit)}" catch e { "{e}" },
   ]
 }
 
@@ -522,4 +523,63 @@ test "a curve of zeros alone has values only above a negative limit" {
   fitted = LongTailSummary.of([0.0, 0.0, 0.0]).fit()
   expect fitted.estimate_count_above(-5e-324) == 3
   expect fitted.estimate_count_above(each(-0.0, 0.0, 1.0)) == 0
+}
+
+fn expect_count_near(summary: LongTailSummary, limit: F64, truth: Int) {
+  count = summary.estimate_count_above(limit)
+  expect is_near_count(count, truth)
+  expect summary.estimate_share_above(limit) == F64(count) / F64(summary.count)
+}
+
+test "the counts in a long tail are estimated to within 2%, with or without zeros" {
+  summary = LongTailSummary.of(each(over_k(), half_zeros()))
+  expect_count_near(summary, 3000.0, 3333)
+  expect_count_near(summary, 30_000.0, 333)
+  expect_count_near(summary, 300_000.0, 33)
+}
+
+test "zeros are above a negative limit, and no other" {
+  summary = LongTailSummary.of(half_zeros())
+  expect summary.estimate_count_above(-1.0) == 20_000 and summary.estimate_share_above(-1.0) == 1.0
+  expect summary.estimate_count_above(-0.0) == 10_000 and summary.estimate_share_above(0.0) == 0.5
+  expect LongTailSummary.of([0.0, 0.0]).estimate_share_above(0.0) == 0.0
+}
+
+test "an empty summary has an estimated count of 0, and no share" {
+  empty = LongTailSummary.new()
+  expect empty.estimate_count_above(each(-F64.infinity(), 0.0, 5.0, F64.infinity())) == 0
+  expect empty.estimate_count_above(F64.nan()) fails :limit_is_nan
+  expect empty.estimate_share_above(each(5.0, F64.nan())) fails :empty
+}
+
+test "an estimated count fails for want of a fit only if it needs one" {
+  summary = LongTailSummary.of(one_logarithm)
+  expect summary.estimate_count_above(1e15 + 1.0) fails :fit_failed(:no_trusted_powers)
+  expect summary.estimate_share_above(1e15 + 1.0) fails :fit_failed(:no_trusted_powers)
+  expect summary.estimate_count_above(each(-F64.infinity(), 0.0, 5.0)) == 5
+  expect summary.estimate_count_above(1e15) == 2 and summary.estimate_share_above(1e15) == 0.4
+  expect summary.estimate_count_above(each(1e15 + 2.0, F64.infinity())) == 0
+  expect summary.estimate_count_above(F64.nan()) fails :limit_is_nan
+  expect summary.estimate_share_above(F64.nan()) fails :limit_is_nan
+}
+
+test "a count that the inequalities settle needs no curve" {
+  summary = LongTailSummary.of(powers_of_ten)
+  expect summary.positives.settled_count_above(:logarithmic, 300.0) == 3
+  expect summary.estimate_count_above(300.0) == 3
+}
+
+// The limits have to be in order.
+fn expect_the_curves_counts(summary: LongTailSummary, fitted: Curve, limits: [F64]) {
+  counts = limits.map(limit => summary.estimate_count_above(limit))
+  expect counts == limits.map(limit => fitted.estimate_count_above(limit))
+  shares = limits.map(limit => summary.estimate_share_above(limit))
+  expect shares == limits.map(limit => fitted.estimate_share_above(limit))
+  expect counts.reversed().is_sorted() and shares.reversed().is_sorted()
+}
+
+test "estimated counts never rise across the range, and are the curve's" {
+  values = each(over_k(), half_zeros())
+  summary = LongTailSummary.of(values)
+  expect_the_curves_counts(summary, summary.fit(), even_limits(values))
 }
