@@ -3,7 +3,7 @@ import random
 
 import powersums { LongTailSummary }
 
-import ./timing { time, time_estimate }
+import ./timing { time, time_count, time_estimate }
 
 fn time_question(name: Str, summary: LongTailSummary, limit: F64) {
   calls = 2000
@@ -31,4 +31,13 @@ fn main() {
   time_estimate("allowed", total.fit(), 50)
   time_estimate("allowed", total.fit(), 99)
   time_estimate("moved", LongTailSummary.of([10.0, 100.0, 1000.0, 1e4, 1e5]).fit(), 40)
+
+  (curve, small) = (total.fit(), LongTailSummary.of([10.0, 100.0, 1000.0, 1e4, 1e5]))
+  time_count("extremes", 1e12, limit => total.estimate_count_above(limit))
+  time_count("inequality", 300.0, limit => small.estimate_count_above(limit))
+  time_count("with a fit", 490_000.0, limit => total.estimate_count_above(limit))
+  time_count("allowed", 490_000.0, limit => curve.estimate_count_above(limit))
+
+  small_curve = small.fit(most_powers: 1)
+  time_count("moved", 300.0, limit => small_curve.estimate_count_above(limit))
 }

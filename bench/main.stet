@@ -3,7 +3,7 @@ import random
 
 import powersums { Summary }
 
-import ./timing { time, time_estimate }
+import ./timing { time, time_count, time_estimate }
 
 fn time_question(name: Str, summary: Summary, limit: F64) {
   calls = 2000
@@ -31,4 +31,13 @@ fn main() {
   time_estimate("allowed", total.fit(), 50)
   time_estimate("allowed", total.fit(), 99)
   time_estimate("moved", Summary.of([37.0, 40.0, 42.0, 44.0, 50.0, 60.0, 66.0, 69.0]).fit(), 75)
+
+  (curve, small) = (total.fit(), Summary.of([11.0, 12.0, 15.0, 19.0, 240.0]))
+  time_count("extremes", 5000.0, limit => total.estimate_count_above(limit))
+  time_count("inequality", 17.0, limit => small.estimate_count_above(limit))
+  time_count("with a fit", 165.0, limit => total.estimate_count_above(limit))
+  time_count("allowed", 165.0, limit => curve.estimate_count_above(limit))
+
+  small_curve = small.fit(most_powers: 1)
+  time_count("moved", 17.0, limit => small_curve.estimate_count_above(limit))
 }
