@@ -3,7 +3,7 @@ import ./allowed { results_never_decrease }
 import ./numerics/geometric
 import ./numerics/histogram { Histogram }
 import ./numerics/scale { Scale }
-import ./powersums { Problem, Summary }
+import ./powersums { CountBounds, Problem, Summary }
 import ./rank { Percent, Rank, last_rank_where, rank_among_largest }
 
 // The curve puts this share of its summary's values below this value, and is straight between its
@@ -155,7 +155,7 @@ pub fn Curve.estimate_count_above(self, limit: F64) -> Int fails Problem {
 
   if limit.is_nan() { fail :limit_is_nan }
   if limit < @min { return @count }
-  @summary.count - last_rank_where(@summary.count, rank => @estimate_at(rank) <= limit)
+  @summary.count - @ranks_within(limit)
 }
 
 // The same as estimate_count_above, as a share from 0 to 1.
@@ -164,6 +164,33 @@ pub fn Curve.estimate_share_above(self, limit: F64) -> F64 fails Problem {
   claim terminates
 
   F64(@estimate_count_above(limit)) / F64(@count)
+}
+
+// How many of its summary's ranks have estimates that are at or below the limit.
+fn Curve.ranks_within(self, limit: F64) -> Int {
+  require not limit.is_nan()
+
+  claim 0 <= result <= @summary.count and @is_last_within(result, limit)
+
+  // Each estimate is slow, so this first tries the answer from the curve alone, kept to the bounds.
+  count = @summary.count
+  smooth = last_rank_where(count, rank => @smooth_value(rank) <= limit)
+  bounds = @summary.count_above_on(@scale, limit) catch _ {
+    CountBounds { at_least: 0, at_most: count }
+  }
+
+  likely = smooth.clamp(count - bounds.at_most, count - bounds.at_least)
+  if @is_last_within(likely, limit) { return likely }
+
+  // That can miss in the blur of rounding, or if the summary is damaged.
+  last_rank_where(count, rank => @estimate_at(rank) <= limit)
+}
+
+fn Curve.is_last_within(self, ranks: Int, limit: F64) -> Bool {
+  require 0 <= ranks <= @summary.count
+
+  (ranks == 0 or @estimate_at(ranks) <= limit)
+    and (ranks == @summary.count or @estimate_at(ranks + 1) > limit)
 }
 
 // Estimates the value at a rank in its summary.
