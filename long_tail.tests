@@ -583,3 +583,18 @@ test "estimated counts never rise across the range, and are the curve's" {
   summary = LongTailSummary.of(values)
   expect_the_curves_counts(summary, summary.fit(), even_limits(values))
 }
+
+// The proof lets an estimate miss by the blur of rounding. This tests that the blur is narrow.
+test "no bound rules out an estimated count" (tailed: Tailed, most_powers: Powers, place: u8) {
+  values = tailed.values()
+  for group in [values[..], values.first_items(8)] {
+    summary = merged(group)
+    fitted = summary.fit(most_powers) catch :fit_failed(:no_trusted_powers) { continue }
+    least = group.filter(value => value > 0.0).min() else continue
+    limit = group[Int(place) % group.size] / 2.0 + least / 2.0
+    count = fitted.estimate_count_above(limit)
+    ratio = (0.001 * (fitted.max.ln() - least.ln())).exp()
+    expect summary.count_above(limit * ratio).at_least <= count
+    expect count <= summary.count_above(limit / ratio).at_most
+  }
+}

@@ -923,6 +923,14 @@ test "a count that the inequalities settle needs no curve" {
   expect summary.settled_count_above(:linear, 15.0) is none
 }
 
+test "a count that the inequalities settle is given even if no curve matches the sums" {
+  var summary = Summary.of([0.0, 1.0, 2.0, 4.0])
+  summary.sums[max_powers - 1] *= 0.9
+  expect summary.fit() fails :fit_failed(:no_match(10))
+  expect summary.estimate_count_above(1.5) == 2 and summary.estimate_share_above(1.5) == 0.5
+  expect summary.estimate_count_above(1.0) fails :fit_failed(:no_match(10))
+}
+
 test "a damaged summary's estimated count takes the limit as unsettled" {
   var summary = Summary.of([0.0, 1.0, 5.0, 9.0, 10.0])
   summary.sums[0] = 70.0
@@ -943,4 +951,49 @@ test "estimated counts never rise across the range, and are the curve's" {
   (values, group_size) = each((one_to(1000), 1000), (decaying(), 10_000), (decaying(), 20))
   summary = merged(values, group_size)
   expect_the_curves_counts(summary, summary.fit(), even_limits(values))
+}
+
+test "estimated counts never rise in the blur of rounding, and are the curve's" {
+  summary = Summary.of([4.0, 3.0, 0.0, 3.0])
+  fitted = summary.fit()
+  edge = fitted.estimate_percentile(50)
+  limits = List.filled_by(41, at => edge * (1.0 + F64(at - 20) * 1e-13))
+  expect_the_curves_counts(summary, fitted, limits)
+
+  // Some of these limits are settled, though a safer one isn't.
+  expect limits.any(limit => limit >= edge and summary.count_above(limit) == exactly(3))
+}
+
+// The proof lets an estimate miss by the blur of rounding. This tests that the blur is narrow.
+test "no bound rules out an estimated count" (outlying: Outlying, most_powers: Powers, place: u8) {
+  values = outlying.values()
+  for group in [values[..], outlying.sample.values()[..], values.last_items(8)] {
+    summary = merged(group)
+    fitted = summary.fit(most_powers) catch :fit_failed(:no_trusted_powers) { continue }
+    limit = group[Int(place) % group.size] / 2.0 + group[0] / 2.0
+    count = fitted.estimate_count_above(limit)
+    gap = 0.001 * fitted.max - 0.001 * fitted.min
+    expect summary.count_above(limit + gap).at_least <= count
+    expect count <= summary.count_above(limit - gap).at_most
+  }
+}
+
+test "counts that no float holds are estimated, and are exact at the extremes" {
+  var summary = Summary.of(one_to(1000))
+  for _ in 0..53 { summary.merge(copy summary) }
+  summary.add(1.0)
+  expect summary.estimate_count_above(0.0) == (1000 << 53) + 1
+  expect summary.fit().estimate_count_above(1.0) == 999 << 53
+  expect summary.estimate_share_above(0.0) == 1.0
+  expect_count_near(summary, 900.5, 100 << 53)
+}
+
+test "an old summary's estimated counts keep to its bounds" {
+  summary = waits_saved_by_version_1()
+  limits = [-1.0, 0.0, 0.5, 50.5, 99.5, 100.0]
+  expect_the_curves_counts(summary, summary.fit(), limits)
+  for limit in limits {
+    bounds = summary.count_above(limit)
+    expect bounds.at_least <= summary.estimate_count_above(limit) <= bounds.at_most
+  }
 }

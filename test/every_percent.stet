@@ -23,6 +23,18 @@ fn check_curve(name: Str, curve: Curve, ask_summary: fn(Percent) -> F64 fails Pr
     estimate = curve.estimate_percentile(percent)
     if not last <= estimate <= curve.max { panic("{name}: p{percent} is out of order") }
     if ask_summary(percent) != estimate { panic("{name}: p{percent} differs") }
+
+    // The values from this rank up are estimated as at least this, and those after it may be more.
+    from_here = curve.count - max(1, (tenths * curve.count).ceil_div(1000)) + 1
+    if tenths % 10 == 0 {
+      just_below = estimate.nextafter(-F64.infinity())
+      if not curve.estimate_count_above(estimate)
+          < from_here
+          <= curve.estimate_count_above(just_below) {
+        panic("{name}: the count above p{percent} disagrees with it")
+      }
+    }
+
     last = estimate
   }
 }

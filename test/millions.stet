@@ -26,6 +26,9 @@ fn main() {
 
     bounds = total.count_above(estimate)
     check(bounds.at_least <= above <= bounds.at_most, "the bounds at p{percent}")
+
+    ranks_above = values.size - percent.units / 10
+    check(total.estimate_count_above(estimate) == ranks_above, "the count above p{percent}")
   }
 
   check(total.exceeds(99, 300.0) == :inequality(false), "a limit that's far above p99")
@@ -84,5 +87,8 @@ fn check_long_tail() {
     above = sizes.count(size => size > estimate)
     bounds = total.count_above(estimate)
     check(bounds.at_least <= above <= bounds.at_most, "the bounds at p{percent} of the sizes")
+
+    miss = (total.estimate_count_above(estimate) - above).abs()
+    check(miss <= above / 50, "the count above p{percent} of the sizes")
   }
 }
