@@ -1,9 +1,8 @@
 // A fitted distribution, and the percentiles and counts that it estimates.
-import ./allowed { results_never_decrease }
 import ./numerics/geometric
 import ./numerics/histogram { Histogram }
 import ./numerics/scale { Scale }
-import ./powersums { CountBounds, Problem, Summary }
+import ./powersums { CountBounds, Problem, Summary, guesses_keep_their_order }
 import ./rank { Percent, Rank, last_rank_where, rank_among_largest }
 
 // The curve puts this share of its summary's values below this value, and is straight between its
@@ -167,7 +166,7 @@ pub fn Curve.estimate_share_above(self, limit: F64) -> F64 fails Problem {
 }
 
 // How many of its summary's ranks have estimates that are at or below the limit.
-fn Curve.ranks_within(self, limit: F64) -> Int {
+internal fn Curve.ranks_within(self, limit: F64) -> Int {
   require not limit.is_nan()
 
   claim 0 <= result <= @summary.count and @is_last_within(result, limit)
@@ -278,16 +277,51 @@ pub proof fn estimates_never_decrease(curve: Curve, lower: Percent, higher: Perc
   claim curve.estimate_percentile(lower) <= curve.estimate_percentile(higher)
 
   if (curve.rank_in_summary(lower), curve.rank_in_summary(higher)) is (some(first), some(second)) {
-    smooth_values_never_decrease(curve, first, second)
-    results_never_decrease(
-      curve.summary,
-      curve.scale,
-      first,
-      second,
-      curve.smooth_value(first),
-      curve.smooth_value(second),
-    )
+    ranks_are_in_order(curve, first, second)
   }
+}
+
+pub proof fn counts_never_rise(curve: Curve, lower: F64, higher: F64) {
+  require lower <= higher
+
+  claim curve.estimate_count_above(lower) >= curve.estimate_count_above(higher)
+  claim curve.estimate_share_above(lower) >= curve.estimate_share_above(higher)
+
+  spec within = curve.ranks_within(lower)
+  if within > 0 {
+    counts_are_of_estimates(curve, within, lower)
+    counts_are_of_estimates(curve, within, higher)
+  }
+}
+
+// However it was found, the count is that of the ranks whose estimates are above the limit.
+internal proof fn counts_are_of_estimates(curve: Curve, rank: Rank, limit: F64) {
+  require rank <= curve.summary.count, not limit.is_nan()
+
+  claim (curve.estimate_at(rank) > limit) == (rank > curve.ranks_within(limit))
+
+  spec within = curve.ranks_within(limit)
+  if rank <= within {
+    ranks_are_in_order(curve, rank, within)
+  } else {
+    ranks_are_in_order(curve, within + 1, rank)
+  }
+}
+
+proof fn ranks_are_in_order(curve: Curve, lower: Rank, higher: Rank) {
+  require lower <= higher <= curve.summary.count
+
+  claim curve.estimate_at(lower) <= curve.estimate_at(higher)
+
+  smooth_values_never_decrease(curve, lower, higher)
+  guesses_keep_their_order(
+    curve.summary,
+    curve.scale,
+    lower,
+    higher,
+    curve.smooth_value(lower),
+    curve.smooth_value(higher),
+  )
 }
 
 proof fn smooth_values_never_decrease(curve: Curve, lower: Rank, higher: Rank) {

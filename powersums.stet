@@ -6,7 +6,7 @@ must not panic
 
 import bytes { Bytes }
 
-import ./allowed { nearest_allowed }
+import ./allowed { nearest_allowed, results_never_decrease }
 import ./copies { Copies, uncounted }
 import ./curve
 import ./long_tail
@@ -463,6 +463,8 @@ internal fn Summary.extreme_at(self, rank: Rank) -> F64? {
 internal fn Summary.estimate_at(self, scale: Scale, rank: Rank, guess: F64) -> F64 {
   require rank <= @count, @low <= guess <= @high
 
+  claim @low <= result <= @high
+
   @extreme_at(rank) else nearest_allowed(self, scale, rank, guess)
 }
 
@@ -506,6 +508,10 @@ pub fn Summary.estimate_share_above(self, limit: F64) -> F64 fails Problem {
 // The count above a limit, if it's certain and any curve would estimate it as that.
 internal fn Summary.settled_count_above(self, scale: Scale, limit: F64) -> Int? {
   require not limit.is_nan()
+
+  claim if result is some(count) {
+    @count_above_on(scale, limit) == CountBounds { at_least: count, at_most: count }
+  }
 
   by_extremes = @count_above_by_extremes(limit)
   if by_extremes.at_least == by_extremes.at_most { return by_extremes.at_least }
@@ -709,6 +715,23 @@ internal proof fn certain_answers_are_in_order(
   claim if summary.certainly_exceeds(scale, higher, limit) == false {
     summary.certainly_exceeds(scale, lower, limit) == false
   }
+}
+
+internal proof fn guesses_keep_their_order(
+  summary: Summary,
+  scale: Scale,
+  lower: Rank,
+  higher: Rank,
+  lower_guess: F64,
+  higher_guess: F64,
+) {
+  require lower <= higher <= summary.count
+  require summary.low <= lower_guess <= higher_guess <= summary.high
+
+  claim summary.estimate_at(scale, lower, lower_guess)
+    <= summary.estimate_at(scale, higher, higher_guess)
+
+  results_never_decrease(summary, scale, lower, higher, lower_guess, higher_guess)
 }
 
 internal proof fn known_extremes_are_certain(

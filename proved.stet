@@ -1,14 +1,16 @@
 // Laws about several calls. This file is only here for its proofs, and users can't import it.
-part proved_long_tail
+part proved_counts, proved_long_tail
 
 import ./allowed { results_keep_to_settled_limits, results_only_pass_what_is_ruled_out }
 import ./long_tail { LongTailSummary, above_zero, one_more }
 import ./numerics/additions { Additions }
+import ./curve { counts_are_of_estimates, counts_never_rise }
+import ./numerics/scale { Scale }
 import ./powersums {
   Answer, CountBounds, Curve, Percent, Powers, ShareBounds, Summary, extremes_bound_the_count,
-  extremes_give_the_count, known_extremes_are_certain,
+  extremes_give_the_count, guesses_keep_their_order, known_extremes_are_certain,
 }
-import ./rank { rank_of }
+import ./rank { Rank, rank_of }
 import ./share { is_at_least, is_at_most }
 
 pub fn add_keeps_exact(edit summary: Summary, values: [F64], value: F64) {

@@ -1,0 +1,275 @@
+// The laws of estimated counts and shares, for both kinds of summary.
+part of proved
+
+// A report that gives both can't contradict itself.
+pub proof fn counts_agree_with_percentiles(curve: Curve, percent: Percent, limit: F64) {
+  require not limit.is_nan()
+
+  spec within = curve.count - curve.estimate_count_above(limit)
+
+  claim (curve.estimate_percentile(percent) > limit)
+    == (within == 0 or within * 100_000_000 < percent.units * curve.count)
+
+  if curve.rank_in_summary(percent) is some(rank) { counts_are_of_estimates(curve, rank, limit) }
+}
+
+// If it's certain that the value at a rank is above the limit, or isn't, the count says the same.
+pub proof fn counts_keep_to_certain_answers(curve: Curve, rank: Rank, limit: F64, exceeds: Bool) {
+  require rank <= curve.summary.count, curve.summary.is_settled(curve.scale, rank, limit, exceeds)
+
+  claim (curve.estimate_count_above(limit) > curve.summary.count - rank) == exceeds
+
+  counts_are_of_estimates(curve, rank, limit)
+  results_keep_to_settled_limits(
+    curve.summary,
+    curve.scale,
+    rank,
+    curve.smooth_value(rank),
+    limit,
+    exceeds,
+  )
+  known_extremes_are_certain(curve.summary, curve.scale, rank, limit)
+}
+
+// Whether the estimates on either side of this count are on their sides of the limit, whatever a
+// curve guesses.
+spec fn is_forced(summary: Summary, scale: Scale, limit: F64, count: Int) -> Bool {
+  within = summary.count - count
+  0 <= within <= summary.count
+    and (within == 0 or summary.estimate_at(scale, within, summary.highest()) <= limit)
+    and (count == 0 or summary.estimate_at(scale, within + 1, summary.lowest()) > limit)
+}
+
+proof fn settled_counts_are_forced(summary: Summary, scale: Scale, limit: F64) {
+  require not limit.is_nan()
+
+  claim if summary.settled_count_above(scale, limit) is some(count) {
+    is_forced(summary, scale, limit, count)
+  }
+
+  if summary.settled_count_above(scale, limit) is some(count) and count > 0 {
+    spec next = summary.count - count + 1
+    results_keep_to_settled_limits(summary, scale, next, summary.lowest(), limit, true)
+  }
+}
+
+// Outside the blur of rounding, exact bounds always spare the fit.
+pub proof fn certain_counts_are_settled(summary: Summary, scale: Scale, limit: F64, count: Int) {
+  require 0 < count < summary.count, not limit.is_nan()
+  require summary.is_settled(scale, summary.count - count, limit, false)
+  require summary.is_settled(scale, summary.count - count + 1, limit, true)
+
+  claim if summary.count_above_on(scale, limit) returns bounds
+      and bounds == CountBounds { at_least: count, at_most: count } {
+    summary.settled_count_above(scale, limit) == count
+  }
+
+  spec within = summary.count - count
+  results_keep_to_settled_limits(summary, scale, within, summary.highest(), limit, false)
+  results_keep_to_settled_limits(summary, scale, within + 1, summary.lowest(), limit, true)
+  known_extremes_are_certain(summary, scale, within, limit)
+  known_extremes_are_certain(summary, scale, within + 1, limit)
+}
+
+proof fn settled_counts_are_the_curves(curve: Curve, limit: F64) {
+  require not limit.is_nan()
+
+  claim if curve.summary.settled_count_above(curve.scale, limit) is some(count) {
+    curve.ranks_within(limit) == curve.summary.count - count
+  }
+
+  spec summary = curve.summary
+  settled_counts_are_forced(summary, curve.scale, limit)
+  if summary.settled_count_above(curve.scale, limit) is some(count) {
+    spec within = summary.count - count
+    if within > 0 {
+      guesses_keep_their_order(
+        summary,
+        curve.scale,
+        within,
+        within,
+        curve.smooth_value(within),
+        summary.highest(),
+      )
+      counts_are_of_estimates(curve, within, limit)
+    }
+
+    if count > 0 {
+      spec next = within + 1
+      guesses_keep_their_order(
+        summary,
+        curve.scale,
+        next,
+        next,
+        summary.lowest(),
+        curve.smooth_value(next),
+      )
+      counts_are_of_estimates(curve, next, limit)
+    }
+  }
+}
+
+proof fn settled_counts_never_rise(summary: Summary, scale: Scale, lower: F64, higher: F64) {
+  require lower <= higher
+
+  spec settled =
+    (summary.settled_count_above(scale, lower), summary.settled_count_above(scale, higher))
+
+  claim if settled is (some(first), some(second)) { first >= second }
+
+  settled_counts_are_forced(summary, scale, lower)
+  settled_counts_are_forced(summary, scale, higher)
+  if settled is (some(first), some(second)) and first < second {
+    guesses_keep_their_order(
+      summary,
+      scale,
+      summary.count - second + 1,
+      summary.count - first,
+      summary.lowest(),
+      summary.highest(),
+    )
+  }
+}
+
+// So what's proved of a curve's counts and shares holds of a summary's too.
+pub proof fn estimated_counts_are_the_curves(summary: Summary, limit: F64) {
+  require not limit.is_nan()
+
+  claim if summary.fit() returns fitted {
+    summary.estimate_count_above(limit) == fitted.estimate_count_above(limit)
+      and summary.estimate_share_above(limit) == fitted.estimate_share_above(limit)
+  }
+
+  if summary.fit() returns fitted { settled_counts_are_the_curves(fitted, limit) }
+}
+
+pub proof fn long_tail_estimated_counts_are_the_curves(summary: LongTailSummary, limit: F64) {
+  require not limit.is_nan()
+
+  claim if summary.fit() returns fitted {
+    summary.estimate_count_above(limit) == fitted.estimate_count_above(limit)
+      and summary.estimate_share_above(limit) == fitted.estimate_share_above(limit)
+  }
+
+  if summary.fit() returns fitted { settled_counts_are_the_curves(fitted, limit) }
+}
+
+proof fn shares_keep_their_order(fewer: Int, more: Int, count: Int) {
+  require 0 <= fewer <= more <= count <= Int.max_value(), count > 0
+
+  claim F64(fewer) / F64(count) <= F64(more) / F64(count)
+}
+
+// This holds with or without a curve.
+pub proof fn estimated_counts_never_rise(summary: Summary, lower: F64, higher: F64) {
+  require lower <= higher
+
+  claim if summary.estimate_count_above(lower) returns first
+      and summary.estimate_count_above(higher) returns second {
+    first >= second
+  }
+
+  claim if summary.estimate_share_above(lower) returns first
+      and summary.estimate_share_above(higher) returns second {
+    first >= second
+  }
+
+  settled_counts_never_rise(summary, :linear, lower, higher)
+  estimated_counts_are_the_curves(summary, lower)
+  estimated_counts_are_the_curves(summary, higher)
+  if summary.fit() returns fitted { counts_never_rise(fitted, lower, higher) }
+  if summary.count > 0
+      and summary.estimate_count_above(lower) returns first
+      and summary.estimate_count_above(higher) returns second {
+    shares_keep_their_order(second, first, summary.count)
+  }
+}
+
+pub proof fn long_tail_estimated_counts_never_rise(
+  summary: LongTailSummary,
+  lower: F64,
+  higher: F64,
+) {
+  require lower <= higher
+
+  claim if summary.estimate_count_above(lower) returns first
+      and summary.estimate_count_above(higher) returns second {
+    first >= second
+  }
+
+  claim if summary.estimate_share_above(lower) returns first
+      and summary.estimate_share_above(higher) returns second {
+    first >= second
+  }
+
+  settled_counts_never_rise(summary.positives, :logarithmic, lower, higher)
+  long_tail_estimated_counts_are_the_curves(summary, lower)
+  long_tail_estimated_counts_are_the_curves(summary, higher)
+  if summary.fit() returns fitted { counts_never_rise(fitted, lower, higher) }
+  if summary.count > 0
+      and summary.estimate_count_above(lower) returns first
+      and summary.estimate_count_above(higher) returns second {
+    shares_keep_their_order(second, first, summary.count)
+  }
+}
+
+pub fn estimated_counts_are_right(summary: Summary, values: [F64], limit: F64) -> Int {
+  spec above = true_count_above(values, limit)
+
+  // Up to the smallest value, and from the largest, it's exact, and no curve is fitted.
+  claim if summary.describes(values) and (limit <= summary.lowest() or limit >= summary.highest()) {
+    succeeds and result == above and Summary.fit never called
+  }
+
+  // With no curve there's no guess.
+  claim if succeeds
+      and is_bounded_rightly(summary, values, limit)
+      and not (summary.fit() returns _) {
+    result == above
+  }
+
+  proof extremes_bound_the_count(summary, values, limit)
+  proof extremes_give_the_count(summary, values, limit)
+  summary.estimate_count_above(limit)
+}
+
+pub fn long_tail_estimated_counts_are_right(
+  summary: LongTailSummary,
+  values: [F64],
+  limit: F64,
+) -> Int {
+  spec above = true_count_above(values, limit)
+  spec positives = summary.positives
+
+  // Up to the smallest value above zero, and from the largest, it's exact, and no curve is fitted.
+  claim if summary.describes(values)
+      and (limit <= positives.lowest() or limit >= positives.highest()) {
+    succeeds and result == above and LongTailSummary.fit never called
+  }
+
+  // With no curve there's no guess.
+  claim if succeeds
+      and is_long_tail_bounded_rightly(summary, values, limit)
+      and not (summary.fit() returns _) {
+    result == above
+  }
+
+  proof counts_with_zeros(values, limit)
+  proof extremes_bound_the_count(positives, above_zero(values), limit)
+  proof extremes_give_the_count(positives, above_zero(values), limit)
+  summary.estimate_count_above(limit)
+}
+
+pub fn zeros_change_no_estimated_counts(
+  summary: LongTailSummary,
+  other: LongTailSummary,
+  limit: F64,
+) -> Int {
+  claim if identical(summary.positives, other.positives)
+      and limit >= 0.0
+      and other.estimate_count_above(limit) returns count {
+    succeeds and result == count
+  }
+
+  summary.estimate_count_above(limit)
+}
