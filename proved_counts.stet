@@ -28,7 +28,6 @@ pub proof fn counts_keep_to_certain_answers(curve: Curve, rank: Rank, limit: F64
     limit,
     exceeds,
   )
-  known_extremes_are_certain(curve.summary, curve.scale, rank, limit)
 }
 
 // Whether the estimates on either side of this count are on their sides of the limit, whatever a
@@ -67,8 +66,6 @@ pub proof fn certain_counts_are_settled(summary: Summary, scale: Scale, limit: F
   spec within = summary.count - count
   results_keep_to_settled_limits(summary, scale, within, summary.highest(), limit, false)
   results_keep_to_settled_limits(summary, scale, within + 1, summary.lowest(), limit, true)
-  known_extremes_are_certain(summary, scale, within, limit)
-  known_extremes_are_certain(summary, scale, within + 1, limit)
 }
 
 proof fn settled_counts_are_the_curves(curve: Curve, limit: F64) {
@@ -91,7 +88,6 @@ proof fn settled_counts_are_the_curves(curve: Curve, limit: F64) {
         curve.smooth_value(within),
         summary.highest(),
       )
-      counts_are_of_estimates(curve, within, limit)
     }
 
     if count > 0 {
@@ -104,7 +100,6 @@ proof fn settled_counts_are_the_curves(curve: Curve, limit: F64) {
         summary.lowest(),
         curve.smooth_value(next),
       )
-      counts_are_of_estimates(curve, next, limit)
     }
   }
 }
@@ -117,8 +112,6 @@ proof fn settled_counts_never_rise(summary: Summary, scale: Scale, lower: F64, h
 
   claim if settled is (some(first), some(second)) { first >= second }
 
-  settled_counts_are_forced(summary, scale, lower)
-  settled_counts_are_forced(summary, scale, higher)
   if settled is (some(first), some(second)) and first < second {
     guesses_keep_their_order(
       summary,
@@ -229,7 +222,6 @@ pub fn estimated_counts_are_right(summary: Summary, values: [F64], limit: F64) -
   }
 
   proof extremes_bound_the_count(summary, values, limit)
-  proof extremes_give_the_count(summary, values, limit)
   summary.estimate_count_above(limit)
 }
 
@@ -254,9 +246,7 @@ pub fn long_tail_estimated_counts_are_right(
     result == above
   }
 
-  proof counts_with_zeros(values, limit)
   proof extremes_bound_the_count(positives, above_zero(values), limit)
-  proof extremes_give_the_count(positives, above_zero(values), limit)
   summary.estimate_count_above(limit)
 }
 

@@ -36,6 +36,8 @@ pub fn last_rank_where(count: Int, passes: pure fn(Rank) -> Bool) -> Int {
   var first = 0, last = count
   while first < last {
     invariant 0 <= first <= last <= count
+
+    // Every rank up to first passes, and none after last does.
     invariant (first == 0 or passes(first)) and (last == count or not passes(last + 1))
     decreases last - first
 
