@@ -997,3 +997,26 @@ test "an old summary's estimated counts keep to its bounds" {
     expect bounds.at_least <= summary.estimate_count_above(limit) <= bounds.at_most
   }
 }
+
+fn repeated_latencies() -> List<F64> {
+  copies = [492, 178, 998, 399, 819, 578, 622, 903, 891]
+  var values = List<F64>()
+  for at, ms in [3.0, 7.0, 38.0, 39.0, 47.0, 49.0, 52.0, 53.0, 30_000.0] {
+    values.grow_by(copies[at], ms)
+  }
+
+  values
+}
+
+// Rounding hides what the last step of this fit gains.
+test "a few repeated latencies and some timeouts have a median" {
+  summary = Summary.of(repeated_latencies())
+  fitted = each(summary, through_version_1(summary)).fit()
+  expect 40.0 <= fitted.estimate_percentile(50) <= 55.0
+}
+
+// This fit takes over 2,000 steps.
+test "two latencies and some timeouts have a median" {
+  summary = Summary.of([41.0, 41.0, 56.0, 56.0, 56.0, 10_000.0, 10_000.0])
+  expect each(summary, through_version_1(summary)).estimate_percentile(50).is_near(56.0, 0.1)
+}
