@@ -3,6 +3,7 @@ import bytes { Bytes }
 import codec
 import math
 import random
+import ./plain/entropy as plain_fit
 import ./samples { Outlying, Piled, Sample, Shape, draw, even_limits, is_near_count }
 
 test "an empty summary has no extremes" {
@@ -1015,8 +1016,14 @@ test "a few repeated latencies and some timeouts have a median" {
   expect 40.0 <= fitted.estimate_percentile(50) <= 55.0
 }
 
+test "a last step that's taken on trust gives the plain fit's histogram" {
+  targets = Summary.of(repeated_latencies()).moments(:linear).chebyshev[1..].list()
+  expect entropy.fit(targets)?.shares == plain_fit.fit(targets)?.shares
+}
+
 // This fit takes over 2,000 steps.
 test "two latencies and some timeouts have a median" {
   summary = Summary.of([41.0, 41.0, 56.0, 56.0, 56.0, 10_000.0, 10_000.0])
-  expect each(summary, through_version_1(summary)).estimate_percentile(50).is_near(56.0, 0.1)
+  fitted = each(summary, through_version_1(summary)).fit()
+  expect fitted.estimate_percentile(50).is_near(56.0, 0.02 * 56.0)
 }

@@ -19,8 +19,9 @@ const close_match = 1e-9
 // Below the last of these, rounding swamps Newton's equations.
 const penalties = [1e-3, 1e-4, 1e-5, 1e-6, 1e-7, 1e-8, 1e-9, 1e-10, 1e-11, 1e-12]
 
-// Smooth data takes 10 to 30 steps, and data with far outliers a few hundred.
-const max_steps = 2000
+// Smooth data takes 10 to 30 steps, and data with far outliers a few hundred. A narrow spike that
+// has to move goes a cell at a time, which can take a few thousand.
+const max_steps = 20_000
 const max_halvings = 40
 
 // A stage has settled when a step expects to lower the cost by less than this.
@@ -62,7 +63,10 @@ fn search(targets: [Ball]) -> Histogram? {
       stage += 1
       penalty = penalty_for(targets, penalties[stage])
     } else if gain == 0.0 {
-      break
+      // The cost's rounding can hide what the last step gains, so that step is taken on trust.
+      (direction, _) = try newton_step(density, mesh, edit statistics, penalty)
+      density.set_weights(mesh, add_scaled(density.weights, -1.0, direction))
+      return Histogram { edges: mesh.edges(), shares: density.shares(mesh) }
     }
   }
 
@@ -99,14 +103,7 @@ fn improve(
 
   start = density.weights
   cost = cost_of(density, penalty)
-  var gradient = copy statistics.misses, curvature = statistics.covariance(density, mesh)
-  for k in 0..max_powers {
-    gradient[k] += penalty[k] * start[k]
-    curvature[k][k] += penalty[k]
-  }
-
-  direction = try solve(curvature, gradient)
-  gain = dot(direction, gradient)
+  (direction, gain) = try newton_step(density, mesh, edit statistics, penalty)
   var length = 1.0
   for _ in 0..max_halvings {
     density.set_weights(mesh, add_scaled(start, -length, direction))
@@ -116,6 +113,25 @@ fn improve(
 
   density.set_weights(mesh, start)
   0.0
+}
+
+// Returns what to subtract from the weights, and how much that's expected to lower the cost.
+fn newton_step(
+  density: Density,
+  mesh: Mesh,
+  edit statistics: Statistics,
+  penalty: Vector,
+) -> (Vector, F64)? {
+  proved require density.covers(mesh) and statistics.is_within(density)
+
+  var gradient = copy statistics.misses, curvature = statistics.covariance(density, mesh)
+  for k in 0..max_powers {
+    gradient[k] += penalty[k] * density.weights[k]
+    curvature[k][k] += penalty[k]
+  }
+
+  direction = try solve(curvature, gradient)
+  (direction, dot(direction, gradient))
 }
 
 // This is false if anything is NaN.

@@ -14,8 +14,9 @@ const close_match = 1e-9
 // Below the last of these, rounding swamps Newton's equations.
 const penalties = [1e-3, 1e-4, 1e-5, 1e-6, 1e-7, 1e-8, 1e-9, 1e-10, 1e-11, 1e-12]
 
-// Smooth data takes 10 to 30 steps, and data with far outliers a few hundred.
-const max_steps = 2000
+// Smooth data takes 10 to 30 steps, and data with far outliers a few hundred. A narrow spike that
+// has to move goes a cell at a time, which can take a few thousand.
+const max_steps = 20_000
 const max_halvings = 40
 
 // A stage has settled when a step expects to lower the cost by less than this.
@@ -52,7 +53,15 @@ pub fn fit(targets: [Ball]) -> Histogram? {
       return Histogram { edges: cells.map(cell => cell.left) + [1.0], shares: candidate.shares }
     }
 
-    if not is_last_stage { stage += 1 } else if gain == 0.0 { break }
+    if not is_last_stage {
+      stage += 1
+    } else if gain == 0.0 {
+      // The cost's rounding can hide what the last step gains, so that step is taken on trust.
+      (direction, _) = try candidate.newton_step(cells, penalty_for(targets, penalties[stage]))
+      candidate = Candidate.of(cells, add_scaled(candidate.weights, -1.0, direction))
+      if not candidate.matches(cells, targets, tolerance) { break }
+      return Histogram { edges: cells.map(cell => cell.left) + [1.0], shares: candidate.shares }
+    }
   }
 
   none
@@ -149,14 +158,7 @@ fn Candidate.cost(self, penalty: Vector) -> F64 {
 // Takes one step of Newton's method, and returns how much it expected that to lower the cost.
 // Returns 0 if no step lowers it, and none if rounding has left the equations with no solution.
 fn Candidate.improve(edit self, cells: [Cell], penalty: Vector) -> F64? {
-  var gradient = @misses(cells), curvature = @covariance(cells, gradient)
-  for k in 0..max_powers {
-    gradient[k] += penalty[k] * @weights[k]
-    curvature[k][k] += penalty[k]
-  }
-
-  direction = try solve(curvature, gradient)
-  gain = dot(direction, gradient)
+  (direction, gain) = try @newton_step(cells, penalty)
   cost = @cost(penalty)
   var length = 1.0
   for _ in 0..max_halvings {
@@ -170,6 +172,18 @@ fn Candidate.improve(edit self, cells: [Cell], penalty: Vector) -> F64? {
   }
 
   0.0
+}
+
+// Returns what to subtract from the weights, and how much that's expected to lower the cost.
+fn Candidate.newton_step(self, cells: [Cell], penalty: Vector) -> (Vector, F64)? {
+  var gradient = @misses(cells), curvature = @covariance(cells, gradient)
+  for k in 0..max_powers {
+    gradient[k] += penalty[k] * @weights[k]
+    curvature[k][k] += penalty[k]
+  }
+
+  direction = try solve(curvature, gradient)
+  (direction, dot(direction, gradient))
 }
 
 // How far each of the histogram's means is from its target.

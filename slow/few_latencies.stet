@@ -1,6 +1,8 @@
 // Fits 20,000 sets of a few repeated latencies and some timeouts, each of which has to get a curve.
 // Two spikes that are close together and one that's far away are the hardest shape for the search,
 // and a weakness in it can show in as few as one set in 10,000.
+//
+// It takes half a minute after `stet build`, but over three minutes as a script of `stet test`.
 import random
 
 import powersums { Summary }
