@@ -1,7 +1,7 @@
 import big { Integer }
 import ./numerics/exact { is_in_ball, logarithm_places, true_logarithm }
 import ./numerics/inequalities
-import ./samples { Tailed, even_limits, is_near_count }
+import ./samples { Tailed, decaying, even_limits, is_near_count, piled_at_both_ends }
 
 // Summarizes the values in groups, and merges those.
 fn merged(values: [F64], group_size: Size = 7) -> LongTailSummary {
@@ -597,4 +597,35 @@ test "no bound rules out an estimated count" (tailed: Tailed, most_powers: Power
     expect summary.count_above(limit * ratio).at_least <= count
     expect count <= summary.count_above(limit / ratio).at_most
   }
+}
+
+test "a pile on a floor doesn't bend the estimates above it" {
+  summary = LongTailSummary.of(decaying().map(value => max(value, 50.0)))
+  expect_estimate(summary, 50, 69.3, 0.02)
+  expect_count_near(summary, 55.0, 5769)
+  expect_count_near(summary, 300.0, 498)
+  expect_count_near(summary, 500.0, 67)
+}
+
+test "a pile on each extreme doesn't bend the estimates between them" {
+  summary = LongTailSummary.of(piled_at_both_ends())
+  expect summary.estimate_percentile(45) == 1.0 and summary.estimate_percentile(55) == 1000.0
+  expect_estimate(summary, 46, 61.0, 0.02)
+  expect_estimate(summary, 50, 500.0, 0.02)
+  expect_estimate(summary, 54, 940.0, 0.02)
+}
+
+test "a pile of timeouts doesn't bend the estimates of a tail" {
+  summary = LongTailSummary.of(decaying() + List.filled(1000, 30_000.0))
+  expect_estimate(summary, 90, 460.0, 0.02)
+  expect_count_near(summary, 500.0, 1067)
+  expect summary.exceeds(90, 425.0) == :estimate(true)
+}
+
+test "a pile that spoils every power for the other values still has a curve" {
+  var summary = LongTailSummary.of([1000.0])
+  for _ in 0..55 { summary.merge(copy summary) }
+  summary.merge(LongTailSummary.of(List.filled_by(999, at => F64(at + 1))))
+  fitted = summary.fit()
+  expect fitted.powers == summary.trusted_powers() and fitted.estimate_percentile(50) == 1000.0
 }

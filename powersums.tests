@@ -4,7 +4,9 @@ import codec
 import math
 import random
 import ./plain/entropy as plain_fit
-import ./samples { Outlying, Piled, Sample, Shape, draw, even_limits, is_near_count }
+import ./samples {
+  Outlying, Piled, Sample, Shape, decaying, draw, even_limits, is_near_count, piled_at_both_ends,
+}
 
 test "an empty summary has no extremes" {
   empty = Summary.new()
@@ -877,10 +879,6 @@ test "a summary estimates the count and the share above a limit" {
   expect_count_near(summary, 900.5, 100)
 }
 
-fn decaying() -> List<F64> {
-  one_to(10_000).map(k => -100.0 * ((k - 0.5) / 10_000.0).ln())
-}
-
 test "the counts in a decaying tail are estimated to within 2%" {
   summary = if each(false, true) { merged(decaying(), 20) } else { Summary.of(decaying()) }
   expect_count_near(summary, 100.0, 3679)
@@ -1026,4 +1024,64 @@ test "two latencies and some timeouts have a median" {
   summary = Summary.of([41.0, 41.0, 56.0, 56.0, 56.0, 10_000.0, 10_000.0])
   fitted = each(summary, through_version_1(summary)).fit()
   expect fitted.estimate_percentile(50).is_near(56.0, 0.02 * 56.0)
+}
+
+fn expect_percentile_near(summary: Summary, percent: Percent, truth: F64) {
+  expect summary.estimate_percentile(percent).is_near(truth, 0.02 * truth)
+}
+
+// A summary of 2^doublings copies of the value.
+fn pile_of(value: F64, doublings: Int) -> Summary {
+  var pile = Summary.of([value])
+  for _ in 0..doublings { pile.merge(copy pile) }
+  pile
+}
+
+test "a pile of zeros doesn't bend the estimates of a tail" {
+  values = decaying() + List.filled(90_000, 0.0)
+  summary = if each(false, true) { merged(values, 20) } else { Summary.of(values) }
+  fitted = summary.fit(most_powers: 6)
+  for (limit, truth) in [(10.0, 9048), (100.0, 3679), (300.0, 498), (500.0, 67)] {
+    expect_count_near(summary, limit, truth)
+    expect is_near_count(fitted.estimate_count_above(limit), truth)
+  }
+
+  for (whole, truth) in [(90, 0.0), (91, 10.53), (95, 69.3)] {
+    expect_percentile_near(summary, whole_percent(whole), truth)
+    expect fitted.estimate_percentile(whole_percent(whole)).is_near(truth, 0.02 * truth)
+  }
+}
+
+test "a pile on a floor doesn't bend the estimates above it" {
+  summary = Summary.of(decaying().map(value => max(value, 50.0)))
+  expect_percentile_near(summary, 50, 69.3)
+  expect_count_near(summary, 55.0, 5769)
+  expect_count_near(summary, 300.0, 498)
+  expect_count_near(summary, 500.0, 67)
+}
+
+test "a pile on each extreme doesn't bend the estimates between them" {
+  summary = Summary.of(piled_at_both_ends())
+  expect summary.estimate_percentile(45) == 1.0 and summary.estimate_percentile(55) == 1000.0
+  expect_percentile_near(summary, 46, 61.0)
+  expect_percentile_near(summary, 50, 500.0)
+  expect_percentile_near(summary, 54, 940.0)
+}
+
+test "a pile of a billion zeros doesn't bend the estimates of a tail" {
+  var summary = pile_of(0.0, 30)
+  summary.merge(Summary.of(decaying()))
+  expect_count_near(summary, 300.0, 498)
+}
+
+test "a pile that spoils every power for the other values still has a curve" {
+  var summary = pile_of(1000.0, 55)
+  summary.merge(Summary.of(one_to(999)))
+  fitted = summary.fit()
+  expect fitted.powers == summary.trusted_powers() and fitted.estimate_percentile(50) == 1000.0
+}
+
+test "two piles with no values between them have a curve" {
+  fitted = Summary.of(List.filled(90, 0.0) + List.filled(10, 1.0)).fit()
+  expect fitted.estimate_percentile(90) == 0.0 and fitted.estimate_percentile(91) == 1.0
 }

@@ -114,6 +114,16 @@ pub fn Tailed.values(self) -> List<F64> {
   values
 }
 
+// 10,000 values that thin out evenly, with a mean of 100.
+pub fn decaying() -> List<F64> {
+  List.filled_by(10_000, at => -100.0 * ((F64(at) + 0.5) / 10_000.0).ln())
+}
+
+// 5,000 ones, 2 to 999, and 5,000 values of 1,000.
+pub fn piled_at_both_ends() -> List<F64> {
+  List.filled(5000, 1.0) + List.filled_by(998, at => F64(at + 2)) + List.filled(5000, 1000.0)
+}
+
 // 200 limits that are evenly spaced from the smallest value to the largest.
 pub fn even_limits(values: [F64]) -> List<F64> {
   low = values.min() else panic("there are values")
