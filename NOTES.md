@@ -19,15 +19,18 @@ These go for both kinds of summary, plain and long-tail. They're about the value
 11. A long-tail summary also gives its smallest value above zero exactly, as a percentile, and the count above any limit up to and including that value, as bounds or as an estimate.
 12. One kind is never merged into the other, and the saved bytes of one never open as the other, even if it's empty.
 13. Where a summary's fit succeeds, it gives the same estimates as that curve.
+14. Extra copies of an extreme don't bend the estimates of my other values, apart from rounding and from keeping to the certain answers. In a long-tail summary, the smallest value above zero is an extreme. Only copies that weren't counted are let off, and a pile whose rounding spoils every power for the other values.
 
 ## Other rules
 - A percentile is by nearest rank, with no interpolation. "Exceeds" means strictly greater.
-- A failed fit isn't retried with fewer powers, unless the caller asks.
+- A failed fit isn't retried with fewer powers, unless the caller asks. Nor is it retried with the extra copies of the extremes put back, since that would bend the estimates.
 - "Smoothest" means the most entropy, between the smallest and the largest value. For a long-tail summary, that's on the scale of logarithms, from the smallest value above zero.
 - A long-tail summary refuses a value below zero with `:negative`, and minus infinity with `:not_finite`, as a plain one does. A list fails for its first bad value. Minus zero comes back as zero.
 - `:negative` isn't a case of `Problem`, since a new case would break programs that match all of them.
 - A power is dropped, with all those above it, once the worst case of its rounding passes 0.0001 on a scale from -1 to 1. The rounding of the logarithms counts toward that.
-- That worst case grows with the longest chain of additions, so a tree of merges can keep more powers than merging one at a time. The order of merges can change an estimate or a method, but never makes a firm answer wrong.
+- A power is spoiled for the values outside the piles by the same limit, on their own means. A curve's `powers`, and the number in `:no_match`, are those that were really used.
+- Of the copies of an extreme that were counted, one stays in the fit, even if a merge with an old summary has added others that weren't.
+- The worst case of the rounding grows with the longest chain of additions, so a tree of merges can keep more powers than merging one at a time. The order of merges can change an estimate or a method, but never makes a firm answer wrong.
 - With no trusted power, a fit fails with `:no_trusted_powers`, and doesn't guess a flat curve, so the only percentiles that are given are the extremes. They also still answer the questions that they settle. If all the values are the same, no power is trusted or needed, and the fit is that value. The same goes for a long-tail summary's values above zero, or if it has only zeros. Different values whose logarithms round to the same float aren't the same.
 - The estimated count above a limit is the number of ranks whose estimated values are above it, so it never disagrees with an estimated percentile. The estimated share is that count divided by the count of all the values, zeros too.
 - A summary estimates a count or a share with no fit if its bounds on the count are exact. The exception is a limit in the blur of rounding, where the exact count could put the estimates out of order. That isn't taken as settled, so it needs a curve.

@@ -14,6 +14,9 @@ pub fn Copies.exactly(counted: Int) -> Copies { Copies { counted, is_exact: true
 // An extreme is one of the values, even if it wasn't counted.
 pub fn Copies.at_least(self) -> Int { max(@counted, 1) }
 
+// How many were counted besides the first.
+pub fn Copies.extra(self) -> Int { @at_least() - 1 }
+
 // A part's copies only count if its extreme is also the whole's. This multiplies since a branch
 // would often be mispredicted, which made small groups twice as slow to summarize.
 pub fn Copies.only_if(self, is_kept: Bool) -> Copies {

@@ -1,17 +1,18 @@
 // A fitted distribution, and the percentiles and counts that it estimates.
 import ./numerics/geometric
 import ./numerics/histogram { Histogram }
+import ./numerics/moments { Piles, no_piles }
 import ./numerics/scale { Scale }
 import ./powersums { CountBounds, Problem, Summary, guesses_keep_their_order }
 import ./rank { Percent, Rank, last_rank_where, rank_among_largest }
 
-// The curve puts this share of its summary's values below this value, and is straight between its
-// knots. On the scale of logarithms, a knot's value is how far it is along their range, from 0
-// to 1.
+// The curve puts this share of the values that it was fitted to below this value, and is straight
+// between its knots. On the scale of logarithms, a knot's value is how far it is along their range,
+// from 0 to 1.
 data Knot { value: F64, share: F64 }
 
 pub type Curve {
-  // How many powers' sums it matches.
+  // How many powers' sums it matches. A pile on an extreme can make that fewer than are trusted.
   pub readonly powers: Int,
   pub readonly count: Int,
   pub readonly min: F64,
@@ -20,9 +21,12 @@ pub type Curve {
   // that it doesn't count are a long-tail summary's zeros, which take the first ranks.
   internal readonly summary: Summary,
   internal readonly scale: Scale,
+  // The copies that it wasn't fitted to, which take its summary's first and last ranks.
+  left_out: Piles = no_piles,
   knots: List<Knot>,
 } where count >= 1 and min.is_finite() and max.is_finite() and min <= max
   claim @summary.count <= @count
+  claim @summary.count == 0 or @left_out.lows + @left_out.highs < @summary.count
   claim if @count == @summary.count {
     @min == @summary.lowest()
   } else {
@@ -86,11 +90,12 @@ internal fn Curve.padded_with_zeros(take self, count: Int) -> Curve {
 internal fn Curve.stretch(
   histogram: Histogram,
   powers: Int,
+  left_out: Piles,
   summary: Summary,
   scale: Scale,
 ) -> Curve {
   require summary.count >= 1
-  proved require histogram.is_well_formed()
+  proved require histogram.is_well_formed() and left_out.lows + left_out.highs < summary.count
 
   claim result.powers == powers and identical(result.summary, summary) and result.scale == scale
   claim result.count == summary.count
@@ -122,6 +127,7 @@ internal fn Curve.stretch(
     max: summary.highest(),
     summary,
     scale,
+    left_out,
     knots,
   }
 }
@@ -210,15 +216,20 @@ internal fn Curve.smooth_value(self, rank: Rank) -> F64 {
 
   claim @summary.lowest() <= result <= @summary.highest()
 
-  value = @value_at(share_of(rank, @summary.count))
+  value = @value_at(@share_at(rank))
   match @scale {
     :linear => value
     :logarithmic => geometric.between(@summary.lowest(), @summary.highest(), value)
   }
 }
 
-// Each value stands for an equal share of the curve, and is put in the middle of it.
-fn share_of(rank: Int, count: Int) -> F64 { (F64(rank) - 0.5) / F64(count) }
+// Each value that it was fitted to stands for an equal share of the curve, and is put in the middle
+// of it. A copy that was left out is past an end of the curve.
+fn Curve.share_at(self, rank: Rank) -> F64 {
+  require @summary.count > 0
+
+  (F64(rank - @left_out.lows) - 0.5) / F64(@summary.count - @left_out.lows - @left_out.highs)
+}
 
 fn Curve.value_at(self, share: F64) -> F64 {
   require @summary.count > 0
@@ -329,8 +340,8 @@ proof fn smooth_values_never_decrease(curve: Curve, lower: Rank, higher: Rank) {
 
   claim curve.smooth_value(lower) <= curve.smooth_value(higher)
 
-  spec first = share_of(lower, curve.summary.count)
-  spec second = share_of(higher, curve.summary.count)
+  spec first = curve.share_at(lower)
+  spec second = curve.share_at(higher)
   values_never_decrease(curve, first, second)
   geometric.results_never_decrease(
     curve.summary.lowest(),

@@ -1,12 +1,5 @@
 import ./powersums { LongTailSummary, Powers }
-import ./samples { Piled, Tailed }
-
-// The same values, with all but one copy of each extreme taken out.
-fn without_piles(values: [F64]) -> List<F64> {
-  low = values.min() else panic("there are values")
-  high = values.max() else panic("there are values")
-  [low, high] + values.filter(value => low < value < high)
-}
+import ./samples { Piled, Tailed, without_piles }
 
 // These piles multiply the rounding by under a million, so they can't spoil this first power.
 fn has_a_power_to_spare(summary: Summary, scale: Scale) -> Bool {

@@ -6,7 +6,8 @@ import bytes { Bytes }
 import ./numerics/additions { Additions, one_by_one }
 import ./numerics/entropy
 import ./powersums {
-  Answer, Count, CountBounds, Curve, Percent, Powers, Problem, ShareBounds, Summary, max_powers,
+  Answer, Count, CountBounds, Curve, Percent, Powers, Problem, ShareBounds, Summary, Targets,
+  max_powers,
 }
 import ./rank { Rank, rank_among_largest }
 import ./share { is_at_least, is_at_most, shares_of }
@@ -260,28 +261,28 @@ internal fn LongTailSummary.rank_among_positives(self, percent: Percent) -> Rank
 }
 
 // Fits the distribution that's smoothest on the scale of logarithms, from the smallest value above
-// zero to the largest. If that fails, it doesn't try fewer powers, but the caller may.
+// zero to the largest. If that fails, it doesn't try fewer powers, but the caller may. Extra copies
+// of those two values are left out, as in a Summary's fit.
 pub fn LongTailSummary.fit(self, most_powers: Powers = max_powers) -> Curve fails Problem {
   claim if succeeds {
     result.count == @count and result.min == @min() and result.max == @max()
   }
 
   // It fails for want of values, of a trusted power or of a match, and says which.
-  spec tried = min(@trusted_powers(), most_powers)
   claim if @count == 0 {
     fails :empty
   } else if @positives.min() == @positives.max() {
     succeeds
-  } else if tried == 0 {
+  } else if @trusted_powers() == 0 {
     fails :fit_failed(:no_trusted_powers)
-  } else if entropy.fit(@positives.moments(:logarithmic).chebyshev[1..=tried]) is some(histogram) {
-    succeeds
-      and identical(
-        result,
-        Curve.stretch(histogram, tried, @positives, :logarithmic).padded_with_zeros(@count),
-      )
   } else {
-    fails :fit_failed(:no_match(reported)) and reported == tried
+    Targets { means, left_out } = @positives.targets(:logarithmic, most_powers)
+    if entropy.fit(means) is some(histogram) {
+      stretched = Curve.stretch(histogram, means.size, left_out, @positives, :logarithmic)
+      succeeds and identical(result, stretched.padded_with_zeros(@count))
+    } else {
+      fails :fit_failed(:no_match(reported)) and reported == means.size
+    }
   }
 
   claim terminates

@@ -1,7 +1,7 @@
 import big { Integer }
 import ./numerics/exact { is_in_ball, logarithm_places, true_logarithm }
 import ./numerics/inequalities
-import ./samples { Tailed, decaying, even_limits, is_near_count, piled_at_both_ends }
+import ./samples { Tailed, decaying, even_limits, is_near_count, piled_at_both_ends, without_piles }
 
 // Summarizes the values in groups, and merges those.
 fn merged(values: [F64], group_size: Size = 7) -> LongTailSummary {
@@ -342,7 +342,11 @@ test "estimates never decrease or leave the range" (tailed: Tailed) {
   }
 
   fitted = summary.fit()
-  expect fitted.powers == summary.trusted_powers()
+  expect fitted.powers <= summary.trusted_powers()
+  if without_piles(positives).size == positives.size {
+    expect fitted.powers == summary.trusted_powers()
+  }
+
   estimates = List.filled_by(21, step => fitted.estimate_percentile(whole_percent(5 * step)))
   expect estimates.is_sorted()
   expect estimates.first() == values.min() and estimates.last() == values.max()

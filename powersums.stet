@@ -11,9 +11,10 @@ import ./copies { Copies, uncounted }
 import ./curve
 import ./long_tail
 import ./numerics/additions { Additions, one_by_one, raised }
+import ./numerics/ball { Ball }
 import ./numerics/entropy
 import ./numerics/inequalities
-import ./numerics/moments { Moments, Sums }
+import ./numerics/moments { Moments, Piles, Sums, no_piles }
 import ./numerics/scale { Scale }
 import ./rank as ranks { Rank, rank_of }
 import ./share { is_at_least, is_at_most, shares_of }
@@ -531,7 +532,9 @@ internal fn Summary.settled_count_above(self, scale: Scale, limit: F64) -> Int? 
 }
 
 // Fits the smoothest distribution between the extremes that matches the sums of the trusted powers,
-// or of the first few of those. If that fails, it doesn't try fewer, but the caller may.
+// or of the first few of those. If that fails, it doesn't try fewer, but the caller may. Extra
+// copies of an extreme are left out, along with any power that their rounding spoils for the other
+// values.
 pub fn Summary.fit(self, most_powers: Powers = max_powers) -> Curve fails Problem {
   claim if succeeds {
     result.count == @count and result.min == @min() and result.max == @max()
@@ -540,17 +543,19 @@ pub fn Summary.fit(self, most_powers: Powers = max_powers) -> Curve fails Proble
   claim if succeeds { identical(result.summary, self) and result.scale == :linear }
 
   // It fails for want of values, of a trusted power or of a match, and says which.
-  spec tried = min(@trusted_powers(), most_powers)
   claim if @count == 0 {
     fails :empty
   } else if @low == @high {
     succeeds
-  } else if tried == 0 {
+  } else if @trusted_powers() == 0 {
     fails :fit_failed(:no_trusted_powers)
-  } else if entropy.fit(@moments(:linear).chebyshev[1..=tried]) is some(histogram) {
-    succeeds and identical(result, Curve.stretch(histogram, tried, self, :linear))
   } else {
-    fails :fit_failed(:no_match(reported)) and reported == tried
+    Targets { means, left_out } = @targets(:linear, most_powers)
+    if entropy.fit(means) is some(histogram) {
+      succeeds and identical(result, Curve.stretch(histogram, means.size, left_out, self, :linear))
+    } else {
+      fails :fit_failed(:no_match(reported)) and reported == means.size
+    }
   }
 
   claim terminates
@@ -562,12 +567,42 @@ internal fn Summary.fit_on(self, scale: Scale, most_powers: Powers) -> Curve fai
   if @count == 0 { fail :empty }
   if @low == @high { return Curve.point(self, scale) }
 
-  trusted = @moments(scale)
-  powers = min(trusted.trusted_powers(), most_powers)
-  if powers == 0 { fail :fit_failed(:no_trusted_powers) }
+  Targets { means, left_out } = @targets(scale, most_powers)
+  if means.is_empty() { fail :fit_failed(:no_trusted_powers) }
 
-  histogram = entropy.fit(trusted.chebyshev[1..=powers]) else fail :fit_failed(:no_match(powers))
-  Curve.stretch(histogram, powers, self, scale)
+  histogram = entropy.fit(means) else fail :fit_failed(:no_match(means.size))
+  Curve.stretch(histogram, means.size, left_out, self, scale)
+}
+
+// What a curve has to match: means[k] is the mean of T(k + 1) over the values that aren't left out.
+internal data Targets { means: List<Ball>, left_out: Piles }
+
+internal fn Summary.targets(self, scale: Scale, most_powers: Powers) -> Targets {
+  require @low < @high
+
+  // It uses no power that the summary doesn't trust, and a pile never costs it its last one.
+  spec allowed = min(@trusted_powers_on(scale), most_powers)
+  claim min(allowed, 1) <= result.means.size <= allowed
+
+  // Only counted copies are left out, and with none of those, it's the whole summary that's fitted.
+  claim result.left_out.lows < max(@low_copies.counted, 1)
+  claim result.left_out.highs < max(@high_copies.counted, 1)
+  claim if result.left_out == no_piles {
+    identical(result.means, @moments(scale).chebyshev[1..=allowed])
+  }
+
+  whole = @moments(scale)
+  powers = min(whole.trusted_powers(), most_powers)
+  piles = Piles { lows: @low_copies.extra(), highs: @high_copies.extra() }
+  if piles != no_piles {
+    others = Moments.of(@recorded(scale), left_out: piles)
+    if others.trusted_powers() > 0 {
+      means = others.chebyshev[1..=min(others.trusted_powers(), powers)]
+      return Targets { means, left_out: piles }
+    }
+  }
+
+  Targets { means: whole.chebyshev[1..=powers], left_out: no_piles }
 }
 
 fn Summary.count_above_by_extremes(self, limit: F64) -> CountBounds {

@@ -6,6 +6,7 @@ import random
 import ./plain/entropy as plain_fit
 import ./samples {
   Outlying, Piled, Sample, Shape, decaying, draw, even_limits, is_near_count, piled_at_both_ends,
+  without_piles,
 }
 
 test "an empty summary has no extremes" {
@@ -300,7 +301,9 @@ test "estimates never decrease or leave the range" (sample: Sample) {
   }
 
   fitted = summary.fit()
-  expect fitted.powers == summary.trusted_powers()
+  expect fitted.powers <= summary.trusted_powers()
+  if without_piles(values).size == values.size { expect fitted.powers == summary.trusted_powers() }
+
   estimates = List.filled_by(101, percent => fitted.estimate_percentile(whole_percent(percent)))
   expect estimates.is_sorted()
   expect estimates.first() == values.min() and estimates.last() == values.max()
@@ -679,10 +682,10 @@ test "an old summary with a far outlier keeps its other values" {
   expect summary.estimate_percentile(90).round() == 1158.0
 }
 
-test "an old summary is estimated as a new one is, apart from the copies of its extremes" (
+test "an old summary is estimated as a new one is, if each extreme occurs once" (
   outlying: Outlying,
 ) {
-  values = outlying.values()
+  values = without_piles(outlying.values())
   summary = merged(values)
   fitted = summary.fit() catch :fit_failed(:no_trusted_powers) { return }
   old_fitted = through_version_1(summary).fit()
@@ -694,6 +697,16 @@ test "an old summary is estimated as a new one is, apart from the copies of its 
     estimate = old_fitted.estimate_percentile(whole_percent(whole))
     highest = if estimate == fitted.min { estimate.nextafter(fitted.max) } else { estimate }
     expect estimate <= fitted.estimate_percentile(whole_percent(whole)) <= highest
+  }
+}
+
+test "only the copies that were counted are left out of the fit" {
+  var few = waits_saved_by_version_1(), many = waits_saved_by_version_1()
+  few.add(0.0)
+  many.merge(pile_of(0.0, 20))
+  for limit in [0.5, 20.5, 50.5] {
+    expect few.estimate_count_above(limit) == waits_saved_by_version_1().estimate_count_above(limit)
+    expect many.estimate_count_above(limit) == few.estimate_count_above(limit)
   }
 }
 
@@ -1084,4 +1097,11 @@ test "a pile that spoils every power for the other values still has a curve" {
 test "two piles with no values between them have a curve" {
   fitted = Summary.of(List.filled(90, 0.0) + List.filled(10, 1.0)).fit()
   expect fitted.estimate_percentile(90) == 0.0 and fitted.estimate_percentile(91) == 1.0
+}
+
+test "zeros that are added one at a time cost the other values no power" {
+  sign = each(1.0, -1.0)
+  var summary = Summary.of(one_to(1000).map(value => sign * value))
+  for _ in 0..1_000_000 { summary.add(0.0) }
+  expect summary.fit().powers == max_powers
 }

@@ -60,6 +60,13 @@ pub fn Piled.values(self) -> List<F64> {
   values
 }
 
+// The same values, with all but one copy of each extreme taken out.
+pub fn without_piles(values: [F64]) -> List<F64> {
+  low = values.min() else return []
+  high = values.max() else return []
+  if low == high { [low] } else { [low, high] + values.filter(value => low < value < high) }
+}
+
 type Digits = Int where 0 <= it <= 12
 
 // The sample's values, and one more that's up to 10^12 times their range away, on either side.

@@ -24,6 +24,11 @@ pub data Sums {
   roundings: Int = 0,
 }
 
+// Some of the copies of the smallest value and of the largest.
+pub data Piles { lows: Int, highs: Int } where lows >= 0 and highs >= 0
+
+pub const no_piles = Piles { lows: 0, highs: 0 }
+
 // Here every value has been divided by 2^exponent, which puts it between -1 and 1.
 pub type Moments {
   pub readonly exponent: Exponent,
@@ -45,8 +50,10 @@ spec fn are_unspoiled(chebyshev: [Ball]) -> Bool {
 // This is the range that frexp promises.
 type Exponent = Int where -1100 <= it <= 1100
 
-pub fn Moments.of(sums: Sums) -> Moments {
+// The sums were rounded with any piles in them, so leaving those out can cost trusted powers.
+pub fn Moments.of(sums: Sums, left_out: Piles = no_piles) -> Moments {
   require sums.count > 0
+  proved require left_out.lows + left_out.highs < sums.count
 
   // A sum that has overflowed is never trusted, and nor is any after it.
   claim every k in 0..result.trusted_powers() { sums.powers[k].is_finite() }
@@ -55,7 +62,9 @@ pub fn Moments.of(sums: Sums) -> Moments {
   low = sums.low.ldexp(-exponent)
   high = sums.high.ldexp(-exponent)
 
-  var means = scaled_means(sums, exponent)
+  var means = scaled_means(sums, depth_without(sums, left_out), exponent)
+  if left_out != no_piles { leave_out(edit means, sums.count, left_out, low, high) }
+
   chebyshev = trusted_chebyshev_means(means, Ball.rounded(low), Ball.rounded(high))
   means.truncate(chebyshev.size)
   Moments { exponent, low, high, means, chebyshev }
@@ -76,7 +85,30 @@ pub fn multiply_by_factor(edit means: List<Ball>, root: Ball) {
   _ = means.pop()
 }
 
-fn scaled_means(sums: Sums, exponent: Exponent) -> List<Ball> {
+// Adding zero is exact, so a pile of zeros is no part of any chain of roundings.
+fn depth_without(sums: Sums, piles: Piles) -> Int {
+  require sums.count > 0
+
+  zeros = if sums.low == 0.0 { piles.lows } else if sums.high == 0.0 { piles.highs } else { 0 }
+  if zeros > 0 { min(sums.depth, sums.count - zeros) } else { sums.depth }
+}
+
+// Turns the means of this many values into the means of those that aren't in the piles.
+fn leave_out(edit means: [Ball], count: Int, piles: Piles, low: F64, high: F64) {
+  proved require piles.lows + piles.highs < count
+
+  claim every k in 0..means.size { means[k].is_unknown() or not (old means)[k].is_unknown() }
+
+  (all, others) = (Ball.rounded(F64(count)), Ball.rounded(F64(count - piles.lows - piles.highs)))
+  var low_sum = Ball.rounded(F64(piles.lows)), high_sum = Ball.rounded(F64(piles.highs))
+  for k in 1..means.size {
+    low_sum = low_sum.times(Ball.rounded(low))
+    high_sum = high_sum.times(Ball.rounded(high))
+    means[k] = means[k].times(all).minus(low_sum).minus(high_sum).over(others)
+  }
+}
+
+fn scaled_means(sums: Sums, depth: Int, exponent: Exponent) -> List<Ball> {
   claim 1 <= result.size <= max_powers + 1
   claim every k in 1..result.size { sums.powers[k - 1].is_finite() or result[k].is_unknown() }
 
@@ -92,7 +124,7 @@ fn scaled_means(sums: Sums, exponent: Exponent) -> List<Ball> {
 
     // Each rounding costs half an epsilon. The other half covers the errors in the errors.
     term_roundings = F64(power) * (1.0 + F64(sums.roundings))
-    relative_error = (F64(sums.depth) + term_roundings) * F64.epsilon()
+    relative_error = (F64(depth) + term_roundings) * F64.epsilon()
     if relative_error > max_relative_error { break }
 
     mean = Ball.rounded(sum.ldexp(-power * exponent)).over(count)

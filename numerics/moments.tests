@@ -100,3 +100,26 @@ test "no power is trusted once the errors in a chain's errors could matter" {
   sums = Sums { count: 1 << 60, low: 0.0, high: 1.0, powers: [1.0; max_powers], depth }
   expect Moments.of(sums).trusted_powers() == trusted
 }
+
+test "the means without the piles hold the true ones when every rounding goes the same way" (
+  shape: Shape,
+  position: Position,
+  lows: u8,
+  highs: u8,
+  seed: u16,
+) {
+  others = draw(shape, 6, seed).map(value => value + position.offset)
+  low = others.min() else panic("there are values")
+  high = others.max() else panic("there are values")
+  values = others + List.filled(lows, low) + List.filled(highs, high)
+
+  // Adding zero is exact, so zeros are no part of the chain.
+  roundings = values.count(value => value != 0.0) - 1
+  var rng = random.new(seed), powers = [0.0; max_powers]
+  for k, edit sum in powers {
+    sum = worst_sum(values, k + 1, max(roundings + k - 1, 0), if rng.chance(0.5) { 1 } else { -1 })
+  }
+
+  sums = sums_of(values, powers, values.size)
+  expect_true_means(Moments.of(sums, left_out: Piles { lows, highs }), others)
+}
