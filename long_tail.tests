@@ -1,7 +1,10 @@
 import big { Integer }
 import ./numerics/exact { is_in_ball, logarithm_places, true_logarithm }
 import ./numerics/inequalities
-import ./samples { Tailed, decaying, even_limits, is_near_count, piled_at_both_ends, without_piles }
+import ./samples {
+  Tailed, decaying, even_limits, is_near_count, piled_at_both_ends, with_one_slow_request,
+  without_piles,
+}
 
 // Summarizes the values in groups, and merges those.
 fn merged(values: [F64], group_size: Size = 7) -> LongTailSummary {
@@ -632,4 +635,13 @@ test "a pile that spoils every power for the other values still has a curve" {
   summary.merge(LongTailSummary.of(List.filled_by(999, at => F64(at + 1))))
   fitted = summary.fit()
   expect fitted.powers == summary.trusted_powers() and fitted.estimate_percentile(50) == 1000.0
+}
+
+// README.md quotes these figures.
+test "one far value can turn an estimated answer, and the bounds show how much is unknown" {
+  summary = LongTailSummary.of(with_one_slow_request())
+  expect is_near_count(summary.estimate_count_above(100.5), 20_000)
+  expect summary.exceeds(99, 100.5) == :estimate(true)
+  bounds = summary.count_above(100.5)
+  expect bounds.at_least == 1 and 105_000 <= bounds.at_most < 115_000
 }

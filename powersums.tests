@@ -6,7 +6,7 @@ import random
 import ./plain/entropy as plain_fit
 import ./samples {
   Outlying, Piled, Sample, Shape, decaying, draw, even_limits, is_near_count, piled_at_both_ends,
-  without_piles,
+  with_one_slow_request, without_piles,
 }
 
 test "an empty summary has no extremes" {
@@ -1104,4 +1104,13 @@ test "zeros that are added one at a time cost the other values no power" {
   var summary = Summary.of(one_to(1000).map(value => sign * value))
   for _ in 0..1_000_000 { summary.add(0.0) }
   expect summary.fit().powers == max_powers
+}
+
+// README.md quotes these figures.
+test "one far value can turn an estimated answer, and the bounds show how much is unknown" {
+  summary = Summary.of(with_one_slow_request())
+  expect is_near_count(summary.estimate_count_above(100.5), 31_000)
+  expect summary.exceeds(99, 100.5) == :estimate(true)
+  bounds = summary.count_above(100.5)
+  expect bounds.at_least == 1 and 105_000 <= bounds.at_most < 115_000
 }

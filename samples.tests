@@ -131,6 +131,11 @@ pub fn piled_at_both_ends() -> List<F64> {
   List.filled(5000, 1.0) + List.filled_by(998, at => F64(at + 2)) + List.filled(5000, 1000.0)
 }
 
+// 10,000 each of 1 to 100, and one 30,000.
+pub fn with_one_slow_request() -> List<F64> {
+  List.filled_by(1_000_000, at => F64(1 + at % 100)) + [30_000.0]
+}
+
 // 200 limits that are evenly spaced from the smallest value to the largest.
 pub fn even_limits(values: [F64]) -> List<F64> {
   low = values.min() else panic("there are values")
