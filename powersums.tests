@@ -666,6 +666,13 @@ test "a summary that version 1 saved opens and merges" {
   expect summary.exceeds(50, 0.0) is not :extremes(true) | :inequality(true)
 }
 
+// README.md quotes these figures.
+test "an old summary counts its zeros as above zero, but not as above a half" {
+  summary = waits_saved_by_version_1()
+  expect summary.count_above(0.0) == CountBounds { at_least: 98, at_most: 999 }
+  expect summary.estimate_count_above(0.0) == 999 and summary.estimate_count_above(0.5) == 93
+}
+
 data Version1 is Bytes { count: Int, low: F64, high: F64, sums: [F64; max_powers], depth: Int }
 
 // Saves the summary with the fields that version 1 had, and opens it again.
