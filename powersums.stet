@@ -584,9 +584,19 @@ internal fn Summary.targets(self, scale: Scale, most_powers: Powers) -> Targets 
   spec allowed = min(@trusted_powers_on(scale), most_powers)
   claim min(allowed, 1) <= result.means.size <= allowed
 
-  // Only counted copies are left out, and with none of those, it's the whole summary that's fitted.
-  claim result.left_out.lows < max(@low_copies.counted, 1)
-  claim result.left_out.highs < max(@high_copies.counted, 1)
+  // Nor does it use one that a pile has spoiled for the other values.
+  claim every mean in result.means { 0.0 <= mean.radius <= 0.0001 }
+
+  // All but one of each extreme's counted copies are left out, unless that leaves no power.
+  spec extra = Piles {
+    lows: max(@low_copies.counted - 1, 0),
+    highs: max(@high_copies.counted - 1, 0),
+  }
+
+  claim result.left_out
+    == if Moments.of(@recorded(scale), extra).trusted_powers() > 0 { extra } else { no_piles }
+
+  // With none left out, it's the whole summary that's fitted.
   claim if result.left_out == no_piles {
     identical(result.means, @moments(scale).chebyshev[1..=allowed])
   }

@@ -52,6 +52,10 @@ fn check_piles(values: [F64]) {
   above = values.count(value => value > 50.0)
   bounds = total.count_above(50.0)
   check(bounds.at_least == above and bounds.at_most == above, "the count above the smallest value")
+
+  between = values.count(value => value > 60.0)
+  miss = (curve.estimate_count_above(60.0) - between).abs()
+  check(miss <= between / 50, "a count between the piles")
 }
 
 // Response sizes with a fifth that are empty, and a median of 3,000 bytes among the rest.
