@@ -1,5 +1,5 @@
 import ./powersums { LongTailSummary, Powers }
-import ./samples { Piled, Tailed, without_piles }
+import ./tests/samples { Piled, Tailed, without_piles }
 
 // These piles multiply the rounding by under a million, so they can't spoil this first power.
 fn has_a_power_to_spare(summary: Summary, scale: Scale) -> Bool {

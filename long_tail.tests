@@ -1,23 +1,14 @@
 import big { Integer }
 import ./numerics/exact { is_in_ball, logarithm_places, true_logarithm }
 import ./numerics/inequalities
-import ./samples {
-  Tailed, decaying, even_limits, is_near_count, piled_at_both_ends, with_one_slow_request,
-  without_piles,
+import ./tests/helpers {
+  exactly, expect_count_near, expect_percentile_near, expect_right_answer, expect_the_curves_counts,
+  expect_true_bounds, is_near_count, limits_around, true_percentile, whole_percent,
 }
-
-// Summarizes the values in groups, and merges those.
-fn merged(values: [F64], group_size: Size = 7) -> LongTailSummary {
-  require group_size > 0
-
-  var total = LongTailSummary.new()
-  for group in values.chunks(group_size) { total.merge(LongTailSummary.of(group)) }
-  total
-}
-
-// Any floats, made into values that a summary takes.
-fn sizes_of(floats: [F64]) -> List<F64> {
-  floats.filter(value => value.is_finite()).map(value => value.abs())
+import ./tests/kinds { doubled, full, merged, reopened }
+import ./tests/samples {
+  Tailed, decaying, even_limits, far_outlier, half_zeros, one_logarithm, one_to, over_k,
+  over_k_squared, piled_at_both_ends, powers_of_ten, sizes_of, with_one_slow_request, without_piles,
 }
 
 test "the count and the extremes stay exact through merges" (groups: List<List<F64>>) {
@@ -49,12 +40,7 @@ test "a negative value, a NaN or an infinity is refused, and changes nothing" {
 
 test "a count that would overflow is refused, and changes nothing" {
   (first, next) = (each(0.0, 1.0), each(0.0, 2.0))
-  var summary = LongTailSummary.of([first])
-  for _ in 0..62 {
-    summary.merge(copy summary)
-    summary.add(first)
-  }
-
+  var summary = full<LongTailSummary>(first)
   expect summary.count == Int.max_value()
   before = copy summary
   expect summary.add(next) fails :too_many_values
@@ -65,7 +51,7 @@ test "a count that would overflow is refused, and changes nothing" {
 test "each mean's error bound holds the mean of the true logarithms" (tailed: Tailed) {
   values = tailed.values().filter(value => value > 0.0).first_items(9).list()
   if values.is_empty() { return }
-  trusted = merged(values).positives.moments(:logarithmic)
+  trusted = merged<LongTailSummary>(values).positives.moments(:logarithmic)
   logarithms = values.map(value => true_logarithm(value))
   for power in 1..trusted.means.size {
     var sum = Integer.from_int(0)
@@ -92,30 +78,10 @@ test trusted_powers_between {
   0.0, 0.0       => 0
 }
 
-fn over_k() -> List<F64> { List.filled_by(10_000, at => 1e7 / F64(at + 1)) }
-fn over_k_squared() -> List<F64> { List.filled_by(10_000, at => 1e8 / F64(at + 1).powi(2)) }
-fn half_zeros() -> List<F64> { over_k() + List.filled(10_000, 0.0) }
-
 // README.md quotes these figures.
 test "a unit that brings the values nearer to 1 keeps more powers" {
   expect LongTailSummary.of(over_k()).trusted_powers() == 8
   expect LongTailSummary.of(over_k().map(value => value * 1e6)).trusted_powers() == 6
-}
-
-const one_logarithm = [1e15, 1e15, 1e15, 1e15 + 1.0, 1e15 + 2.0]
-const powers_of_ten = [10.0, 100.0, 1000.0, 10_000.0, 100_000.0]
-
-fn exactly(count: Int) -> CountBounds { CountBounds { at_least: count, at_most: count } }
-
-// Limits at a value, and just beside it, are where rounding is likeliest to make a bound false.
-fn limits_around(value: F64) -> [F64; 3] {
-  [value, value.nextafter(-F64.infinity()), value.nextafter(F64.infinity())]
-}
-
-fn expect_true_bounds(summary: LongTailSummary, values: [F64], limit: F64) {
-  bounds = summary.count_above(limit)
-  above = values.count(value => value > limit)
-  expect 0 <= bounds.at_least <= above <= bounds.at_most <= values.size
 }
 
 test "the bounds on a steep tail are useful" {
@@ -139,7 +105,7 @@ test "different values aren't copies, even if their logarithms round to the same
 
 test "the bounds hold at each power of ten, and on either side of it" {
   for value in powers_of_ten {
-    for limit in limits_around(value) {
+    for limit in limits_around(value, 0.0) {
       expect_true_bounds(LongTailSummary.of(powers_of_ten), powers_of_ten, limit)
     }
   }
@@ -147,15 +113,15 @@ test "the bounds hold at each power of ten, and on either side of it" {
 
 test "the bounds hold the true count" (tailed: Tailed) {
   values = tailed.values()
-  summary = merged(values)
+  summary = merged<LongTailSummary>(values)
   for value in values.filter(value => value > 0.0).first_items(5) {
-    for limit in limits_around(value) { expect_true_bounds(summary, values, limit) }
+    for limit in limits_around(value, values[0]) { expect_true_bounds(summary, values, limit) }
   }
 }
 
 test "the bounds hold the true count for any floats" (floats: List<F64>, limit: F64) {
   values = sizes_of(floats)
-  summary = merged(values)
+  summary = merged<LongTailSummary>(values)
   if not limit.is_nan() { expect_true_bounds(summary, values, limit) }
   for value in values.first_items(5) { expect_true_bounds(summary, values, value) }
 }
@@ -164,8 +130,7 @@ test "the bounds hold the true count for any floats" (floats: List<F64>, limit: 
 test "the bounds hold for limits whose logarithms are within a few steps of a value's" {
   (first, step) = (each(1e-60, 0.7, 1e15), each(1.001, 1.5, 10.0, 1e30))
   values = List.filled_by(each(3..=6), at => first * step.powi(at))
-  var summary = LongTailSummary.of(values)
-  for _ in 0..40 { summary.merge(copy summary) }
+  summary = doubled(LongTailSummary.of(values), 40)
   for value in values {
     for steps in [-4096, -64, -8, -1, 0, 1, 8, 64, 4096] {
       limit = value * (1.0 + F64(steps) * F64.epsilon())
@@ -180,8 +145,8 @@ test "each inequality holds the true count by itself" (tailed: Tailed) {
   values = tailed.values().filter(value => value > 0.0)
   low = values.min() else return
   high = values.max() else return
-  trusted = merged(values).positives.moments(:logarithmic)
-  for limit in limits_around(values[0]).list() + [low, high.nextafter(0.0)] {
+  trusted = merged<LongTailSummary>(values).positives.moments(:logarithmic)
+  for limit in limits_around(values[0], low).list() + [low, high.nextafter(0.0)] {
     if not low <= limit < high { continue }
     above = values.count(value => value > limit)
     for powers in 1..=trusted.trusted_powers() {
@@ -206,35 +171,34 @@ test "an empty summary has nothing above any limit, and no shares" {
   expect empty.share_above(0.0) fails :empty
 }
 
-fn whole_percent(percent: Int) -> Percent { Percent.units(percent * 1_000_000) }
-
-fn expect_estimate(summary: LongTailSummary, percent: Percent, truth: F64, part: F64) {
-  expect summary.estimate_percentile(percent).is_near(truth, truth * part)
-}
-
 test "a long tail's percentiles are estimated to within 2%" {
   factor = each(1.0, 1e6)
   values = over_k().map(value => value * factor)
-  summary = if each(false, true) { merged(values, 20) } else { LongTailSummary.of(values) }
+  summary = if each(false, true) {
+    merged<LongTailSummary>(values, 20)
+  } else {
+    LongTailSummary.of(values)
+  }
+
   expect summary.min() == 1000.0 * factor and summary.max() == 1e7 * factor
-  expect_estimate(summary, 10, 1111.0 * factor, 0.02)
-  expect_estimate(summary, 50, 2000.0 * factor, 0.02)
-  expect_estimate(summary, 90, 9990.0 * factor, 0.02)
-  expect_estimate(summary, 99, 99_010.0 * factor, 0.02)
+  expect_percentile_near(summary, 10, 1111.0 * factor)
+  expect_percentile_near(summary, 50, 2000.0 * factor)
+  expect_percentile_near(summary, 90, 9990.0 * factor)
+  expect_percentile_near(summary, 99, 99_010.0 * factor)
 }
 
 test "a steeper tail's percentiles are estimated to within 2%" {
   summary = LongTailSummary.of(over_k_squared())
-  expect_estimate(summary, 50, 4.0, 0.02)
-  expect_estimate(summary, 90, 99.8, 0.02)
-  expect_estimate(summary, 99, 9803.0, 0.02)
+  expect_percentile_near(summary, 50, 4.0)
+  expect_percentile_near(summary, 90, 99.8)
+  expect_percentile_near(summary, 99, 9803.0)
 }
 
 test "a far outlier doesn't spoil the other estimates" {
-  summary = LongTailSummary.of(List.filled_by(100, at => F64(at + 1)) + [1e12])
-  expect_estimate(summary, 10, 11.0, 0.1)
-  expect_estimate(summary, 50, 51.0, 0.1)
-  expect_estimate(summary, 90, 91.0, 0.1)
+  summary = LongTailSummary.of(far_outlier())
+  expect_percentile_near(summary, 10, 11.0, part: 0.1)
+  expect_percentile_near(summary, 50, 51.0, part: 0.1)
+  expect_percentile_near(summary, 90, 91.0, part: 0.1)
 }
 
 test "values may span every float above zero" {
@@ -272,7 +236,7 @@ fn percent_from_top(places: Int, count: Int) -> Percent {
 }
 
 // All that a summary says about the values above zero, including how it fails.
-fn report_on(summary: LongTailSummary, limit: F64, places: Int) -> List<Text> {
+fn report_above_zero(summary: LongTailSummary, limit: F64, places: Int) -> List<Text> {
   [
     "{summary.trusted_powers()}",
     "{summary.count_above(0.0)} {summary.count_above(limit)}",
@@ -288,14 +252,14 @@ test "zeros change nothing else, however they get in" (tailed: Tailed, place: u8
   places = 1 + Int(place) % positives.size
 
   without = LongTailSummary.of(positives)
-  zeros = merged(List.filled(tailed.zeros, -0.0))
+  zeros = merged<LongTailSummary>(List.filled(tailed.zeros, -0.0))
   var zeros_first = copy zeros, zeros_last = copy without
   zeros_first.merge(without)
   for _ in 0..100 { zeros_last.merge(zeros) }
 
-  expected = report_on(without, limit, places)
+  expected = report_above_zero(without, limit, places)
   for summary in [LongTailSummary.of(values), zeros_first, zeros_last] {
-    expect report_on(summary, limit, places) == expected
+    expect report_above_zero(summary, limit, places) == expected
   }
 }
 
@@ -305,7 +269,8 @@ test "zeros in the groups that are merged change nothing else" (tailed: Tailed) 
     without.merge(LongTailSummary.of(group.filter(value => value > 0.0)))
   }
 
-  expect bytes.encode(merged(tailed.values()).positives) == bytes.encode(without.positives)
+  expect bytes.encode(merged<LongTailSummary>(tailed.values()).positives)
+    == bytes.encode(without.positives)
 }
 
 test "the extremes are given even if the logarithms leave no curve" {
@@ -337,7 +302,7 @@ test "an empty summary has no estimates" {
 
 test "estimates never decrease or leave the range" (tailed: Tailed) {
   values = tailed.values()
-  summary = merged(values)
+  summary = merged<LongTailSummary>(values)
   positives = values.filter(value => value > 0.0)
   if summary.trusted_powers() == 0 and positives.min() != positives.max() {
     expect summary.fit() fails :fit_failed(:no_trusted_powers)
@@ -381,33 +346,11 @@ test "a question with no answer is refused" {
   expect LongTailSummary.of([each(0.0, 1.0)]).exceeds(50, F64.nan()) fails :limit_is_nan
 }
 
-// The definition, worked out from the values themselves.
-fn true_percentile(values: [F64], percent: Int) -> F64 {
-  sorted = values.sorted_by(value => value)
-  for at, value in sorted {
-    if (at + 1) * 100 >= percent * sorted.size { return value }
-  }
-
-  panic("the largest value is at or above all of them")
-}
-
-fn expect_right_answer(summary: LongTailSummary, percent: Percent, limit: F64, truth: F64) {
-  answer = summary.exceeds(percent, limit) catch problem {
-    expect problem == :fit_failed(:no_trusted_powers) and summary.trusted_powers() == 0
-    return
-  }
-
-  match answer {
-    :extremes(exceeds) | :inequality(exceeds) => expect exceeds == (truth > limit)
-    :estimate(exceeds) => expect exceeds == (summary.fit().estimate_percentile(percent) > limit)
-  }
-}
-
 test "certain answers are right at each power of ten, and on either side of it" {
   summary = LongTailSummary.of(powers_of_ten)
   for at, truth in powers_of_ten {
     for value in powers_of_ten {
-      for limit in limits_around(value) {
+      for limit in limits_around(value, 0.0) {
         expect_right_answer(summary, whole_percent(20 * (at + 1)), limit, truth)
       }
     }
@@ -418,8 +361,8 @@ test "a certain answer is right, and any other is the curve's" (tailed: Tailed, 
   values = tailed.values()
   whole = Int(percent) % 101
   truth = true_percentile(values, whole)
-  for limit in limits_around(truth).list() + [values[0]] {
-    expect_right_answer(merged(values), whole_percent(whole), limit, truth)
+  for limit in limits_around(truth, values[0]).list() + [values[0]] {
+    expect_right_answer(merged<LongTailSummary>(values), whole_percent(whole), limit, truth)
   }
 }
 
@@ -427,13 +370,13 @@ test "the extremes give and settle zero, the smallest value above it and the lar
   tailed: Tailed,
 ) {
   values = tailed.values()
-  summary = merged(values)
+  summary = merged<LongTailSummary>(values)
   least_positive = values.filter(value => value > 0.0).min()
   for whole in 0..=100 by 5 {
     truth = true_percentile(values, whole)
     if truth != 0.0 and truth != least_positive and truth != values.max() { continue }
     expect summary.estimate_percentile(whole_percent(whole)) == truth
-    for limit in limits_around(truth).list() + [values[0]] {
+    for limit in limits_around(truth, values[0]).list() + [values[0]] {
       expect summary.exceeds(whole_percent(whole), limit) == :extremes(truth > limit)
     }
   }
@@ -443,7 +386,7 @@ test "the extremes give and settle zero, the smallest value above it and the lar
 test "no certain answer rules out an estimate" (tailed: Tailed, most_powers: Powers, percent: u8) {
   values = tailed.values()
   for group in [values[..], values.first_items(8)] {
-    summary = merged(group)
+    summary = merged<LongTailSummary>(group)
     fitted = summary.fit(most_powers) catch :fit_failed(:no_trusted_powers) { continue }
     rank = summary.rank_among_positives(whole_percent(Int(percent) % 101)) else continue
     estimate = fitted.estimate_percentile(whole_percent(Int(percent) % 101))
@@ -457,27 +400,26 @@ test "no certain answer rules out an estimate" (tailed: Tailed, most_powers: Pow
   }
 }
 
-fn reopened(summary: LongTailSummary) -> LongTailSummary {
-  bytes.try_decode<LongTailSummary>(bytes.encode(summary)) else panic("it was just written")
-}
-
 test "a saved summary gives the same answers" {
   summary = LongTailSummary.of(half_zeros())
   restored = reopened(summary)
-  expect report_on(restored, 5000.0, 1000) == report_on(summary, 5000.0, 1000)
+  expect report_above_zero(restored, 5000.0, 1000) == report_above_zero(summary, 5000.0, 1000)
   expect restored.count == 20_000 and restored.exceeds(50, 0.0) == :extremes(false)
   expect restored.estimate_percentile(50.005) == 1000.0
 }
 
 test "a summary reads back from its bytes" (tailed: Tailed) {
-  for summary in [merged(tailed.values()), LongTailSummary.new(), LongTailSummary.of([0.0])] {
+  for summary in [
+    merged<LongTailSummary>(tailed.values()),
+    LongTailSummary.new(),
+    LongTailSummary.of([0.0]),
+  ] {
     expect reopened(summary) == summary
   }
 }
 
 test "a summary's bytes fit in 200 when its counts are at their longest" {
-  var summary = LongTailSummary.of([0.0, 2.0, 3.0])
-  for _ in 0..61 { summary.merge(copy summary) }
+  summary = doubled(LongTailSummary.of([0.0, 2.0, 3.0]), 61)
 
   // The chain of additions is only a few dozen long here, and could take seven more bytes.
   expect bytes.encode(summary).size + 7 <= 200
@@ -504,7 +446,7 @@ test "bytes with too few values, or one that has no logarithm, are refused" {
 
 test "damaged bytes never cause a panic" (tailed: Tailed, at: u8, byte: u8, limit: F64) {
   set_time_limit(120s)
-  var saved = bytes.encode(merged(tailed.values()))
+  var saved = bytes.encode(merged<LongTailSummary>(tailed.values()))
   saved[Int(at) % saved.size] = byte
   summary = bytes.try_decode<LongTailSummary>(saved) else return
   _ = summary.count_above(limit) catch problem { expect problem is :inconsistent | :limit_is_nan }
@@ -530,12 +472,6 @@ test "a curve of zeros alone has values only above a negative limit" {
   fitted = LongTailSummary.of([0.0, 0.0, 0.0]).fit()
   expect fitted.estimate_count_above(-5e-324) == 3
   expect fitted.estimate_count_above(each(-0.0, 0.0, 1.0)) == 0
-}
-
-fn expect_count_near(summary: LongTailSummary, limit: F64, truth: Int) {
-  count = summary.estimate_count_above(limit)
-  expect is_near_count(count, truth)
-  expect summary.estimate_share_above(limit) == F64(count) / F64(summary.count)
 }
 
 test "the counts in a long tail are estimated to within 2%, with or without zeros" {
@@ -576,15 +512,6 @@ test "a count that the inequalities settle needs no curve" {
   expect summary.estimate_count_above(300.0) == 3
 }
 
-// The limits have to be in order.
-fn expect_the_curves_counts(summary: LongTailSummary, fitted: Curve, limits: [F64]) {
-  counts = limits.map(limit => summary.estimate_count_above(limit))
-  expect counts == limits.map(limit => fitted.estimate_count_above(limit))
-  shares = limits.map(limit => summary.estimate_share_above(limit))
-  expect shares == limits.map(limit => fitted.estimate_share_above(limit))
-  expect counts.reversed().is_sorted() and shares.reversed().is_sorted()
-}
-
 test "estimated counts never rise across the range, and are the curve's" {
   values = each(over_k(), half_zeros())
   summary = LongTailSummary.of(values)
@@ -595,7 +522,7 @@ test "estimated counts never rise across the range, and are the curve's" {
 test "no bound rules out an estimated count" (tailed: Tailed, most_powers: Powers, place: u8) {
   values = tailed.values()
   for group in [values[..], values.first_items(8)] {
-    summary = merged(group)
+    summary = merged<LongTailSummary>(group)
     fitted = summary.fit(most_powers) catch :fit_failed(:no_trusted_powers) { continue }
     least = group.filter(value => value > 0.0).min() else continue
     limit = group[Int(place) % group.size] / 2.0 + least / 2.0
@@ -608,7 +535,7 @@ test "no bound rules out an estimated count" (tailed: Tailed, most_powers: Power
 
 test "a pile on a floor doesn't bend the estimates above it" {
   summary = LongTailSummary.of(decaying().map(value => max(value, 50.0)))
-  expect_estimate(summary, 50, 69.3, 0.02)
+  expect_percentile_near(summary, 50, 69.3)
   expect_count_near(summary, 55.0, 5769)
   expect_count_near(summary, 300.0, 498)
   expect_count_near(summary, 500.0, 67)
@@ -617,22 +544,21 @@ test "a pile on a floor doesn't bend the estimates above it" {
 test "a pile on each extreme doesn't bend the estimates between them" {
   summary = LongTailSummary.of(piled_at_both_ends())
   expect summary.estimate_percentile(45) == 1.0 and summary.estimate_percentile(55) == 1000.0
-  expect_estimate(summary, 46, 61.0, 0.02)
-  expect_estimate(summary, 50, 500.0, 0.02)
-  expect_estimate(summary, 54, 940.0, 0.02)
+  expect_percentile_near(summary, 46, 61.0)
+  expect_percentile_near(summary, 50, 500.0)
+  expect_percentile_near(summary, 54, 940.0)
 }
 
 test "a pile of timeouts doesn't bend the estimates of a tail" {
   summary = LongTailSummary.of(decaying() + List.filled(1000, 30_000.0))
-  expect_estimate(summary, 90, 460.0, 0.02)
+  expect_percentile_near(summary, 90, 460.0)
   expect_count_near(summary, 500.0, 1067)
   expect summary.exceeds(90, 425.0) == :estimate(true)
 }
 
 test "a pile that spoils every power for the other values still has a curve" {
-  var summary = LongTailSummary.of([1000.0])
-  for _ in 0..55 { summary.merge(copy summary) }
-  summary.merge(LongTailSummary.of(List.filled_by(999, at => F64(at + 1))))
+  var summary = doubled(LongTailSummary.of([1000.0]), 55)
+  summary.merge(LongTailSummary.of(one_to(999)))
   fitted = summary.fit()
   expect fitted.powers == summary.trusted_powers() and fitted.estimate_percentile(50) == 1000.0
 }

@@ -3,10 +3,16 @@ import bytes { Bytes }
 import codec
 import math
 import random
+import ./numerics/exact { all_places, scaled_up }
 import ./plain/entropy as plain_fit
-import ./samples {
-  Outlying, Piled, Sample, Shape, decaying, draw, even_limits, is_near_count, piled_at_both_ends,
-  with_one_slow_request, without_piles,
+import ./tests/helpers {
+  exactly, expect_count_near, expect_percentile_near, expect_right_answer, expect_the_curves_counts,
+  expect_true_bounds, is_near_count, limits_around, true_percentile, whole_percent,
+}
+import ./tests/kinds { doubled, full, merged, reopened }
+import ./tests/samples {
+  Few, Outlying, Piled, Sample, Shape, decaying, draw, eight_latencies, even_limits, far_outlier,
+  five_latencies, one_to, piled_at_both_ends, waits, with_one_slow_request, without_piles,
 }
 
 test "an empty summary has no extremes" {
@@ -82,26 +88,12 @@ test "a value that isn't finite is refused, and changes nothing" {
 }
 
 test "a count that would overflow is refused, and changes nothing" {
-  var summary = Summary.of([1.0])
-  for _ in 0..62 {
-    summary.merge(copy summary)
-    summary.add(1.0)
-  }
-
+  var summary = full<Summary>(1.0)
   expect summary.count == Int.max_value()
   before = copy summary
   expect summary.add(2.0) fails :too_many_values
   expect summary.merge(Summary.of([2.0])) fails :too_many_values
   expect summary == before
-}
-
-// Summarizes the values in groups, and merges those.
-fn merged(values: [F64], group_size: Size = 7) -> Summary {
-  require group_size > 0
-
-  var total = Summary.new()
-  for group in values.chunks(group_size) { total.merge(Summary.of(group)) }
-  total
 }
 
 fn trusted_powers_of_uniform(scale: F64, offset: F64) -> Int {
@@ -122,9 +114,9 @@ test trusted_powers_of_uniform {
 
 test "a long chain of additions is trusted less than a balanced tree of merges" {
   pair = Summary.of([0.1, 0.9])
-  var chain = copy pair, tree = copy pair
+  tree = doubled(pair, 16)
+  var chain = copy pair
   for _ in 1..65_536 { chain.merge(pair) }
-  for _ in 0..16 { tree.merge(copy tree) }
   expect chain.count == tree.count
   expect chain.trusted_powers() < tree.trusted_powers()
 }
@@ -143,7 +135,7 @@ test "the sums of dropped powers make no difference" {
   (scale, offset) =
     each((1.0, 10.0), (1.0, 1000.0), (1.0, 1e6), (1.0, 1e12), (1e60, 0.0), (1e-60, 0.0))
   values = draw(:two_humps, 200, 1).map(value => value / 10.0 * scale + offset)
-  summary = merged(values)
+  summary = merged<Summary>(values)
   first_dropped = summary.trusted_powers()
   expect first_dropped < max_powers
 
@@ -155,43 +147,25 @@ test "the sums of dropped powers make no difference" {
   }
 }
 
-// Returns value * 2^shift, rounded down to a whole number.
-fn fixed_point(value: F64, shift: Int) -> Integer {
-  (fraction, exponent) = value.frexp()
-  digits = Integer.from_float(fraction.ldexp(53)) else panic("the value is finite")
-  places = exponent - 53 + shift
-  if places >= 0 { digits.shl(places) } else { digits.shr(-places) }
-}
-
 test "each mean's error bound holds the mean that exact integers give" (sample: Sample) {
   values = sample.values()
-  trusted = merged(values).moments(:linear)
+  trusted = merged<Summary>(values).moments(:linear)
   places = 200  // That's enough to lose none of the values' bits.
-  exact = values.map(value => fixed_point(value, places - trusted.exponent))
+  exact = values.map(value => scaled_up(value, places - trusted.exponent))
   for power in 1..trusted.means.size {
     var sum = Integer.from_int(0)
     for value in exact { sum = sum.add(value.pow(power)) }
 
     mean = trusted.means[power]
-    expect fixed_point(mean.lowest(), places * power).mul_int(values.size).compare(sum) <= 0
-    expect fixed_point(mean.highest(), places * power).mul_int(values.size).compare(sum) >= 0
+    (shift, whole) = (places * power + all_places, sum.shl(all_places))
+    expect scaled_up(mean.lowest(), shift).mul_int(values.size).compare(whole) <= 0
+    expect scaled_up(mean.highest(), shift).mul_int(values.size).compare(whole) >= 0
   }
-}
-
-// Limits at a value, and just beside it, are where rounding is likeliest to make a bound false.
-fn limits_around(value: F64, other: F64) -> [F64; 4] {
-  [value, value.nextafter(-F64.infinity()), value.nextafter(F64.infinity()), (value + other) / 2.0]
-}
-
-fn expect_true_bounds(summary: Summary, values: [F64], limit: F64) {
-  bounds = summary.count_above(limit)
-  above = values.count(value => value > limit)
-  expect 0 <= bounds.at_least <= above <= bounds.at_most <= values.size
 }
 
 test "the bounds hold the true count" (sample: Sample) {
   values = sample.values()
-  summary = merged(values)
+  summary = merged<Summary>(values)
   for value in values.first_items(5) {
     for limit in limits_around(value, values[values.size - 1]) {
       expect_true_bounds(summary, values, limit)
@@ -201,7 +175,7 @@ test "the bounds hold the true count" (sample: Sample) {
 
 test "the bounds hold the true count for any floats" (floats: List<F64>, limit: F64) {
   values = floats.filter(value => value.is_finite())
-  summary = merged(values)
+  summary = merged<Summary>(values)
   if not limit.is_nan() { expect_true_bounds(summary, values, limit) }
   for value in values.first_items(5) { expect_true_bounds(summary, values, value) }
 }
@@ -209,7 +183,7 @@ test "the bounds hold the true count for any floats" (floats: List<F64>, limit: 
 // The proofs of answers and bounds start from this.
 test "each inequality holds the true count by itself" (piled: Piled) {
   values = piled.values()
-  summary = merged(values)
+  summary = merged<Summary>(values)
   trusted = summary.moments(:linear)
   for limit in limits_around(values[0], values[values.size - 1]) {
     if not summary.low <= limit < summary.high { continue }
@@ -228,7 +202,7 @@ test "the bounds are exact between the values, if there are at most six differen
 
   for point in points {
     above = values.count(value => value > point)
-    bounds = merged(values).count_above(point + 0.4)
+    bounds = merged<Summary>(values).count_above(point + 0.4)
     expect bounds == CountBounds { at_least: above, at_most: above }
   }
 }
@@ -265,13 +239,10 @@ test "a share that isn't a float is rounded outward" {
 }
 
 test "all but one of a huge number of values isn't a share of at least 1" {
-  var summary = Summary.of([1.0])
-  for _ in 0..60 { summary.merge(copy summary) }
+  var summary = doubled(Summary.of([1.0]), 60)
   summary.add(0.0)
   expect summary.share_above(0.0) == ShareBounds { at_least: 1.0.nextafter(0.0), at_most: 1.0 }
 }
-
-fn whole_percent(percent: Int) -> Percent { Percent.units(percent * 1_000_000) }
 
 // The mean distance between each whole percentile and the share of values below its estimate.
 fn mean_rank_error(fitted: Curve, values: [F64]) -> F64 {
@@ -287,14 +258,14 @@ fn mean_rank_error(fitted: Curve, values: [F64]) -> F64 {
 
 test "estimates for smooth data are within a percentile, on average" {
   values = draw(each(Shape.uniform, :normal, :exponential, :lognormal, :two_humps), 3000, 1)
-  fitted = merged(values).fit()
+  fitted = merged<Summary>(values).fit()
   expect fitted.powers == max_powers
   expect mean_rank_error(fitted, values) < 0.01
 }
 
 test "estimates never decrease or leave the range" (sample: Sample) {
   values = sample.values()
-  summary = merged(values)
+  summary = merged<Summary>(values)
   if summary.trusted_powers() == 0 and values.min() != values.max() {
     expect summary.fit() fails :fit_failed(:no_trusted_powers)
     return
@@ -316,7 +287,7 @@ test "values that span every float can be fitted" {
 }
 
 test "a few different values are found again" {
-  fitted = merged(List.filled_by(500, at => F64(at % 5))).fit()
+  fitted = merged<Summary>(List.filled_by(500, at => F64(at % 5))).fit()
   expect fitted.estimate_percentile(10) == 0.0 and fitted.estimate_percentile(90) == 4.0
   for value in 1..=3 {
     expect (fitted.estimate_percentile(whole_percent(20 * value + 10)) - F64(value)).abs() < 0.01
@@ -347,9 +318,7 @@ test "a failed fit is reported" {
 }
 
 fn ask_about_1_to_1000(percent: Percent, limit: F64) -> Answer {
-  Summary.of(List.filled_by(1000, at => F64(at + 1))).exceeds(percent, limit) catch problem {
-    panic("{problem}")
-  }
+  Summary.of(one_to(1000)).exceeds(percent, limit) catch problem { panic("{problem}") }
 }
 
 test ask_about_1_to_1000 {
@@ -367,49 +336,21 @@ test ask_about_1_to_1000 {
   50, 505.0    => :estimate(false)
 }
 
-// The definition, worked out from the values themselves.
-fn true_percentile(values: [F64], percent: Int) -> F64 {
-  sorted = values.sorted_by(value => value)
-  for at, value in sorted {
-    if (at + 1) * 100 >= percent * sorted.size { return value }
-  }
-
-  panic("the largest value is at or above all of them")
-}
-
 test "a firm answer is right, and any other is the curve's" (sample: Sample, percent: u8) {
   values = sample.values()
-  summary = merged(values)
+  summary = merged<Summary>(values)
   whole = Int(percent) % 101
   truth = true_percentile(values, whole)
   for limit in limits_around(truth, values[0]) {
-    answer = summary.exceeds(whole_percent(whole), limit) catch problem {
-      expect problem == :fit_failed(:no_trusted_powers) and summary.trusted_powers() == 0
-      continue
-    }
-
-    match answer {
-      :extremes(exceeds) | :inequality(exceeds) => expect exceeds == (truth > limit)
-      :estimate(exceeds) => {
-        expect exceeds == (summary.fit().estimate_percentile(whole_percent(whole)) > limit)
-        bounds = summary.count_above(limit)
-        expect bounds.at_least < bounds.at_most
-      }
-    }
+    expect_right_answer(summary, whole_percent(whole), limit, truth)
   }
 }
 
 test "values that are mostly zero don't have a median above zero" {
-  summary = merged(List.filled_by(100, at => if at % 10 == 0 { 1.0 } else { 0.0 }))
+  summary = merged<Summary>(List.filled_by(100, at => if at % 10 == 0 { 1.0 } else { 0.0 }))
   expect summary.exceeds(50, 0.0) == :extremes(false)
   expect summary.exceeds(50, 0.5) == :extremes(false)
 }
-
-fn one_to(last: Size) -> List<F64> { List.filled_by(last, at => F64(at + 1)) }
-
-fn waits() -> List<F64> { List.filled(900, 0.0) + one_to(100) }
-
-fn exactly(count: Int) -> CountBounds { CountBounds { at_least: count, at_most: count } }
 
 fn expect_exact_waits(summary: Summary) {
   fitted = summary.fit()
@@ -447,8 +388,7 @@ test "the waits stay exact when they're shuffled, merged in any order and saved"
   }
 
   expect_exact_waits(parts[0])
-  restored = bytes.try_decode<Summary>(bytes.encode(parts[0])) else panic("it was just written")
-  expect_exact_waits(restored)
+  expect_exact_waits(reopened(parts[0]))
 }
 
 test "a new smallest value doesn't inherit the copies of the old one" {
@@ -483,7 +423,7 @@ test "an estimate is an extreme exactly when the percentile is" (
 ) {
   sizes = List.filled(1 + Int(copies), 0.0) + List.filled(near, 0.1.powi(digits)) + one_to(far)
   values = sizes.map(size => if is_negated { -size } else { size })
-  fitted = merged(values).fit()
+  fitted = merged<Summary>(values).fit()
   for whole in 0..=100 by 5 {
     estimate = fitted.estimate_percentile(whole_percent(whole))
     truth = true_percentile(values, whole)
@@ -500,7 +440,7 @@ test "the copies of an extreme settle a question when no power is trusted" {
 
 test "a percentile that's an extreme is given, whether or not the merges left a power trusted" {
   values = waits().map(wait => 1e9 + wait / 100.0)
-  (in_groups, one_at_a_time) = (merged(values), Summary.of(values))
+  (in_groups, one_at_a_time) = (merged<Summary>(values), Summary.of(values))
   expect in_groups.trusted_powers() == 1 and one_at_a_time.trusted_powers() == 0
   for summary in [in_groups, one_at_a_time] {
     expect summary.estimate_percentile(50) == 1e9
@@ -511,11 +451,6 @@ test "a percentile that's an extreme is given, whether or not the merges left a 
   expect in_groups.estimate_percentile(90.1) == in_groups.fit().estimate_percentile(90.1)
   expect one_at_a_time.estimate_percentile(90.1) fails :fit_failed(:no_trusted_powers)
 }
-
-fn far_outlier() -> List<F64> { one_to(100) + [1e12] }
-
-const eight_latencies = [37.0, 40.0, 42.0, 44.0, 50.0, 60.0, 66.0, 69.0]
-const five_latencies = [11.0, 12.0, 15.0, 19.0, 240.0]
 
 test "a far outlier doesn't take the estimates past the certain answers" {
   summary = Summary.of(far_outlier())
@@ -560,8 +495,7 @@ test "a curve goes by what its summary knew when it was fitted" {
 }
 
 test "an estimate is above the smallest value if the percentile certainly is" {
-  var summary = Summary.of([1e9 + 0.1, 1e9 + 0.1, 1e9 + 1.0])
-  for _ in 0..30 { summary.merge(copy summary) }
+  var summary = doubled(Summary.of([1e9 + 0.1, 1e9 + 0.1, 1e9 + 1.0]), 30)
   summary.add(1e9)
 
   // The floats are so far apart here that the curve's own value rounds to the smallest.
@@ -595,7 +529,7 @@ test "no certain answer rules out an estimate" (
     values.last_items(8),
     values.first_items(8),
   ] {
-    summary = merged(group)
+    summary = merged<Summary>(group)
     fitted = summary.fit(most_powers) catch :fit_failed(:no_trusted_powers) { continue }
     expect_allowed(summary, fitted, whole_percent(Int(percent) % 101))
   }
@@ -609,7 +543,7 @@ test "zero and minus zero are the same value" {
 
 test "the extremes settle a percentile that's one of them, and bounds stay right" (piled: Piled) {
   values = piled.values()
-  summary = merged(values)
+  summary = merged<Summary>(values)
   for whole in 0..=100 by 10 {
     truth = true_percentile(values, whole)
     for limit in limits_around(truth, values[0]) {
@@ -641,8 +575,8 @@ test "a printed answer says how it was reached" {
 }
 
 test "a summary reads back from its bytes, even if its sums have overflowed" (sample: Sample) {
-  saved = bytes.encode(merged(sample.values()))
-  restored = bytes.try_decode<Summary>(saved) else panic("it was just written")
+  summary = merged<Summary>(sample.values())
+  (saved, restored) = (bytes.encode(summary), reopened(summary))
   expect bytes.encode(restored) == saved
   expect restored.count == sample.values().size and saved.size <= 160
 }
@@ -693,7 +627,7 @@ test "an old summary is estimated as a new one is, if each extreme occurs once" 
   outlying: Outlying,
 ) {
   values = without_piles(outlying.values())
-  summary = merged(values)
+  summary = merged<Summary>(values)
   fitted = summary.fit() catch :fit_failed(:no_trusted_powers) { return }
   old_fitted = through_version_1(summary).fit()
   for whole in 0..=100 by 20 {
@@ -710,7 +644,7 @@ test "an old summary is estimated as a new one is, if each extreme occurs once" 
 test "only the copies that were counted are left out of the fit" {
   var few = waits_saved_by_version_1(), many = waits_saved_by_version_1()
   few.add(0.0)
-  many.merge(pile_of(0.0, 20))
+  many.merge(doubled(Summary.of([0.0]), 20))
   for limit in [0.5, 20.5, 50.5] {
     expect few.estimate_count_above(limit) == waits_saved_by_version_1().estimate_count_above(limit)
     expect many.estimate_count_above(limit) == few.estimate_count_above(limit)
@@ -729,22 +663,19 @@ test "an old summary's spike isn't estimated as an extreme that's over a million
   expect 1e-6 < sign * through_version_1(Summary.of(values)).fit().estimate_percentile(50) < 4e-5
 }
 
-// With so few values, the groups often share an extreme.
 data Group { values: List<Few>, is_old: Bool }
-
-table Few    | value: F64 {
-  minus_one  | -1.0
-  minus_zero | -0.0
-  zero       | 0.0
-  tiny       | 1e-9
-  five       | 5.0
-}
 
 test "firm answers stay right when old and new summaries are merged" (groups: List<Group>) {
   var total = Summary.new(), all = List<F64>(), old_values = List<F64>()
   for group in groups {
     values = group.values.map(few => few.value)
-    total.merge(if group.is_old { through_version_1(merged(values)) } else { merged(values) })
+    total.merge(
+      if group.is_old {
+        through_version_1(merged<Summary>(values))
+      } else {
+        merged<Summary>(values)
+      }
+    )
     all.extend(values)
     if group.is_old { old_values.extend(values) }
   }
@@ -789,7 +720,7 @@ test "sums that contradict each other are reported" {
 
 test "a damaged sum never causes a panic" (sample: Sample, power: u8, factor: F64, limit: F64) {
   set_time_limit(120s)
-  var summary = merged(sample.values())
+  var summary = merged<Summary>(sample.values())
   summary.sums[Int(power) % max_powers] *= factor
   _ = summary.count_above(limit) catch problem { expect problem is :inconsistent | :limit_is_nan }
   fitted = summary.fit() catch problem {
@@ -813,8 +744,7 @@ test "the bounds hold when every addition rounds the same way" {
 
 test "the bounds hold for counts that no float holds" (sample: Sample) {
   values = sample.values().first_items(7)
-  var summary = Summary.of(values)
-  for _ in 0..59 { summary.merge(copy summary) }
+  var summary = doubled(Summary.of(values), 59)
   summary.merge(Summary.of(values))
   for limit in limits_around(values[0], values[values.size - 1]) {
     bounds = summary.count_above(limit)
@@ -886,12 +816,6 @@ test "an estimated count keeps to the bounds, however few powers the curve was f
   }
 }
 
-fn expect_count_near(summary: Summary, limit: F64, truth: Int) {
-  count = summary.estimate_count_above(limit)
-  expect is_near_count(count, truth)
-  expect summary.estimate_share_above(limit) == F64(count) / F64(summary.count)
-}
-
 test "a summary estimates the count and the share above a limit" {
   summary = Summary.of(one_to(1000))
   expect_count_near(summary, 100.5, 900)
@@ -900,7 +824,7 @@ test "a summary estimates the count and the share above a limit" {
 }
 
 test "the counts in a decaying tail are estimated to within 2%" {
-  summary = if each(false, true) { merged(decaying(), 20) } else { Summary.of(decaying()) }
+  summary = if each(false, true) { merged<Summary>(decaying(), 20) } else { Summary.of(decaying()) }
   expect_count_near(summary, 100.0, 3679)
   expect_count_near(summary, 300.0, 498)
   expect_count_near(summary, 500.0, 67)
@@ -957,18 +881,9 @@ test "a damaged summary's estimated count takes the limit as unsettled" {
   expect summary.estimate_count_above(5.0) fails :fit_failed(:no_match(10))
 }
 
-// The limits have to be in order.
-fn expect_the_curves_counts(summary: Summary, fitted: Curve, limits: [F64]) {
-  counts = limits.map(limit => summary.estimate_count_above(limit))
-  expect counts == limits.map(limit => fitted.estimate_count_above(limit))
-  shares = limits.map(limit => summary.estimate_share_above(limit))
-  expect shares == limits.map(limit => fitted.estimate_share_above(limit))
-  expect counts.reversed().is_sorted() and shares.reversed().is_sorted()
-}
-
 test "estimated counts never rise across the range, and are the curve's" {
   (values, group_size) = each((one_to(1000), 1000), (decaying(), 10_000), (decaying(), 20))
-  summary = merged(values, group_size)
+  summary = merged<Summary>(values, group_size)
   expect_the_curves_counts(summary, summary.fit(), even_limits(values))
 }
 
@@ -987,7 +902,7 @@ test "estimated counts never rise in the blur of rounding, and are the curve's" 
 test "no bound rules out an estimated count" (outlying: Outlying, most_powers: Powers, place: u8) {
   values = outlying.values()
   for group in [values[..], outlying.sample.values()[..], values.last_items(8)] {
-    summary = merged(group)
+    summary = merged<Summary>(group)
     fitted = summary.fit(most_powers) catch :fit_failed(:no_trusted_powers) { continue }
     limit = group[Int(place) % group.size] / 2.0 + group[0] / 2.0
     count = fitted.estimate_count_above(limit)
@@ -998,8 +913,7 @@ test "no bound rules out an estimated count" (outlying: Outlying, most_powers: P
 }
 
 test "counts that no float holds are estimated, and are exact at the extremes" {
-  var summary = Summary.of(one_to(1000))
-  for _ in 0..53 { summary.merge(copy summary) }
+  var summary = doubled(Summary.of(one_to(1000)), 53)
   summary.add(1.0)
   expect summary.estimate_count_above(0.0) == (1000 << 53) + 1
   expect summary.fit().estimate_count_above(1.0) == 999 << 53
@@ -1046,20 +960,9 @@ test "two latencies and some timeouts have a median" {
   expect fitted.estimate_percentile(50).is_near(56.0, 0.02 * 56.0)
 }
 
-fn expect_percentile_near(summary: Summary, percent: Percent, truth: F64) {
-  expect summary.estimate_percentile(percent).is_near(truth, 0.02 * truth)
-}
-
-// A summary of 2^doublings copies of the value.
-fn pile_of(value: F64, doublings: Int) -> Summary {
-  var pile = Summary.of([value])
-  for _ in 0..doublings { pile.merge(copy pile) }
-  pile
-}
-
 test "a pile of zeros doesn't bend the estimates of a tail" {
   values = decaying() + List.filled(90_000, 0.0)
-  summary = if each(false, true) { merged(values, 20) } else { Summary.of(values) }
+  summary = if each(false, true) { merged<Summary>(values, 20) } else { Summary.of(values) }
   fitted = summary.fit(most_powers: 6)
   for (limit, truth) in [(10.0, 9048), (100.0, 3679), (300.0, 498), (500.0, 67)] {
     expect_count_near(summary, limit, truth)
@@ -1089,13 +992,13 @@ test "a pile on each extreme doesn't bend the estimates between them" {
 }
 
 test "a pile of a billion zeros doesn't bend the estimates of a tail" {
-  var summary = pile_of(0.0, 30)
+  var summary = doubled(Summary.of([0.0]), 30)
   summary.merge(Summary.of(decaying()))
   expect_count_near(summary, 300.0, 498)
 }
 
 test "a pile that spoils every power for the other values still has a curve" {
-  var summary = pile_of(1000.0, 55)
+  var summary = doubled(Summary.of([1000.0]), 55)
   summary.merge(Summary.of(one_to(999)))
   fitted = summary.fit()
   expect fitted.powers == summary.trusted_powers() and fitted.estimate_percentile(50) == 1000.0

@@ -1,5 +1,5 @@
 import ../plain/entropy as plain
-import ../samples { Latencies, Shape, draw }
+import ../tests/samples { Latencies, Shape, draw }
 
 fn chebyshev(k: Int, u: F64) -> F64 { (F64(k) * u.acos()).cos() }
 

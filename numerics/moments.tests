@@ -1,7 +1,7 @@
 import big { Integer }
 import random
 
-import ../samples { Shape, draw }
+import ../tests/samples { Shape, draw }
 import ./exact { is_in_ball, scaled_up }
 
 // That's enough to lose none of these tests' bits.

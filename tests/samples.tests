@@ -82,6 +82,15 @@ pub fn Outlying.values(self) -> List<F64> {
   values
 }
 
+// With so few values, groups of them often share an extreme.
+pub table Few | value: F64 {
+  minus_one   | -1.0
+  minus_zero  | -0.0
+  zero        | 0.0
+  tiny        | 1e-9
+  five        | 5.0
+}
+
 // The kinds of row in a latency report.
 pub type Latencies = smooth | with_timeouts | mostly_zero
 
@@ -121,6 +130,27 @@ pub fn Tailed.values(self) -> List<F64> {
   values
 }
 
+pub fn one_to(last: Size) -> List<F64> { List.filled_by(last, at => F64(at + 1)) }
+
+// 900 zeros, and 1 to 100.
+pub fn waits() -> List<F64> { List.filled(900, 0.0) + one_to(100) }
+
+pub fn far_outlier() -> List<F64> { one_to(100) + [1e12] }
+
+pub const eight_latencies = [37.0, 40.0, 42.0, 44.0, 50.0, 60.0, 66.0, 69.0]
+pub const five_latencies = [11.0, 12.0, 15.0, 19.0, 240.0]
+
+// 10,000,000 / k, for k from 1 to 10,000, and a steeper tail.
+pub fn over_k() -> List<F64> { List.filled_by(10_000, at => 1e7 / F64(at + 1)) }
+pub fn over_k_squared() -> List<F64> { List.filled_by(10_000, at => 1e8 / F64(at + 1).powi(2)) }
+
+pub fn half_zeros() -> List<F64> { over_k() + List.filled(10_000, 0.0) }
+
+// Different values whose logarithms round to the same float.
+pub const one_logarithm = [1e15, 1e15, 1e15, 1e15 + 1.0, 1e15 + 2.0]
+
+pub const powers_of_ten = [10.0, 100.0, 1000.0, 10_000.0, 100_000.0]
+
 // 10,000 values that thin out evenly, with a mean of 100.
 pub fn decaying() -> List<F64> {
   List.filled_by(10_000, at => -100.0 * ((F64(at) + 0.5) / 10_000.0).ln())
@@ -136,14 +166,14 @@ pub fn with_one_slow_request() -> List<F64> {
   List.filled_by(1_000_000, at => F64(1 + at % 100)) + [30_000.0]
 }
 
+// Any floats, made into values that a summary takes.
+pub fn sizes_of(floats: [F64]) -> List<F64> {
+  floats.filter(value => value.is_finite()).map(value => value.abs())
+}
+
 // 200 limits that are evenly spaced from the smallest value to the largest.
 pub fn even_limits(values: [F64]) -> List<F64> {
   low = values.min() else panic("there are values")
   high = values.max() else panic("there are values")
   List.filled_by(199, at => low + (high - low) * (F64(at) / 199.0)) + [high]
-}
-
-// Whether an estimated count is within 2% of the true one, or within two values.
-pub fn is_near_count(estimate: Int, truth: Int) -> Bool {
-  (estimate - truth).abs() <= max(2, truth / 50)
 }
