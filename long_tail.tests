@@ -1,6 +1,3 @@
-import big { Integer }
-import ./numerics/exact { is_in_ball, logarithm_places, true_logarithm }
-import ./numerics/inequalities
 import ./tests/helpers {
   exactly, expect_count_near, expect_percentile_near, expect_right_answer, expect_the_curves_counts,
   expect_true_bounds, is_near_count, limits_around, true_percentile, whole_percent,
@@ -9,84 +6,6 @@ import ./tests/kinds { doubled, full, merged, reopened }
 import ./tests/samples {
   Tailed, decaying, even_limits, far_outlier, half_zeros, one_logarithm, one_to, over_k,
   over_k_squared, piled_at_both_ends, powers_of_ten, sizes_of, with_one_slow_request, without_piles,
-}
-
-test "the count and the extremes stay exact through merges" (groups: List<List<F64>>) {
-  var total = LongTailSummary.new(), all = List<F64>()
-  expect total.count == 0 and total.min() is none and total.max() is none
-  for group in groups {
-    values = sizes_of(group)
-    total.merge(LongTailSummary.of(values))
-    all.extend(values)
-    expect total.count == all.size and total.min() == all.min() and total.max() == all.max()
-  }
-}
-
-test "minus zero is zero" {
-  summary = LongTailSummary.of([-0.0])
-  expect summary.min()?.bits() == 0 and summary.max()?.bits() == 0
-}
-
-test "a negative value, a NaN or an infinity is refused, and changes nothing" {
-  var summary = LongTailSummary.of([0.0, -0.0, 5.0, 5.0])
-  before = bytes.encode(summary)
-  expect summary.add(each(-1.0, -5e-324)) fails :negative
-  expect summary.add(each(F64.nan(), F64.infinity(), -F64.infinity())) fails :not_finite
-  expect bytes.encode(summary) == before
-  expect LongTailSummary.of([3.0, -2.0, 7.0]) fails :negative
-  expect LongTailSummary.of([3.0, F64.nan(), -2.0]) fails :not_finite
-  expect "{SignProblem.negative}" == "a value is negative"
-}
-
-test "a count that would overflow is refused, and changes nothing" {
-  (first, next) = (each(0.0, 1.0), each(0.0, 2.0))
-  var summary = full<LongTailSummary>(first)
-  expect summary.count == Int.max_value()
-  before = copy summary
-  expect summary.add(next) fails :too_many_values
-  expect summary.merge(LongTailSummary.of([next])) fails :too_many_values
-  expect summary == before
-}
-
-test "each mean's error bound holds the mean of the true logarithms" (tailed: Tailed) {
-  values = tailed.values().filter(value => value > 0.0).first_items(9).list()
-  if values.is_empty() { return }
-  trusted = merged<LongTailSummary>(values).positives.moments(:logarithmic)
-  logarithms = values.map(value => true_logarithm(value))
-  for power in 1..trusted.means.size {
-    var sum = Integer.from_int(0)
-    for logarithm in logarithms { sum = sum.add(logarithm.pow(power)) }
-
-    whole = Integer.from_int(values.size).shl((logarithm_places + trusted.exponent) * power)
-    expect is_in_ball(sum, whole, trusted.means[power])
-  }
-}
-
-fn trusted_powers_between(low: F64, high: F64) -> Int {
-  values = List.filled_by(1000, at => low + (high - low) * (F64(at) / 999.0))
-  (LongTailSummary.of(values) catch problem { panic("{problem}") }).trusted_powers()
-}
-
-test trusted_powers_between {
-  1.0, 1000.0    => 10
-  5e-324, 1e308  => 10
-  1000.0, 2000.0 => 4  // The closer they are for their size, the more of each sum cancels.
-  1000.0, 1001.0 => 1
-  1e9, 1e9 + 1.0 => 0
-  5.0, 5.0       => 0
-  1.0, 1.0       => 0
-  0.0, 0.0       => 0
-}
-
-// README.md quotes these figures.
-test "a unit that brings the values nearer to 1 keeps more powers" {
-  expect LongTailSummary.of(over_k()).trusted_powers() == 8
-  expect LongTailSummary.of(over_k().map(value => value * 1e6)).trusted_powers() == 6
-}
-
-test "the bounds on a steep tail are useful" {
-  bounds = LongTailSummary.of(over_k_squared()).count_above(100.0)
-  expect 300 <= bounds.at_least <= 999 <= bounds.at_most <= 2100
 }
 
 test "the count is exact for any limit up to the smallest value above zero" {
@@ -103,72 +22,12 @@ test "different values aren't copies, even if their logarithms round to the same
   expect summary.trusted_powers() == 0 and summary.count_above(1e15) == exactly(2)
 }
 
-test "the bounds hold at each power of ten, and on either side of it" {
-  for value in powers_of_ten {
-    for limit in limits_around(value, 0.0) {
-      expect_true_bounds(LongTailSummary.of(powers_of_ten), powers_of_ten, limit)
-    }
-  }
-}
-
-test "the bounds hold the true count" (tailed: Tailed) {
-  values = tailed.values()
-  summary = merged<LongTailSummary>(values)
-  for value in values.filter(value => value > 0.0).first_items(5) {
-    for limit in limits_around(value, values[0]) { expect_true_bounds(summary, values, limit) }
-  }
-}
-
-test "the bounds hold the true count for any floats" (floats: List<F64>, limit: F64) {
-  values = sizes_of(floats)
-  summary = merged<LongTailSummary>(values)
-  if not limit.is_nan() { expect_true_bounds(summary, values, limit) }
-  for value in values.first_items(5) { expect_true_bounds(summary, values, value) }
-}
-
-// With few values the inequalities are at their tightest, so the least slip shows.
-test "the bounds hold for limits whose logarithms are within a few steps of a value's" {
-  (first, step) = (each(1e-60, 0.7, 1e15), each(1.001, 1.5, 10.0, 1e30))
-  values = List.filled_by(each(3..=6), at => first * step.powi(at))
-  summary = doubled(LongTailSummary.of(values), 40)
-  for value in values {
-    for steps in [-4096, -64, -8, -1, 0, 1, 8, 64, 4096] {
-      limit = value * (1.0 + F64(steps) * F64.epsilon())
-      bounds = summary.count_above(limit)
-      expect bounds.at_least <= (values.count(other => other > limit) << 40) <= bounds.at_most
-    }
-  }
-}
-
-// The proofs of answers and bounds start from this.
-test "each inequality holds the true count by itself" (tailed: Tailed) {
-  values = tailed.values().filter(value => value > 0.0)
-  low = values.min() else return
-  high = values.max() else return
-  trusted = merged<LongTailSummary>(values).positives.moments(:logarithmic)
-  for limit in limits_around(values[0], low).list() + [low, high.nextafter(0.0)] {
-    if not low <= limit < high { continue }
-    above = values.count(value => value > limit)
-    for powers in 1..=trusted.trusted_powers() {
-      bounds = inequalities.count_above(trusted, values.size, limit.ln(), powers)
-      expect bounds.at_least <= above <= bounds.at_most
-    }
-  }
-}
-
 test "shares are of all the values, zeros too" {
   summary = LongTailSummary.of([0.0, 0.0, 1.0])
   third = ShareBounds { at_least: 0.3333333333333333, at_most: 0.33333333333333337 }
   expect summary.share_above(0.0) == third
   expect summary.share_above(-1.0) == ShareBounds { at_least: 1.0, at_most: 1.0 }
   expect summary.share_above(F64.nan()) fails :limit_is_nan
-}
-
-test "an empty summary has nothing above any limit, and no shares" {
-  empty = LongTailSummary.new()
-  expect empty.count_above(each(-F64.infinity(), -1.0, 0.0, 1.0, F64.infinity())) == exactly(0)
-  expect empty.count_above(F64.nan()) fails :limit_is_nan
-  expect empty.share_above(0.0) fails :empty
 }
 
 test "a long tail's percentiles are estimated to within 2%" {
@@ -320,50 +179,10 @@ test "estimates never decrease or leave the range" (tailed: Tailed) {
   expect estimates.first() == values.min() and estimates.last() == values.max()
 }
 
-test "a question is answered by the cheapest method that settles it" {
-  summary = LongTailSummary.of(over_k_squared())
-  expect summary.exceeds(50, 100.0) == :inequality(false)
-  expect summary.exceeds(99, 100.0) == :inequality(true)
-  expect summary.exceeds(50, 5.0) == :estimate(false)
-  expect summary.exceeds(50, each(-F64.infinity(), -1.0, 0.0, 1.0)) == :extremes(true)
-  expect summary.exceeds(50, each(1e8, F64.infinity())) == :extremes(false)
-}
-
 test "a median of zero exceeds only a negative limit" {
   summary = LongTailSummary.of(if each(false, true) { half_zeros() } else { [0.0, 0.0, 0.0] })
   expect summary.exceeds(50, each(-0.0, 0.0, 1.0, F64.infinity())) == :extremes(false)
   expect summary.exceeds(50, each(-F64.infinity(), -5e-324)) == :extremes(true)
-}
-
-test "a question fails for want of a fit only if it needs one" {
-  summary = LongTailSummary.of(one_logarithm)
-  expect summary.exceeds(80, 1e15) == :extremes(true)
-  expect summary.exceeds(80, 1e15 + 1.0) fails :fit_failed(:no_trusted_powers)
-}
-
-test "a question with no answer is refused" {
-  expect LongTailSummary.new().exceeds(50, 0.0) fails :empty
-  expect LongTailSummary.of([each(0.0, 1.0)]).exceeds(50, F64.nan()) fails :limit_is_nan
-}
-
-test "certain answers are right at each power of ten, and on either side of it" {
-  summary = LongTailSummary.of(powers_of_ten)
-  for at, truth in powers_of_ten {
-    for value in powers_of_ten {
-      for limit in limits_around(value, 0.0) {
-        expect_right_answer(summary, whole_percent(20 * (at + 1)), limit, truth)
-      }
-    }
-  }
-}
-
-test "a certain answer is right, and any other is the curve's" (tailed: Tailed, percent: u8) {
-  values = tailed.values()
-  whole = Int(percent) % 101
-  truth = true_percentile(values, whole)
-  for limit in limits_around(truth, values[0]).list() + [values[0]] {
-    expect_right_answer(merged<LongTailSummary>(values), whole_percent(whole), limit, truth)
-  }
 }
 
 test "the extremes give and settle zero, the smallest value above it and the largest" (

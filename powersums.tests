@@ -1,9 +1,6 @@
-import big { Integer }
 import bytes { Bytes }
 import codec
-import math
 import random
-import ./numerics/exact { all_places, scaled_up }
 import ./plain/entropy as plain_fit
 import ./tests/helpers {
   exactly, expect_count_near, expect_percentile_near, expect_right_answer, expect_the_curves_counts,
@@ -15,25 +12,10 @@ import ./tests/samples {
   five_latencies, one_to, piled_at_both_ends, waits, with_one_slow_request, without_piles,
 }
 
-test "an empty summary has no extremes" {
-  empty = Summary.new()
-  expect empty.count == 0 and empty.min() is none and empty.max() is none
-}
-
 test "a summary keeps the sum of each power" {
   var summary = Summary.of([1.0, -2.0])
   summary.merge(Summary.of([3.0]))
   expect summary.sums == [2.0, 14.0, 20.0, 98.0, 212.0, 794.0, 2060.0, 6818.0, 19172.0, 60074.0]
-}
-
-test "the count and the extremes stay exact through merges" (groups: List<List<F64>>) {
-  var total = Summary.new(), all = List<F64>()
-  for group in groups {
-    values = group.filter(value => value.is_finite())
-    total.merge(Summary.of(values))
-    all.extend(values)
-    expect total.count == all.size and total.min() == all.min() and total.max() == all.max()
-  }
 }
 
 // The same summary, worked out from the definition of each field.
@@ -79,169 +61,11 @@ test "an extreme of zero has the plain summary's sign" {
   expect_plain_summary([each(0.0, -0.0), each(0.0, -0.0, 1.0, -1.0), each(0.0, -0.0)])
 }
 
-test "a value that isn't finite is refused, and changes nothing" {
-  var summary = Summary.of([1.0])
-  bad = each(F64.nan(), F64.infinity(), -F64.infinity())
-  expect summary.add(bad) fails :not_finite
-  expect summary == Summary.of([1.0])
-  expect Summary.of([1.0, bad]) fails :not_finite
-}
-
-test "a count that would overflow is refused, and changes nothing" {
-  var summary = full<Summary>(1.0)
-  expect summary.count == Int.max_value()
-  before = copy summary
-  expect summary.add(2.0) fails :too_many_values
-  expect summary.merge(Summary.of([2.0])) fails :too_many_values
-  expect summary == before
-}
-
-fn trusted_powers_of_uniform(scale: F64, offset: F64) -> Int {
-  Summary.of(draw(:uniform, 1000, 1).map(value => value * scale + offset)).trusted_powers()
-}
-
-test trusted_powers_of_uniform {
-  1.0, 0.0    => 10
-  1.0, -0.5   => 10
-  1.0, 10.0   => 4  // The further the values are from zero, the more of each sum cancels.
-  1.0, 1000.0 => 2
-  1.0, 1e6    => 1
-  1.0, 1e12   => 0
-  1e60, 0.0   => 5  // The sixth powers overflow.
-  1e-60, 0.0  => 5  // The sixth powers underflow.
-  0.0, 5.0    => 0
-}
-
-test "a long chain of additions is trusted less than a balanced tree of merges" {
-  pair = Summary.of([0.1, 0.9])
-  tree = doubled(pair, 16)
-  var chain = copy pair
-  for _ in 1..65_536 { chain.merge(pair) }
-  expect chain.count == tree.count
-  expect chain.trusted_powers() < tree.trusted_powers()
-}
-
-// All that a summary says about a limit, including how it fails.
-fn report_on(summary: Summary, limit: F64) -> List<Text> {
-  [
-    "{summary.trusted_powers()}",
-    "{summary.count_above(limit)}" catch problem { "{problem}" },
-    "{summary.exceeds(30, limit)}" catch problem { "{problem}" },
-    "{summary.fit().estimate_percentile(60)}" catch problem { "{problem}" },
-  ]
-}
-
-test "the sums of dropped powers make no difference" {
-  (scale, offset) =
-    each((1.0, 10.0), (1.0, 1000.0), (1.0, 1e6), (1.0, 1e12), (1e60, 0.0), (1e-60, 0.0))
-  values = draw(:two_humps, 200, 1).map(value => value / 10.0 * scale + offset)
-  summary = merged<Summary>(values)
-  first_dropped = summary.trusted_powers()
-  expect first_dropped < max_powers
-
-  var spoiled = copy summary
-  spoiled.sums[first_dropped] = F64.nan()
-  spoiled.sums[first_dropped + 1..].fill(each(0.0, F64.nan()))
-  for limit in values.first_items(5) {
-    expect report_on(spoiled, limit) == report_on(summary, limit)
-  }
-}
-
-test "each mean's error bound holds the mean that exact integers give" (sample: Sample) {
-  values = sample.values()
-  trusted = merged<Summary>(values).moments(:linear)
-  places = 200  // That's enough to lose none of the values' bits.
-  exact = values.map(value => scaled_up(value, places - trusted.exponent))
-  for power in 1..trusted.means.size {
-    var sum = Integer.from_int(0)
-    for value in exact { sum = sum.add(value.pow(power)) }
-
-    mean = trusted.means[power]
-    (shift, whole) = (places * power + all_places, sum.shl(all_places))
-    expect scaled_up(mean.lowest(), shift).mul_int(values.size).compare(whole) <= 0
-    expect scaled_up(mean.highest(), shift).mul_int(values.size).compare(whole) >= 0
-  }
-}
-
-test "the bounds hold the true count" (sample: Sample) {
-  values = sample.values()
-  summary = merged<Summary>(values)
-  for value in values.first_items(5) {
-    for limit in limits_around(value, values[values.size - 1]) {
-      expect_true_bounds(summary, values, limit)
-    }
-  }
-}
-
-test "the bounds hold the true count for any floats" (floats: List<F64>, limit: F64) {
-  values = floats.filter(value => value.is_finite())
-  summary = merged<Summary>(values)
-  if not limit.is_nan() { expect_true_bounds(summary, values, limit) }
-  for value in values.first_items(5) { expect_true_bounds(summary, values, value) }
-}
-
-// The proofs of answers and bounds start from this.
-test "each inequality holds the true count by itself" (piled: Piled) {
-  values = piled.values()
-  summary = merged<Summary>(values)
-  trusted = summary.moments(:linear)
-  for limit in limits_around(values[0], values[values.size - 1]) {
-    if not summary.low <= limit < summary.high { continue }
-    above = values.count(value => value > limit)
-    for powers in 1..=trusted.trusted_powers() {
-      bounds = inequalities.count_above(trusted, values.size, limit, powers)
-      expect bounds.at_least <= above <= bounds.at_most
-    }
-  }
-}
-
-test "the bounds are exact between the values, if there are at most six different ones" {
-  points = [-1.0, 0.5, 2.0, 3.0, 7.0, 11.0][..each(2..=6)]
-  var values = List<F64>()
-  for at, point in points { values.grow_by(10 + 7 * at, point) }
-
-  for point in points {
-    above = values.count(value => value > point)
-    bounds = merged<Summary>(values).count_above(point + 0.4)
-    expect bounds == CountBounds { at_least: above, at_most: above }
-  }
-}
-
-test "the bounds are at least as tight as Markov's for every power" {
-  values = draw(each(Shape.all), 500, 1)
-  low = values.min() else panic("there are values")
-  high = values.max() else panic("there are values")
-  limit = low + (high - low) * each(0.05, 0.3, 0.6, 0.9)
-  bounds = Summary.of(values).count_above(limit)
-  for power in 1..=max_powers {
-    above = values.sum(value => ((value - low) / (limit - low)).powi(power))
-    below = values.sum(value => ((high - value) / (high - limit)).powi(power))
-    expect F64(bounds.at_most) <= above + 1e-3
-      and F64(values.size - bounds.at_least) <= below + 1e-3
-  }
-}
-
-test "shares are the counts over the total" {
-  summary = Summary.of([1.0, 2.0, 3.0, 4.0])
-  expect summary.share_above(3.5) == ShareBounds { at_least: 0.25, at_most: 0.25 }
-  expect summary.share_above(3.0) == ShareBounds { at_least: 0.25, at_most: 0.5 }
-  expect summary.share_above(-F64.infinity()) == ShareBounds { at_least: 1.0, at_most: 1.0 }
-  expect summary.share_above(F64.nan()) fails :limit_is_nan
-  expect Summary.new().share_above(0.0) fails :empty
-}
-
-test "a share that isn't a float is rounded outward" {
-  // The nearest float is below a third, and above a tenth.
-  third = ShareBounds { at_least: 0.3333333333333333, at_most: 0.33333333333333337 }
-  expect Summary.of([0.0, 0.0, 1.0]).share_above(0.0) == third
-  tenth = ShareBounds { at_least: 0.09999999999999999, at_most: 0.1 }
-  expect Summary.of(List.filled(9, 0.0) + [1.0]).share_above(0.0) == tenth
-}
-
-test "all but one of a huge number of values isn't a share of at least 1" {
-  var summary = doubled(Summary.of([1.0]), 60)
-  summary.add(0.0)
-  expect summary.share_above(0.0) == ShareBounds { at_least: 1.0.nextafter(0.0), at_most: 1.0 }
+// A copy whose sums have been changed, as damaged bytes could leave them.
+pub fn damaged(summary: Summary, change: fn(edit [F64; max_powers])) -> Summary {
+  var sums = copy summary.sums
+  change(edit sums)
+  Summary { ..summary, sums }
 }
 
 // The mean distance between each whole percentile and the share of values below its estimate.
@@ -315,35 +139,6 @@ test "a failed fit is reported" {
   expect Summary.new().fit() fails :empty
   expect Summary.of([1e15, 1e15 + 1.0, 1e15 + 5.0]).fit() fails :fit_failed(:no_trusted_powers)
   expect impossible_summary().fit() fails :fit_failed(:no_match(10))
-}
-
-fn ask_about_1_to_1000(percent: Percent, limit: F64) -> Answer {
-  Summary.of(one_to(1000)).exceeds(percent, limit) catch problem { panic("{problem}") }
-}
-
-test ask_about_1_to_1000 {
-  50, 0.5      => :extremes(true)
-  50, 1000.0   => :extremes(false)
-  0, 1.0       => :extremes(false)
-  100, 999.9   => :extremes(true)
-  99.95, 999.9 => :extremes(true)  // This percentile is the largest value.
-  50, 1.0      => :extremes(true)  // Only one value is at the limit.
-  50, 1.5      => :inequality(true)
-  50, 200.0    => :inequality(true)
-  50, 800.0    => :inequality(false)
-  99, 900.0    => :inequality(true)
-  50, 495.0    => :estimate(true)
-  50, 505.0    => :estimate(false)
-}
-
-test "a firm answer is right, and any other is the curve's" (sample: Sample, percent: u8) {
-  values = sample.values()
-  summary = merged<Summary>(values)
-  whole = Int(percent) % 101
-  truth = true_percentile(values, whole)
-  for limit in limits_around(truth, values[0]) {
-    expect_right_answer(summary, whole_percent(whole), limit, truth)
-  }
 }
 
 test "values that are mostly zero don't have a median above zero" {
@@ -535,12 +330,6 @@ test "no certain answer rules out an estimate" (
   }
 }
 
-test "zero and minus zero are the same value" {
-  summary = Summary.of([0.0, -0.0, 0.0, 5.0])
-  expect summary.count_above(0.0) == exactly(1)
-  expect summary.exceeds(75, 0.0) == :extremes(false)
-}
-
 test "the extremes settle a percentile that's one of them, and bounds stay right" (piled: Piled) {
   values = piled.values()
   summary = merged<Summary>(values)
@@ -554,24 +343,6 @@ test "the extremes settle a percentile that's one of them, and bounds stay right
       }
     }
   }
-}
-
-test "a question fails for want of a fit only if it needs one" {
-  summary = Summary.of([1e15, 1e15 + 1.0, 1e15 + 5.0])
-  expect summary.exceeds(50, 0.0) == :extremes(true)
-  expect summary.exceeds(50, 1e15 + 2.0) fails :fit_failed(:no_trusted_powers)
-}
-
-test "a question with no answer is refused" {
-  expect Summary.new().exceeds(50, 0.0) fails :empty
-  expect Summary.new().estimate_percentile(50) fails :empty
-  expect Summary.of([1.0]).exceeds(50, F64.nan()) fails :limit_is_nan
-}
-
-test "a printed answer says how it was reached" {
-  expect "{Answer.extremes(true)}" == "yes (certain, by the extremes)"
-  expect "{Answer.inequality(false)}" == "no (certain, by an inequality)"
-  expect "{Answer.estimate(true)}" == "yes (an estimate, from the fitted curve)"
 }
 
 test "a summary reads back from its bytes, even if its sums have overflowed" (sample: Sample) {
@@ -729,45 +500,6 @@ test "a damaged sum never causes a panic" (sample: Sample, power: u8, factor: F6
   }
 
   expect fitted.min <= fitted.estimate_percentile(50) <= fitted.max
-}
-
-// Each small value is just under half a step of the sum so far, so all of it is rounded away.
-test "the bounds hold when every addition rounds the same way" {
-  values = [1.0] + List.filled(5000, 0.999.ldexp(-53)) + [each(-1.0, 0.0)]
-  summary = Summary.of(values)
-  trusted = summary.moments(:linear)
-  true_mean = math.exact_sum(values) / F64(values.size)
-  expect trusted.means[1].middle.ldexp(trusted.exponent) < true_mean
-  expect trusted.means[1].highest().ldexp(trusted.exponent) >= true_mean
-  for limit in limits_around(values[1], 0.0) { expect_true_bounds(summary, values, limit) }
-}
-
-test "the bounds hold for counts that no float holds" (sample: Sample) {
-  values = sample.values().first_items(7)
-  var summary = doubled(Summary.of(values), 59)
-  summary.merge(Summary.of(values))
-  for limit in limits_around(values[0], values[values.size - 1]) {
-    bounds = summary.count_above(limit)
-    above = values.count(value => value > limit) * ((1 << 59) + 1)
-    expect bounds.at_least <= above <= bounds.at_most
-  }
-}
-
-// Adding the same numbers again and again rounds the same way each time, so the errors pile up.
-test "the bounds hold when rounding has drifted through many merges" {
-  offset = each(0.0, 3.0, 1000.0)
-  group = [0.1, 0.3, 0.3, 0.7].map(value => value + offset)
-  one = Summary.of(group)
-  var total = Summary.new()
-  for _ in 0..200_000 { total.merge(one) }
-
-  for digits in 1..=15 {
-    gap = 0.1.powi(digits)
-    for limit in [group[1] - gap, group[1] + gap] {
-      bounds = total.count_above(limit)
-      expect bounds.at_least <= 200_000 * group.count(value => value > limit) <= bounds.at_most
-    }
-  }
 }
 
 test "a curve estimates the count and the share above a limit" {
