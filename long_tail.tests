@@ -1,33 +1,12 @@
 import ./tests/helpers {
-  exactly, expect_count_near, expect_percentile_near, expect_right_answer, expect_the_curves_counts,
-  expect_true_bounds, is_near_count, limits_around, true_percentile, whole_percent,
+  report_above_zero, exactly, expect_count_near, expect_percentile_near, expect_right_answer,
+  expect_the_curves_counts, expect_true_bounds, is_near_count, limits_around, true_percentile,
+  whole_percent,
 }
 import ./tests/kinds { doubled, full, merged, reopened }
 import ./tests/samples {
   Tailed, decaying, even_limits, far_outlier, half_zeros, one_logarithm, one_to, over_k,
   over_k_squared, piled_at_both_ends, powers_of_ten, sizes_of, with_one_slow_request, without_piles,
-}
-
-test "the count is exact for any limit up to the smallest value above zero" {
-  summary = LongTailSummary.of(half_zeros())
-  expect summary.count_above(each(-F64.infinity(), -1.0, -5e-324)) == exactly(20_000)
-  expect summary.count_above(each(-0.0, 0.0, 999.0)) == exactly(10_000)
-  expect summary.count_above(1000.0) == exactly(9999)
-  expect summary.count_above(F64.infinity()) == exactly(0)
-}
-
-test "different values aren't copies, even if their logarithms round to the same float" {
-  expect one_logarithm.all(value => value.ln() == 1e15.ln())
-  summary = LongTailSummary.of(one_logarithm)
-  expect summary.trusted_powers() == 0 and summary.count_above(1e15) == exactly(2)
-}
-
-test "shares are of all the values, zeros too" {
-  summary = LongTailSummary.of([0.0, 0.0, 1.0])
-  third = ShareBounds { at_least: 0.3333333333333333, at_most: 0.33333333333333337 }
-  expect summary.share_above(0.0) == third
-  expect summary.share_above(-1.0) == ShareBounds { at_least: 1.0, at_most: 1.0 }
-  expect summary.share_above(F64.nan()) fails :limit_is_nan
 }
 
 test "a long tail's percentiles are estimated to within 2%" {
@@ -73,85 +52,12 @@ test "with one power, evenly spread logarithms get a curve that's flat on their 
   expect fitted.estimate_percentile(40).is_near(1e-50, 1e-52)
 }
 
-test "zeros take their places in the ranks" {
-  without = LongTailSummary.of(over_k())
-  var summary = copy without
-  if each(false, true) {
-    for _ in 0..10_000 { summary.add(0.0) }
-  } else {
-    summary.merge(LongTailSummary.of(List.filled(10_000, 0.0)))
-  }
-
-  expect summary == LongTailSummary.of(half_zeros())
-  expect summary.min() == 0.0 and summary.estimate_percentile(50) == 0.0
-  expect summary.estimate_percentile(50.005) == 1000.0
-  expect summary.estimate_percentile(75) == without.estimate_percentile(50)
-  expect summary.estimate_percentile(95) == without.estimate_percentile(90)
-}
-
-// The percent whose value is this many places from the top, where the largest is the first.
-fn percent_from_top(places: Int, count: Int) -> Percent {
-  Percent.units((count - places + 1) * 100_000_000 / count)
-}
-
-// All that a summary says about the values above zero, including how it fails.
-fn report_above_zero(summary: LongTailSummary, limit: F64, places: Int) -> List<Text> {
-  [
-    "{summary.trusted_powers()}",
-    "{summary.count_above(0.0)} {summary.count_above(limit)}",
-    "{summary.estimate_percentile(percent_from_top(places, summary.count))}" catch e { "{e}" },
-    "{summary.estimate_count_above(0.0)} {summary.estimate_count_above(limit)}" catch e { "{e}" },
-  ]
-}
-
-test "zeros change nothing else, however they get in" (tailed: Tailed, place: u8) {
-  values = tailed.values()
-  positives = values.filter(value => value > 0.0)
-  limit = positives.first() else return
-  places = 1 + Int(place) % positives.size
-
-  without = LongTailSummary.of(positives)
-  zeros = merged<LongTailSummary>(List.filled(tailed.zeros, -0.0))
-  var zeros_first = copy zeros, zeros_last = copy without
-  zeros_first.merge(without)
-  for _ in 0..100 { zeros_last.merge(zeros) }
-
-  expected = report_above_zero(without, limit, places)
-  for summary in [LongTailSummary.of(values), zeros_first, zeros_last] {
-    expect report_above_zero(summary, limit, places) == expected
-  }
-}
-
-test "zeros in the groups that are merged change nothing else" (tailed: Tailed) {
-  var without = LongTailSummary.new()
-  for group in tailed.values().chunks(7) {
-    without.merge(LongTailSummary.of(group.filter(value => value > 0.0)))
-  }
-
-  expect bytes.encode(merged<LongTailSummary>(tailed.values()).positives)
-    == bytes.encode(without.positives)
-}
-
-test "the extremes are given even if the logarithms leave no curve" {
-  summary = LongTailSummary.of(one_logarithm)
-  expect summary.estimate_percentile(60) == 1e15 and summary.estimate_percentile(100) == 1e15 + 2.0
-  expect summary.estimate_percentile(80) fails :fit_failed(:no_trusted_powers)
-  expect LongTailSummary.of([1e15, 1e15 + 1.0]).fit() fails :fit_failed(:no_trusted_powers)
-}
-
 test "with fewer than two different values above zero, a fit needs no power" {
   summary = LongTailSummary.of([0.0, -0.0, 5.0, 5.0])
   fitted = summary.fit()
   expect summary.estimate_percentile(50) == 0.0 and summary.estimate_percentile(75) == 5.0
   expect fitted.estimate_percentile(50) == 0.0 and fitted.estimate_percentile(75) == 5.0
   expect (fitted.powers, fitted.count, fitted.min, fitted.max) == (0, 4, 0.0, 5.0)
-}
-
-test "every percentile of zeros alone is zero" {
-  zeros = LongTailSummary.of([0.0, 0.0, 0.0])
-  percent = whole_percent(each(0..=100))
-  expect zeros.estimate_percentile(percent) == 0.0
-    and zeros.fit().estimate_percentile(percent) == 0.0
 }
 
 test "an empty summary has no estimates" {
@@ -177,28 +83,6 @@ test "estimates never decrease or leave the range" (tailed: Tailed) {
   estimates = List.filled_by(21, step => fitted.estimate_percentile(whole_percent(5 * step)))
   expect estimates.is_sorted()
   expect estimates.first() == values.min() and estimates.last() == values.max()
-}
-
-test "a median of zero exceeds only a negative limit" {
-  summary = LongTailSummary.of(if each(false, true) { half_zeros() } else { [0.0, 0.0, 0.0] })
-  expect summary.exceeds(50, each(-0.0, 0.0, 1.0, F64.infinity())) == :extremes(false)
-  expect summary.exceeds(50, each(-F64.infinity(), -5e-324)) == :extremes(true)
-}
-
-test "the extremes give and settle zero, the smallest value above it and the largest" (
-  tailed: Tailed,
-) {
-  values = tailed.values()
-  summary = merged<LongTailSummary>(values)
-  least_positive = values.filter(value => value > 0.0).min()
-  for whole in 0..=100 by 5 {
-    truth = true_percentile(values, whole)
-    if truth != 0.0 and truth != least_positive and truth != values.max() { continue }
-    expect summary.estimate_percentile(whole_percent(whole)) == truth
-    for limit in limits_around(truth, values[0]).list() + [values[0]] {
-      expect summary.exceeds(whole_percent(whole), limit) == :extremes(truth > limit)
-    }
-  }
 }
 
 // The proof lets an estimate miss by the blur of rounding. This tests that the blur is narrow.
@@ -277,34 +161,11 @@ test "damaged bytes never cause a panic" (tailed: Tailed, at: u8, byte: u8, limi
   expect fitted.min <= fitted.estimate_percentile(75) <= fitted.max
 }
 
-test "a curve's estimated share is of all the values, zeros too" {
-  fitted = LongTailSummary.of(half_zeros()).fit()
-  count = fitted.estimate_count_above(30_000.0)
-  expect is_near_count(count, 333)
-    and fitted.estimate_share_above(30_000.0) == F64(count) / 20_000.0
-  expect fitted.estimate_count_above(-1.0) == 20_000 and fitted.estimate_share_above(-1.0) == 1.0
-  expect fitted.estimate_count_above(each(-0.0, 0.0, 999.0)) == 10_000
-  expect fitted.estimate_count_above(1000.0) == 9999
-}
-
-test "a curve of zeros alone has values only above a negative limit" {
-  fitted = LongTailSummary.of([0.0, 0.0, 0.0]).fit()
-  expect fitted.estimate_count_above(-5e-324) == 3
-  expect fitted.estimate_count_above(each(-0.0, 0.0, 1.0)) == 0
-}
-
 test "the counts in a long tail are estimated to within 2%, with or without zeros" {
   summary = LongTailSummary.of(each(over_k(), half_zeros()))
   expect_count_near(summary, 3000.0, 3333)
   expect_count_near(summary, 30_000.0, 333)
   expect_count_near(summary, 300_000.0, 33)
-}
-
-test "zeros are above a negative limit, and no other" {
-  summary = LongTailSummary.of(half_zeros())
-  expect summary.estimate_count_above(-1.0) == 20_000 and summary.estimate_share_above(-1.0) == 1.0
-  expect summary.estimate_count_above(-0.0) == 10_000 and summary.estimate_share_above(0.0) == 0.5
-  expect LongTailSummary.of([0.0, 0.0]).estimate_share_above(0.0) == 0.0
 }
 
 test "an empty summary has an estimated count of 0, and no share" {
@@ -350,36 +211,6 @@ test "no bound rules out an estimated count" (tailed: Tailed, most_powers: Power
     expect summary.count_above(limit * ratio).at_least <= count
     expect count <= summary.count_above(limit / ratio).at_most
   }
-}
-
-test "a pile on a floor doesn't bend the estimates above it" {
-  summary = LongTailSummary.of(decaying().map(value => max(value, 50.0)))
-  expect_percentile_near(summary, 50, 69.3)
-  expect_count_near(summary, 55.0, 5769)
-  expect_count_near(summary, 300.0, 498)
-  expect_count_near(summary, 500.0, 67)
-}
-
-test "a pile on each extreme doesn't bend the estimates between them" {
-  summary = LongTailSummary.of(piled_at_both_ends())
-  expect summary.estimate_percentile(45) == 1.0 and summary.estimate_percentile(55) == 1000.0
-  expect_percentile_near(summary, 46, 61.0)
-  expect_percentile_near(summary, 50, 500.0)
-  expect_percentile_near(summary, 54, 940.0)
-}
-
-test "a pile of timeouts doesn't bend the estimates of a tail" {
-  summary = LongTailSummary.of(decaying() + List.filled(1000, 30_000.0))
-  expect_percentile_near(summary, 90, 460.0)
-  expect_count_near(summary, 500.0, 1067)
-  expect summary.exceeds(90, 425.0) == :estimate(true)
-}
-
-test "a pile that spoils every power for the other values still has a curve" {
-  var summary = doubled(LongTailSummary.of([1000.0]), 55)
-  summary.merge(LongTailSummary.of(one_to(999)))
-  fitted = summary.fit()
-  expect fitted.powers == summary.trusted_powers() and fitted.estimate_percentile(50) == 1000.0
 }
 
 // README.md quotes these figures.

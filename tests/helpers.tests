@@ -1,5 +1,5 @@
 // What the tests of several rules share.
-import ../powersums { CountBounds, Curve, Percent }
+import ../powersums { CountBounds, Curve, LongTailSummary, Percent }
 import ./kinds { Kind }
 
 pub fn whole_percent(percent: Int) -> Percent { Percent.units(percent * 1_000_000) }
@@ -66,4 +66,19 @@ pub fn expect_the_curves_counts<K: Kind>(summary: K, fitted: Curve, limits: [F64
   shares = limits.map(limit => summary.estimate_share_above(limit))
   expect shares == limits.map(limit => fitted.estimate_share_above(limit))
   expect counts.reversed().is_sorted() and shares.reversed().is_sorted()
+}
+
+// The percent whose value is this many places from the top, where the largest is the first.
+fn percent_from_top(places: Int, count: Int) -> Percent {
+  Percent.units((count - places + 1) * 100_000_000 / count)
+}
+
+// All that a long-tail summary says about the values above zero, including how it fails.
+pub fn report_above_zero(summary: LongTailSummary, limit: F64, places: Int) -> List<Text> {
+  [
+    "{summary.trusted_powers()}",
+    "{summary.count_above(0.0)} {summary.count_above(limit)}",
+    "{summary.estimate_percentile(percent_from_top(places, summary.count))}" catch e { "{e}" },
+    "{summary.estimate_count_above(0.0)} {summary.estimate_count_above(limit)}" catch e { "{e}" },
+  ]
 }
