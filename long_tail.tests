@@ -103,64 +103,6 @@ test "no certain answer rules out an estimate" (tailed: Tailed, most_powers: Pow
   }
 }
 
-test "a saved summary gives the same answers" {
-  summary = LongTailSummary.of(half_zeros())
-  restored = reopened(summary)
-  expect report_above_zero(restored, 5000.0, 1000) == report_above_zero(summary, 5000.0, 1000)
-  expect restored.count == 20_000 and restored.exceeds(50, 0.0) == :extremes(false)
-  expect restored.estimate_percentile(50.005) == 1000.0
-}
-
-test "a summary reads back from its bytes" (tailed: Tailed) {
-  for summary in [
-    merged<LongTailSummary>(tailed.values()),
-    LongTailSummary.new(),
-    LongTailSummary.of([0.0]),
-  ] {
-    expect reopened(summary) == summary
-  }
-}
-
-test "a summary's bytes fit in 200 when its counts are at their longest" {
-  summary = doubled(LongTailSummary.of([0.0, 2.0, 3.0]), 61)
-
-  // The chain of additions is only a few dozen long here, and could take seven more bytes.
-  expect bytes.encode(summary).size + 7 <= 200
-}
-
-test "the bytes of one kind never open as the other" {
-  for values in [half_zeros(), [1.0, 2.0, 3.0], [0.0], []] {
-    expect bytes.try_decode<Summary>(bytes.encode(LongTailSummary.of(values))) is none
-    expect bytes.try_decode<LongTailSummary>(bytes.encode(Summary.of(values))) is none
-  }
-}
-
-data Forged is Bytes { count: Int, positives: Summary }
-
-test "bytes with too few values, or one that has no logarithm, are refused" {
-  (count, value) = each((1, 1.0), (2, 0.0), (2, -1.0))
-  forged = Forged { count, positives: Summary.of([value, 5.0]) }
-  expect bytes.try_decode<LongTailSummary>(bytes.encode(forged)) is none
-  expect bytes.try_decode<LongTailSummary>(bytes.encode(Forged {
-    count: 2,
-    positives: Summary.of([1.0, 5.0]),
-  })) is not none
-}
-
-test "damaged bytes never cause a panic" (tailed: Tailed, at: u8, byte: u8, limit: F64) {
-  set_time_limit(120s)
-  var saved = bytes.encode(merged<LongTailSummary>(tailed.values()))
-  saved[Int(at) % saved.size] = byte
-  summary = bytes.try_decode<LongTailSummary>(saved) else return
-  _ = summary.count_above(limit) catch problem { expect problem is :inconsistent | :limit_is_nan }
-  fitted = summary.fit() catch problem {
-    expect problem is :fit_failed(_)
-    return
-  }
-
-  expect fitted.min <= fitted.estimate_percentile(75) <= fitted.max
-}
-
 test "the counts in a long tail are estimated to within 2%, with or without zeros" {
   summary = LongTailSummary.of(each(over_k(), half_zeros()))
   expect_count_near(summary, 3000.0, 3333)

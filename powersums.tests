@@ -1,5 +1,4 @@
 import bytes { Bytes }
-import codec
 import ./plain/entropy as plain_fit
 import ./tests/helpers {
   exactly, expect_count_near, expect_percentile_near, expect_right_answer, expect_the_curves_counts,
@@ -223,161 +222,13 @@ test "no certain answer rules out an estimate" (
   }
 }
 
-test "a summary reads back from its bytes, even if its sums have overflowed" (sample: Sample) {
-  summary = merged<Summary>(sample.values())
-  (saved, restored) = (bytes.encode(summary), reopened(summary))
-  expect bytes.encode(restored) == saved
-  expect restored.count == sample.values().size and saved.size <= 160
-}
-
-// 900 zeros and the numbers 1 to 100, as the first version of this package saved them.
-fn waits_saved_by_version_1() -> Summary {
-  hex = "85d0259f602084e79b45e4e2000000000000000019e803e20000000000005940f10a0000000000ba"
-    + "b34000000000b8a614410000004032527841000080a4668dde410000ea9c4efd43420014a78576e7"
-    + "aa42300162977e7b12431d8d111bf1cb7943aa24275e443ae2433bedd2d0cf044a4419e803"
-  saved = codec.from_hex(hex) else panic("it's hex")
-  bytes.try_decode<Summary>(saved) else panic("an old summary doesn't open")
-}
-
-test "a summary that version 1 saved opens and merges" {
-  var summary = waits_saved_by_version_1()
-  expect summary.count == 1000 and summary.min() == 0.0 and summary.max() == 100.0
-  expect summary.count_above(0.0).at_least <= 100 <= summary.count_above(0.0).at_most
-
-  summary.merge(Summary.of(List.filled(10, 0.0)))
-  expect summary.count_above(0.0).at_least <= 100 <= summary.count_above(0.0).at_most
-  expect summary.exceeds(50, 0.0) is not :extremes(true) | :inequality(true)
-}
-
-// README.md quotes these figures.
-test "an old summary counts its zeros as above zero, but not as above a half" {
-  summary = waits_saved_by_version_1()
-  expect summary.count_above(0.0) == CountBounds { at_least: 98, at_most: 999 }
-  expect summary.estimate_count_above(0.0) == 999 and summary.estimate_count_above(0.5) == 93
-}
-
 data Version1 is Bytes { count: Int, low: F64, high: F64, sums: [F64; max_powers], depth: Int }
 
 // Saves the summary with the fields that version 1 had, and opens it again.
-fn through_version_1(summary: Summary) -> Summary {
+pub fn through_version_1(summary: Summary) -> Summary {
   Summary { count, low, high, sums, depth, .. } = summary
   saved = bytes.encode(Version1 { count, low, high, sums, depth })
   bytes.try_decode<Summary>(saved) else panic("an old summary doesn't open")
-}
-
-test "an old summary with a far outlier keeps its other values" {
-  summary = through_version_1(Summary.of(one_to(1000) + [1e10]))
-  expect summary.estimate_percentile(10).round() == 54.0
-  expect summary.estimate_percentile(50).round() == 349.0
-  expect summary.estimate_percentile(90).round() == 1158.0
-}
-
-test "an old summary is estimated as a new one is, if each extreme occurs once" (
-  outlying: Outlying,
-) {
-  values = without_piles(outlying.values())
-  summary = merged<Summary>(values)
-  fitted = summary.fit() catch :fit_failed(:no_trusted_powers) { return }
-  old_fitted = through_version_1(summary).fit()
-  for whole in 0..=100 by 20 {
-    truth = true_percentile(values, whole)
-    if truth == fitted.min or truth == fitted.max { continue }
-
-    // Only the new one knows that this percentile is above the smallest value.
-    estimate = old_fitted.estimate_percentile(whole_percent(whole))
-    highest = if estimate == fitted.min { estimate.nextafter(fitted.max) } else { estimate }
-    expect estimate <= fitted.estimate_percentile(whole_percent(whole)) <= highest
-  }
-}
-
-test "only the copies that were counted are left out of the fit" {
-  var few = waits_saved_by_version_1(), many = waits_saved_by_version_1()
-  few.add(0.0)
-  many.merge(doubled(Summary.of([0.0]), 20))
-  for limit in [0.5, 20.5, 50.5] {
-    expect few.estimate_count_above(limit) == waits_saved_by_version_1().estimate_count_above(limit)
-    expect many.estimate_count_above(limit) == few.estimate_count_above(limit)
-  }
-}
-
-test "an old summary's pile on an extreme is estimated as near it" {
-  sign = each(1.0, -1.0)
-  summary = through_version_1(Summary.of(List.filled(90, 0.0) + List.filled(10, sign)))
-  expect 0.0 <= sign * summary.fit().estimate_percentile(50) <= 1e-6
-}
-
-test "an old summary's spike isn't estimated as an extreme that's over a millionth away" {
-  sign = each(1.0, -1.0)
-  values = ([0.0] + List.filled(899, 2e-5) + List.filled(100, 1.0)).map(value => sign * value)
-  expect 1e-6 < sign * through_version_1(Summary.of(values)).fit().estimate_percentile(50) < 4e-5
-}
-
-data Group { values: List<Few>, is_old: Bool }
-
-test "firm answers stay right when old and new summaries are merged" (groups: List<Group>) {
-  var total = Summary.new(), all = List<F64>(), old_values = List<F64>()
-  for group in groups {
-    values = group.values.map(few => few.value)
-    total.merge(
-      if group.is_old {
-        through_version_1(merged<Summary>(values))
-      } else {
-        merged<Summary>(values)
-      }
-    )
-    all.extend(values)
-    if group.is_old { old_values.extend(values) }
-  }
-
-  low = all.min() else return
-  for few in Few.all {
-    expect_true_bounds(total, all, few.value)
-    for whole in 0..=100 by 25 {
-      if total.firm_answer(:linear, total.rank_of(whole_percent(whole)), few.value)
-          is some(answer) {
-        truth = true_percentile(all, whole) > few.value
-        expect answer == :extremes(truth) or answer == :inequality(truth)
-      }
-    }
-  }
-
-  if not old_values.has(low) {
-    expect total.count_above(low) == exactly(all.count(value => value > low))
-  }
-}
-
-test "bytes with more copies of the extremes than values are refused" {
-  var saved = bytes.encode(Summary.of(List.filled(77, 1.5) + List.filled(99, 2.5)))
-  at = saved.find_bytes([24, 77]) else panic("the copies of the smallest value are saved")
-  saved[at + 1] = 78
-  expect bytes.try_decode<Summary>(saved) is none
-}
-
-test "bytes with impossible extremes are refused" {
-  var saved = bytes.encode(Summary.of([1.5, 2.5]))
-  at = saved.find_bytes(1.5.bits().le_bytes()) else panic("the smallest value is saved")
-  saved[at..at + 8].copy_from(9.5.bits().le_bytes())
-  expect bytes.try_decode<Summary>(saved) is none
-}
-
-test "sums that contradict each other are reported" {
-  var summary = Summary.of([0.0, 1.0, 5.0, 9.0, 10.0])
-  summary.sums[0] = 70.0  // The mean would be above the largest value.
-  expect summary.count_above(5.0) fails :inconsistent
-  expect summary.exceeds(50, 5.0) fails :inconsistent
-}
-
-test "a damaged sum never causes a panic" (sample: Sample, power: u8, factor: F64, limit: F64) {
-  set_time_limit(120s)
-  var summary = merged<Summary>(sample.values())
-  summary.sums[Int(power) % max_powers] *= factor
-  _ = summary.count_above(limit) catch problem { expect problem is :inconsistent | :limit_is_nan }
-  fitted = summary.fit() catch problem {
-    expect problem is :fit_failed(_)
-    return
-  }
-
-  expect fitted.min <= fitted.estimate_percentile(50) <= fitted.max
 }
 
 test "a curve estimates the count and the share above a limit" {
@@ -484,13 +335,6 @@ test "a count that the inequalities settle is given even if no curve matches the
   expect summary.estimate_count_above(1.0) fails :fit_failed(:no_match(10))
 }
 
-test "a damaged summary's estimated count takes the limit as unsettled" {
-  var summary = Summary.of([0.0, 1.0, 5.0, 9.0, 10.0])
-  summary.sums[0] = 70.0
-  expect summary.count_above(5.0) fails :inconsistent
-  expect summary.estimate_count_above(5.0) fails :fit_failed(:no_match(10))
-}
-
 test "estimated counts never rise across the range, and are the curve's" {
   (values, group_size) = each((one_to(1000), 1000), (decaying(), 10_000), (decaying(), 20))
   summary = merged<Summary>(values, group_size)
@@ -529,16 +373,6 @@ test "counts that no float holds are estimated, and are exact at the extremes" {
   expect summary.fit().estimate_count_above(1.0) == 999 << 53
   expect summary.estimate_share_above(0.0) == 1.0
   expect_count_near(summary, 900.5, 100 << 53)
-}
-
-test "an old summary's estimated counts keep to its bounds" {
-  summary = waits_saved_by_version_1()
-  limits = [-1.0, 0.0, 0.5, 50.5, 99.5, 100.0]
-  expect_the_curves_counts(summary, summary.fit(), limits)
-  for limit in limits {
-    bounds = summary.count_above(limit)
-    expect bounds.at_least <= summary.estimate_count_above(limit) <= bounds.at_most
-  }
 }
 
 fn repeated_latencies() -> List<F64> {
