@@ -1,5 +1,5 @@
 // `exceeds` answers by the cheapest method that settles a question, and a certain answer is right.
-import ../powersums { Answer, LongTailSummary, Percent, Summary }
+import ../powersums { Answer, LongTailSummary, Percent, Problem, Summary }
 import ./helpers { expect_right_answer, limits_around, true_percentile, whole_percent }
 import ./kinds { merged }
 import ./samples { Sample, Tailed, one_logarithm, one_to, over_k_squared, powers_of_ten }
@@ -92,4 +92,12 @@ test "a printed answer says how it was reached" {
   expect "{Answer.extremes(true)}" == "yes (certain, by the extremes)"
   expect "{Answer.inequality(false)}" == "no (certain, by an inequality)"
   expect "{Answer.estimate(true)}" == "yes (an estimate, from the fitted curve)"
+}
+
+test "a printed problem says what went wrong" {
+  expect "{Problem.empty}" == "the summary has no values"
+  expect "{Problem.limit_is_nan}" == "the limit is NaN"
+  expect "{Problem.not_finite}" == "a value is infinite or NaN"
+  expect "{Problem.fit_failed(:no_trusted_powers)}"
+    == "the fit failed: rounding has spoiled every power"
 }

@@ -5,7 +5,9 @@ import ../numerics/inequalities
 import ../powersums { CountBounds, LongTailSummary, ShareBounds, Summary, max_powers }
 import ./helpers { exactly, expect_true_bounds, limits_around }
 import ./kinds { doubled, merged }
-import ./samples { Piled, Sample, Shape, Tailed, draw, over_k_squared, powers_of_ten, sizes_of }
+import ./samples {
+  Piled, Sample, Shape, Tailed, draw, over_k, over_k_squared, powers_of_ten, sizes_of,
+}
 
 test "the bounds hold the true count" (sample: Sample) {
   values = sample.values()
@@ -160,6 +162,12 @@ test "the bounds are at least as tight as Markov's for every power" {
 test "the bounds on a steep tail are useful" {
   bounds = LongTailSummary.of(over_k_squared()).count_above(100.0)
   expect 300 <= bounds.at_least <= 999 <= bounds.at_most <= 2100
+}
+
+// README.md quotes these figures.
+test "the bounds on a long tail are useful" {
+  bounds = LongTailSummary.of(over_k()).count_above(30_000.0)
+  expect bounds == CountBounds { at_least: 61, at_most: 886 }
 }
 
 test "shares are the counts over the total" {

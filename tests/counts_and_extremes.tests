@@ -62,6 +62,10 @@ test "a negative value, a NaN or an infinity is refused, and changes nothing" {
   expect "{SignProblem.negative}" == "a value is negative"
 }
 
+test "a list fails for its first bad value" {
+  expect LongTailSummary.of([3.0, -2.0, F64.nan()]) fails :negative
+}
+
 test "a count that would overflow is refused, and changes nothing" {
   var summary = full<Summary>(1.0)
   expect summary.count == Int.max_value()

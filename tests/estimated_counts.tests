@@ -41,6 +41,13 @@ test "the counts in a long tail are estimated to within 2%, with or without zero
   expect_count_near(summary, 300_000.0, 33)
 }
 
+test "a spike between the extremes is counted on the right side of a limit that's beside it" {
+  values = [100.0] + List.filled(9998, 250.0) + [400.0]
+  (limit, truth) = each((249.5, 9999), (250.5, 1))
+  expect Summary.of(values).estimate_count_above(limit) == truth
+  expect LongTailSummary.of(values).estimate_count_above(limit) == truth
+}
+
 test "counts that no float holds are estimated, and are exact at the extremes" {
   var summary = doubled(Summary.of(one_to(1000)), 53)
   summary.add(1.0)

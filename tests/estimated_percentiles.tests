@@ -90,6 +90,11 @@ test "a long tail's percentiles are estimated to within 2%" {
   expect_percentile_near(summary, 99, 99_010.0 * factor)
 }
 
+// README.md quotes this figure.
+test "a plain summary's estimate of the same tail is far too low" {
+  expect Summary.of(over_k()).estimate_percentile(99).round() == 23_585.0
+}
+
 test "a steeper tail's percentiles are estimated to within 2%" {
   summary = LongTailSummary.of(over_k_squared())
   expect_percentile_near(summary, 50, 4.0)

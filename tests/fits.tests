@@ -3,6 +3,7 @@
 import ../numerics/entropy
 import ../plain/entropy as plain_fit
 import ../powersums { LongTailSummary, Summary, damaged, through_version_1 }
+import ./kinds { Kind }
 
 // No values from 0 to 10 have a mean of 5 and squares that add up to this.
 fn impossible_summary() -> Summary {
@@ -18,6 +19,25 @@ test "a failed fit is reported" {
 test "an empty long tail has no estimates" {
   expect LongTailSummary.new().fit() fails :empty
   expect LongTailSummary.new().estimate_percentile(50) fails :empty
+}
+
+test "values that are all the same need no power" {
+  summary = Summary.of(List.filled(5, 0.3))
+  expect summary.trusted_powers() == 0 and summary.fit().powers == 0
+  expect summary.estimate_percentile(50) == 0.3
+  expect summary.estimate_count_above(0.29) == 5 and summary.estimate_count_above(0.3) == 0
+}
+
+fn expect_only_the_extremes<K: Kind>(summary: K) {
+  expect summary.estimate_percentile(50) fails :fit_failed(:no_trusted_powers)
+  expect summary.estimate_percentile(100) == 0.30000000000000004
+}
+
+// README.md quotes these values.
+test "values that differ only by rounding have no median" {
+  values = [0.3, 0.3, 0.3, 0.1 + 0.2, 0.7 - 0.4]
+  expect_only_the_extremes(Summary.of(values))
+  expect_only_the_extremes(LongTailSummary.of(values))
 }
 
 test "with fewer than two different values above zero, a fit needs no power" {

@@ -6,7 +6,7 @@ import ../powersums { CountBounds, Summary, through_version_1 }
 import ./helpers {
   exactly, expect_the_curves_counts, expect_true_bounds, true_percentile, whole_percent,
 }
-import ./kinds { doubled, merged }
+import ./kinds { doubled, merged, reopened }
 import ./samples { Few, Outlying, one_to, without_piles }
 
 // 900 zeros and the numbers 1 to 100, as the first version of this package saved them.
@@ -67,6 +67,12 @@ test "an old summary counts its zeros as above zero, but not as above a half" {
   summary = waits_saved_by_version_1()
   expect summary.count_above(0.0) == CountBounds { at_least: 98, at_most: 999 }
   expect summary.estimate_count_above(0.0) == 999 and summary.estimate_count_above(0.5) == 93
+}
+
+test "an old summary that's saved again gives the same answers" {
+  summary = reopened(waits_saved_by_version_1())
+  expect summary.count_above(0.0) == CountBounds { at_least: 98, at_most: 999 }
+  expect summary.estimate_count_above(0.5) == 93
 }
 
 test "an old summary's estimated counts keep to its bounds" {

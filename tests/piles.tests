@@ -184,6 +184,14 @@ test "a pile of zeros doesn't bend the estimates of a tail" {
   }
 }
 
+test "a pile of zeros doesn't bend the estimates of a tail below it" {
+  summary = Summary.of(List.filled(90_000, 0.0) + decaying().map(value => -value))
+  expect_percentile_near(summary, 5, -69.3)
+  expect_percentile_near(summary, 9, -10.54)
+  expect summary.estimate_percentile(10.001) == 0.0
+  expect is_near_count(100_000 - summary.estimate_count_above(-300.0), 498)
+}
+
 test "a pile of a billion zeros doesn't bend the estimates of a tail" {
   var summary = doubled(Summary.of([0.0]), 30)
   summary.merge(Summary.of(decaying()))

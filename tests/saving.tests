@@ -3,9 +3,9 @@
 import bytes { Bytes }
 
 import ../powersums { LongTailSummary, Summary, damaged, max_powers }
-import ./helpers { report_above_zero }
+import ./helpers { expect_percentile_near, report_above_zero }
 import ./kinds { doubled, merged, reopened }
-import ./samples { Sample, Tailed, half_zeros }
+import ./samples { Sample, Tailed, half_zeros, piled_at_both_ends }
 
 test "a summary reads back from its bytes, even if its sums have overflowed" (sample: Sample) {
   summary = merged<Summary>(sample.values())
@@ -30,6 +30,22 @@ test "a saved long tail gives the same answers" {
   expect report_above_zero(restored, 5000.0, 1000) == report_above_zero(summary, 5000.0, 1000)
   expect restored.count == 20_000 and restored.exceeds(50, 0.0) == :extremes(false)
   expect restored.estimate_percentile(50.005) == 1000.0
+}
+
+data Row is Bytes { name: Text, plain: Summary, long_tail: LongTailSummary }
+
+fn row_of(name: Str, values: [F64]) -> Row {
+  Row { name, plain: Summary.of(values), long_tail: LongTailSummary.of(values) }
+}
+
+test "both kinds read back from a list of a caller's own records" {
+  rows: List<Row> = [row_of("piled", piled_at_both_ends()), row_of("empty", [])]
+  [piled, empty] = reopened(rows) else panic("two rows were saved")
+  expect piled.plain.estimate_percentile(46) == rows[0].plain.estimate_percentile(46)
+  expect piled.long_tail.estimate_percentile(46) == rows[0].long_tail.estimate_percentile(46)
+  expect_percentile_near(piled.plain, 46, 61.0)
+  expect_percentile_near(piled.long_tail, 46, 61.0)
+  expect empty.plain == Summary.new() and empty.long_tail == LongTailSummary.new()
 }
 
 test "a long tail's bytes fit in 200 when its counts are at their longest" {
