@@ -5,7 +5,7 @@
 // rank and the guess. Searches for two ranks then try the same limits until they part, and the
 // higher one goes up, which keeps the results in order. Trying the guess first would be quicker,
 // but would lose that.
-part proofs/allowed
+part proofs/lemmas/allowed
 
 import ./numerics/places { Place, float_at, middle_of, place_of, places_are_in_order }
 import ./numerics/scale { Scale }

@@ -1,5 +1,5 @@
 // A summary for values that span orders of magnitude. It sums the powers of their logarithms.
-part proofs/long_tail
+part specs/long_tail, proofs/lemmas/long_tail
 
 import bytes { Bytes }
 
@@ -290,15 +290,3 @@ pub fn LongTailSummary.fit(self, most_powers: Powers = max_powers) -> Curve fail
   if @count > 0 and @positives.count == 0 { return Curve.of_zeros(@count) }
   @positives.fit_on(:logarithmic, most_powers).padded_with_zeros(@count)
 }
-
-// Whether it has counted these values, and knows the extremes of those above zero and how often
-// each occurs.
-pub spec fn LongTailSummary.describes(self, values: [F64]) -> Bool {
-  @count == values.size
-    and (every value in values { value.is_finite() and value >= 0.0 })
-    and @positives.describes(above_zero(values))
-}
-
-internal spec fn above_zero(values: [F64]) -> [F64] { values.filter(value => value > 0.0) }
-
-spec fn logarithms_of(values: [F64]) -> [F64] { above_zero(values).map(value => value.ln()) }
