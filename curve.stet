@@ -5,8 +5,9 @@ import ./numerics/geometric
 import ./numerics/histogram { Histogram }
 import ./numerics/moments { Piles, no_piles }
 import ./numerics/scale { Scale }
-import ./powersums { CountBounds, Problem, Summary, guesses_keep_their_order }
-import ./rank { Percent, Rank, last_rank_where, rank_among_largest }
+import ./powersums { CountBounds, Problem, Summary }
+import ./scaled { ScaledSummary, guesses_keep_their_order }
+import ./shared/rank { Percent, Rank, last_rank_where, rank_among_largest }
 
 // The curve puts this share of the values that it was fitted to below this value, and is straight
 // between its knots. On the scale of logarithms, a knot's value is how far it is along their range,
@@ -52,9 +53,10 @@ spec fn are_in_order(knots: [Knot], low: F64, high: F64) -> Bool {
 }
 
 // The curve for values that are all the same.
-internal fn Curve.point(summary: Summary, scale: Scale) -> Curve {
-  require summary.lowest() == summary.highest()
+internal fn Curve.point(scaled: ScaledSummary) -> Curve {
+  require scaled.summary.lowest() == scaled.summary.highest()
 
+  ScaledSummary { summary, scale } = scaled
   Curve {
     powers: 0,
     count: summary.count,
@@ -93,15 +95,16 @@ internal fn Curve.stretch(
   histogram: Histogram,
   powers: Int,
   left_out: Piles,
-  summary: Summary,
-  scale: Scale,
+  scaled: ScaledSummary,
 ) -> Curve {
-  require summary.count >= 1
-  proved require histogram.is_well_formed() and left_out.lows + left_out.highs < summary.count
+  require scaled.summary.count >= 1
+  proved require histogram.is_well_formed()
+  proved require left_out.lows + left_out.highs < scaled.summary.count
 
-  claim result.powers == powers and identical(result.summary, summary) and result.scale == scale
-  claim result.count == summary.count
+  claim result.powers == powers and identical(result.scaled(), scaled)
+  claim result.count == scaled.summary.count
 
+  ScaledSummary { summary, scale } = scaled
   (low, high) = knot_range(summary, scale)
   var knots: List<Knot> = [Knot { value: low, share: 0.0 }], total = 0.0
   for at, share in histogram.shares {
@@ -173,6 +176,10 @@ pub fn Curve.estimate_share_above(self, limit: F64) -> F64 fails Problem {
   F64(@estimate_count_above(limit)) / F64(@count)
 }
 
+internal fn Curve.scaled(self) -> ScaledSummary {
+  ScaledSummary { summary: @summary, scale: @scale }
+}
+
 // How many of its summary's ranks have estimates that are at or below the limit.
 internal fn Curve.ranks_within(self, limit: F64) -> Int {
   require not limit.is_nan()
@@ -182,9 +189,7 @@ internal fn Curve.ranks_within(self, limit: F64) -> Int {
   // Each estimate is slow, so this first tries the answer from the curve alone, kept to the bounds.
   count = @summary.count
   smooth = last_rank_where(count, rank => @smooth_value(rank) <= limit)
-  bounds = @summary.count_above_on(@scale, limit) catch _ {
-    CountBounds { at_least: 0, at_most: count }
-  }
+  bounds = @scaled().count_above(limit) catch _ { CountBounds { at_least: 0, at_most: count } }
 
   likely = smooth.clamp(count - bounds.at_most, count - bounds.at_least)
   if @is_last_within(likely, limit) { return likely }
@@ -204,7 +209,7 @@ fn Curve.is_last_within(self, ranks: Int, limit: F64) -> Bool {
 internal fn Curve.estimate_at(self, rank: Rank) -> F64 {
   require rank <= @summary.count
 
-  @summary.estimate_at(@scale, rank, @smooth_value(rank))
+  @scaled().estimate_at(rank, @smooth_value(rank))
 }
 
 // It's none if the percentile is one of the zeros that the summary doesn't count.

@@ -6,11 +6,11 @@ import bytes { Bytes }
 import ./numerics/additions { Additions, one_by_one }
 import ./numerics/entropy
 import ./powersums {
-  Answer, Count, CountBounds, Curve, Percent, Powers, Problem, ShareBounds, Summary, Targets,
-  max_powers,
+  Answer, Count, CountBounds, Curve, Percent, Powers, Problem, ShareBounds, Summary, max_powers,
 }
-import ./rank { Rank, rank_among_largest }
-import ./share { is_at_least, is_at_most, shares_of }
+import ./scaled { ScaledSummary, Targets }
+import ./shared/rank { Rank, rank_among_largest }
+import ./shared/share { is_at_least, is_at_most, shares_of }
 
 // This isn't a case of Problem, since that would break the programs that match all of its cases.
 pub type SignProblem = | negative
@@ -22,7 +22,8 @@ pub SignProblem is Shown {
 pub type LongTailSummary {
   pub readonly count: Count,
   // The values above zero, and the rest are zeros. Its extremes are those values themselves, but
-  // its sums are of their logarithms, so it has to be asked on that scale.
+  // its sums are of their logarithms, so it's only asked through `logarithmic()`. A type of its own
+  // would say that better, but a program that has saved one of these would no longer compile.
   internal readonly positives: Summary,
 }
   claim @positives.count <= @count and @positives.lowest() > 0.0
@@ -110,7 +111,7 @@ pub fn LongTailSummary.merge(edit self, other: LongTailSummary) fails Problem {
 pub fn LongTailSummary.trusted_powers(self) -> Int {
   claim 0 <= result <= max_powers
 
-  @positives.trusted_powers_on(:logarithmic)
+  @logarithmic().trusted_powers()
 }
 
 // Says whether a percentile is greater than the limit, by the cheapest method that settles it. A
@@ -126,7 +127,7 @@ pub fn LongTailSummary.exceeds(self, percent: Percent, limit: F64) -> Answer fai
 
   // The certain answers that estimates keep to are the ones that it gives.
   claim if @count > 0 and @rank_among_positives(percent) is some(rank) {
-    match @positives.certainly_exceeds(:logarithmic, rank, limit) {
+    match @logarithmic().certainly_exceeds(rank, limit) {
       some(exceeds) => succeeds and (result == :extremes(exceeds) or result == :inequality(exceeds))
       none => fails or result is :estimate(_)
     }
@@ -138,7 +139,7 @@ pub fn LongTailSummary.exceeds(self, percent: Percent, limit: F64) -> Answer fai
   claim if LongTailSummary.fit called {
     @count > 0
       and @rank_among_positives(percent) is some(rank)
-      and @positives.is_left_open(:logarithmic, rank, limit)
+      and @logarithmic().is_left_open(rank, limit)
   }
 
   claim if LongTailSummary.fit failed _ { fails }
@@ -157,7 +158,7 @@ pub fn LongTailSummary.exceeds(self, percent: Percent, limit: F64) -> Answer fai
   if @count == 0 { fail :empty }
   if limit.is_nan() { fail :limit_is_nan }
   rank = @rank_among_positives(percent) else return :extremes(0.0 > limit)
-  if @positives.firm_answer(:logarithmic, rank, limit) is some(answer) { return answer }
+  if @logarithmic().firm_answer(rank, limit) is some(answer) { return answer }
   :estimate(@fit().estimate_percentile(percent) > limit)
 }
 
@@ -168,7 +169,7 @@ pub fn LongTailSummary.count_above(self, limit: F64) -> CountBounds fails Proble
   claim terminates
 
   if limit < 0.0 { return CountBounds { at_least: @count, at_most: @count } }
-  @positives.count_above_on(:logarithmic, limit)
+  @logarithmic().count_above(limit)
 }
 
 // The same as count_above, as shares from 0 to 1. They're rounded outward.
@@ -225,14 +226,14 @@ pub fn LongTailSummary.estimate_count_above(self, limit: F64) -> Int fails Probl
 
   // The fit is the last resort.
   claim if LongTailSummary.fit called {
-    limit >= 0.0 and @positives.settled_count_above(:logarithmic, limit) is none
+    limit >= 0.0 and @logarithmic().settled_count_above(limit) is none
   }
 
   claim terminates
 
   if limit.is_nan() { fail :limit_is_nan }
   if limit < 0.0 { return @count }
-  @positives.settled_count_above(:logarithmic, limit) else @fit().estimate_count_above(limit)
+  @logarithmic().settled_count_above(limit) else @fit().estimate_count_above(limit)
 }
 
 // The same as estimate_count_above, as a share from 0 to 1.
@@ -276,9 +277,9 @@ pub fn LongTailSummary.fit(self, most_powers: Powers = max_powers) -> Curve fail
   } else if @trusted_powers() == 0 {
     fails :fit_failed(:no_trusted_powers)
   } else {
-    Targets { means, left_out } = @positives.targets(:logarithmic, most_powers)
+    Targets { means, left_out } = @logarithmic().targets(most_powers)
     if entropy.fit(means) is some(histogram) {
-      stretched = Curve.stretch(histogram, means.size, left_out, @positives, :logarithmic)
+      stretched = Curve.stretch(histogram, means.size, left_out, @logarithmic())
       succeeds and identical(result, stretched.padded_with_zeros(@count))
     } else {
       fails :fit_failed(:no_match(reported)) and reported == means.size
@@ -288,5 +289,9 @@ pub fn LongTailSummary.fit(self, most_powers: Powers = max_powers) -> Curve fail
   claim terminates
 
   if @count > 0 and @positives.count == 0 { return Curve.of_zeros(@count) }
-  @positives.fit_on(:logarithmic, most_powers).padded_with_zeros(@count)
+  @logarithmic().fit(most_powers).padded_with_zeros(@count)
+}
+
+internal fn LongTailSummary.logarithmic(self) -> ScaledSummary {
+  ScaledSummary { summary: @positives, scale: :logarithmic }
 }

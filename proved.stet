@@ -1,17 +1,19 @@
 // Laws about several calls. This file is only here for its proofs, and users can't import it.
 part proved_counts, proved_long_tail
 
-import ./allowed { results_keep_to_settled_limits, results_only_pass_what_is_ruled_out }
 import ./long_tail { LongTailSummary, above_zero, one_more }
 import ./numerics/additions { Additions }
 import ./curve { counts_are_of_estimates, counts_never_rise }
-import ./numerics/scale { Scale }
 import ./powersums {
   Answer, CountBounds, Curve, Percent, Powers, ShareBounds, Summary, extremes_bound_the_count,
-  extremes_give_the_count, guesses_keep_their_order, known_extremes_are_certain,
+  extremes_give_the_count,
 }
-import ./rank { Rank, rank_of }
-import ./share { is_at_least, is_at_most }
+import ./scaled {
+  ScaledSummary, guesses_keep_their_order, known_extremes_are_certain,
+  results_keep_to_settled_limits, results_only_pass_what_is_ruled_out,
+}
+import ./shared/rank { Rank, rank_of }
+import ./shared/share { is_at_least, is_at_most }
 
 pub fn add_keeps_exact(edit summary: Summary, values: [F64], value: F64) {
   claim if succeeds and (old summary).describes(values) { summary.describes(values + [value]) }
@@ -89,7 +91,7 @@ spec fn true_count_above(values: [F64], limit: F64) -> Int { values.count(value 
 spec fn is_bounded_rightly(summary: Summary, values: [F64], limit: F64) -> Bool {
   not limit.is_nan()
     and summary.agrees_with(values)
-    and summary.inequalities_hold(:linear, limit, true_count_above(values, limit))
+    and summary.linear().inequalities_hold(limit, true_count_above(values, limit))
 }
 
 pub fn counts_are_right(summary: Summary, values: [F64], limit: F64) -> CountBounds {
@@ -200,21 +202,20 @@ pub fn estimates_keep_to_certain_answers(
   limit: F64,
   exceeds: Bool,
 ) -> F64 {
-  claim if succeeds and summary.is_settled(:linear, summary.rank_of(percent), limit, exceeds) {
+  claim if succeeds and summary.linear().is_settled(summary.rank_of(percent), limit, exceeds) {
     (result > limit) == exceeds
   }
 
   fitted = summary.fit(most_powers)
   spec rank = summary.rank_of(percent)
   proof results_keep_to_settled_limits(
-    summary,
-    :linear,
+    summary.linear(),
     rank,
     fitted.smooth_value(rank),
     limit,
     exceeds,
   )
-  proof known_extremes_are_certain(summary, :linear, rank, limit)
+  proof known_extremes_are_certain(summary.linear(), rank, limit)
   fitted.estimate_percentile(percent)
 }
 
@@ -229,21 +230,20 @@ pub fn estimates_move_no_further_than_needed(
     smooth = result.smooth_value(summary.rank_of(percent))
     estimate = result.estimate_percentile(percent)
     if smooth <= passed < estimate or estimate < passed <= smooth {
-      summary.rules_out(:linear, summary.rank_of(percent), passed)
+      summary.linear().rules_out(summary.rank_of(percent), passed)
     }
   }
 
   fitted = summary.fit(most_powers)
   spec rank = summary.rank_of(percent)
   proof results_only_pass_what_is_ruled_out(
-    summary,
-    :linear,
+    summary.linear(),
     rank,
     fitted.smooth_value(rank),
     passed,
   )
-  proof known_extremes_are_certain(summary, :linear, rank, passed)
-  proof known_extremes_are_certain(summary, :linear, rank, summary.lowest())
+  proof known_extremes_are_certain(summary.linear(), rank, passed)
+  proof known_extremes_are_certain(summary.linear(), rank, summary.lowest())
   fitted
 }
 

@@ -15,74 +15,64 @@ pub proof fn counts_agree_with_percentiles(curve: Curve, percent: Percent, limit
 
 // If it's certain that the value at a rank is above the limit, or isn't, the count says the same.
 pub proof fn counts_keep_to_certain_answers(curve: Curve, rank: Rank, limit: F64, exceeds: Bool) {
-  require rank <= curve.summary.count, curve.summary.is_settled(curve.scale, rank, limit, exceeds)
+  require rank <= curve.summary.count, curve.scaled().is_settled(rank, limit, exceeds)
 
   claim (curve.estimate_count_above(limit) > curve.summary.count - rank) == exceeds
 
   counts_are_of_estimates(curve, rank, limit)
-  results_keep_to_settled_limits(
-    curve.summary,
-    curve.scale,
-    rank,
-    curve.smooth_value(rank),
-    limit,
-    exceeds,
-  )
+  results_keep_to_settled_limits(curve.scaled(), rank, curve.smooth_value(rank), limit, exceeds)
 }
 
 // Whether the estimates on either side of this count are on their sides of the limit, whatever a
 // curve guesses.
-spec fn is_forced(summary: Summary, scale: Scale, limit: F64, count: Int) -> Bool {
-  within = summary.count - count
-  0 <= within <= summary.count
-    and (within == 0 or summary.estimate_at(scale, within, summary.highest()) <= limit)
-    and (count == 0 or summary.estimate_at(scale, within + 1, summary.lowest()) > limit)
+spec fn is_forced(scaled: ScaledSummary, limit: F64, count: Int) -> Bool {
+  within = scaled.summary.count - count
+  0 <= within <= scaled.summary.count
+    and (within == 0 or scaled.estimate_at(within, scaled.summary.highest()) <= limit)
+    and (count == 0 or scaled.estimate_at(within + 1, scaled.summary.lowest()) > limit)
 }
 
-proof fn settled_counts_are_forced(summary: Summary, scale: Scale, limit: F64) {
+proof fn settled_counts_are_forced(scaled: ScaledSummary, limit: F64) {
   require not limit.is_nan()
 
-  claim if summary.settled_count_above(scale, limit) is some(count) {
-    is_forced(summary, scale, limit, count)
-  }
+  claim if scaled.settled_count_above(limit) is some(count) { is_forced(scaled, limit, count) }
 
-  if summary.settled_count_above(scale, limit) is some(count) and count > 0 {
-    spec next = summary.count - count + 1
-    results_keep_to_settled_limits(summary, scale, next, summary.lowest(), limit, true)
+  if scaled.settled_count_above(limit) is some(count) and count > 0 {
+    spec next = scaled.summary.count - count + 1
+    results_keep_to_settled_limits(scaled, next, scaled.summary.lowest(), limit, true)
   }
 }
 
 // Outside the blur of rounding, exact bounds always spare the fit.
-pub proof fn certain_counts_are_settled(summary: Summary, scale: Scale, limit: F64, count: Int) {
-  require 0 < count < summary.count, not limit.is_nan()
-  require summary.is_settled(scale, summary.count - count, limit, false)
-  require summary.is_settled(scale, summary.count - count + 1, limit, true)
+pub proof fn certain_counts_are_settled(scaled: ScaledSummary, limit: F64, count: Int) {
+  require 0 < count < scaled.summary.count, not limit.is_nan()
+  require scaled.is_settled(scaled.summary.count - count, limit, false)
+  require scaled.is_settled(scaled.summary.count - count + 1, limit, true)
 
-  claim if summary.count_above_on(scale, limit) returns bounds
+  claim if scaled.count_above(limit) returns bounds
       and bounds == CountBounds { at_least: count, at_most: count } {
-    summary.settled_count_above(scale, limit) == count
+    scaled.settled_count_above(limit) == count
   }
 
-  spec within = summary.count - count
-  results_keep_to_settled_limits(summary, scale, within, summary.highest(), limit, false)
-  results_keep_to_settled_limits(summary, scale, within + 1, summary.lowest(), limit, true)
+  spec within = scaled.summary.count - count
+  results_keep_to_settled_limits(scaled, within, scaled.summary.highest(), limit, false)
+  results_keep_to_settled_limits(scaled, within + 1, scaled.summary.lowest(), limit, true)
 }
 
 proof fn settled_counts_are_the_curves(curve: Curve, limit: F64) {
   require not limit.is_nan()
 
-  claim if curve.summary.settled_count_above(curve.scale, limit) is some(count) {
+  claim if curve.scaled().settled_count_above(limit) is some(count) {
     curve.ranks_within(limit) == curve.summary.count - count
   }
 
   spec summary = curve.summary
-  settled_counts_are_forced(summary, curve.scale, limit)
-  if summary.settled_count_above(curve.scale, limit) is some(count) {
+  settled_counts_are_forced(curve.scaled(), limit)
+  if curve.scaled().settled_count_above(limit) is some(count) {
     spec within = summary.count - count
     if within > 0 {
       guesses_keep_their_order(
-        summary,
-        curve.scale,
+        curve.scaled(),
         within,
         within,
         curve.smooth_value(within),
@@ -93,8 +83,7 @@ proof fn settled_counts_are_the_curves(curve: Curve, limit: F64) {
     if count > 0 {
       spec next = within + 1
       guesses_keep_their_order(
-        summary,
-        curve.scale,
+        curve.scaled(),
         next,
         next,
         summary.lowest(),
@@ -104,22 +93,20 @@ proof fn settled_counts_are_the_curves(curve: Curve, limit: F64) {
   }
 }
 
-proof fn settled_counts_never_rise(summary: Summary, scale: Scale, lower: F64, higher: F64) {
+proof fn settled_counts_never_rise(scaled: ScaledSummary, lower: F64, higher: F64) {
   require lower <= higher
 
-  spec settled =
-    (summary.settled_count_above(scale, lower), summary.settled_count_above(scale, higher))
+  spec settled = (scaled.settled_count_above(lower), scaled.settled_count_above(higher))
 
   claim if settled is (some(first), some(second)) { first >= second }
 
   if settled is (some(first), some(second)) and first < second {
     guesses_keep_their_order(
-      summary,
-      scale,
-      summary.count - second + 1,
-      summary.count - first,
-      summary.lowest(),
-      summary.highest(),
+      scaled,
+      scaled.summary.count - second + 1,
+      scaled.summary.count - first,
+      scaled.summary.lowest(),
+      scaled.summary.highest(),
     )
   }
 }
@@ -167,7 +154,7 @@ pub proof fn estimated_counts_never_rise(summary: Summary, lower: F64, higher: F
     first >= second
   }
 
-  settled_counts_never_rise(summary, :linear, lower, higher)
+  settled_counts_never_rise(summary.linear(), lower, higher)
   estimated_counts_are_the_curves(summary, lower)
   estimated_counts_are_the_curves(summary, higher)
   if summary.fit() returns fitted { counts_never_rise(fitted, lower, higher) }
@@ -195,7 +182,7 @@ pub proof fn long_tail_estimated_counts_never_rise(
     first >= second
   }
 
-  settled_counts_never_rise(summary.positives, :logarithmic, lower, higher)
+  settled_counts_never_rise(summary.logarithmic(), lower, higher)
   long_tail_estimated_counts_are_the_curves(summary, lower)
   long_tail_estimated_counts_are_the_curves(summary, higher)
   if summary.fit() returns fitted { counts_never_rise(fitted, lower, higher) }

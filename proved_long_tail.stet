@@ -167,7 +167,7 @@ proof fn counts_with_zeros(values: [F64], limit: F64) {
 spec fn is_long_tail_bounded_rightly(summary: LongTailSummary, values: [F64], limit: F64) -> Bool {
   not limit.is_nan()
     and summary.describes(values)
-    and summary.positives.inequalities_hold(:logarithmic, limit, true_count_above(values, limit))
+    and summary.logarithmic().inequalities_hold(limit, true_count_above(values, limit))
 }
 
 pub fn long_tail_extremes_are_right(
@@ -355,7 +355,7 @@ pub fn long_tail_estimates_keep_to_certain_answers(
 ) -> F64 {
   claim if succeeds {
     match summary.rank_among_positives(percent) {
-      some(rank) => if summary.positives.is_settled(:logarithmic, rank, limit, exceeds) {
+      some(rank) => if summary.logarithmic().is_settled(rank, limit, exceeds) {
         (result > limit) == exceeds
       }
       none => result == 0.0
@@ -366,8 +366,7 @@ pub fn long_tail_estimates_keep_to_certain_answers(
   if summary.rank_among_positives(percent) is some(rank) {
     spec positives = summary.positives
     proof results_keep_to_settled_limits(
-      positives,
-      :logarithmic,
+      summary.logarithmic(),
       rank,
       fitted.smooth_value(rank),
       limit,
@@ -389,7 +388,7 @@ pub fn long_tail_estimates_move_no_further_than_needed(
     smooth = result.smooth_value(rank)
     estimate = result.estimate_percentile(percent)
     if smooth <= passed < estimate or estimate < passed <= smooth {
-      summary.positives.rules_out(:logarithmic, rank, passed)
+      summary.logarithmic().rules_out(rank, passed)
     }
   }
 
@@ -397,14 +396,13 @@ pub fn long_tail_estimates_move_no_further_than_needed(
   if summary.rank_among_positives(percent) is some(rank) {
     spec positives = summary.positives
     proof results_only_pass_what_is_ruled_out(
-      positives,
-      :logarithmic,
+      summary.logarithmic(),
       rank,
       fitted.smooth_value(rank),
       passed,
     )
-    proof known_extremes_are_certain(positives, :logarithmic, rank, passed)
-    proof known_extremes_are_certain(positives, :logarithmic, rank, positives.lowest())
+    proof known_extremes_are_certain(summary.logarithmic(), rank, passed)
+    proof known_extremes_are_certain(summary.logarithmic(), rank, positives.lowest())
   }
 
   fitted

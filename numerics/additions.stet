@@ -1,5 +1,5 @@
 // How a summary's sums were added up. This is only for proofs, and none of it is built.
-import ./moments { Sums, max_powers }
+import ./moments { max_powers }
 
 pub spec type Additions = nothing | term(F64) | plus(Additions, Additions)
 
@@ -46,9 +46,9 @@ pub spec fn one_by_one(values: [F64]) -> Additions {
   :plus(one_by_one(values[..values.size - 1]), :term(last))
 }
 
-// Whether the sums are those of these additions, and no chain is longer than their depth says.
-pub spec fn Additions.give(self, sums: Sums) -> Bool {
-  sums.count == @term_count() and sums.depth >= @longest_chain() and @add_up_to(sums.powers)
+// Whether the sums and the count are those of these additions, and no chain is longer than depth.
+pub spec fn Additions.give(self, sums: [F64; max_powers], count: Int, depth: Int) -> Bool {
+  count == @term_count() and depth >= @longest_chain() and @add_up_to(sums)
 }
 
 pub spec fn Additions.add_up_to(self, sums: [F64; max_powers]) -> Bool {

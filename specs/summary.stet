@@ -21,70 +21,12 @@ pub spec fn Summary.agrees_with(self, values: [F64]) -> Bool {
 }
 
 // Whether these additions give its sums, and the chain that its rounding bounds allow for is long
-// enough.
+// enough. The additions are of whatever it summed, which may be logarithms.
 internal spec fn Summary.comes_from(self, history: Additions) -> Bool {
-  history.give(@recorded(:linear))
+  history.give(@sums, @count, @depth)
 }
 
-// Whether each inequality's bounds hold this count of the values above the limit. That's only
-// tested. It asks nothing of a limit that's outside the range, where no inequality is tried.
-internal spec fn Summary.inequalities_hold(self, scale: Scale, limit: F64, above: Int) -> Bool {
-  if not @low <= limit < @high { return true }
-  every powers in 1..=@trusted_powers_on(scale) {
-    inequalities.count_above(@moments(scale), @count, scale.position(limit), powers).holds(above)
-  }
-}
-
-spec fn Summary.all_bounds_hold(self, scale: Scale, limit: F64, above: Int) -> Bool {
-  @count_above_by_extremes(limit).holds(above) and @inequalities_hold(scale, limit, above)
-}
-
-// Whether the extremes and the inequalities for every trusted power all allow either answer.
-internal spec fn Summary.is_left_open(self, scale: Scale, rank: Rank, limit: F64) -> Bool {
-  if @count == 0 { return false }
-  needed = @needed_above(rank)
-  @count_above_by_extremes(limit).reaches(needed) is none
-    and every powers in 1..=@trusted_powers_on(scale) {
-      inequalities.count_above(@moments(scale), @count, scale.position(limit), powers)
-          .reaches(needed)
-        is none
-    }
-}
-
-// Whether the answer is certain at the limit, and at every limit that's safer for that answer.
-// Rounding can leave a safer one open, so this is what it means to be outside that blur.
-internal spec fn Summary.is_settled(
-  self,
-  scale: Scale,
-  rank: Rank,
-  limit: F64,
-  exceeds: Bool,
-) -> Bool {
-  not limit.is_nan() and every other: F64 {
-    is_safer = if exceeds { other <= limit } else { other >= limit }
-    if is_safer { @certainly_exceeds(scale, rank, other) == exceeds }
-  }
-}
-
-// Whether the certain answer about some limit says that this value isn't at the rank.
-internal spec fn Summary.rules_out(self, scale: Scale, rank: Rank, value: F64) -> Bool {
-  any limit: F64 { @certainly_exceeds(scale, rank, limit) == (value <= limit) }
-}
-
-// The bounds from the extremes and the inequalities for up to this many powers. They may cross.
-spec fn Summary.narrowed(self, scale: Scale, limit: F64, powers: Int) -> CountBounds {
-  require @count > 0, 0 <= powers <= @trusted_powers_on(scale)
-
-  claim every fewer in 0..powers {
-    @narrowed(scale, limit, fewer).at_least <= result.at_least
-      and result.at_most <= @narrowed(scale, limit, fewer).at_most
-  }
-
-  if powers == 0 { return @count_above_by_extremes(limit) }
-  so_far = @narrowed(scale, limit, powers - 1)
-  more = inequalities.count_above(@moments(scale), @count, scale.position(limit), powers)
-  CountBounds {
-    at_least: max(so_far.at_least, more.at_least),
-    at_most: min(so_far.at_most, more.at_most),
-  }
+// All but one of each extreme's counted copies.
+internal spec fn Summary.all_but_one_copy(self) -> Piles {
+  Piles { lows: max(@low_copies.counted - 1, 0), highs: max(@high_copies.counted - 1, 0) }
 }

@@ -45,7 +45,7 @@ test "a long tail's bounds hold the true count for any floats" (floats: List<F64
 test "each inequality holds the true count by itself" (piled: Piled) {
   values = piled.values()
   summary = merged<Summary>(values)
-  trusted = summary.moments(:linear)
+  trusted = summary.linear().moments()
   for limit in limits_around(values[0], values[values.size - 1]) {
     if not summary.lowest() <= limit < summary.highest() { continue }
     above = values.count(value => value > limit)
@@ -61,7 +61,7 @@ test "each inequality holds a long tail's true count by itself" (tailed: Tailed)
   values = tailed.values().filter(value => value > 0.0)
   low = values.min() else return
   high = values.max() else return
-  trusted = merged<LongTailSummary>(values).positives.moments(:logarithmic)
+  trusted = merged<LongTailSummary>(values).logarithmic().moments()
   for limit in limits_around(values[0], low).list() + [low, high.nextafter(0.0)] {
     if not low <= limit < high { continue }
     above = values.count(value => value > limit)
@@ -76,7 +76,7 @@ test "each inequality holds a long tail's true count by itself" (tailed: Tailed)
 test "the bounds hold when every addition rounds the same way" {
   values = [1.0] + List.filled(5000, 0.999.ldexp(-53)) + [each(-1.0, 0.0)]
   summary = Summary.of(values)
-  trusted = summary.moments(:linear)
+  trusted = summary.linear().moments()
   true_mean = math.exact_sum(values) / F64(values.size)
   expect trusted.means[1].middle.ldexp(trusted.exponent) < true_mean
   expect trusted.means[1].highest().ldexp(trusted.exponent) >= true_mean

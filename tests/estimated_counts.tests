@@ -222,14 +222,14 @@ test "a long tail's estimated count fails for want of a fit only if it needs one
 
 test "a count that the inequalities settle needs no curve" {
   summary = Summary.of(five_latencies)
-  expect summary.settled_count_above(:linear, 13.0) == 3
-  expect summary.settled_count_above(:linear, 100.0) == 1
-  expect summary.settled_count_above(:linear, 15.0) is none
+  expect summary.linear().settled_count_above(13.0) == 3
+  expect summary.linear().settled_count_above(100.0) == 1
+  expect summary.linear().settled_count_above(15.0) is none
 }
 
 test "a long tail's count that the inequalities settle needs no curve" {
   summary = LongTailSummary.of(powers_of_ten)
-  expect summary.positives.settled_count_above(:logarithmic, 300.0) == 3
+  expect summary.logarithmic().settled_count_above(300.0) == 3
   expect summary.estimate_count_above(300.0) == 3
 }
 

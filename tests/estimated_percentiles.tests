@@ -1,6 +1,6 @@
 // Estimated percentiles are in order and near the truth, and keep to the certain answers.
 import ../powersums { Curve, LongTailSummary, Percent, Powers, Summary, max_powers }
-import ../rank { rank_of }
+import ../shared/rank { rank_of }
 import ./helpers { expect_percentile_near, whole_percent }
 import ./kinds { doubled, merged }
 import ./samples {
@@ -186,8 +186,8 @@ fn expect_allowed(summary: Summary, fitted: Curve, percent: Percent) {
   rank = summary.rank_of(percent)
   for part in [0.0, 0.001, 0.01, 0.1] {
     gap = part * fitted.max - part * fitted.min
-    expect summary.certainly_exceeds(:linear, rank, estimate + gap) != true
-    expect summary.certainly_exceeds(:linear, rank, (estimate - gap).nextafter(-F64.infinity()))
+    expect summary.linear().certainly_exceeds(rank, estimate + gap) != true
+    expect summary.linear().certainly_exceeds(rank, (estimate - gap).nextafter(-F64.infinity()))
       != false
   }
 }
@@ -225,9 +225,9 @@ test "no certain answer rules out a long tail's estimate" (
     positives = summary.positives
     for part in [0.0, 0.001, 0.01, 0.1] {
       ratio = (part * (positives.highest().ln() - positives.lowest().ln())).exp()
-      expect positives.certainly_exceeds(:logarithmic, rank, estimate * ratio) != true
+      expect summary.logarithmic().certainly_exceeds(rank, estimate * ratio) != true
       below = (estimate / ratio).nextafter(-F64.infinity())
-      expect positives.certainly_exceeds(:logarithmic, rank, below) != false
+      expect summary.logarithmic().certainly_exceeds(rank, below) != false
     }
   }
 }

@@ -79,7 +79,7 @@ test "a few repeated latencies and some timeouts have a median" {
 }
 
 test "a last step that's taken on trust gives the plain fit's histogram" {
-  targets = Summary.of(repeated_latencies()).moments(:linear).chebyshev[1..].list()
+  targets = Summary.of(repeated_latencies()).linear().moments().chebyshev[1..].list()
   expect entropy.fit(targets)?.shares == plain_fit.fit(targets)?.shares
 }
 

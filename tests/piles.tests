@@ -2,8 +2,8 @@
 // test/largest_piles.stet tries how large a pile can be.
 import random
 
-import ../numerics/scale { Scale }
 import ../powersums { Curve, LongTailSummary, Percent, Powers, Summary, max_powers }
+import ../scaled { ScaledSummary }
 import ./helpers {
   exactly, expect_count_near, expect_percentile_near, expect_true_bounds, is_near_count,
   limits_around, true_percentile, whole_percent,
@@ -238,8 +238,8 @@ test "a pile of timeouts doesn't bend the estimates of a tail" {
 }
 
 // These piles multiply the rounding by under a million, so they can't spoil this first power.
-fn has_a_power_to_spare(summary: Summary, scale: Scale) -> Bool {
-  summary.trusted_powers_on(scale) > 0 and summary.moments(scale).chebyshev[1].radius < 1e-10
+fn has_a_power_to_spare(scaled: ScaledSummary) -> Bool {
+  scaled.trusted_powers() > 0 and scaled.moments().chebyshev[1].radius < 1e-10
 }
 
 // Rounding may move a value by one rank, and a thousandth of the range.
@@ -259,7 +259,7 @@ test "the other values get the curve that they would if each extreme occurred on
 ) {
   values = piled.values()
   once = Summary.of(without_piles(values))
-  if not has_a_power_to_spare(once, :linear) { return }
+  if not has_a_power_to_spare(once.linear()) { return }
 
   fitted = Summary.of(values).fit(most_powers)
   low_copies = values.count(value => value == fitted.min)
@@ -276,7 +276,7 @@ test "a long tail's other values get that curve too, whatever its zeros" (
   low = positives.min() else return
   high = positives.max() else return
   once = LongTailSummary.of(without_piles(positives))
-  if not has_a_power_to_spare(once.positives, :logarithmic) { return }
+  if not has_a_power_to_spare(once.logarithmic()) { return }
 
   values = tailed.values() + List.filled(more_lows, low) + List.filled(more_highs, high)
   fitted = LongTailSummary.of(values).fit(most_powers)

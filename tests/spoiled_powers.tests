@@ -8,7 +8,7 @@ import ./samples { Sample, Tailed, draw, over_k }
 
 test "each mean's error bound holds the mean that exact integers give" (sample: Sample) {
   values = sample.values()
-  trusted = merged<Summary>(values).moments(:linear)
+  trusted = merged<Summary>(values).linear().moments()
   places = 200  // That's enough to lose none of the values' bits.
   exact = values.map(value => scaled_up(value, places - trusted.exponent))
   for power in 1..trusted.means.size {
@@ -25,7 +25,7 @@ test "each mean's error bound holds the mean that exact integers give" (sample: 
 test "each mean's error bound holds the mean of the true logarithms" (tailed: Tailed) {
   values = tailed.values().filter(value => value > 0.0).first_items(9).list()
   if values.is_empty() { return }
-  trusted = merged<LongTailSummary>(values).positives.moments(:logarithmic)
+  trusted = merged<LongTailSummary>(values).logarithmic().moments()
   logarithms = values.map(value => true_logarithm(value))
   for power in 1..trusted.means.size {
     var sum = Integer.from_int(0)

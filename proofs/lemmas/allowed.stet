@@ -1,22 +1,21 @@
-part of allowed
+// What shared/allowed.stet's search gives. Each lemma on its results is followed by its induction.
+part of scaled
 
-pub proof fn results_never_decrease(
-  summary: Summary,
-  scale: Scale,
+proof fn results_never_decrease(
+  scaled: ScaledSummary,
   lower: Rank,
   higher: Rank,
   lower_guess: F64,
   higher_guess: F64,
 ) {
-  require lower <= higher, summary.lowest() <= lower_guess <= higher_guess <= summary.highest()
+  require lower <= higher,
+    scaled.summary.lowest() <= lower_guess <= higher_guess <= scaled.summary.highest()
 
-  claim nearest_allowed(summary, scale, lower, lower_guess)
-    <= nearest_allowed(summary, scale, higher, higher_guess)
+  claim scaled.nearest_allowed(lower, lower_guess) <= scaled.nearest_allowed(higher, higher_guess)
 
-  spec start = Search.of(summary)
+  spec start = Search.of(scaled.summary)
   ends_never_decrease(
-    summary,
-    scale,
+    scaled,
     start,
     start,
     lower,
@@ -27,8 +26,7 @@ pub proof fn results_never_decrease(
 }
 
 proof fn ends_never_decrease(
-  summary: Summary,
-  scale: Scale,
+  scaled: ScaledSummary,
   low: Search,
   high: Search,
   lower: Rank,
@@ -42,50 +40,39 @@ proof fn ends_never_decrease(
   require not high.is_last_certain or low.is_last_certain
   decreases low.last - low.first
 
-  claim low.end(summary, scale, lower, lower_guess)
-    <= high.end(summary, scale, higher, higher_guess)
+  claim low.end(scaled, lower, lower_guess) <= high.end(scaled, higher, higher_guess)
 
   if low.first < low.last {
     // Both try the same limit, and its answers can't send only the lower search up.
-    certain_answers_are_in_order(
-      summary,
-      scale,
-      lower,
-      higher,
-      float_at(middle_of(low.first, low.last)),
-    )
-    spec next_low = low.halved(summary, scale, lower, lower_guess)
-    spec next_high = high.halved(summary, scale, higher, higher_guess)
+    certain_answers_are_in_order(scaled, lower, higher, float_at(middle_of(low.first, low.last)))
+    spec next_low = low.halved(scaled, lower, lower_guess)
+    spec next_high = high.halved(scaled, higher, higher_guess)
     if next_low.first == next_high.first {
-      ends_never_decrease(
-        summary, scale, next_low, next_high, lower, higher, lower_guess, higher_guess,
-      )
+      ends_never_decrease(scaled, next_low, next_high, lower, higher, lower_guess, higher_guess)
     }
   }
 }
 
-pub proof fn results_keep_to_settled_limits(
-  summary: Summary,
-  scale: Scale,
+internal proof fn results_keep_to_settled_limits(
+  scaled: ScaledSummary,
   rank: Rank,
   guess: F64,
   limit: F64,
   exceeds: Bool,
 ) {
-  require rank <= summary.count, summary.lowest() <= guess <= summary.highest()
+  require rank <= scaled.summary.count, scaled.summary.lowest() <= guess <= scaled.summary.highest()
 
-  claim if summary.is_settled(scale, rank, limit, exceeds) {
-    (nearest_allowed(summary, scale, rank, guess) > limit) == exceeds
-      and summary.certainly_exceeds(scale, rank, limit) == exceeds
+  claim if scaled.is_settled(rank, limit, exceeds) {
+    (scaled.nearest_allowed(rank, guess) > limit) == exceeds
+      and scaled.certainly_exceeds(rank, limit) == exceeds
   }
 
-  if not summary.is_settled(scale, rank, limit, exceeds) { return }
+  if not scaled.is_settled(rank, limit, exceeds) { return }
 
-  if summary.lowest() <= limit < summary.highest() {
+  if scaled.summary.lowest() <= limit < scaled.summary.highest() {
     ends_keep_to_settled_limits(
-      summary,
-      scale,
-      Search.of(summary),
+      scaled,
+      Search.of(scaled.summary),
       rank,
       place_of(guess),
       limit,
@@ -95,47 +82,42 @@ pub proof fn results_keep_to_settled_limits(
 }
 
 proof fn ends_keep_to_settled_limits(
-  summary: Summary,
-  scale: Scale,
+  scaled: ScaledSummary,
   search: Search,
   rank: Rank,
   guess: Place,
   limit: F64,
   exceeds: Bool,
 ) {
-  require limit.is_finite(), summary.is_settled(scale, rank, limit, exceeds)
+  require limit.is_finite(), scaled.is_settled(rank, limit, exceeds)
   require search.first <= place_of(limit) < search.last
   require if exceeds { search.is_first_certain } else { search.is_last_certain }
   decreases search.last - search.first
 
-  claim (search.end(summary, scale, rank, guess) > place_of(limit)) == exceeds
+  claim (search.end(scaled, rank, guess) > place_of(limit)) == exceeds
 
-  spec next = search.halved(summary, scale, rank, guess)
+  spec next = search.halved(scaled, rank, guess)
   if next.first <= place_of(limit) < next.last {
-    ends_keep_to_settled_limits(summary, scale, next, rank, guess, limit, exceeds)
+    ends_keep_to_settled_limits(scaled, next, rank, guess, limit, exceeds)
   }
 }
 
-pub proof fn results_only_pass_what_is_ruled_out(
-  summary: Summary,
-  scale: Scale,
+internal proof fn results_only_pass_what_is_ruled_out(
+  scaled: ScaledSummary,
   rank: Rank,
   guess: F64,
   passed: F64,
 ) {
-  require summary.lowest() <= guess <= summary.highest()
+  require scaled.summary.lowest() <= guess <= scaled.summary.highest()
 
-  spec found = nearest_allowed(summary, scale, rank, guess)
+  spec found = scaled.nearest_allowed(rank, guess)
 
-  claim if guess <= passed < found or found < passed <= guess {
-    summary.rules_out(scale, rank, passed)
-  }
+  claim if guess <= passed < found or found < passed <= guess { scaled.rules_out(rank, passed) }
 
-  if summary.lowest() <= passed <= summary.highest() {
+  if scaled.summary.lowest() <= passed <= scaled.summary.highest() {
     ends_only_pass_what_is_ruled_out(
-      summary,
-      scale,
-      Search.of(summary),
+      scaled,
+      Search.of(scaled.summary),
       rank,
       place_of(guess),
       passed,
@@ -144,8 +126,7 @@ pub proof fn results_only_pass_what_is_ruled_out(
 }
 
 proof fn ends_only_pass_what_is_ruled_out(
-  summary: Summary,
-  scale: Scale,
+  scaled: ScaledSummary,
   search: Search,
   rank: Rank,
   guess: Place,
@@ -154,16 +135,16 @@ proof fn ends_only_pass_what_is_ruled_out(
   require passed.is_finite(), search.first <= place_of(passed) <= search.last
   decreases search.last - search.first
 
-  spec end = search.end(summary, scale, rank, guess)
+  spec end = search.end(scaled, rank, guess)
 
   claim if guess <= place_of(passed) < end or end < place_of(passed) <= guess {
-    summary.rules_out(scale, rank, passed)
+    scaled.rules_out(rank, passed)
   }
 
   if search.first < search.last {
-    spec next = search.halved(summary, scale, rank, guess)
+    spec next = search.halved(scaled, rank, guess)
     if next.first <= place_of(passed) <= next.last {
-      ends_only_pass_what_is_ruled_out(summary, scale, next, rank, guess, passed)
+      ends_only_pass_what_is_ruled_out(scaled, next, rank, guess, passed)
     }
   }
 }

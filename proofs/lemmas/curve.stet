@@ -45,8 +45,7 @@ proof fn ranks_are_in_order(curve: Curve, lower: Rank, higher: Rank) {
 
   smooth_values_never_decrease(curve, lower, higher)
   guesses_keep_their_order(
-    curve.summary,
-    curve.scale,
+    curve.scaled(),
     lower,
     higher,
     curve.smooth_value(lower),

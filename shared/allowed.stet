@@ -5,27 +5,21 @@
 // rank and the guess. Searches for two ranks then try the same limits until they part, and the
 // higher one goes up, which keeps the results in order. Trying the guess first would be quicker,
 // but would lose that.
-part proofs/lemmas/allowed
+part of scaled
 
-import ./numerics/places { Place, float_at, middle_of, place_of, places_are_in_order }
-import ./numerics/scale { Scale }
-import ./powersums { Summary, certain_answers_are_in_order }
-import ./rank { Rank }
+fn ScaledSummary.nearest_allowed(self, rank: Rank, guess: F64) -> F64 {
+  require @summary.lowest() <= guess <= @summary.highest()
 
-pub fn nearest_allowed(summary: Summary, scale: Scale, rank: Rank, guess: F64) -> F64 {
-  require summary.lowest() <= guess <= summary.highest()
+  claim @summary.lowest() <= result <= @summary.highest()
+  claim identical(result, float_at(Search.of(@summary).end(self, rank, place_of(guess))))
 
-  claim summary.lowest() <= result <= summary.highest()
-  claim identical(result, float_at(Search.of(summary).end(summary, scale, rank, place_of(guess))))
-
-  var search = Search.of(summary)
+  var search = Search.of(@summary)
   spec start = search
   while search.first < search.last {
-    invariant search.end(summary, scale, rank, place_of(guess))
-      == start.end(summary, scale, rank, place_of(guess))
+    invariant search.end(self, rank, place_of(guess)) == start.end(self, rank, place_of(guess))
     decreases search.last - search.first
 
-    search = search.halved(summary, scale, rank, place_of(guess))
+    search = search.halved(self, rank, place_of(guess))
   }
 
   float_at(search.first)
@@ -47,7 +41,7 @@ fn Search.of(summary: Summary) -> Search {
   Search { first: place_of(summary.lowest()), last: place_of(summary.highest()) }
 }
 
-fn Search.halved(self, summary: Summary, scale: Scale, rank: Rank, guess: Place) -> Search {
+fn Search.halved(self, scaled: ScaledSummary, rank: Rank, guess: Place) -> Search {
   require @first < @last
 
   claim result.last - result.first < @last - @first
@@ -56,7 +50,7 @@ fn Search.halved(self, summary: Summary, scale: Scale, rank: Rank, guess: Place)
 
   // Asking is slow, so this is what keeps most estimates cheap.
   if @is_first_certain or @is_last_certain {
-    exceeds = summary.certainly_exceeds(scale, rank, float_at(middle))
+    exceeds = scaled.certainly_exceeds(rank, float_at(middle))
     if @is_first_certain and exceeds == true { return Search { ..self, first: middle + 1 } }
     if @is_last_certain and exceeds == false { return Search { ..self, last: middle } }
   }
@@ -69,11 +63,11 @@ fn Search.halved(self, summary: Summary, scale: Scale, rank: Rank, guess: Place)
 }
 
 // The one float that's left after halving for as long as there are more.
-spec fn Search.end(self, summary: Summary, scale: Scale, rank: Rank, guess: Place) -> Place {
+spec fn Search.end(self, scaled: ScaledSummary, rank: Rank, guess: Place) -> Place {
   decreases @last - @first
 
   claim @first <= result <= @last
 
   if @first == @last { return @first }
-  @halved(summary, scale, rank, guess).end(summary, scale, rank, guess)
+  @halved(scaled, rank, guess).end(scaled, rank, guess)
 }

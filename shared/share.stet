@@ -1,5 +1,5 @@
 // Shares as floats that are rounded outward, so that a bound on one stays true.
-import ./numerics/inequalities { CountBounds }
+import ../numerics/inequalities { CountBounds }
 
 pub data ShareBounds { at_least: F64, at_most: F64 }
 
