@@ -158,7 +158,7 @@ pub fn LongTailSummary.exceeds(self, percent: Percent, limit: F64) -> Answer fai
   if @count == 0 { fail :empty }
   if limit.is_nan() { fail :limit_is_nan }
   rank = @rank_among_positives(percent) else return :extremes(0.0 > limit)
-  if @logarithmic().firm_answer(rank, limit) is some(answer) { return answer }
+  if @logarithmic().certain_answer(rank, limit) is some(answer) { return answer }
   :estimate(@fit().estimate_percentile(percent) > limit)
 }
 
@@ -226,14 +226,14 @@ pub fn LongTailSummary.estimate_count_above(self, limit: F64) -> Int fails Probl
 
   // The fit is the last resort.
   claim if LongTailSummary.fit called {
-    limit >= 0.0 and @logarithmic().settled_count_above(limit) is none
+    limit >= 0.0 and @logarithmic().count_without_a_curve(limit) is none
   }
 
   claim terminates
 
   if limit.is_nan() { fail :limit_is_nan }
   if limit < 0.0 { return @count }
-  @logarithmic().settled_count_above(limit) else @fit().estimate_count_above(limit)
+  @logarithmic().count_without_a_curve(limit) else @fit().estimate_count_above(limit)
 }
 
 // The same as estimate_count_above, as a share from 0 to 1.

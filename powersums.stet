@@ -32,7 +32,7 @@ pub type Curve = curve.Curve
 pub type LongTailSummary = long_tail.LongTailSummary
 pub type SignProblem = long_tail.SignProblem
 
-// Firm bounds, with both ends included.
+// Certain bounds, with both ends included.
 pub type CountBounds = inequalities.CountBounds
 pub type ShareBounds = share.ShareBounds
 
@@ -231,7 +231,7 @@ pub fn Summary.exceeds(self, percent: Percent, limit: F64) -> Answer fails Probl
   claim terminates
 
   // The fit is the last resort, and its failure is never hidden.
-  claim before Summary.fit { ScaledSummary.firm_answer returned none }
+  claim before Summary.fit { ScaledSummary.certain_answer returned none }
   claim if Summary.fit called {
     @count > 0 and @linear().is_left_open(@rank_of(percent), limit)
   }
@@ -251,7 +251,7 @@ pub fn Summary.exceeds(self, percent: Percent, limit: F64) -> Answer fails Probl
 
   if @count == 0 { fail :empty }
   if limit.is_nan() { fail :limit_is_nan }
-  if @linear().firm_answer(@rank_of(percent), limit) is some(answer) { return answer }
+  if @linear().certain_answer(@rank_of(percent), limit) is some(answer) { return answer }
   :estimate(@fit().estimate_percentile(percent) > limit)
 }
 
@@ -315,11 +315,11 @@ pub fn Summary.estimate_count_above(self, limit: F64) -> Int fails Problem {
   }
 
   // The fit is the last resort.
-  claim if Summary.fit called { @linear().settled_count_above(limit) is none }
+  claim if Summary.fit called { @linear().count_without_a_curve(limit) is none }
   claim terminates
 
   if limit.is_nan() { fail :limit_is_nan }
-  @linear().settled_count_above(limit) else @fit().estimate_count_above(limit)
+  @linear().count_without_a_curve(limit) else @fit().estimate_count_above(limit)
 }
 
 // The same as estimate_count_above, as a share from 0 to 1.

@@ -10,7 +10,7 @@ import ./powersums {
 }
 import ./scaled {
   ScaledSummary, guesses_keep_their_order, known_extremes_are_certain,
-  results_keep_to_settled_limits, results_only_pass_what_is_ruled_out,
+  results_keep_to_certain_answers, results_only_pass_what_is_ruled_out,
 }
 import ./shared/rank { Rank, rank_of }
 import ./shared/share { is_at_least, is_at_most }
@@ -202,13 +202,13 @@ pub fn estimates_keep_to_certain_answers(
   limit: F64,
   exceeds: Bool,
 ) -> F64 {
-  claim if succeeds and summary.linear().is_settled(summary.rank_of(percent), limit, exceeds) {
+  claim if succeeds and summary.linear().is_outside_blur(summary.rank_of(percent), limit, exceeds) {
     (result > limit) == exceeds
   }
 
   fitted = summary.fit(most_powers)
   spec rank = summary.rank_of(percent)
-  proof results_keep_to_settled_limits(
+  proof results_keep_to_certain_answers(
     summary.linear(),
     rank,
     fitted.smooth_value(rank),

@@ -15,12 +15,12 @@ pub proof fn counts_agree_with_percentiles(curve: Curve, percent: Percent, limit
 
 // If it's certain that the value at a rank is above the limit, or isn't, the count says the same.
 pub proof fn counts_keep_to_certain_answers(curve: Curve, rank: Rank, limit: F64, exceeds: Bool) {
-  require rank <= curve.summary.count, curve.scaled().is_settled(rank, limit, exceeds)
+  require rank <= curve.summary.count, curve.scaled().is_outside_blur(rank, limit, exceeds)
 
   claim (curve.estimate_count_above(limit) > curve.summary.count - rank) == exceeds
 
   counts_are_of_estimates(curve, rank, limit)
-  results_keep_to_settled_limits(curve.scaled(), rank, curve.smooth_value(rank), limit, exceeds)
+  results_keep_to_certain_answers(curve.scaled(), rank, curve.smooth_value(rank), limit, exceeds)
 }
 
 // Whether the estimates on either side of this count are on their sides of the limit, whatever a
@@ -32,43 +32,43 @@ spec fn is_forced(scaled: ScaledSummary, limit: F64, count: Int) -> Bool {
     and (count == 0 or scaled.estimate_at(within + 1, scaled.summary.lowest()) > limit)
 }
 
-proof fn settled_counts_are_forced(scaled: ScaledSummary, limit: F64) {
+proof fn counts_without_a_curve_are_forced(scaled: ScaledSummary, limit: F64) {
   require not limit.is_nan()
 
-  claim if scaled.settled_count_above(limit) is some(count) { is_forced(scaled, limit, count) }
+  claim if scaled.count_without_a_curve(limit) is some(count) { is_forced(scaled, limit, count) }
 
-  if scaled.settled_count_above(limit) is some(count) and count > 0 {
+  if scaled.count_without_a_curve(limit) is some(count) and count > 0 {
     spec next = scaled.summary.count - count + 1
-    results_keep_to_settled_limits(scaled, next, scaled.summary.lowest(), limit, true)
+    results_keep_to_certain_answers(scaled, next, scaled.summary.lowest(), limit, true)
   }
 }
 
 // Outside the blur of rounding, exact bounds always spare the fit.
-pub proof fn certain_counts_are_settled(scaled: ScaledSummary, limit: F64, count: Int) {
+pub proof fn exact_bounds_need_no_curve(scaled: ScaledSummary, limit: F64, count: Int) {
   require 0 < count < scaled.summary.count, not limit.is_nan()
-  require scaled.is_settled(scaled.summary.count - count, limit, false)
-  require scaled.is_settled(scaled.summary.count - count + 1, limit, true)
+  require scaled.is_outside_blur(scaled.summary.count - count, limit, false)
+  require scaled.is_outside_blur(scaled.summary.count - count + 1, limit, true)
 
   claim if scaled.count_above(limit) returns bounds
       and bounds == CountBounds { at_least: count, at_most: count } {
-    scaled.settled_count_above(limit) == count
+    scaled.count_without_a_curve(limit) == count
   }
 
   spec within = scaled.summary.count - count
-  results_keep_to_settled_limits(scaled, within, scaled.summary.highest(), limit, false)
-  results_keep_to_settled_limits(scaled, within + 1, scaled.summary.lowest(), limit, true)
+  results_keep_to_certain_answers(scaled, within, scaled.summary.highest(), limit, false)
+  results_keep_to_certain_answers(scaled, within + 1, scaled.summary.lowest(), limit, true)
 }
 
-proof fn settled_counts_are_the_curves(curve: Curve, limit: F64) {
+proof fn counts_without_a_curve_are_the_curves(curve: Curve, limit: F64) {
   require not limit.is_nan()
 
-  claim if curve.scaled().settled_count_above(limit) is some(count) {
+  claim if curve.scaled().count_without_a_curve(limit) is some(count) {
     curve.ranks_within(limit) == curve.summary.count - count
   }
 
   spec summary = curve.summary
-  settled_counts_are_forced(curve.scaled(), limit)
-  if curve.scaled().settled_count_above(limit) is some(count) {
+  counts_without_a_curve_are_forced(curve.scaled(), limit)
+  if curve.scaled().count_without_a_curve(limit) is some(count) {
     spec within = summary.count - count
     if within > 0 {
       guesses_keep_their_order(
@@ -93,14 +93,14 @@ proof fn settled_counts_are_the_curves(curve: Curve, limit: F64) {
   }
 }
 
-proof fn settled_counts_never_rise(scaled: ScaledSummary, lower: F64, higher: F64) {
+proof fn counts_without_a_curve_never_rise(scaled: ScaledSummary, lower: F64, higher: F64) {
   require lower <= higher
 
-  spec settled = (scaled.settled_count_above(lower), scaled.settled_count_above(higher))
+  spec counts = (scaled.count_without_a_curve(lower), scaled.count_without_a_curve(higher))
 
-  claim if settled is (some(first), some(second)) { first >= second }
+  claim if counts is (some(first), some(second)) { first >= second }
 
-  if settled is (some(first), some(second)) and first < second {
+  if counts is (some(first), some(second)) and first < second {
     guesses_keep_their_order(
       scaled,
       scaled.summary.count - second + 1,
@@ -120,7 +120,7 @@ pub proof fn estimated_counts_are_the_curves(summary: Summary, limit: F64) {
       and summary.estimate_share_above(limit) == fitted.estimate_share_above(limit)
   }
 
-  if summary.fit() returns fitted { settled_counts_are_the_curves(fitted, limit) }
+  if summary.fit() returns fitted { counts_without_a_curve_are_the_curves(fitted, limit) }
 }
 
 pub proof fn long_tail_estimated_counts_are_the_curves(summary: LongTailSummary, limit: F64) {
@@ -131,7 +131,7 @@ pub proof fn long_tail_estimated_counts_are_the_curves(summary: LongTailSummary,
       and summary.estimate_share_above(limit) == fitted.estimate_share_above(limit)
   }
 
-  if summary.fit() returns fitted { settled_counts_are_the_curves(fitted, limit) }
+  if summary.fit() returns fitted { counts_without_a_curve_are_the_curves(fitted, limit) }
 }
 
 proof fn shares_keep_their_order(fewer: Int, more: Int, count: Int) {
@@ -154,7 +154,7 @@ pub proof fn estimated_counts_never_rise(summary: Summary, lower: F64, higher: F
     first >= second
   }
 
-  settled_counts_never_rise(summary.linear(), lower, higher)
+  counts_without_a_curve_never_rise(summary.linear(), lower, higher)
   estimated_counts_are_the_curves(summary, lower)
   estimated_counts_are_the_curves(summary, higher)
   if summary.fit() returns fitted { counts_never_rise(fitted, lower, higher) }
@@ -182,7 +182,7 @@ pub proof fn long_tail_estimated_counts_never_rise(
     first >= second
   }
 
-  settled_counts_never_rise(summary.logarithmic(), lower, higher)
+  counts_without_a_curve_never_rise(summary.logarithmic(), lower, higher)
   long_tail_estimated_counts_are_the_curves(summary, lower)
   long_tail_estimated_counts_are_the_curves(summary, higher)
   if summary.fit() returns fitted { counts_never_rise(fitted, lower, higher) }

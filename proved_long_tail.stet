@@ -355,7 +355,7 @@ pub fn long_tail_estimates_keep_to_certain_answers(
 ) -> F64 {
   claim if succeeds {
     match summary.rank_among_positives(percent) {
-      some(rank) => if summary.logarithmic().is_settled(rank, limit, exceeds) {
+      some(rank) => if summary.logarithmic().is_outside_blur(rank, limit, exceeds) {
         (result > limit) == exceeds
       }
       none => result == 0.0
@@ -365,7 +365,7 @@ pub fn long_tail_estimates_keep_to_certain_answers(
   fitted = summary.fit(most_powers)
   if summary.rank_among_positives(percent) is some(rank) {
     spec positives = summary.positives
-    proof results_keep_to_settled_limits(
+    proof results_keep_to_certain_answers(
       summary.logarithmic(),
       rank,
       fitted.smooth_value(rank),

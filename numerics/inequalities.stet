@@ -1,5 +1,5 @@
-// Firm bounds on how many values are above a limit, by the Chebyshev-Markov-Stieltjes inequalities.
-// With one power they're Markov's, and with two they include Cantelli's.
+// Certain bounds on how many values are above a limit, by the Chebyshev-Markov-Stieltjes
+// inequalities. With one power they're Markov's, and with two they include Cantelli's.
 //
 // Take the step that's 0 below the limit and 1 above it. Choose some points, and take the lowest
 // degree of polynomial that is tangent to the step at each of them, and is 1 at the limit itself.

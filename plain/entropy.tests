@@ -67,7 +67,7 @@ pub fn fit(targets: [Ball]) -> Histogram? {
   none
 }
 
-// A target that may be further off is held to less firmly, so that the fit doesn't chase its
+// A target that may be further off is held to less tightly, so that the fit doesn't chase its
 // rounding. Its radius is the worst case, and far more than the likely error.
 fn penalty_for(targets: [Ball], least: F64) -> Vector {
   var penalty = [least; max_powers]

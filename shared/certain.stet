@@ -34,7 +34,7 @@ internal fn ScaledSummary.count_above(self, limit: F64) -> CountBounds fails Pro
   bounds
 }
 
-internal fn ScaledSummary.firm_answer(self, rank: Rank, limit: F64) -> Answer? fails Problem {
+internal fn ScaledSummary.certain_answer(self, rank: Rank, limit: F64) -> Answer? fails Problem {
   require @summary.count > 0, not limit.is_nan()
 
   // Whatever the true count is, bounds that hold it give the answer that it would.
@@ -99,7 +99,7 @@ internal fn ScaledSummary.certainly_exceeds(self, rank: Rank, limit: F64) -> Boo
   if @summary.count == 0 or limit.is_nan() { return none }
 
   // This only fails if the summary is damaged, and then it knows nothing about this limit.
-  answer = @firm_answer(rank, limit) catch _ { none }
+  answer = @certain_answer(rank, limit) catch _ { none }
   if answer is some(:extremes(exceeds) | :inequality(exceeds)) { exceeds } else { none }
 }
 

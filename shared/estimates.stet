@@ -11,7 +11,7 @@ internal fn ScaledSummary.estimate_at(self, rank: Rank, guess: F64) -> F64 {
 }
 
 // The count above a limit, if it's certain and any curve would estimate it as that.
-internal fn ScaledSummary.settled_count_above(self, limit: F64) -> Int? {
+internal fn ScaledSummary.count_without_a_curve(self, limit: F64) -> Int? {
   require not limit.is_nan()
 
   claim if result is some(count) {

@@ -28,8 +28,13 @@ internal spec fn ScaledSummary.is_left_open(self, rank: Rank, limit: F64) -> Boo
 }
 
 // Whether the answer is certain at the limit, and at every limit that's safer for that answer.
-// Rounding can leave a safer one open, so this is what it means to be outside that blur.
-internal spec fn ScaledSummary.is_settled(self, rank: Rank, limit: F64, exceeds: Bool) -> Bool {
+// Rounding can leave a safer one open, and that's the blur.
+internal spec fn ScaledSummary.is_outside_blur(
+  self,
+  rank: Rank,
+  limit: F64,
+  exceeds: Bool,
+) -> Bool {
   not limit.is_nan() and every other: F64 {
     is_safer = if exceeds { other <= limit } else { other >= limit }
     if is_safer { @certainly_exceeds(rank, other) == exceeds }

@@ -222,14 +222,14 @@ test "a long tail's estimated count fails for want of a fit only if it needs one
 
 test "a count that the inequalities settle needs no curve" {
   summary = Summary.of(five_latencies)
-  expect summary.linear().settled_count_above(13.0) == 3
-  expect summary.linear().settled_count_above(100.0) == 1
-  expect summary.linear().settled_count_above(15.0) is none
+  expect summary.linear().count_without_a_curve(13.0) == 3
+  expect summary.linear().count_without_a_curve(100.0) == 1
+  expect summary.linear().count_without_a_curve(15.0) is none
 }
 
 test "a long tail's count that the inequalities settle needs no curve" {
   summary = LongTailSummary.of(powers_of_ten)
-  expect summary.logarithmic().settled_count_above(300.0) == 3
+  expect summary.logarithmic().count_without_a_curve(300.0) == 3
   expect summary.estimate_count_above(300.0) == 3
 }
 

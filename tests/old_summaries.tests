@@ -49,7 +49,7 @@ test "certain answers stay right when old and new summaries are merged" (groups:
   for few in Few.all {
     expect_true_bounds(total, all, few.value)
     for whole in 0..=100 by 25 {
-      if total.linear().firm_answer(total.rank_of(whole_percent(whole)), few.value)
+      if total.linear().certain_answer(total.rank_of(whole_percent(whole)), few.value)
           is some(answer) {
         truth = true_percentile(all, whole) > few.value
         expect answer == :extremes(truth) or answer == :inequality(truth)

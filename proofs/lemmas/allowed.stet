@@ -53,7 +53,7 @@ proof fn ends_never_decrease(
   }
 }
 
-internal proof fn results_keep_to_settled_limits(
+internal proof fn results_keep_to_certain_answers(
   scaled: ScaledSummary,
   rank: Rank,
   guess: F64,
@@ -62,15 +62,15 @@ internal proof fn results_keep_to_settled_limits(
 ) {
   require rank <= scaled.summary.count, scaled.summary.lowest() <= guess <= scaled.summary.highest()
 
-  claim if scaled.is_settled(rank, limit, exceeds) {
+  claim if scaled.is_outside_blur(rank, limit, exceeds) {
     (scaled.nearest_allowed(rank, guess) > limit) == exceeds
       and scaled.certainly_exceeds(rank, limit) == exceeds
   }
 
-  if not scaled.is_settled(rank, limit, exceeds) { return }
+  if not scaled.is_outside_blur(rank, limit, exceeds) { return }
 
   if scaled.summary.lowest() <= limit < scaled.summary.highest() {
-    ends_keep_to_settled_limits(
+    ends_keep_to_certain_answers(
       scaled,
       Search.of(scaled.summary),
       rank,
@@ -81,7 +81,7 @@ internal proof fn results_keep_to_settled_limits(
   }
 }
 
-proof fn ends_keep_to_settled_limits(
+proof fn ends_keep_to_certain_answers(
   scaled: ScaledSummary,
   search: Search,
   rank: Rank,
@@ -89,7 +89,7 @@ proof fn ends_keep_to_settled_limits(
   limit: F64,
   exceeds: Bool,
 ) {
-  require limit.is_finite(), scaled.is_settled(rank, limit, exceeds)
+  require limit.is_finite(), scaled.is_outside_blur(rank, limit, exceeds)
   require search.first <= place_of(limit) < search.last
   require if exceeds { search.is_first_certain } else { search.is_last_certain }
   decreases search.last - search.first
@@ -98,7 +98,7 @@ proof fn ends_keep_to_settled_limits(
 
   spec next = search.halved(scaled, rank, guess)
   if next.first <= place_of(limit) < next.last {
-    ends_keep_to_settled_limits(scaled, next, rank, guess, limit, exceeds)
+    ends_keep_to_certain_answers(scaled, next, rank, guess, limit, exceeds)
   }
 }
 
