@@ -18,14 +18,21 @@ const close_match = 1e-9
 
 // Below the last of these, rounding swamps Newton's equations.
 const penalties = [1e-3, 1e-4, 1e-5, 1e-6, 1e-7, 1e-8, 1e-9, 1e-10, 1e-11, 1e-12]
+const last_stage = penalties.size - 1
 
 // Smooth data takes 10 to 30 steps, and data with far outliers a few hundred. A narrow spike that
 // has to move goes a cell at a time, which can take a few thousand.
 const max_steps = 20_000
 const max_halvings = 40
 
-// A stage has settled when a step expects to lower the cost by less than this.
-const settled_gain = 0.1
+// A stage is finished when a step expects to lower the cost by less than this, and splits no cell.
+const small_gain = 0.1
+
+// What a step gained. It has stalled if no length of step lowers the cost.
+type Progress = large | small | stalled
+
+// How the stages ended: with means that are close to the targets, or with the last one stalled.
+type Ending = close | stalled
 
 // targets[k] is the mean of T(k + 1). Returns none if no histogram was found that matches them.
 pub fn fit(targets: [Ball]) -> Histogram? {
@@ -41,32 +48,50 @@ pub fn fit(targets: [Ball]) -> Histogram? {
 fn search(targets: [Ball]) -> Histogram? {
   require targets.size <= max_powers
 
-  var mesh = Mesh.new(targets), density = Density.flat(mesh), stage = 0
-  var statistics = Statistics.of(density, mesh), penalty = penalty_for(targets, penalties[stage])
+  var mesh = Mesh.new(targets), density = Density.flat(mesh)
+  var statistics = Statistics.of(density, mesh)
+  ending = try run_stages(edit density, edit mesh, edit statistics, targets)
+
+  // The cost's rounding can hide what the last step gains, so that step is taken on trust.
+  if ending == :stalled {
+    penalty = penalty_for(targets, penalties[last_stage])
+    (direction, _) = try newton_step(density, mesh, edit statistics, penalty)
+    density.set_weights(mesh, add_scaled(density.weights, -1.0, direction))
+  }
+
+  Histogram { edges: mesh.edges(), shares: density.shares(mesh) }
+}
+
+// Returns none if the steps run out, or rounding leaves Newton's equations with no solution.
+fn run_stages(
+  edit density: Density,
+  edit mesh: Mesh,
+  edit statistics: Statistics,
+  targets: [Ball],
+) -> Ending? {
+  require targets.size <= max_powers
+  proved require density.covers(mesh) and statistics.is_within(density)
+
+  claim result is none or (density.is_fresh(mesh) and statistics.is_within(density))
+
+  var stage = 0, penalty = penalty_for(targets, penalties[stage])
   for _ in 0..max_steps {
     // Each step ends by bringing the statistics up to date, and any split has made room.
     invariant density.covers(mesh) and statistics.is_within(density)
 
-    gain = try improve(edit density, mesh, edit statistics, penalty)
-    is_settled = not gain >= settled_gain
+    progress = try improve(edit density, mesh, edit statistics, penalty)
     was_split =
-      is_settled and mesh.size() < max_cell_count and density.split_coarse_cells(edit mesh)
+      progress != :large and mesh.size() < max_cell_count and density.split_coarse_cells(edit mesh)
     statistics.update(density, mesh)
-    if was_split or not is_settled { continue }
+    if progress == :large or was_split { continue }
 
-    is_last_stage = stage == penalties.size - 1
-    if is_close(statistics.misses, targets, if is_last_stage { tolerance } else { close_match }) {
-      return Histogram { edges: mesh.edges(), shares: density.shares(mesh) }
-    }
-
-    if not is_last_stage {
+    if stage == last_stage {
+      if is_close(statistics.misses, targets, tolerance) { return :close }
+      if progress == :stalled { return :stalled }
+    } else {
+      if is_close(statistics.misses, targets, close_match) { return :close }
       stage += 1
       penalty = penalty_for(targets, penalties[stage])
-    } else if gain == 0.0 {
-      // The cost's rounding can hide what the last step gains, so that step is taken on trust.
-      (direction, _) = try newton_step(density, mesh, edit statistics, penalty)
-      density.set_weights(mesh, add_scaled(density.weights, -1.0, direction))
-      return Histogram { edges: mesh.edges(), shares: density.shares(mesh) }
     }
   }
 
@@ -89,14 +114,13 @@ fn cost_of(density: Density, penalty: Vector) -> F64 {
   cost
 }
 
-// Takes one step of Newton's method, and returns how much it expected that to lower the cost.
-// Returns 0 if no step lowers it, and none if rounding has left the equations with no solution.
+// Takes one step of Newton's method. Returns none if rounding has left its equations no solution.
 fn improve(
   edit density: Density,
   mesh: Mesh,
   edit statistics: Statistics,
   penalty: Vector,
-) -> F64? {
+) -> Progress? {
   proved require density.covers(mesh) and statistics.is_within(density)
 
   claim result is none or density.is_fresh(mesh)
@@ -107,12 +131,15 @@ fn improve(
   var length = 1.0
   for _ in 0..max_halvings {
     density.set_weights(mesh, add_scaled(start, -length, direction))
-    if cost_of(density, penalty) < cost - 0.1 * length * gain { return gain }
+    if cost_of(density, penalty) < cost - 0.1 * length * gain {
+      return if gain >= small_gain { :large } else { :small }
+    }
+
     length /= 2.0
   }
 
   density.set_weights(mesh, start)
-  0.0
+  :stalled
 }
 
 // Returns what to subtract from the weights, and how much that's expected to lower the cost.

@@ -19,8 +19,8 @@ const penalties = [1e-3, 1e-4, 1e-5, 1e-6, 1e-7, 1e-8, 1e-9, 1e-10, 1e-11, 1e-12
 const max_steps = 20_000
 const max_halvings = 40
 
-// A stage has settled when a step expects to lower the cost by less than this.
-const settled_gain = 0.1
+// A stage is finished when a step expects to lower the cost by less than this, and splits no cell.
+const small_gain = 0.1
 
 const first_cell_count = 128
 const max_cell_count = 20_000
@@ -42,7 +42,7 @@ pub fn fit(targets: [Ball]) -> Histogram? {
   var cells = first_cells(targets), candidate = Candidate.of(cells, [0.0; max_powers]), stage = 0
   for _ in 0..max_steps {
     gain = try candidate.improve(cells, penalty_for(targets, penalties[stage]))
-    if gain >= settled_gain { continue }
+    if gain >= small_gain { continue }
     if cells.size < max_cell_count and split_coarse_cells(edit cells, candidate, targets) {
       candidate = Candidate.of(cells, candidate.weights)
       continue
