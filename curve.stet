@@ -7,7 +7,7 @@ import ./numerics/moments { Piles, no_piles }
 import ./numerics/scale { Scale }
 import ./powersums { CountBounds, Problem, Summary }
 import ./scaled { ScaledSummary, guesses_keep_their_order }
-import ./shared/rank { Percent, Rank, last_rank_where, rank_among_largest }
+import ./shared/rank { Percent, Rank, last_rank_where, rank_of }
 
 // The curve puts this share of the values that it was fitted to below this value, and is straight
 // between its knots. On the scale of logarithms, a knot's value is how far it is along their range,
@@ -21,7 +21,7 @@ pub type Curve {
   pub readonly min: F64,
   pub readonly max: F64,
   // The summary as it was when it was fitted. Estimates keep to its certain answers. Any values
-  // that it doesn't count are a long-tail summary's zeros, which take the first ranks.
+  // that it doesn't count are a long-tail summary's zeros, which take the last ranks.
   internal readonly summary: Summary,
   internal readonly scale: Scale,
   // The copies that it wasn't fitted to, which take its summary's first and last ranks.
@@ -151,8 +151,8 @@ pub fn Curve.estimate_percentile(self, percent: Percent) -> F64 {
   claim @min <= result <= @max
   claim terminates
 
-  rank = @rank_in_summary(percent) else return 0.0
-  @estimate_at(rank)
+  rank = rank_of(percent, @count)
+  if rank <= @summary.count { @estimate_at(rank) } else { 0.0 }
 }
 
 // Estimates how many of the values are greater than the limit. It counts the ranks whose estimates
@@ -165,7 +165,7 @@ pub fn Curve.estimate_count_above(self, limit: F64) -> Int fails Problem {
 
   if limit.is_nan() { fail :limit_is_nan }
   if limit < @min { return @count }
-  @summary.count - @ranks_within(limit)
+  @ranks_above(limit)
 }
 
 // The same as estimate_count_above, as a share from 0 to 1.
@@ -180,46 +180,40 @@ internal fn Curve.scaled(self) -> ScaledSummary {
   ScaledSummary { summary: @summary, scale: @scale }
 }
 
-// How many of its summary's ranks have estimates that are at or below the limit.
-internal fn Curve.ranks_within(self, limit: F64) -> Int {
+// How many of the ranks have estimates that are above the limit, not counting any zeros.
+internal fn Curve.ranks_above(self, limit: F64) -> Int {
   require not limit.is_nan()
 
-  claim 0 <= result <= @summary.count and @is_last_within(result, limit)
+  claim 0 <= result <= @summary.count and @is_last_above(result, limit)
 
   // Each estimate is slow, so this first tries the answer from the curve alone, kept to the bounds.
   count = @summary.count
-  smooth = last_rank_where(count, rank => @smooth_value(rank) <= limit)
+  smooth = last_rank_where(count, rank => @smooth_value(rank) > limit)
   bounds = @scaled().count_above(limit) catch _ { CountBounds { at_least: 0, at_most: count } }
-
-  likely = smooth.clamp(count - bounds.at_most, count - bounds.at_least)
-  if @is_last_within(likely, limit) { return likely }
+  likely = smooth.clamp(bounds.at_least, bounds.at_most)
+  if @is_last_above(likely, limit) { return likely }
 
   // That can miss in the blur of rounding, or if the summary is damaged.
-  last_rank_where(count, rank => @estimate_at(rank) <= limit)
+  last_rank_where(count, rank => @estimate_at(rank) > limit)
 }
 
-fn Curve.is_last_within(self, ranks: Int, limit: F64) -> Bool {
+fn Curve.is_last_above(self, ranks: Int, limit: F64) -> Bool {
   require 0 <= ranks <= @summary.count
 
-  (ranks == 0 or @estimate_at(ranks) <= limit)
-    and (ranks == @summary.count or @estimate_at(ranks + 1) > limit)
+  (ranks == @summary.count or @estimate_at(ranks + 1) <= limit)
+    and (ranks == 0 or @estimate_at(ranks) > limit)
 }
 
-// Estimates the value at a rank in its summary.
+// Estimates the value at a rank that isn't one of the zeros.
 internal fn Curve.estimate_at(self, rank: Rank) -> F64 {
   require rank <= @summary.count
 
   @scaled().estimate_at(rank, @smooth_value(rank))
 }
 
-// It's none if the percentile is one of the zeros that the summary doesn't count.
-internal fn Curve.rank_in_summary(self, percent: Percent) -> Rank? {
-  rank_among_largest(percent, @count, @summary.count)
-}
-
-// Where the curve alone puts the value at a rank in its summary.
+// Where the curve alone puts the value at such a rank.
 internal fn Curve.smooth_value(self, rank: Rank) -> F64 {
-  require @summary.count > 0
+  require rank <= @summary.count
 
   claim @summary.lowest() <= result <= @summary.highest()
 
@@ -233,9 +227,11 @@ internal fn Curve.smooth_value(self, rank: Rank) -> F64 {
 // Each value that it was fitted to stands for an equal share of the curve, and is put in the middle
 // of it. A copy that was left out is past an end of the curve.
 fn Curve.share_at(self, rank: Rank) -> F64 {
-  require @summary.count > 0
+  require rank <= @summary.count
 
-  (F64(rank - @left_out.lows) - 0.5) / F64(@summary.count - @left_out.lows - @left_out.highs)
+  fitted = @summary.count - @left_out.lows - @left_out.highs
+  at_or_below = @summary.count - @left_out.lows - rank + 1
+  (F64(at_or_below) - 0.5) / F64(fitted)
 }
 
 fn Curve.value_at(self, share: F64) -> F64 {

@@ -9,7 +9,7 @@ import ./powersums {
   Answer, Count, CountBounds, Curve, Percent, Powers, Problem, ShareBounds, Summary, max_powers,
 }
 import ./scaled { ScaledSummary, Targets }
-import ./shared/rank { Rank, rank_among_largest }
+import ./shared/rank { Rank, rank_of }
 import ./shared/share { is_at_least, is_at_most, shares_of }
 
 // This isn't a case of Problem, since that would break the programs that match all of its cases.
@@ -126,7 +126,7 @@ pub fn LongTailSummary.exceeds(self, percent: Percent, limit: F64) -> Answer fai
   }
 
   // The certain answers that estimates keep to are the ones that it gives.
-  claim if @count > 0 and @rank_among_positives(percent) is some(rank) {
+  claim if @count > 0 and @rank_unless_zero(percent) is some(rank) {
     match @logarithmic().certainly_exceeds(rank, limit) {
       some(exceeds) => succeeds and (result == :extremes(exceeds) or result == :inequality(exceeds))
       none => fails or result is :estimate(_)
@@ -138,7 +138,7 @@ pub fn LongTailSummary.exceeds(self, percent: Percent, limit: F64) -> Answer fai
   // The fit is the last resort, and its failure is never hidden.
   claim if LongTailSummary.fit called {
     @count > 0
-      and @rank_among_positives(percent) is some(rank)
+      and @rank_unless_zero(percent) is some(rank)
       and @logarithmic().is_left_open(rank, limit)
   }
 
@@ -157,7 +157,7 @@ pub fn LongTailSummary.exceeds(self, percent: Percent, limit: F64) -> Answer fai
 
   if @count == 0 { fail :empty }
   if limit.is_nan() { fail :limit_is_nan }
-  rank = @rank_among_positives(percent) else return :extremes(0.0 > limit)
+  rank = @rank_unless_zero(percent) else return :extremes(0.0 > limit)
   if @logarithmic().certain_answer(rank, limit) is some(answer) { return answer }
   :estimate(@fit().estimate_percentile(percent) > limit)
 }
@@ -209,7 +209,7 @@ pub fn LongTailSummary.estimate_percentile(self, percent: Percent) -> F64 fails 
   claim terminates
 
   if @count == 0 { fail :empty }
-  rank = @rank_among_positives(percent) else return 0.0
+  rank = @rank_unless_zero(percent) else return 0.0
   @positives.extreme_at(rank) else @fit().estimate_percentile(percent)
 }
 
@@ -254,13 +254,6 @@ pub fn LongTailSummary.estimate_share_above(self, limit: F64) -> F64 fails Probl
   F64(@estimate_count_above(limit)) / F64(@count)
 }
 
-// It's none if the percentile is zero.
-internal fn LongTailSummary.rank_among_positives(self, percent: Percent) -> Rank? {
-  require @count > 0
-
-  rank_among_largest(percent, @count, @positives.count)
-}
-
 // Fits the distribution that's smoothest on the scale of logarithms, from the smallest value above
 // zero to the largest. If that fails, it doesn't try fewer powers, but the caller may. Extra copies
 // of those two values are left out, as in a Summary's fit.
@@ -294,4 +287,12 @@ pub fn LongTailSummary.fit(self, most_powers: Powers = max_powers) -> Curve fail
 
 internal fn LongTailSummary.logarithmic(self) -> ScaledSummary {
   ScaledSummary { summary: @positives, scale: :logarithmic }
+}
+
+// The percentile's rank, or none if that's one of the zeros.
+internal fn LongTailSummary.rank_unless_zero(self, percent: Percent) -> Rank? {
+  require @count > 0
+
+  rank = rank_of(percent, @count)
+  if rank <= @positives.count { rank } else { none }
 }

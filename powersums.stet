@@ -223,7 +223,7 @@ pub fn Summary.exceeds(self, percent: Percent, limit: F64) -> Answer fails Probl
   }
 
   // The certain answers that estimates keep to are the ones that it gives.
-  claim @count == 0 or match @linear().certainly_exceeds(@rank_of(percent), limit) {
+  claim @count == 0 or match @linear().certainly_exceeds(rank_of(percent, @count), limit) {
     some(exceeds) => succeeds and (result == :extremes(exceeds) or result == :inequality(exceeds))
     none => fails or result is :estimate(_)
   }
@@ -233,7 +233,7 @@ pub fn Summary.exceeds(self, percent: Percent, limit: F64) -> Answer fails Probl
   // The fit is the last resort, and its failure is never hidden.
   claim before Summary.fit { ScaledSummary.certain_answer returned none }
   claim if Summary.fit called {
-    @count > 0 and @linear().is_left_open(@rank_of(percent), limit)
+    @count > 0 and @linear().is_left_open(rank_of(percent, @count), limit)
   }
 
   claim if Summary.fit failed _ { fails }
@@ -251,7 +251,7 @@ pub fn Summary.exceeds(self, percent: Percent, limit: F64) -> Answer fails Probl
 
   if @count == 0 { fail :empty }
   if limit.is_nan() { fail :limit_is_nan }
-  if @linear().certain_answer(@rank_of(percent), limit) is some(answer) { return answer }
+  if @linear().certain_answer(rank_of(percent, @count), limit) is some(answer) { return answer }
   :estimate(@fit().estimate_percentile(percent) > limit)
 }
 
@@ -300,7 +300,7 @@ pub fn Summary.estimate_percentile(self, percent: Percent) -> F64 fails Problem 
   claim terminates
 
   if @count == 0 { fail :empty }
-  @extreme_at(@rank_of(percent)) else @fit().estimate_percentile(percent)
+  @extreme_at(rank_of(percent, @count)) else @fit().estimate_percentile(percent)
 }
 
 // Estimates how many of the values are greater than the limit. A count that's certain needs no
@@ -370,12 +370,6 @@ pub fn Summary.fit(self, most_powers: Powers = max_powers) -> Curve fails Proble
   claim terminates
 
   @linear().fit(most_powers)
-}
-
-internal fn Summary.rank_of(self, percent: Percent) -> Rank {
-  require @count > 0
-
-  rank_of(percent, @count)
 }
 
 internal fn Summary.linear(self) -> ScaledSummary {

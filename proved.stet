@@ -202,12 +202,13 @@ pub fn estimates_keep_to_certain_answers(
   limit: F64,
   exceeds: Bool,
 ) -> F64 {
-  claim if succeeds and summary.linear().is_outside_blur(summary.rank_of(percent), limit, exceeds) {
+  claim if succeeds
+      and summary.linear().is_outside_blur(rank_of(percent, summary.count), limit, exceeds) {
     (result > limit) == exceeds
   }
 
   fitted = summary.fit(most_powers)
-  spec rank = summary.rank_of(percent)
+  spec rank = rank_of(percent, summary.count)
   proof results_keep_to_certain_answers(
     summary.linear(),
     rank,
@@ -227,15 +228,15 @@ pub fn estimates_move_no_further_than_needed(
   passed: F64,
 ) -> Curve {
   claim if succeeds {
-    smooth = result.smooth_value(summary.rank_of(percent))
+    smooth = result.smooth_value(rank_of(percent, summary.count))
     estimate = result.estimate_percentile(percent)
     if smooth <= passed < estimate or estimate < passed <= smooth {
-      summary.linear().rules_out(summary.rank_of(percent), passed)
+      summary.linear().rules_out(rank_of(percent, summary.count), passed)
     }
   }
 
   fitted = summary.fit(most_powers)
-  spec rank = summary.rank_of(percent)
+  spec rank = rank_of(percent, summary.count)
   proof results_only_pass_what_is_ruled_out(
     summary.linear(),
     rank,

@@ -10,14 +10,15 @@ pub proof fn counts_agree_with_percentiles(curve: Curve, percent: Percent, limit
   claim (curve.estimate_percentile(percent) > limit)
     == (within == 0 or within * 100_000_000 < percent.units * curve.count)
 
-  if curve.rank_in_summary(percent) is some(rank) { counts_are_of_estimates(curve, rank, limit) }
+  spec rank = rank_of(percent, curve.count)
+  if rank <= curve.summary.count { counts_are_of_estimates(curve, rank, limit) }
 }
 
 // If it's certain that the value at a rank is above the limit, or isn't, the count says the same.
 pub proof fn counts_keep_to_certain_answers(curve: Curve, rank: Rank, limit: F64, exceeds: Bool) {
   require rank <= curve.summary.count, curve.scaled().is_outside_blur(rank, limit, exceeds)
 
-  claim (curve.estimate_count_above(limit) > curve.summary.count - rank) == exceeds
+  claim (curve.estimate_count_above(limit) >= rank) == exceeds
 
   counts_are_of_estimates(curve, rank, limit)
   results_keep_to_certain_answers(curve.scaled(), rank, curve.smooth_value(rank), limit, exceeds)
@@ -26,10 +27,10 @@ pub proof fn counts_keep_to_certain_answers(curve: Curve, rank: Rank, limit: F64
 // Whether the estimates on either side of this count are on their sides of the limit, whatever a
 // curve guesses.
 spec fn is_forced(scaled: ScaledSummary, limit: F64, count: Int) -> Bool {
-  within = scaled.summary.count - count
-  0 <= within <= scaled.summary.count
-    and (within == 0 or scaled.estimate_at(within, scaled.summary.highest()) <= limit)
-    and (count == 0 or scaled.estimate_at(within + 1, scaled.summary.lowest()) > limit)
+  summary = scaled.summary
+  0 <= count <= summary.count
+    and (count == summary.count or scaled.estimate_at(count + 1, summary.highest()) <= limit)
+    and (count == 0 or scaled.estimate_at(count, summary.lowest()) > limit)
 }
 
 proof fn counts_without_a_curve_are_forced(scaled: ScaledSummary, limit: F64) {
@@ -38,56 +39,52 @@ proof fn counts_without_a_curve_are_forced(scaled: ScaledSummary, limit: F64) {
   claim if scaled.count_without_a_curve(limit) is some(count) { is_forced(scaled, limit, count) }
 
   if scaled.count_without_a_curve(limit) is some(count) and count > 0 {
-    spec next = scaled.summary.count - count + 1
-    results_keep_to_certain_answers(scaled, next, scaled.summary.lowest(), limit, true)
+    results_keep_to_certain_answers(scaled, count, scaled.summary.lowest(), limit, true)
   }
 }
 
 // Outside the blur of rounding, exact bounds always spare the fit.
 pub proof fn exact_bounds_need_no_curve(scaled: ScaledSummary, limit: F64, count: Int) {
   require 0 < count < scaled.summary.count, not limit.is_nan()
-  require scaled.is_outside_blur(scaled.summary.count - count, limit, false)
-  require scaled.is_outside_blur(scaled.summary.count - count + 1, limit, true)
+  require scaled.is_outside_blur(count + 1, limit, false)
+  require scaled.is_outside_blur(count, limit, true)
 
   claim if scaled.count_above(limit) returns bounds
       and bounds == CountBounds { at_least: count, at_most: count } {
     scaled.count_without_a_curve(limit) == count
   }
 
-  spec within = scaled.summary.count - count
-  results_keep_to_certain_answers(scaled, within, scaled.summary.highest(), limit, false)
-  results_keep_to_certain_answers(scaled, within + 1, scaled.summary.lowest(), limit, true)
+  results_keep_to_certain_answers(scaled, count + 1, scaled.summary.highest(), limit, false)
+  results_keep_to_certain_answers(scaled, count, scaled.summary.lowest(), limit, true)
 }
 
 proof fn counts_without_a_curve_are_the_curves(curve: Curve, limit: F64) {
   require not limit.is_nan()
 
-  claim if curve.scaled().count_without_a_curve(limit) is some(count) {
-    curve.ranks_within(limit) == curve.summary.count - count
-  }
+  spec scaled = curve.scaled()
 
-  spec summary = curve.summary
-  counts_without_a_curve_are_forced(curve.scaled(), limit)
-  if curve.scaled().count_without_a_curve(limit) is some(count) {
-    spec within = summary.count - count
-    if within > 0 {
+  claim if scaled.count_without_a_curve(limit) is some(count) { curve.ranks_above(limit) == count }
+
+  counts_without_a_curve_are_forced(scaled, limit)
+  if scaled.count_without_a_curve(limit) is some(count) {
+    if count < curve.summary.count {
+      spec next = count + 1
       guesses_keep_their_order(
-        curve.scaled(),
-        within,
-        within,
-        curve.smooth_value(within),
-        summary.highest(),
+        scaled,
+        next,
+        next,
+        curve.smooth_value(next),
+        curve.summary.highest(),
       )
     }
 
     if count > 0 {
-      spec next = within + 1
       guesses_keep_their_order(
-        curve.scaled(),
-        next,
-        next,
-        summary.lowest(),
-        curve.smooth_value(next),
+        scaled,
+        count,
+        count,
+        curve.summary.lowest(),
+        curve.smooth_value(count),
       )
     }
   }
@@ -103,8 +100,8 @@ proof fn counts_without_a_curve_never_rise(scaled: ScaledSummary, lower: F64, hi
   if counts is (some(first), some(second)) and first < second {
     guesses_keep_their_order(
       scaled,
-      scaled.summary.count - second + 1,
-      scaled.summary.count - first,
+      second,
+      first + 1,
       scaled.summary.lowest(),
       scaled.summary.highest(),
     )

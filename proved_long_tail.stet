@@ -100,12 +100,6 @@ pub proof fn zeros_change_no_bounds(summary: LongTailSummary, other: LongTailSum
   claim if summary.count_above(limit) returns bounds { other.count_above(limit) == bounds }
 }
 
-spec fn places_from_top(summary: LongTailSummary, percent: Percent) -> Int {
-  require summary.count > 0
-
-  summary.count - rank_of(percent, summary.count)
-}
-
 pub fn zeros_change_no_estimates(
   summary: LongTailSummary,
   percent: Percent,
@@ -115,7 +109,7 @@ pub fn zeros_change_no_estimates(
   require summary.count > 0, other.count > 0
 
   claim if identical(summary.positives, other.positives)
-      and places_from_top(summary, percent) == places_from_top(other, other_percent)
+      and rank_of(percent, summary.count) == rank_of(other_percent, other.count)
       and other.estimate_percentile(other_percent) returns estimate {
     succeeds and result == estimate
   }
@@ -131,7 +125,7 @@ pub proof fn zeros_change_no_curves(
   most_powers: Powers,
 ) {
   require summary.count > 0, other.count > 0, identical(summary.positives, other.positives)
-  require places_from_top(summary, percent) == places_from_top(other, other_percent)
+  require rank_of(percent, summary.count) == rank_of(other_percent, other.count)
 
   claim if other.fit(most_powers) returns fitted {
     summary.fit(most_powers).estimate_percentile(percent)
@@ -273,7 +267,7 @@ proof fn known_percentiles_are_recorded(
   truth: F64,
 ) {
   claim if summary.describes(values) and is_known_percentile(truth, values, percent) {
-    summary.count > 0 and match summary.rank_among_positives(percent) {
+    summary.count > 0 and match summary.rank_unless_zero(percent) {
       some(rank) => summary.positives.extreme_at(rank) == truth
       none => truth == 0.0
     }
@@ -354,7 +348,7 @@ pub fn long_tail_estimates_keep_to_certain_answers(
   exceeds: Bool,
 ) -> F64 {
   claim if succeeds {
-    match summary.rank_among_positives(percent) {
+    match summary.rank_unless_zero(percent) {
       some(rank) => if summary.logarithmic().is_outside_blur(rank, limit, exceeds) {
         (result > limit) == exceeds
       }
@@ -363,7 +357,7 @@ pub fn long_tail_estimates_keep_to_certain_answers(
   }
 
   fitted = summary.fit(most_powers)
-  if summary.rank_among_positives(percent) is some(rank) {
+  if summary.rank_unless_zero(percent) is some(rank) {
     spec positives = summary.positives
     proof results_keep_to_certain_answers(
       summary.logarithmic(),
@@ -384,7 +378,7 @@ pub fn long_tail_estimates_move_no_further_than_needed(
   percent: Percent,
   passed: F64,
 ) -> Curve {
-  claim if succeeds and summary.rank_among_positives(percent) is some(rank) {
+  claim if succeeds and summary.rank_unless_zero(percent) is some(rank) {
     smooth = result.smooth_value(rank)
     estimate = result.estimate_percentile(percent)
     if smooth <= passed < estimate or estimate < passed <= smooth {
@@ -393,7 +387,7 @@ pub fn long_tail_estimates_move_no_further_than_needed(
   }
 
   fitted = summary.fit(most_powers)
-  if summary.rank_among_positives(percent) is some(rank) {
+  if summary.rank_unless_zero(percent) is some(rank) {
     spec positives = summary.positives
     proof results_only_pass_what_is_ruled_out(
       summary.logarithmic(),
@@ -431,7 +425,7 @@ proof fn recorded_percentiles_are_right(
 ) {
   require summary.count > 0
 
-  spec recorded = match summary.rank_among_positives(percent) {
+  spec recorded = match summary.rank_unless_zero(percent) {
     some(rank) => summary.positives.extreme_at(rank)
     none => some(0.0)
   }
@@ -440,17 +434,18 @@ proof fn recorded_percentiles_are_right(
 
   if not summary.describes(values) or recorded != value { return }
   spec positives = above_zero(values)
-  spec rank = summary.rank_among_positives(percent)
+  spec rank = summary.rank_unless_zero(percent)
   counts_with_zeros(values, value)
   counts_at_an_extreme(positives, value)
   if rank is some(place) {
     prove value > 0.0
-    prove positives.count(each => each < value) < place <= positives.count(each => each <= value)
+    prove true_count_above(positives, value) < place
+    prove place <= positives.size - positives.count(each => each < value)
   } else {
     prove true_count_above(positives, value) == positives.size
   }
 
   prove values.count(each => each < value)
-    < rank_of(percent, summary.count)
-    <= values.count(each => each <= value)
+    <= summary.count - rank_of(percent, summary.count)
+    < values.count(each => each <= value)
 }

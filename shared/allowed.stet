@@ -3,7 +3,7 @@
 // Rounding can settle one limit and leave a safer one open, so where a search ends depends on the
 // limits that it tries. This one always starts from the whole range and halves it, whatever the
 // rank and the guess. Searches for two ranks then try the same limits until they part, and the
-// higher one goes up, which keeps the results in order. Trying the guess first would be quicker,
+// earlier one goes up, which keeps the results in order. Trying the guess first would be quicker,
 // but would lose that.
 part of scaled
 

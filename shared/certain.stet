@@ -42,8 +42,7 @@ internal fn ScaledSummary.certain_answer(self, rank: Rank, limit: F64) -> Answer
     if @all_bounds_hold(limit, above) {
       succeeds
         and if result is some(answer) {
-          answer == :extremes(above >= @needed_above(rank))
-            or answer == :inequality(above >= @needed_above(rank))
+          answer == :extremes(above >= rank) or answer == :inequality(above >= rank)
         }
     }
   }
@@ -52,28 +51,25 @@ internal fn ScaledSummary.certain_answer(self, rank: Rank, limit: F64) -> Answer
   claim if succeeds and result is none { @is_left_open(rank, limit) }
 
   // The extremes come first, and are only credited with what they settle.
-  claim match @summary.count_above_by_extremes(limit).reaches(@needed_above(rank)) {
+  claim match @summary.count_above_by_extremes(limit).reaches(rank) {
     some(exceeds) => succeeds and result == :extremes(exceeds)
     none => fails or result is not some(:extremes(_))
   }
 
   // It answers exactly when some number of powers settles the question, even if it's damaged.
   claim if succeeds and result is some(:extremes(exceeds) | :inequality(exceeds)) {
-    any powers in 0..=@trusted_powers() {
-      @narrowed(limit, powers).settles(@needed_above(rank)) == exceeds
-    }
+    any powers in 0..=@trusted_powers() { @narrowed(limit, powers).settles(rank) == exceeds }
   }
 
   claim every powers in 0..=@trusted_powers() {
-    if @narrowed(limit, powers).settles(@needed_above(rank)) is some(exceeds) {
+    if @narrowed(limit, powers).settles(rank) is some(exceeds) {
       succeeds and (result == :extremes(exceeds) or result == :inequality(exceeds))
     }
   }
 
-  needed = @needed_above(rank)
   var bounds = @summary.count_above_by_extremes(limit)
   prove bounds == @narrowed(limit, 0)
-  if bounds.reaches(needed) is some(exceeds) { return :extremes(exceeds) }
+  if bounds.reaches(rank) is some(exceeds) { return :extremes(exceeds) }
 
   (trusted, position) = (@moments(), @scale.position(limit))
   for powers in 1..=trusted.trusted_powers() {
@@ -81,14 +77,14 @@ internal fn ScaledSummary.certain_answer(self, rank: Rank, limit: F64) -> Answer
       if @all_bounds_hold(limit, above) { bounds.holds(above) }
     }
 
-    invariant bounds == @narrowed(limit, powers - 1) and bounds.reaches(needed) is none
+    invariant bounds == @narrowed(limit, powers - 1) and bounds.reaches(rank) is none
     invariant every tried in 1..powers {
-      inequalities.count_above(trusted, @summary.count, position, tried).reaches(needed) is none
+      inequalities.count_above(trusted, @summary.count, position, tried).reaches(rank) is none
     }
 
     @narrow(edit bounds, trusted, position, powers)
     prove bounds == @narrowed(limit, powers)
-    if bounds.reaches(needed) is some(exceeds) { return :inequality(exceeds) }
+    if bounds.reaches(rank) is some(exceeds) { return :inequality(exceeds) }
   }
 
   none
@@ -102,9 +98,6 @@ internal fn ScaledSummary.certainly_exceeds(self, rank: Rank, limit: F64) -> Boo
   answer = @certain_answer(rank, limit) catch _ { none }
   if answer is some(:extremes(exceeds) | :inequality(exceeds)) { exceeds } else { none }
 }
-
-// The value at a rank exceeds a limit if it and all the values after it do.
-fn ScaledSummary.needed_above(self, rank: Rank) -> Int { @summary.count - rank + 1 }
 
 fn ScaledSummary.narrow(
   self,

@@ -27,12 +27,8 @@ internal fn ScaledSummary.count_without_a_curve(self, limit: F64) -> Int? {
 
   // In the blur of rounding a curve's estimates can miss this count, and giving it could put the
   // summary's out of order. So the ranks on either side are tried with the worst possible guesses.
-  within = @summary.count - bounds.at_least
-  if @estimate_at(within, @summary.highest())
-      <= limit
-      < @estimate_at(within + 1, @summary.lowest()) {
-    bounds.at_least
-  } else {
-    none
-  }
+  count = bounds.at_least
+  if @estimate_at(count + 1, @summary.highest()) > limit { return none }
+  if @estimate_at(count, @summary.lowest()) <= limit { return none }
+  count
 }

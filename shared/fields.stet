@@ -50,8 +50,8 @@ internal fn Summary.extra_copies(self) -> Piles {
 internal fn Summary.extreme_at(self, rank: Rank) -> F64? {
   require rank <= @count
 
-  if rank <= @low_copies.at_least() { return @low }
-  if rank > @count - @high_copies.at_least() { return @high }
+  if rank > @count - @low_copies.at_least() { return @low }
+  if rank <= @high_copies.at_least() { return @high }
   none
 }
 

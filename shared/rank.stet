@@ -3,7 +3,9 @@
 // A decimal, so that 7% of 100 values is exactly 7 of them, which it isn't in floats.
 pub type Percent = Decimal(6) where 0 <= it <= 100
 
-// A value's place in sorted order, counting from 1.
+// A value's place among all of the values, counting from 1 at the largest. So the value at a rank
+// exceeds a limit exactly when that many values do. A long-tail summary's zeros come last, so the
+// other values have the same ranks with or without them.
 pub type Rank = Int where it >= 1
 
 const units_in_whole = 100_000_000
@@ -13,17 +15,11 @@ pub fn rank_of(percent: Percent, count: Int) -> Rank {
   require count >= 1
 
   claim 1 <= result <= count
-  claim result * 100_000_000 >= percent.units * count
-  claim result == 1 or (result - 1) * 100_000_000 < percent.units * count
+  claim (count - result + 1) * 100_000_000 >= percent.units * count
+  claim result == count or (count - result) * 100_000_000 < percent.units * count
 
-  max(1, count.mul_div(percent.units, units_in_whole, :ceiling) else never)
-}
-
-// The percentile's rank among the largest few of the values, or none if it's below all of those.
-pub fn rank_among_largest(percent: Percent, count: Int, largest: Int) -> Rank? {
-  require 0 <= largest <= count, count >= 1
-
-  Rank.of(rank_of(percent, count) - (count - largest))
+  at_or_below = max(1, count.mul_div(percent.units, units_in_whole, :ceiling) else never)
+  count - at_or_below + 1
 }
 
 // The last of this many ranks that passes, or 0 if none does. Those that pass have to come first.
@@ -49,13 +45,14 @@ pub fn last_rank_where(count: Int, passes: pure fn(Rank) -> Bool) -> Int {
 }
 
 test rank_of {
-  0, 10                          => 1
-  50, 10                         => 5
+  0, 10                          => 10
+  50, 10                         => 6
   50, 11                         => 6
-  7, 100                         => 7
-  99.9, 1000                     => 999
-  99.900001, 1000                => 1000
-  100, 9_223_372_036_854_775_807 => 9_223_372_036_854_775_807
+  7, 100                         => 94
+  99.9, 1000                     => 2
+  99.900001, 1000                => 1
+  100, 9_223_372_036_854_775_807 => 1
+  0, 9_223_372_036_854_775_807   => 9_223_372_036_854_775_807
 }
 
 test "the last rank that passes is found, for any count" {

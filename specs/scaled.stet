@@ -18,11 +18,10 @@ spec fn ScaledSummary.all_bounds_hold(self, limit: F64, above: Int) -> Bool {
 // Whether the extremes and the inequalities for every trusted power all allow either answer.
 internal spec fn ScaledSummary.is_left_open(self, rank: Rank, limit: F64) -> Bool {
   if @summary.count == 0 { return false }
-  needed = @needed_above(rank)
-  @summary.count_above_by_extremes(limit).reaches(needed) is none
+  @summary.count_above_by_extremes(limit).reaches(rank) is none
     and every powers in 1..=@trusted_powers() {
       inequalities.count_above(@moments(), @summary.count, @scale.position(limit), powers)
-          .reaches(needed)
+          .reaches(rank)
         is none
     }
 }

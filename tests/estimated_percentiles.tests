@@ -130,7 +130,7 @@ test "a caller may ask for fewer powers" {
 
 test "with one power, evenly spread logarithms get a curve that's flat on their scale" {
   fitted = LongTailSummary.of([1e-100, 1e-50, 1.0, 1e50, 1e100]).fit(most_powers: 1)
-  expect fitted.powers == 1 and fitted.smooth_value(2).is_near(1e-40, 1e-43)
+  expect fitted.powers == 1 and fitted.smooth_value(4).is_near(1e-40, 1e-43)
   expect fitted.estimate_percentile(40).is_near(1e-50, 1e-52)
 }
 
@@ -183,7 +183,7 @@ test "an estimate is above the smallest value if the percentile certainly is" {
 // The proof lets an estimate miss by the blur of rounding. This tests that the blur is narrow.
 fn expect_allowed(summary: Summary, fitted: Curve, percent: Percent) {
   estimate = fitted.estimate_percentile(percent)
-  rank = summary.rank_of(percent)
+  rank = rank_of(percent, summary.count)
   for part in [0.0, 0.001, 0.01, 0.1] {
     gap = part * fitted.max - part * fitted.min
     expect summary.linear().certainly_exceeds(rank, estimate + gap) != true
@@ -220,7 +220,7 @@ test "no certain answer rules out a long tail's estimate" (
   for group in [values[..], values.first_items(8)] {
     summary = merged<LongTailSummary>(group)
     fitted = summary.fit(most_powers) catch :fit_failed(:no_trusted_powers) { continue }
-    rank = summary.rank_among_positives(whole_percent(Int(percent) % 101)) else continue
+    rank = summary.rank_unless_zero(whole_percent(Int(percent) % 101)) else continue
     estimate = fitted.estimate_percentile(whole_percent(Int(percent) % 101))
     positives = summary.positives
     for part in [0.0, 0.001, 0.01, 0.1] {

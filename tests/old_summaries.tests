@@ -3,6 +3,7 @@ import bytes
 import codec
 
 import ../powersums { CountBounds, Summary, through_version_1 }
+import ../shared/rank { rank_of }
 import ./helpers {
   exactly, expect_the_curves_counts, expect_true_bounds, true_percentile, whole_percent,
 }
@@ -49,7 +50,7 @@ test "certain answers stay right when old and new summaries are merged" (groups:
   for few in Few.all {
     expect_true_bounds(total, all, few.value)
     for whole in 0..=100 by 25 {
-      if total.linear().certain_answer(total.rank_of(whole_percent(whole)), few.value)
+      if total.linear().certain_answer(rank_of(whole_percent(whole), total.count), few.value)
           is some(answer) {
         truth = true_percentile(all, whole) > few.value
         expect answer == :extremes(truth) or answer == :inequality(truth)

@@ -243,13 +243,13 @@ fn has_a_power_to_spare(scaled: ScaledSummary) -> Bool {
 }
 
 // Rounding may move a value by one rank, and a thousandth of the range.
-fn expect_the_same_curve(piled: Curve, once: Curve, low_copies: Int) {
+fn expect_the_same_curve(piled: Curve, once: Curve, high_copies: Int) {
   scale = once.scale
   gap = 0.001 * scale.position(once.max) - 0.001 * scale.position(once.min)
   for rank in 2..once.count {
-    value = scale.position(piled.smooth_value(rank + low_copies - 1))
-    expect scale.position(once.smooth_value(rank - 1)) - gap <= value
-    expect value <= scale.position(once.smooth_value(rank + 1)) + gap
+    value = scale.position(piled.smooth_value(rank + high_copies - 1))
+    expect scale.position(once.smooth_value(rank + 1)) - gap <= value
+    expect value <= scale.position(once.smooth_value(rank - 1)) + gap
   }
 }
 
@@ -262,8 +262,8 @@ test "the other values get the curve that they would if each extreme occurred on
   if not has_a_power_to_spare(once.linear()) { return }
 
   fitted = Summary.of(values).fit(most_powers)
-  low_copies = values.count(value => value == fitted.min)
-  expect_the_same_curve(fitted, once.fit(fitted.powers), low_copies)
+  high_copies = values.count(value => value == fitted.max)
+  expect_the_same_curve(fitted, once.fit(fitted.powers), high_copies)
 }
 
 test "a long tail's other values get that curve too, whatever its zeros" (
@@ -280,7 +280,7 @@ test "a long tail's other values get that curve too, whatever its zeros" (
 
   values = tailed.values() + List.filled(more_lows, low) + List.filled(more_highs, high)
   fitted = LongTailSummary.of(values).fit(most_powers)
-  expect_the_same_curve(fitted, once.fit(fitted.powers), values.count(value => value == low))
+  expect_the_same_curve(fitted, once.fit(fitted.powers), values.count(value => value == high))
 }
 
 // A pile can cost the other values powers, but never the curve.

@@ -3,23 +3,23 @@ part of scaled
 
 proof fn results_never_decrease(
   scaled: ScaledSummary,
-  lower: Rank,
-  higher: Rank,
+  later: Rank,
+  earlier: Rank,
   lower_guess: F64,
   higher_guess: F64,
 ) {
-  require lower <= higher,
+  require earlier <= later,
     scaled.summary.lowest() <= lower_guess <= higher_guess <= scaled.summary.highest()
 
-  claim scaled.nearest_allowed(lower, lower_guess) <= scaled.nearest_allowed(higher, higher_guess)
+  claim scaled.nearest_allowed(later, lower_guess) <= scaled.nearest_allowed(earlier, higher_guess)
 
   spec start = Search.of(scaled.summary)
   ends_never_decrease(
     scaled,
     start,
     start,
-    lower,
-    higher,
+    later,
+    earlier,
     place_of(lower_guess),
     place_of(higher_guess),
   )
@@ -29,26 +29,26 @@ proof fn ends_never_decrease(
   scaled: ScaledSummary,
   low: Search,
   high: Search,
-  lower: Rank,
-  higher: Rank,
+  later: Rank,
+  earlier: Rank,
   lower_guess: Place,
   higher_guess: Place,
 ) {
-  require lower <= higher, lower_guess <= higher_guess
+  require earlier <= later, lower_guess <= higher_guess
   require low.first == high.first, low.last == high.last
   require not low.is_first_certain or high.is_first_certain
   require not high.is_last_certain or low.is_last_certain
   decreases low.last - low.first
 
-  claim low.end(scaled, lower, lower_guess) <= high.end(scaled, higher, higher_guess)
+  claim low.end(scaled, later, lower_guess) <= high.end(scaled, earlier, higher_guess)
 
   if low.first < low.last {
     // Both try the same limit, and its answers can't send only the lower search up.
-    certain_answers_are_in_order(scaled, lower, higher, float_at(middle_of(low.first, low.last)))
-    spec next_low = low.halved(scaled, lower, lower_guess)
-    spec next_high = high.halved(scaled, higher, higher_guess)
+    certain_answers_are_in_order(scaled, later, earlier, float_at(middle_of(low.first, low.last)))
+    spec next_low = low.halved(scaled, later, lower_guess)
+    spec next_high = high.halved(scaled, earlier, higher_guess)
     if next_low.first == next_high.first {
-      ends_never_decrease(scaled, next_low, next_high, lower, higher, lower_guess, higher_guess)
+      ends_never_decrease(scaled, next_low, next_high, later, earlier, lower_guess, higher_guess)
     }
   }
 }

@@ -6,8 +6,9 @@ pub proof fn estimates_never_decrease(curve: Curve, lower: Percent, higher: Perc
 
   claim curve.estimate_percentile(lower) <= curve.estimate_percentile(higher)
 
-  if (curve.rank_in_summary(lower), curve.rank_in_summary(higher)) is (some(first), some(second)) {
-    ranks_are_in_order(curve, first, second)
+  spec later = rank_of(lower, curve.count)
+  if later <= curve.summary.count {
+    ranks_are_in_order(curve, later, rank_of(higher, curve.count))
   }
 }
 
@@ -17,10 +18,10 @@ pub proof fn counts_never_rise(curve: Curve, lower: F64, higher: F64) {
   claim curve.estimate_count_above(lower) >= curve.estimate_count_above(higher)
   claim curve.estimate_share_above(lower) >= curve.estimate_share_above(higher)
 
-  spec within = curve.ranks_within(lower)
-  if within > 0 {
-    counts_are_of_estimates(curve, within, lower)
-    counts_are_of_estimates(curve, within, higher)
+  spec above = curve.ranks_above(higher)
+  if above > 0 {
+    counts_are_of_estimates(curve, above, lower)
+    counts_are_of_estimates(curve, above, higher)
   }
 }
 
@@ -28,38 +29,38 @@ pub proof fn counts_never_rise(curve: Curve, lower: F64, higher: F64) {
 internal proof fn counts_are_of_estimates(curve: Curve, rank: Rank, limit: F64) {
   require rank <= curve.summary.count, not limit.is_nan()
 
-  claim (curve.estimate_at(rank) > limit) == (rank > curve.ranks_within(limit))
+  claim (curve.estimate_at(rank) > limit) == (rank <= curve.ranks_above(limit))
 
-  spec within = curve.ranks_within(limit)
-  if rank <= within {
-    ranks_are_in_order(curve, rank, within)
+  spec above = curve.ranks_above(limit)
+  if rank <= above {
+    ranks_are_in_order(curve, above, rank)
   } else {
-    ranks_are_in_order(curve, within + 1, rank)
+    ranks_are_in_order(curve, rank, above + 1)
   }
 }
 
-proof fn ranks_are_in_order(curve: Curve, lower: Rank, higher: Rank) {
-  require lower <= higher <= curve.summary.count
+proof fn ranks_are_in_order(curve: Curve, later: Rank, earlier: Rank) {
+  require earlier <= later <= curve.summary.count
 
-  claim curve.estimate_at(lower) <= curve.estimate_at(higher)
+  claim curve.estimate_at(later) <= curve.estimate_at(earlier)
 
-  smooth_values_never_decrease(curve, lower, higher)
+  smooth_values_never_decrease(curve, later, earlier)
   guesses_keep_their_order(
     curve.scaled(),
-    lower,
-    higher,
-    curve.smooth_value(lower),
-    curve.smooth_value(higher),
+    later,
+    earlier,
+    curve.smooth_value(later),
+    curve.smooth_value(earlier),
   )
 }
 
-proof fn smooth_values_never_decrease(curve: Curve, lower: Rank, higher: Rank) {
-  require lower <= higher <= curve.summary.count
+proof fn smooth_values_never_decrease(curve: Curve, later: Rank, earlier: Rank) {
+  require earlier <= later <= curve.summary.count
 
-  claim curve.smooth_value(lower) <= curve.smooth_value(higher)
+  claim curve.smooth_value(later) <= curve.smooth_value(earlier)
 
-  spec first = curve.share_at(lower)
-  spec second = curve.share_at(higher)
+  spec first = curve.share_at(later)
+  spec second = curve.share_at(earlier)
   values_never_decrease(curve, first, second)
   geometric.results_never_decrease(
     curve.summary.lowest(),

@@ -11,32 +11,32 @@ internal proof fn known_extremes_are_certain(scaled: ScaledSummary, rank: Rank, 
 
 internal proof fn certain_answers_are_in_order(
   scaled: ScaledSummary,
-  lower: Rank,
-  higher: Rank,
+  later: Rank,
+  earlier: Rank,
   limit: F64,
 ) {
-  require lower <= higher
+  require earlier <= later
 
-  claim if scaled.certainly_exceeds(lower, limit) == true {
-    scaled.certainly_exceeds(higher, limit) == true
+  claim if scaled.certainly_exceeds(later, limit) == true {
+    scaled.certainly_exceeds(earlier, limit) == true
   }
 
-  claim if scaled.certainly_exceeds(higher, limit) == false {
-    scaled.certainly_exceeds(lower, limit) == false
+  claim if scaled.certainly_exceeds(earlier, limit) == false {
+    scaled.certainly_exceeds(later, limit) == false
   }
 }
 
 internal proof fn guesses_keep_their_order(
   scaled: ScaledSummary,
-  lower: Rank,
-  higher: Rank,
+  later: Rank,
+  earlier: Rank,
   lower_guess: F64,
   higher_guess: F64,
 ) {
-  require lower <= higher <= scaled.summary.count
+  require earlier <= later <= scaled.summary.count
   require scaled.summary.lowest() <= lower_guess <= higher_guess <= scaled.summary.highest()
 
-  claim scaled.estimate_at(lower, lower_guess) <= scaled.estimate_at(higher, higher_guess)
+  claim scaled.estimate_at(later, lower_guess) <= scaled.estimate_at(earlier, higher_guess)
 
-  results_never_decrease(scaled, lower, higher, lower_guess, higher_guess)
+  results_never_decrease(scaled, later, earlier, lower_guess, higher_guess)
 }
