@@ -1,5 +1,5 @@
 // A fitted distribution, and the percentiles and counts that it estimates.
-part proofs/lemmas/curve
+part specs/curve, proofs/lemmas/curve
 
 import ./numerics/geometric
 import ./numerics/histogram { Histogram }
@@ -9,10 +9,9 @@ import ./powersums { CountBounds, Problem, Summary }
 import ./scaled { ScaledSummary, guesses_keep_their_order }
 import ./shared/rank { Percent, Rank, last_rank_where, rank_of }
 
-// The curve puts this share of the values that it was fitted to below this value, and is straight
-// between its knots. On the scale of logarithms, a knot's value is how far it is along their range,
-// from 0 to 1.
-data Knot { value: F64, share: F64 }
+// The curve puts this share of the values that it was fitted to below the point that's this part of
+// the way along its range, on its scale. Both are from 0 to 1. It's straight between its knots.
+data Knot { part: F64, share: F64 }
 
 pub type Curve {
   // How many powers' sums it matches. A pile on an extreme can make that fewer than are trusted.
@@ -36,21 +35,7 @@ pub type Curve {
     @min == 0.0 < @summary.lowest()
   }
   claim @max == if @summary.count == 0 { 0.0 } else { @summary.highest() }
-  claim are_in_order(@knots, knot_range(@summary, @scale).0, knot_range(@summary, @scale).1)
-
-fn knot_range(summary: Summary, scale: Scale) -> (F64, F64) {
-  match scale {
-    :linear => (summary.lowest(), summary.highest())
-    :logarithmic => (0.0, 1.0)
-  }
-}
-
-spec fn are_in_order(knots: [Knot], low: F64, high: F64) -> Bool {
-  (every knot in knots { low <= knot.value <= high and 0.0 <= knot.share <= 1.0 })
-    and every at in 1..knots.size {
-      knots[at - 1].value <= knots[at].value and knots[at - 1].share <= knots[at].share
-    }
-}
+  claim are_in_order(@knots)
 
 // The curve for values that are all the same.
 internal fn Curve.point(scaled: ScaledSummary) -> Curve {
@@ -105,26 +90,6 @@ internal fn Curve.stretch(
   claim result.count == scaled.summary.count
 
   ScaledSummary { summary, scale } = scaled
-  (low, high) = knot_range(summary, scale)
-  var knots: List<Knot> = [Knot { value: low, share: 0.0 }], total = 0.0
-  for at, share in histogram.shares {
-    spec reached = part_at(histogram.edges[at])
-
-    invariant knots.size == at + 1 and total >= 0.0 and histogram.edges[at] >= -1.0
-    invariant knots[at].share <= total and knots[at].value <= between(low, high, reached)
-    invariant are_in_order(knots, low, high)
-
-    prove total + share >= total
-    total += share
-    part = part_at(histogram.edges[at + 1])
-    proof parts_never_decrease(histogram.edges[at], histogram.edges[at + 1])
-    proof between_never_decreases(low, high, reached, part)
-    value = between(low, high, part)
-
-    // Rounding can take the total just past 1.
-    knots.push(Knot { value, share: min(total, 1.0) })
-  }
-
   Curve {
     powers,
     count: summary.count,
@@ -133,13 +98,36 @@ internal fn Curve.stretch(
     summary,
     scale,
     left_out,
-    knots,
+    knots: knots_of(histogram),
   }
+}
+
+fn knots_of(histogram: Histogram) -> List<Knot> {
+  proved require histogram.is_well_formed()
+
+  claim are_in_order(result)
+
+  var knots: List<Knot> = [Knot { part: 0.0, share: 0.0 }], total = 0.0
+  for at, share in histogram.shares {
+    invariant knots.size == at + 1 and total >= 0.0 and histogram.edges[at] >= -1.0
+    invariant knots[at].share <= total and knots[at].part <= part_at(histogram.edges[at])
+    invariant are_in_order(knots)
+
+    prove total + share >= total
+    total += share
+    proof edges_are_at_most_one(histogram, at + 1)
+    proof parts_never_decrease(histogram.edges[at], histogram.edges[at + 1])
+
+    // Rounding can take the total just past 1.
+    knots.push(Knot { part: part_at(histogram.edges[at + 1]), share: min(total, 1.0) })
+  }
+
+  knots
 }
 
 // How far an edge is along the range, from 0 to 1.
 fn part_at(edge: F64) -> F64 {
-  claim if edge >= -1.0 { result >= 0.0 }
+  claim if -1.0 <= edge <= 1.0 { 0.0 <= result <= 1.0 }
 
   (edge + 1.0) / 2.0
 }
@@ -217,11 +205,7 @@ internal fn Curve.smooth_value(self, rank: Rank) -> F64 {
 
   claim @summary.lowest() <= result <= @summary.highest()
 
-  value = @value_at(@share_at(rank))
-  match @scale {
-    :linear => value
-    :logarithmic => geometric.between(@summary.lowest(), @summary.highest(), value)
-  }
+  @value_at(@share_at(rank))
 }
 
 // Each value that it was fitted to stands for an equal share of the curve, and is put in the middle
@@ -234,27 +218,50 @@ fn Curve.share_at(self, rank: Rank) -> F64 {
   (F64(at_or_below) - 0.5) / F64(fitted)
 }
 
+// The value that the curve puts this share of the fitted values below.
 fn Curve.value_at(self, share: F64) -> F64 {
   require @summary.count > 0
 
-  claim knot_range(@summary, @scale).0 <= result <= knot_range(@summary, @scale).1
+  claim @summary.lowest() <= result <= @summary.highest()
 
-  (low, high) = knot_range(@summary, @scale)
   next = @next_knot(share)
-  if next == 0 { return low }
-  if next == @knots.size { return high }
-  interpolate(@knots[next - 1], @knots[next], share)
+  if next == 0 { return @value_along(0.0) }
+  if next == @knots.size { return @value_along(1.0) }
+
+  (left, right) = (@knots[next - 1], @knots[next])
+  @value_between(left, right, (share - left.share) / (right.share - left.share))
 }
 
 fn Curve.next_knot(self, share: F64) -> Int { @knots.partition_point(knot => knot.share <= share) }
 
-fn interpolate(left: Knot, right: Knot, share: F64) -> F64 {
-  require left.value.is_finite(), right.value.is_finite(), left.value <= right.value
-  require 0.0 <= left.share <= share < right.share <= 1.0
+// The value that's this far from one knot to the next, from 0 to 1.
+fn Curve.value_between(self, left: Knot, right: Knot, step: F64) -> F64 {
+  require @summary.count > 0, 0.0 <= left.part <= right.part <= 1.0, step >= 0.0
 
-  claim left.value <= result <= right.value
+  claim @value_along(left.part) <= result <= @value_along(right.part)
 
-  between(left.value, right.value, (share - left.share) / (right.share - left.share))
+  spec part = between(left.part, right.part, step)
+  proof values_along_never_decrease(self, left.part, right.part)
+  proof values_along_never_decrease(self, left.part, part)
+  proof values_along_never_decrease(self, part, right.part)
+
+  // A straight line on the scale is one between the values only if the scale is linear.
+  match @scale {
+    :linear => between(@value_along(left.part), @value_along(right.part), step)
+    :logarithmic => @value_along(between(left.part, right.part, step))
+  }
+}
+
+// The value that's this part of the way along the range, on the curve's scale.
+fn Curve.value_along(self, part: F64) -> F64 {
+  require @summary.count > 0, part >= 0.0
+
+  claim @summary.lowest() <= result <= @summary.highest()
+
+  match @scale {
+    :linear => between(@summary.lowest(), @summary.highest(), part)
+    :logarithmic => geometric.between(@summary.lowest(), @summary.highest(), part)
+  }
 }
 
 // The number that's this part of the way from low to high.

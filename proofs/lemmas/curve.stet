@@ -59,15 +59,7 @@ proof fn smooth_values_never_decrease(curve: Curve, later: Rank, earlier: Rank) 
 
   claim curve.smooth_value(later) <= curve.smooth_value(earlier)
 
-  spec first = curve.share_at(later)
-  spec second = curve.share_at(earlier)
-  values_never_decrease(curve, first, second)
-  geometric.results_never_decrease(
-    curve.summary.lowest(),
-    curve.summary.highest(),
-    curve.value_at(first),
-    curve.value_at(second),
-  )
+  values_never_decrease(curve, curve.share_at(later), curve.share_at(earlier))
 }
 
 proof fn values_never_decrease(curve: Curve, lower: F64, higher: F64) {
@@ -78,28 +70,45 @@ proof fn values_never_decrease(curve: Curve, lower: F64, higher: F64) {
   spec first = curve.next_knot(lower)
   spec second = curve.next_knot(higher)
   prove first <= second
-  if 0 < first and second < curve.knots.size {
-    if first == second {
-      segments_never_decrease(curve.knots[first - 1], curve.knots[first], lower, higher)
-    }
+  if first < second {
+    // The lower value is at or below a knot, and the higher is at or above the same or a later one.
+    spec below = if first == 0 { 0.0 } else { curve.knots[first].part }
+    spec above = if second == curve.knots.size { 1.0 } else { curve.knots[second - 1].part }
+    values_along_never_decrease(curve, below, above)
+  } else if 0 < first < curve.knots.size {
+    segments_never_decrease(curve, curve.knots[first - 1], curve.knots[first], lower, higher)
   }
 }
 
-proof fn segments_never_decrease(left: Knot, right: Knot, lower: F64, higher: F64) {
-  require left.value.is_finite(), right.value.is_finite(), left.value <= right.value
+proof fn segments_never_decrease(curve: Curve, left: Knot, right: Knot, lower: F64, higher: F64) {
+  require curve.summary.count > 0, 0.0 <= left.part <= right.part <= 1.0
   require 0.0 <= left.share <= lower <= higher < right.share <= 1.0
 
-  claim interpolate(left, right, lower) <= interpolate(left, right, higher)
-
   spec rise = right.share - left.share
+  spec short = (lower - left.share) / rise
+  spec long = (higher - left.share) / rise
+
+  claim curve.value_between(left, right, short) <= curve.value_between(left, right, long)
+
   prove 0.0 < rise <= 1.0
   prove 0.0 <= lower - left.share <= higher - left.share
-  between_never_decreases(
-    left.value,
-    right.value,
-    (lower - left.share) / rise,
-    (higher - left.share) / rise,
+  values_along_never_decrease(curve, left.part, right.part)
+  between_never_decreases(curve.value_along(left.part), curve.value_along(right.part), short, long)
+  between_never_decreases(left.part, right.part, short, long)
+  values_along_never_decrease(
+    curve,
+    between(left.part, right.part, short),
+    between(left.part, right.part, long),
   )
+}
+
+proof fn values_along_never_decrease(curve: Curve, lower: F64, higher: F64) {
+  require curve.summary.count > 0, 0.0 <= lower <= higher
+
+  claim curve.value_along(lower) <= curve.value_along(higher)
+
+  between_never_decreases(curve.summary.lowest(), curve.summary.highest(), lower, higher)
+  geometric.results_never_decrease(curve.summary.lowest(), curve.summary.highest(), lower, higher)
 }
 
 proof fn between_never_decreases(low: F64, high: F64, lower: F64, higher: F64) {
@@ -120,4 +129,13 @@ proof fn parts_never_decrease(left: F64, right: F64) {
   require -1.0 <= left <= right
 
   claim part_at(left) <= part_at(right)
+}
+
+proof fn edges_are_at_most_one(histogram: Histogram, at: Int) {
+  require histogram.is_well_formed(), 0 <= at <= histogram.shares.size
+  decreases histogram.shares.size - at
+
+  claim histogram.edges[at] <= 1.0
+
+  if at < histogram.shares.size { edges_are_at_most_one(histogram, at + 1) }
 }
