@@ -6,12 +6,8 @@ import ./numerics/histogram { Histogram }
 import ./numerics/moments { Piles, no_piles }
 import ./numerics/scale { Scale }
 import ./powersums { CountBounds, Problem, Summary }
-import ./scaled { ScaledSummary, guesses_keep_their_order }
+import ./scaled { FitPlan, ScaledSummary, guesses_keep_their_order }
 import ./shared/rank { Percent, Rank, last_rank_where, rank_of }
-
-// The curve puts this share of the values that it was fitted to below the point that's this part of
-// the way along its range, on its scale. Both are from 0 to 1. It's straight between its knots.
-data Knot { part: F64, share: F64 }
 
 pub type Curve {
   // How many powers' sums it matches. A pile on an extreme can make that fewer than are trusted.
@@ -36,101 +32,6 @@ pub type Curve {
   }
   claim @max == if @summary.count == 0 { 0.0 } else { @summary.highest() }
   claim are_in_order(@knots)
-
-// The curve for values that are all the same.
-internal fn Curve.point(scaled: ScaledSummary) -> Curve {
-  require scaled.summary.lowest() == scaled.summary.highest()
-
-  ScaledSummary { summary, scale } = scaled
-  Curve {
-    powers: 0,
-    count: summary.count,
-    min: summary.lowest(),
-    max: summary.lowest(),
-    summary,
-    scale,
-    knots: [],
-  }
-}
-
-// The curve for a long-tail summary that has only zeros.
-internal fn Curve.of_zeros(count: Int) -> Curve {
-  require count >= 1
-
-  Curve {
-    powers: 0,
-    count,
-    min: 0.0,
-    max: 0.0,
-    summary: Summary.new(),
-    scale: :logarithmic,
-    knots: [],
-  }
-}
-
-// Puts zeros below the values, to make this many in all.
-internal fn Curve.padded_with_zeros(take self, count: Int) -> Curve {
-  require @count <= count, @summary.lowest() > 0.0
-
-  Curve { ..self, count, min: if count > @count { 0.0 } else { @min } }
-}
-
-// Stretches a histogram on -1..1 to cover the summary's range.
-internal fn Curve.stretch(
-  histogram: Histogram,
-  powers: Int,
-  left_out: Piles,
-  scaled: ScaledSummary,
-) -> Curve {
-  require scaled.summary.count >= 1
-  proved require histogram.is_well_formed()
-  proved require left_out.lows + left_out.highs < scaled.summary.count
-
-  claim result.powers == powers and identical(result.scaled(), scaled)
-  claim result.count == scaled.summary.count
-
-  ScaledSummary { summary, scale } = scaled
-  Curve {
-    powers,
-    count: summary.count,
-    min: summary.lowest(),
-    max: summary.highest(),
-    summary,
-    scale,
-    left_out,
-    knots: knots_of(histogram),
-  }
-}
-
-fn knots_of(histogram: Histogram) -> List<Knot> {
-  proved require histogram.is_well_formed()
-
-  claim are_in_order(result)
-
-  var knots: List<Knot> = [Knot { part: 0.0, share: 0.0 }], total = 0.0
-  for at, share in histogram.shares {
-    invariant knots.size == at + 1 and total >= 0.0 and histogram.edges[at] >= -1.0
-    invariant knots[at].share <= total and knots[at].part <= part_at(histogram.edges[at])
-    invariant are_in_order(knots)
-
-    prove total + share >= total
-    total += share
-    proof edges_are_at_most_one(histogram, at + 1)
-    proof parts_never_decrease(histogram.edges[at], histogram.edges[at + 1])
-
-    // Rounding can take the total just past 1.
-    knots.push(Knot { part: part_at(histogram.edges[at + 1]), share: min(total, 1.0) })
-  }
-
-  knots
-}
-
-// How far an edge is along the range, from 0 to 1.
-fn part_at(edge: F64) -> F64 {
-  claim if -1.0 <= edge <= 1.0 { 0.0 <= result <= 1.0 }
-
-  (edge + 1.0) / 2.0
-}
 
 // Estimates a percentile. The ones that are the smallest or the largest value are exact, and so is
 // a long-tail summary's smallest above zero. Any other is the curve's value, or the nearest to that
@@ -162,6 +63,82 @@ pub fn Curve.estimate_share_above(self, limit: F64) -> F64 fails Problem {
   claim terminates
 
   F64(@estimate_count_above(limit)) / F64(@count)
+}
+
+// The curve puts this share of the values that it was fitted to below the point that's this part of
+// the way along its range, on its scale. Both are from 0 to 1. It's straight between its knots.
+data Knot { part: F64, share: F64 }
+
+// The curve for this many values that are all the same, apart from any zeros.
+internal fn Curve.point(scaled: ScaledSummary, count: Int) -> Curve {
+  require scaled.summary.min() == scaled.summary.max()
+  proved require scaled.summary.can_be_padded_to(count)
+
+  ScaledSummary { summary, scale } = scaled
+  value = summary.min() else 0.0
+  Curve { powers: 0, count, min: least_of(summary, count), max: value, summary, scale, knots: [] }
+}
+
+// The curve for this many values, from a histogram on -1..1 that's stretched to cover the summary's
+// range.
+internal fn Curve.stretch(
+  histogram: Histogram,
+  plan: FitPlan,
+  scaled: ScaledSummary,
+  count: Int,
+) -> Curve {
+  proved require histogram.is_well_formed() and scaled.summary.can_be_padded_to(count)
+  proved require plan.left_out.lows + plan.left_out.highs < scaled.summary.count
+
+  claim result.powers == plan.targets.size and identical(result.scaled(), scaled)
+  claim result.count == count
+
+  ScaledSummary { summary, scale } = scaled
+  Curve {
+    powers: plan.targets.size,
+    count,
+    min: least_of(summary, count),
+    max: summary.highest(),
+    summary,
+    scale,
+    left_out: plan.left_out,
+    knots: knots_of(histogram),
+  }
+}
+
+// The smallest of this many values, where any that the summary doesn't count are zeros.
+fn least_of(summary: Summary, count: Int) -> F64 {
+  if count > summary.count { 0.0 } else { summary.lowest() }
+}
+
+fn knots_of(histogram: Histogram) -> List<Knot> {
+  proved require histogram.is_well_formed()
+
+  claim are_in_order(result)
+
+  var knots: List<Knot> = [Knot { part: 0.0, share: 0.0 }], total = 0.0
+  for at, share in histogram.shares {
+    invariant knots.size == at + 1 and total >= 0.0 and histogram.edges[at] >= -1.0
+    invariant knots[at].share <= total and knots[at].part <= part_at(histogram.edges[at])
+    invariant are_in_order(knots)
+
+    prove total + share >= total
+    total += share
+    proof edges_are_at_most_one(histogram, at + 1)
+    proof parts_never_decrease(histogram.edges[at], histogram.edges[at + 1])
+
+    // Rounding can take the total just past 1.
+    knots.push(Knot { part: part_at(histogram.edges[at + 1]), share: min(total, 1.0) })
+  }
+
+  knots
+}
+
+// How far an edge is along the range, from 0 to 1.
+fn part_at(edge: F64) -> F64 {
+  claim if -1.0 <= edge <= 1.0 { 0.0 <= result <= 1.0 }
+
+  (edge + 1.0) / 2.0
 }
 
 internal fn Curve.scaled(self) -> ScaledSummary {

@@ -8,7 +8,7 @@ import ./numerics/entropy
 import ./powersums {
   Answer, Count, CountBounds, Curve, Percent, Powers, Problem, ShareBounds, Summary, max_powers,
 }
-import ./scaled { ScaledSummary, Targets }
+import ./scaled { ScaledSummary }
 import ./shared/rank { Rank, rank_of }
 import ./shared/share { is_at_least, is_at_most, shares_of }
 
@@ -270,19 +270,17 @@ pub fn LongTailSummary.fit(self, most_powers: Powers = max_powers) -> Curve fail
   } else if @trusted_powers() == 0 {
     fails :fit_failed(:no_trusted_powers)
   } else {
-    Targets { means, left_out } = @logarithmic().targets(most_powers)
-    if entropy.fit(means) is some(histogram) {
-      stretched = Curve.stretch(histogram, means.size, left_out, @logarithmic())
-      succeeds and identical(result, stretched.padded_with_zeros(@count))
-    } else {
-      fails :fit_failed(:no_match(reported)) and reported == means.size
-    }
+    @logarithmic().plan_fit(most_powers) is some(plan)
+      and if entropy.fit(plan.targets) is some(histogram) {
+        succeeds and identical(result, Curve.stretch(histogram, plan, @logarithmic(), @count))
+      } else {
+        fails :fit_failed(:no_match(reported)) and reported == plan.targets.size
+      }
   }
 
   claim terminates
 
-  if @count > 0 and @positives.count == 0 { return Curve.of_zeros(@count) }
-  @logarithmic().fit(most_powers).padded_with_zeros(@count)
+  @logarithmic().fit(@count, most_powers)
 }
 
 internal fn LongTailSummary.logarithmic(self) -> ScaledSummary {

@@ -16,7 +16,7 @@ import ./numerics/entropy
 import ./numerics/inequalities
 import ./numerics/moments { Piles, Sums }
 import ./numerics/scale { Scale }
-import ./scaled { ScaledSummary, Targets }
+import ./scaled { ScaledSummary }
 import ./shared/rank as ranks { Rank, rank_of }
 import ./shared/share { is_at_least, is_at_most, shares_of }
 
@@ -359,17 +359,17 @@ pub fn Summary.fit(self, most_powers: Powers = max_powers) -> Curve fails Proble
   } else if @trusted_powers() == 0 {
     fails :fit_failed(:no_trusted_powers)
   } else {
-    Targets { means, left_out } = @linear().targets(most_powers)
-    if entropy.fit(means) is some(histogram) {
-      succeeds and identical(result, Curve.stretch(histogram, means.size, left_out, @linear()))
-    } else {
-      fails :fit_failed(:no_match(reported)) and reported == means.size
-    }
+    @linear().plan_fit(most_powers) is some(plan)
+      and if entropy.fit(plan.targets) is some(histogram) {
+        succeeds and identical(result, Curve.stretch(histogram, plan, @linear(), @count))
+      } else {
+        fails :fit_failed(:no_match(reported)) and reported == plan.targets.size
+      }
   }
 
   claim terminates
 
-  @linear().fit(most_powers)
+  @linear().fit(@count, most_powers)
 }
 
 internal fn Summary.linear(self) -> ScaledSummary {

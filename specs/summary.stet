@@ -30,3 +30,9 @@ internal spec fn Summary.comes_from(self, history: Additions) -> Bool {
 internal spec fn Summary.all_but_one_copy(self) -> Piles {
   Piles { lows: max(@low_copies.counted - 1, 0), highs: max(@high_copies.counted - 1, 0) }
 }
+
+// Whether there can be this many values in all, at least one, if any that it doesn't count are
+// zeros below them.
+internal spec fn Summary.can_be_padded_to(self, count: Int) -> Bool {
+  count >= 1 and (count == @count or (count > @count and @low > 0.0))
+}
