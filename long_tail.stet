@@ -53,9 +53,13 @@ pub fn LongTailSummary.of(values: [F64]) -> LongTailSummary fails Problem | Sign
 
     spec before = summary
     summary.add(value)
-    proof one_more(values[..at], value)
-    proof adding_keeps_exact(before.positives, above_zero(values[..at]), value)
-    proof adding_keeps_the_chain(before.positives, one_by_one(logarithms_of(values[..at])), value)
+    proof only_positives_are_appended(values[..at], value)
+    proof adding_a_logarithm_keeps_exact(before.positives, above_zero(values[..at]), value)
+    proof adding_a_logarithm_keeps_the_chain(
+      before.positives,
+      one_by_one(logarithms_of(values[..at])),
+      value,
+    )
   }
 
   summary

@@ -1,9 +1,9 @@
 // Laws about several calls. This file is only here for its proofs, and users can't import it.
 part proved_counts, proved_long_tail
 
-import ./long_tail { LongTailSummary, above_zero, one_more }
+import ./long_tail { LongTailSummary, above_zero, only_positives_are_appended }
 import ./numerics/additions { Additions }
-import ./curve { counts_are_of_estimates, counts_never_rise }
+import ./curve { counts_are_of_estimates, curve_counts_never_rise }
 import ./powersums {
   Answer, CountBounds, Curve, Percent, Powers, ShareBounds, Summary, extremes_bound_the_count,
   extremes_give_the_count,
@@ -61,7 +61,12 @@ spec fn truly_exceeds(values: [F64], percent: Percent, limit: F64) -> Bool {
   within == 0 or within * 100_000_000 < percent.units * values.size
 }
 
-pub fn extremes_are_right(summary: Summary, values: [F64], percent: Percent, limit: F64) -> Bool? {
+pub fn extremes_give_right_answers(
+  summary: Summary,
+  values: [F64],
+  percent: Percent,
+  limit: F64,
+) -> Bool? {
   claim if succeeds and summary.agrees_with(values) and result is some(exceeds) {
     exceeds == truly_exceeds(values, percent, limit)
   }
@@ -94,7 +99,7 @@ spec fn is_bounded_rightly(summary: Summary, values: [F64], limit: F64) -> Bool 
     and summary.linear().inequalities_hold(limit, true_count_above(values, limit))
 }
 
-pub fn counts_are_right(summary: Summary, values: [F64], limit: F64) -> CountBounds {
+pub fn count_bounds_are_right(summary: Summary, values: [F64], limit: F64) -> CountBounds {
   spec above = true_count_above(values, limit)
 
   claim if is_bounded_rightly(summary, values, limit) {
@@ -111,7 +116,7 @@ pub fn counts_are_right(summary: Summary, values: [F64], limit: F64) -> CountBou
   summary.count_above(limit)
 }
 
-pub fn shares_are_right(summary: Summary, values: [F64], limit: F64) -> ShareBounds {
+pub fn share_bounds_are_right(summary: Summary, values: [F64], limit: F64) -> ShareBounds {
   spec above = true_count_above(values, limit)
 
   claim if is_bounded_rightly(summary, values, limit) and values.size > 0 {
@@ -120,7 +125,7 @@ pub fn shares_are_right(summary: Summary, values: [F64], limit: F64) -> ShareBou
       and is_at_least(result.at_most, above, values.size)
   }
 
-  counts = counts_are_right(summary, values, limit)
+  counts = count_bounds_are_right(summary, values, limit)
   shares = summary.share_above(limit)
   prove is_at_most(shares.at_least, counts.at_least, summary.count)
   prove is_at_least(shares.at_most, counts.at_most, summary.count)
@@ -151,7 +156,7 @@ proof fn counts_at_an_extreme(values: [F64], extreme: F64) {
   }
 }
 
-pub fn extreme_percentiles_are_exact(
+pub fn extreme_percentiles_are_exact_on_any_curve(
   summary: Summary,
   most_powers: Powers,
   values: [F64],
@@ -170,7 +175,7 @@ pub fn extreme_percentiles_are_exact(
 }
 
 // It's given even if no curve can be fitted.
-pub fn extreme_percentiles_are_given(
+pub fn extreme_percentiles_need_no_curve(
   summary: Summary,
   values: [F64],
   percent: Percent,

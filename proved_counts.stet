@@ -154,7 +154,7 @@ pub proof fn estimated_counts_never_rise(summary: Summary, lower: F64, higher: F
   counts_without_a_curve_never_rise(summary.linear(), lower, higher)
   estimated_counts_are_the_curves(summary, lower)
   estimated_counts_are_the_curves(summary, higher)
-  if summary.fit() returns fitted { counts_never_rise(fitted, lower, higher) }
+  if summary.fit() returns fitted { curve_counts_never_rise(fitted, lower, higher) }
   if summary.count > 0
       and summary.estimate_count_above(lower) returns first
       and summary.estimate_count_above(higher) returns second {
@@ -182,7 +182,7 @@ pub proof fn long_tail_estimated_counts_never_rise(
   counts_without_a_curve_never_rise(summary.logarithmic(), lower, higher)
   long_tail_estimated_counts_are_the_curves(summary, lower)
   long_tail_estimated_counts_are_the_curves(summary, higher)
-  if summary.fit() returns fitted { counts_never_rise(fitted, lower, higher) }
+  if summary.fit() returns fitted { curve_counts_never_rise(fitted, lower, higher) }
   if summary.count > 0
       and summary.estimate_count_above(lower) returns first
       and summary.estimate_count_above(higher) returns second {

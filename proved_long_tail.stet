@@ -154,7 +154,7 @@ proof fn counts_with_zeros(values: [F64], limit: F64) {
     spec before = values[..values.size - 1]
     counts_with_zeros(before, limit)
     prove identical(values, before + [last])
-    one_more(before, last)
+    only_positives_are_appended(before, last)
   }
 }
 
@@ -164,7 +164,7 @@ spec fn is_long_tail_bounded_rightly(summary: LongTailSummary, values: [F64], li
     and summary.logarithmic().inequalities_hold(limit, true_count_above(values, limit))
 }
 
-pub fn long_tail_extremes_are_right(
+pub fn long_tail_extremes_give_right_answers(
   summary: LongTailSummary,
   values: [F64],
   percent: Percent,
@@ -198,7 +198,7 @@ pub fn long_tail_inequalities_give_right_answers(
   summary.exceeds(percent, limit)
 }
 
-pub fn long_tail_counts_are_right(
+pub fn long_tail_count_bounds_are_right(
   summary: LongTailSummary,
   values: [F64],
   limit: F64,
@@ -232,7 +232,7 @@ pub fn long_tail_counts_are_right(
   summary.count_above(limit)
 }
 
-pub fn long_tail_shares_are_right(
+pub fn long_tail_share_bounds_are_right(
   summary: LongTailSummary,
   values: [F64],
   limit: F64,
@@ -245,7 +245,7 @@ pub fn long_tail_shares_are_right(
       and is_at_least(result.at_most, above, values.size)
   }
 
-  counts = long_tail_counts_are_right(summary, values, limit)
+  counts = long_tail_count_bounds_are_right(summary, values, limit)
   shares = summary.share_above(limit)
   prove is_at_most(shares.at_least, counts.at_least, summary.count)
 
@@ -285,7 +285,7 @@ proof fn known_percentiles_are_recorded(
 }
 
 // It's given even if no curve can be fitted.
-pub fn long_tail_extreme_percentiles_are_given(
+pub fn long_tail_extreme_percentiles_need_no_curve(
   summary: LongTailSummary,
   values: [F64],
   percent: Percent,
@@ -299,7 +299,7 @@ pub fn long_tail_extreme_percentiles_are_given(
   summary.estimate_percentile(percent)
 }
 
-pub fn long_tail_extreme_percentiles_are_exact(
+pub fn long_tail_extreme_percentiles_are_exact_on_any_curve(
   summary: LongTailSummary,
   most_powers: Powers,
   values: [F64],

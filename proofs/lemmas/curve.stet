@@ -12,7 +12,7 @@ pub proof fn estimates_never_decrease(curve: Curve, lower: Percent, higher: Perc
   }
 }
 
-pub proof fn counts_never_rise(curve: Curve, lower: F64, higher: F64) {
+pub proof fn curve_counts_never_rise(curve: Curve, lower: F64, higher: F64) {
   require lower <= higher
 
   claim curve.estimate_count_above(lower) >= curve.estimate_count_above(higher)

@@ -1,6 +1,6 @@
 part of long_tail
 
-internal proof fn one_more(values: [F64], value: F64) {
+internal proof fn only_positives_are_appended(values: [F64], value: F64) {
   claim identical(
     above_zero(values + [value]),
     above_zero(values) + if value > 0.0 { [value] } else { [] },
@@ -29,7 +29,7 @@ fn after_adding(positives: Summary, value: F64) -> Summary {
   after
 }
 
-proof fn adding_keeps_exact(positives: Summary, values: [F64], value: F64) {
+proof fn adding_a_logarithm_keeps_exact(positives: Summary, values: [F64], value: F64) {
   require value.is_finite()
 
   claim if positives.describes(values) and value > 0.0 and positives.count < Int.max_value() {
@@ -37,7 +37,7 @@ proof fn adding_keeps_exact(positives: Summary, values: [F64], value: F64) {
   }
 }
 
-proof fn adding_keeps_the_chain(positives: Summary, history: Additions, value: F64) {
+proof fn adding_a_logarithm_keeps_the_chain(positives: Summary, history: Additions, value: F64) {
   require value.is_finite()
 
   claim if positives.comes_from(history) and value > 0.0 and positives.count < Int.max_value() {
