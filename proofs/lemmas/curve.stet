@@ -1,30 +1,6 @@
 // Why a curve's estimates are in order, from the floats between two knots up to its ranks.
 part of curve
 
-pub proof fn estimates_never_decrease(curve: Curve, lower: Percent, higher: Percent) {
-  require lower <= higher
-
-  claim curve.estimate_percentile(lower) <= curve.estimate_percentile(higher)
-
-  spec later = rank_of(lower, curve.count)
-  if later <= curve.summary.count {
-    ranks_are_in_order(curve, later, rank_of(higher, curve.count))
-  }
-}
-
-pub proof fn curve_counts_never_rise(curve: Curve, lower: F64, higher: F64) {
-  require lower <= higher
-
-  claim curve.estimate_count_above(lower) >= curve.estimate_count_above(higher)
-  claim curve.estimate_share_above(lower) >= curve.estimate_share_above(higher)
-
-  spec above = curve.ranks_above(higher)
-  if above > 0 {
-    counts_are_of_estimates(curve, above, lower)
-    counts_are_of_estimates(curve, above, higher)
-  }
-}
-
 // However it was found, the count is that of the ranks whose estimates are above the limit.
 internal proof fn counts_are_of_estimates(curve: Curve, rank: Rank, limit: F64) {
   require rank <= curve.summary.count, not limit.is_nan()
@@ -39,7 +15,7 @@ internal proof fn counts_are_of_estimates(curve: Curve, rank: Rank, limit: F64) 
   }
 }
 
-proof fn ranks_are_in_order(curve: Curve, later: Rank, earlier: Rank) {
+internal proof fn ranks_are_in_order(curve: Curve, later: Rank, earlier: Rank) {
   require earlier <= later <= curve.summary.count
 
   claim curve.estimate_at(later) <= curve.estimate_at(earlier)

@@ -1,3 +1,4 @@
+// What one more value does to a long-tail summary's record of the values above zero.
 part of long_tail
 
 internal proof fn only_positives_are_appended(values: [F64], value: F64) {
