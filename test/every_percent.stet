@@ -2,6 +2,8 @@
 // Many percentiles then share one blur of rounding, which is where their order could give way.
 import powersums { Curve, LongTailSummary, Percent, Problem, Summary }
 
+import ./checks { check }
+
 fn check_estimates(name: Str, values: [F64]) {
   summary = Summary.of(values)
   check_curve(name, summary.fit(), percent => summary.estimate_percentile(percent))
@@ -21,18 +23,17 @@ fn check_curve(name: Str, curve: Curve, ask_summary: fn(Percent) -> F64 fails Pr
   for tenths in 0..=1000 {
     percent = Percent.units(tenths * 100_000)
     estimate = curve.estimate_percentile(percent)
-    if not last <= estimate <= curve.max { panic("{name}: p{percent} is out of order") }
-    if ask_summary(percent) != estimate { panic("{name}: p{percent} differs") }
+    check(last <= estimate <= curve.max, "the order of p{percent} of {name}")
+    check(ask_summary(percent) == estimate, "the summary's own p{percent} of {name}")
 
     // The values from this rank up are estimated as at least this, and those after it may be more.
     from_here = curve.count - max(1, (tenths * curve.count).ceil_div(1000)) + 1
     if tenths % 10 == 0 {
       just_below = estimate.nextafter(-F64.infinity())
-      if not curve.estimate_count_above(estimate)
-          < from_here
-          <= curve.estimate_count_above(just_below) {
-        panic("{name}: the count above p{percent} disagrees with it")
-      }
+      check(
+        curve.estimate_count_above(estimate) < from_here <= curve.estimate_count_above(just_below),
+        "the count above p{percent} of {name}",
+      )
     }
 
     last = estimate

@@ -1,5 +1,8 @@
-// Keeps README.md's figures true, for how large a pile can be before it spoils the other estimates.
+// Keeps docs/LIMITS.md's figures true, for how large a pile can be before it spoils the other
+// estimates.
 import powersums { Curve, LongTailSummary, Summary }
+
+import ./checks { check_figures }
 
 // Returns each kind's powers, and its estimate of how many values outside the pile are over 500.5.
 fn figures(plain: Summary, long_tail: LongTailSummary) -> List<(Int, Int)> {
@@ -31,19 +34,12 @@ fn merged_in_pairs(doublings: Int) -> List<(Int, Int)> {
   figures(plain, long_tail)
 }
 
-fn check(found: [(Int, Int)], expected: [(Int, Int)]) {
-  if found != expected {
-    Log.line("README.md says {expected}, but it's {found}")
-    panic("a figure is wrong")
-  }
-}
-
 fn main() {
-  check(added_one_at_a_time(1000), [(10, 499), (10, 500)])
-  check(added_one_at_a_time(100_000), [(6, 499), (6, 498)])
-  check(added_one_at_a_time(10_000_000), [(1, 499), (1, 498)])
-  check(added_one_at_a_time(30_000_000), [(5, 699), (5, 560)])
-  check(merged_in_pairs(25), [(5, 499), (5, 500)])
-  check(merged_in_pairs(37), [(1, 499), (1, 498)])
-  check(merged_in_pairs(38), [(10, 740), (10, 831)])
+  check_figures(added_one_at_a_time(1000), [(10, 499), (10, 500)])
+  check_figures(added_one_at_a_time(100_000), [(6, 499), (6, 498)])
+  check_figures(added_one_at_a_time(10_000_000), [(1, 499), (1, 498)])
+  check_figures(added_one_at_a_time(30_000_000), [(5, 699), (5, 560)])
+  check_figures(merged_in_pairs(25), [(5, 499), (5, 500)])
+  check_figures(merged_in_pairs(37), [(1, 499), (1, 498)])
+  check_figures(merged_in_pairs(38), [(10, 740), (10, 831)])
 }

@@ -1,15 +1,21 @@
-// Merges two million small groups, and compares the answers with the ten million values.
+// Merges two million small groups, and compares the answers with the ten million values. It does so
+// for a plain summary of latencies, for the same with a pile on each extreme, and for a long-tail
+// summary of sizes.
 import random
 
 import powersums { LongTailSummary, Percent, Summary }
 
-fn check(holds: Bool, what: Str) {
-  if not holds { panic("wrong: {what}") }
-}
+import ./checks { check }
 
 fn main() {
   var rng = random.new(1)
-  values = List.filled_by(10_000_000, _ => 50.0 * (0.5 * rng.normal()).exp())
+  latencies = List.filled_by(10_000_000, _ => 50.0 * (0.5 * rng.normal()).exp())
+  check_plain(latencies)
+  check_piles(latencies)
+  check_long_tail()
+}
+
+fn check_plain(values: [F64]) {
   var total = Summary.new()
   for group in values.chunks(5) { total.merge(Summary.of(group)) }
 
@@ -32,8 +38,6 @@ fn main() {
   }
 
   check(total.exceeds(99, 300.0) == :inequality(false), "a limit that's far above p99")
-  check_piles(values)
-  check_long_tail()
 }
 
 // Cutting the values off at 50 and 100 piles up half of them on one, and 8% on the other.
