@@ -151,11 +151,14 @@ internal fn Curve.ranks_above(self, limit: F64) -> Int {
 
   claim 0 <= result <= @summary.count and @is_last_above(result, limit)
 
-  // Each estimate is slow, so this first tries the answer from the curve alone, kept to the bounds.
+  // Each estimate is slow, so this first tries the answer from the curve alone, within the bounds.
   count = @summary.count
-  smooth = last_rank_where(count, rank => @smooth_value(rank) > limit)
-  bounds = @scaled().count_above(limit) catch _ { CountBounds { at_least: 0, at_most: count } }
-  likely = smooth.clamp(bounds.at_least, bounds.at_most)
+  CountBounds { at_least, at_most } = @scaled().count_above(limit) catch _ {
+    CountBounds { at_least: 0, at_most: count }
+  }
+
+  likely =
+    at_least + last_rank_where(at_most - at_least, more => @smooth_value(at_least + more) > limit)
   if @is_last_above(likely, limit) { return likely }
 
   // That can miss in the blur of rounding, or if the summary is damaged.
@@ -173,7 +176,8 @@ fn Curve.is_last_above(self, ranks: Int, limit: F64) -> Bool {
 internal fn Curve.estimate_at(self, rank: Rank) -> F64 {
   require rank <= @summary.count
 
-  @scaled().estimate_at(rank, @smooth_value(rank))
+  // An extreme needs no guess, so none is worked out.
+  @summary.extreme_at(rank) else @scaled().estimate_at(rank, @smooth_value(rank))
 }
 
 // Where the curve alone puts the value at such a rank.
