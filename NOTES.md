@@ -25,7 +25,7 @@ These go for both kinds of summary, plain and long-tail. They're about the value
 - A limit may be infinite. One that's NaN fails with `:limit_is_nan`, unless the call fails with `:empty`.
 - A list fails for its first bad value. A long-tail summary refuses minus infinity with `:not_finite`, and gives minus zero back as zero.
 - A bound on a share is rounded outward to the closest float, so `at_least` and `at_most` differ if the share isn't a float itself, even when the count is exact.
-- "Smoothest" means the most entropy.
+- "Smoothest" means the most entropy, between the extremes.
 - The limit of 0.0001 on a power's rounding is for the worst case, on a scale from -1 to 1. The rounding of the logarithms counts toward it.
 - The order of merges can change an estimate, or the method that answers a question.
 - With no trusted power, a fit fails with `:no_trusted_powers`, and doesn't guess a flat curve. But if all the values are the same, no power is trusted or needed, and the fit is that value. Different values whose logarithms round to the same float aren't the same.

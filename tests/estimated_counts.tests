@@ -57,7 +57,7 @@ test "counts that no float holds are estimated, and are exact at the extremes" {
   expect_count_near(summary, 900.5, 100 << 53)
 }
 
-// README.md quotes these figures.
+// docs/LIMITS.md quotes these figures.
 test "one far value can turn an estimated answer, and the bounds show how much is unknown" {
   summary = Summary.of(with_one_slow_request())
   expect is_near_count(summary.estimate_count_above(100.5), 31_000)
@@ -66,7 +66,7 @@ test "one far value can turn an estimated answer, and the bounds show how much i
   expect bounds.at_least == 1 and 105_000 <= bounds.at_most < 115_000
 }
 
-// README.md quotes these figures.
+// docs/LIMITS.md quotes these figures.
 test "one far value can turn a long tail's estimated answer too" {
   summary = LongTailSummary.of(with_one_slow_request())
   expect is_near_count(summary.estimate_count_above(100.5), 20_000)

@@ -33,7 +33,6 @@ fn expect_only_the_extremes<K: Kind>(summary: K) {
   expect summary.estimate_percentile(100) == 0.30000000000000004
 }
 
-// README.md quotes these values.
 test "values that differ only by rounding have no median" {
   values = [0.3, 0.3, 0.3, 0.1 + 0.2, 0.7 - 0.4]
   expect_only_the_extremes(Summary.of(values))

@@ -63,7 +63,7 @@ test "certain answers stay right when old and new summaries are merged" (groups:
   }
 }
 
-// README.md quotes these figures.
+// docs/LIMITS.md quotes these figures.
 test "an old summary counts its zeros as above zero, but not as above a half" {
   summary = waits_saved_by_version_1()
   expect summary.count_above(0.0) == CountBounds { at_least: 98, at_most: 999 }

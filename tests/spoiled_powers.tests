@@ -68,7 +68,7 @@ test trusted_powers_between {
   0.0, 0.0       => 0
 }
 
-// README.md quotes these figures.
+// docs/LIMITS.md quotes these figures.
 test "a unit that brings the values nearer to 1 keeps more powers" {
   expect LongTailSummary.of(over_k()).trusted_powers() == 8
   expect LongTailSummary.of(over_k().map(value => value * 1e6)).trusted_powers() == 6
