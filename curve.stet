@@ -157,8 +157,10 @@ internal fn Curve.ranks_above(self, limit: F64) -> Int {
     CountBounds { at_least: 0, at_most: count }
   }
 
-  likely =
-    at_least + last_rank_where(at_most - at_least, more => @smooth_value(at_least + more) > limit)
+  likely = last_rank_where(count, rank => {
+    rank <= at_least or (rank <= at_most and @smooth_value(rank) > limit)
+  })
+
   if @is_last_above(likely, limit) { return likely }
 
   // That can miss in the blur of rounding, or if the summary is damaged.

@@ -106,7 +106,9 @@ pub type Summary {
   claim 0 <= @low_copies.counted <= @count and 0 <= @high_copies.counted <= @count
   claim if @low < @high { @low_copies.at_least() + @high_copies.at_least() <= @count }
 
-// This lets a summary be stored, or sent to the program that merges it.
+// This lets a summary be stored, or sent to the program that merges it. A program that saves one
+// records its fields and their types' files, and has to accept any change before it can release.
+// That's why copies.stet isn't in shared/, and why the fields are read through shared/fields.stet.
 pub Summary is Bytes
 
 pub fn Summary.new() -> Summary {
