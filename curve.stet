@@ -223,10 +223,7 @@ fn Curve.value_between(self, left: Knot, right: Knot, step: F64) -> F64 {
 
   claim @value_along(left.part) <= result <= @value_along(right.part)
 
-  spec part = between(left.part, right.part, step)
   proof values_along_never_decrease(self, left.part, right.part)
-  proof values_along_never_decrease(self, left.part, part)
-  proof values_along_never_decrease(self, part, right.part)
 
   // A straight line on the scale is one between the values only if the scale is linear.
   match @scale {

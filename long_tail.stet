@@ -46,6 +46,7 @@ pub fn LongTailSummary.of(values: [F64]) -> LongTailSummary fails Problem | Sign
 
   var summary = LongTailSummary.new()
   for at, value in values {
+    // It's the summary of the values so far.
     invariant summary.describes(values[..at])
 
     // Zeros are no part of the chain of additions.

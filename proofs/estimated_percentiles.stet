@@ -120,7 +120,6 @@ pub fn long_tail_estimates_move_no_further_than_needed(
 
   fitted = summary.fit(most_powers)
   if summary.rank_unless_zero(percent) is some(rank) {
-    spec positives = summary.positives
     proof results_only_pass_what_is_ruled_out(
       summary.logarithmic(),
       rank,
@@ -128,7 +127,6 @@ pub fn long_tail_estimates_move_no_further_than_needed(
       passed,
     )
     proof known_extremes_are_certain(summary.logarithmic(), rank, passed)
-    proof known_extremes_are_certain(summary.logarithmic(), rank, positives.lowest())
   }
 
   fitted
@@ -162,9 +160,7 @@ pub fn estimates_without_a_curve_are_right(
     is_extreme(result, summary) and is_percentile(result, values, percent)
   }
 
-  estimate = summary.estimate_percentile(percent)
-  proof counts_at_an_extreme(values, estimate)
-  estimate
+  summary.estimate_percentile(percent)
 }
 
 pub fn long_tail_estimates_without_a_curve_are_right(
