@@ -23,7 +23,7 @@ pub type LongTailSummary {
   pub readonly count: Count,
   // The values above zero, and the rest are zeros. Its extremes are those values themselves, but
   // its sums are of their logarithms, so it's only asked through `logarithmic()`. A type of its own
-  // would say that better, but a program that has saved one of these would no longer compile.
+  // would say that better, but each program that saves one of these would have to accept it.
   internal readonly positives: Summary,
 }
   claim @positives.count <= @count and @positives.lowest() > 0.0
